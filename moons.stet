@@ -1,1 +1,132 @@
 // Steps a small planetary system under mutual gravity, for a planetarium's C program.
+
+import ./src/body { Body, Id, Launch, Mass, Refusal, largest, mass_of, smallest }
+import ./src/gravity
+
+// A sun and everything that has been thrown in with it.
+pub type System {
+  gravity_constant: F64,
+  total_mass: Mass,
+  last_id: Id = 0,
+  bodies: List<Body>,
+  // The time that `bodies` has reached. Steps take their natural length whatever the caller's frame
+  // rate, so this trails `now` by less than one step.
+  stepped_to: F64 = 0.0,
+  now: F64 = 0.0,
+}
+  claim mass_of(@bodies) == @total_mass
+
+// How a call of `advance` ended.
+pub type Progress = arrived | out_of_steps
+
+// Starts a system at time 0 with just its sun, whose id is 0. `gravity_constant` is G in the
+// caller's units of length, mass and time.
+export fn System.new(gravity_constant: F64, sun: Launch) -> System fails Refusal {
+  claim if succeeds { result.total_mass == sun.mass }
+
+  if not smallest <= gravity_constant <= largest { fail :bad_gravity }
+  first = Body(0, sun)
+  System { gravity_constant, total_mass: first.mass, bodies: [first] }
+}
+
+// Throws in a body at the present time, and returns its id.
+export fn System.add(edit self, launch: Launch) -> Id fails Refusal {
+  claim if succeeds { @total_mass == old @total_mass + launch.mass }
+  claim if fails { identical(self, old self) }
+
+  newcomer = Body(@last_id + 1, launch)
+  total_mass = @total_mass.checked_add(newcomer.mass) else fail :too_much_mass
+
+  @step(@now - @stepped_to)
+  @stepped_to = @now
+  @bodies.push(newcomer)
+  @total_mass = total_mass
+  @last_id = newcomer.id
+  newcomer.id
+}
+
+// Moves time on by `duration`. If that needs more than `step_limit` steps, the clock stops where
+// they reach, so a frame's work is bounded and a tight orbit only slows the show down.
+export fn System.advance(edit self, duration: F64, step_limit: Int) -> Progress fails Refusal {
+  claim @total_mass == old @total_mass
+  claim if fails { identical(self, old self) }
+  claim terminates
+
+  target = @now + duration
+  if not (duration >= 0.0 and target <= largest) { fail :bad_duration }
+  if step_limit < 1 { fail :bad_step_limit }
+
+  var steps_left = step_limit
+  loop {
+    decreases steps_left
+
+    length = gravity.step_length(points_of(@bodies, @gravity_constant))
+    if @stepped_to + length > target {
+      @now = target
+      return :arrived
+    }
+
+    if steps_left <= 0 {
+      @now = max(@now, @stepped_to)
+      return :out_of_steps
+    }
+
+    @step(length)
+    steps_left -= 1
+  }
+}
+
+// Returns every body as it is now.
+export fn System.bodies(self) -> List<Body> {
+  claim mass_of(result) == @total_mass
+
+  var bodies = copy @bodies
+  move(edit bodies, @gravity_constant, @now - @stepped_to)
+  bodies
+}
+
+export fn System.time(self) -> F64 { @now }
+
+// Returns the mass of all the bodies, which is the mass of all that were ever added.
+export fn System.mass(self) -> Int {
+  claim result == mass_of(@bodies)
+
+  @total_mass
+}
+
+// Returns a separate system with the same future. Advance it to see what will become of a world.
+export fn System.duplicate(self) -> System { self }
+
+// Says in English what a refused call should have been given.
+export table explain(refusal: Refusal) -> Text {
+  :bad_gravity    => "the constant of gravity must be from 1e-30 to 1e30"
+  :bad_mass       => "a mass must be at least 1"
+  :bad_radius     => "a radius must be from 1e-30 to 1e30"
+  :bad_position   => "a position must be within 1e30 of the origin"
+  :bad_velocity   => "a speed must be at most 1e30"
+  :too_much_mass  => "the total mass must fit in 63 bits"
+  :bad_duration   => "a duration must be at least 0, and keep the clock within 1e30"
+  :bad_step_limit => "a step limit must be at least 1"
+}
+
+fn System.step(edit self, duration: F64) {
+  claim @total_mass == old @total_mass and @last_id == old @last_id
+
+  move(edit @bodies, @gravity_constant, duration)
+  @stepped_to += duration
+}
+
+fn points_of(bodies: [Body], gravity_constant: F64) -> List<gravity.Point> {
+  bodies.map(body => body.point(gravity_constant))
+}
+
+fn move(edit bodies: [Body], gravity_constant: F64, duration: F64) {
+  claim mass_of(bodies) == mass_of(old bodies)
+
+  var points = points_of(bodies, gravity_constant)
+  gravity.step(edit points, duration)
+  for i, edit body in bodies {
+    body.position = points[i].position
+    body.velocity = points[i].velocity
+  }
+}

@@ -1,0 +1,57 @@
+// What a body is, and which ones the library accepts.
+
+import ./gravity { Point, Vector }
+
+// A body's number. The sun's is 0, each new body gets the next, and none is used twice.
+pub type Id = Int where it >= 0
+
+// A mass, in whole units of the caller's choosing.
+pub type Mass = Int where it >= 1
+
+// Tides can tear a loose body apart, but not a solid one.
+pub type Makeup = solid | loose
+
+// A body as the dome supplies it.
+pub data Launch { mass: Int, radius: F64, makeup: Makeup, position: Vector, velocity: Vector }
+
+// Why a call was refused. A refused call changes nothing.
+pub type Refusal =
+  | bad_gravity
+  | bad_mass
+  | bad_radius
+  | bad_position
+  | bad_velocity
+  | too_much_mass
+  | bad_duration
+  | bad_step_limit
+
+// Within these limits, no formula in the library overflows a double or divides by zero.
+pub const smallest = 1e-30
+pub const largest = 1e30
+
+pub data Body {
+  id: Id,
+  mass: Mass,
+  radius: F64,
+  makeup: Makeup,
+  position: Vector,
+  velocity: Vector,
+}
+
+pub fn Body.new(id: Id, launch: Launch) -> Body fails Refusal {
+  claim if succeeds { result.id == id and result.mass == launch.mass }
+
+  Launch { radius, makeup, position, velocity, .. } = launch
+  mass = Mass.of(launch.mass) else fail :bad_mass
+  if not smallest <= radius <= largest { fail :bad_radius }
+  if not position.length() <= largest { fail :bad_position }
+  if not velocity.length() <= largest { fail :bad_velocity }
+
+  Body { id, mass, radius, makeup, position, velocity }
+}
+
+pub fn Body.point(self, gravity: F64) -> Point {
+  Point { pull: gravity * F64(@mass), radius: @radius, position: @position, velocity: @velocity }
+}
+
+pub spec fn mass_of(bodies: [Body]) -> Int { bodies.sum(body => body.mass) }

@@ -1,0 +1,38 @@
+// Helpers that set up systems for the tests. The sun's pull is 1, so an orbit of radius 1 has speed
+// 1 and takes a time of tau.
+
+import vectors { vec3 }
+import /moons { System }
+import /src/body { Body, Launch }
+
+pub const sun_mass = 1_000_000_000
+pub const gravity_constant = 1e-9
+
+// A small solid body at (x, y), with velocity (vx, vy).
+pub fn world(mass: Int, x: F64, y: F64, vx: F64, vy: F64) -> Launch {
+  Launch {
+    mass,
+    radius: 1e-6,
+    makeup: :solid,
+    position: vec3(x, y, 0.0),
+    velocity: vec3(vx, vy, 0.0),
+  }
+}
+
+// Returns a system with a sun at rest, and these bodies, whose ids start at 1.
+pub fn sun_with(launches: [Launch]) -> System {
+  var system =
+    System(gravity_constant, Launch { ..world(sun_mass, 0.0, 0.0, 0.0, 0.0), radius: 0.005 })
+  for launch in launches { _ = system.add(launch) }
+  system
+}
+
+pub fn run(edit system: System, duration: F64) {
+  if system.advance(duration, 1_000_000) is :out_of_steps {
+    panic("the scene needs too many steps")
+  }
+}
+
+pub fn find(system: System, id: Int) -> Body {
+  system.bodies().first_where(body => body.id == id) else panic("body {id} is gone")
+}

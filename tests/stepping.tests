@@ -1,0 +1,67 @@
+import math { tau }
+import vectors { vec3 }
+import /moons { System }
+import /src/body { Launch }
+import ./scenes { find, run, sun_mass, sun_with, world }
+
+fn planet() -> Launch { world(1, 1.0, 0.0, 0.0, 1.0) }
+
+test "a planet is where it should be, even between steps" {
+  var system = sun_with([planet()])
+  for _ in 0..1000 {
+    run(edit system, tau / 1000.0)
+    expected = vec3(system.time().cos(), system.time().sin(), 0.0)
+    expect (find(system, 1).position - expected).length() < 1e-6
+  }
+}
+
+test "a body that's thrown in between steps starts where it was put" {
+  var system = sun_with([planet()])
+  run(edit system, 0.123)
+  before = find(system, 1).position
+  expect system.add(world(7, 3.0, 4.0, 0.5, 0.0)) == 2
+  expect find(system, 2).position == vec3(3.0, 4.0, 0.0) and find(system, 1).position == before
+  expect system.mass() == sun_mass + 8
+}
+
+test "a look ahead comes true, whatever the frame rate" {
+  var system = sun_with([world(1_000_000, 1.0, 0.0, 0.0, 1.0), world(5, 1.05, 0.0, 0.0, 0.9)])
+  var ahead = system.duplicate()
+  run(edit ahead, 8.0)
+  expect system.time() == 0.0
+
+  frames = each(2, 64, 1024)
+  for _ in 0..frames { run(edit system, 8.0 / F64(frames)) }
+  expect system == ahead
+}
+
+test "running out of steps stops the clock early, and changes nothing else" {
+  var system = sun_with([planet()])
+  var unhurried = system.duplicate()
+  expect system.advance(1e9, 10) == :out_of_steps
+  expect 0.17 < system.time() < 0.18
+  run(edit unhurried, system.time())
+  expect system == unhurried
+}
+
+test "bad numbers are refused" {
+  var system = sun_with([planet()])
+  bad = each(F64.nan(), F64.infinity(), -F64.infinity(), 2e30, -2e30)
+  expect System(bad, planet()) fails :bad_gravity
+  expect system.add(Launch { ..planet(), radius: bad }) fails :bad_radius
+  expect system.add(Launch { ..planet(), position: vec3(0.0, 0.0, bad) }) fails :bad_position
+  expect system.add(Launch { ..planet(), velocity: vec3(bad, 0.0, 0.0) }) fails :bad_velocity
+  expect system.advance(bad, 1) fails :bad_duration
+}
+
+test "numbers just out of range are refused" {
+  var system = sun_with([])
+  expect System(0.0, planet()) fails :bad_gravity
+  expect System(1.0, Launch { ..planet(), mass: -1 }) fails :bad_mass
+  expect system.add(Launch { ..planet(), mass: 0 }) fails :bad_mass
+  expect system.add(Launch { ..planet(), radius: 0.0 }) fails :bad_radius
+  expect system.advance(-1e-9, 1) fails :bad_duration
+  expect system.advance(1.0, 0) fails :bad_step_limit
+  expect system.add(Launch { ..planet(), mass: Int.max_value() - sun_mass }) == 1
+  expect system.add(planet()) fails :too_much_mass
+}
