@@ -1,0 +1,67 @@
+// Tests the library through its C interface.
+#undef NDEBUG
+#include "moons.h"
+#include <assert.h>
+#include <math.h>
+#include <stdio.h>
+#include <string.h>
+
+#define SUN_MASS 1000000000
+
+// The sun's pull is 1, so an orbit of radius 1 has speed 1.
+static moons_System new_system(void) {
+  moons_Launch sun = {.mass = SUN_MASS, .radius = 0.005};
+  moons_SystemOrRefusal made = moons_System_new(1e-9, &sun);
+  assert(made.kind == moons_SystemOrRefusal_ok);
+  return made.ok;
+}
+
+static int64_t add(moons_System *system, moons_Launch launch) {
+  moons_IntOrRefusal added = moons_System_add(system, &launch);
+  assert(added.kind == moons_IntOrRefusal_ok);
+  return added.ok;
+}
+
+static void run(moons_System *system, double duration) {
+  moons_ProgressOrRefusal progress = moons_System_advance(system, duration, 1000000);
+  assert(progress.kind == moons_ProgressOrRefusal_ok && progress.ok == moons_Progress_arrived);
+}
+
+static const moons_Launch planet = {
+    .mass = 1000, .radius = 1e-4, .position = {1, 0, 0}, .velocity = {0, 1, 0}};
+
+static void test_a_duplicate_moves_on_its_own(void) {
+  moons_System system = new_system(), ahead;
+  assert(add(&system, planet) == 1);
+  moons_System_duplicate(&system, &ahead);
+  run(&ahead, M_PI);
+  assert(moons_System_time(&ahead) == M_PI && moons_System_time(&system) == 0);
+  moons_drop_System(&system);
+
+  moons_BodyList bodies = moons_System_bodies(&ahead);
+  assert(bodies.size == 2 && bodies.data[1].id == 1);
+  assert(fabs(bodies.data[1].position.x + 1) < 1e-4);
+  moons_drop_BodyList(&bodies);
+  moons_drop_System(&ahead);
+}
+
+static void test_a_bad_throw_is_refused(void) {
+  moons_System system = new_system();
+  moons_Launch wild = planet;
+  wild.velocity.z = NAN;
+  moons_IntOrRefusal added = moons_System_add(&system, &wild);
+  assert(added.kind == moons_IntOrRefusal_failed && added.failed == moons_Refusal_bad_velocity);
+  assert(moons_System_mass(&system) == SUN_MASS);
+
+  const char *expected = "a speed must be at most 1e30";
+  moons_Text why = moons_explain(added.failed);
+  assert(why.size == strlen(expected) && memcmp(why.data, expected, why.size) == 0);
+  moons_drop_Text(&why);
+  moons_drop_System(&system);
+}
+
+int main(void) {
+  test_a_duplicate_moves_on_its_own();
+  test_a_bad_throw_is_refused();
+  puts("The C tests passed.");
+}
