@@ -1,14 +1,20 @@
 // Steps a small planetary system under mutual gravity, for a planetarium's C program.
 
-import ./src/body { Body, Id, Launch, Mass, Refusal, largest, mass_of, smallest }
+import ./src/body {
+  Body, Id, Launch, Mass, Refusal, largest, mass_of, smallest, sort_heaviest_first,
+}
+import ./src/event { Event }
 import ./src/gravity
+import ./src/impacts
 
 // A sun and everything that has been thrown in with it.
 pub type System {
   gravity_constant: F64,
   total_mass: Mass,
   last_id: Id = 0,
+  // Heaviest first.
   bodies: List<Body>,
+  events: List<Event> = [],
   // The time that `bodies` has reached. Steps take their natural length whatever the caller's frame
   // rate, so this trails `now` by less than one step.
   stepped_to: F64 = 0.0,
@@ -29,7 +35,8 @@ export fn System.new(gravity_constant: F64, sun: Launch) -> System fails Refusal
   System { gravity_constant, total_mass: first.mass, bodies: [first] }
 }
 
-// Throws in a body at the present time, and returns its id.
+// Throws in a body at the present time, and returns its id. If it's put inside another body, the
+// two merge at once.
 export fn System.add(edit self, launch: Launch) -> Id fails Refusal {
   claim if succeeds { @total_mass == old @total_mass + launch.mass }
   claim if fails { identical(self, old self) }
@@ -37,11 +44,13 @@ export fn System.add(edit self, launch: Launch) -> Id fails Refusal {
   newcomer = Body(@last_id + 1, launch)
   total_mass = @total_mass.checked_add(newcomer.mass) else fail :too_much_mass
 
-  @step(@now - @stepped_to)
+  move(edit @bodies, @gravity_constant, @now - @stepped_to)
   @stepped_to = @now
   @bodies.push(newcomer)
   @total_mass = total_mass
   @last_id = newcomer.id
+  sort_heaviest_first(edit @bodies)
+  @take_stock()
   newcomer.id
 }
 
@@ -71,12 +80,17 @@ export fn System.advance(edit self, duration: F64, step_limit: Int) -> Progress 
       return :out_of_steps
     }
 
-    @step(length)
+    move(edit @bodies, @gravity_constant, length)
+    @stepped_to += length
+    @take_stock()
     steps_left -= 1
   }
 }
 
-// Returns every body as it is now.
+// Returns what has happened since the last call, oldest first.
+export fn System.take_events(edit self) -> List<Event> { replace(edit @events, []) }
+
+// Returns every body as it is now, heaviest first.
 export fn System.bodies(self) -> List<Body> {
   claim mass_of(result) == @total_mass
 
@@ -109,11 +123,11 @@ export table explain(refusal: Refusal) -> Text {
   :bad_step_limit => "a step limit must be at least 1"
 }
 
-fn System.step(edit self, duration: F64) {
+// Works out what follows from where the bodies are.
+fn System.take_stock(edit self) {
   claim @total_mass == old @total_mass and @last_id == old @last_id
 
-  move(edit @bodies, @gravity_constant, duration)
-  @stepped_to += duration
+  @events.append(impacts.resolve(edit @bodies, @stepped_to))
 }
 
 fn points_of(bodies: [Body], gravity_constant: F64) -> List<gravity.Point> {

@@ -55,3 +55,8 @@ pub fn Body.point(self, gravity: F64) -> Point {
 }
 
 pub spec fn mass_of(bodies: [Body]) -> Int { bodies.sum(body => body.mass) }
+
+// Of two equal masses, the older body counts as the heavier.
+pub fn sort_heaviest_first(edit bodies: List<Body>) {
+  bodies.sort_by(body => (-body.mass, body.id))
+}

@@ -36,3 +36,8 @@ pub fn run(edit system: System, duration: F64) {
 pub fn find(system: System, id: Int) -> Body {
   system.bodies().first_where(body => body.id == id) else panic("body {id} is gone")
 }
+
+// Takes the events, and words them as in "2 merged_into 1".
+pub fn story(edit system: System) -> List<Text> {
+  system.take_events().map(event => "{event.body} {event.what.name} {event.other}")
+}
