@@ -127,7 +127,7 @@ export table explain(refusal: Refusal) -> Text {
 fn System.take_stock(edit self) {
   claim @total_mass == old @total_mass and @last_id == old @last_id
 
-  @events.append(impacts.resolve(edit @bodies, @stepped_to))
+  @events.append(impacts.resolve(edit @bodies, @gravity_constant, @stepped_to))
 }
 
 fn points_of(bodies: [Body], gravity_constant: F64) -> List<gravity.Point> {

@@ -29,13 +29,26 @@ pub type Refusal =
 pub const smallest = 1e-30
 pub const largest = 1e30
 
+// What's left of a moon: a flat band around its planet.
+pub data Ring {
+  // The moon that it was made from.
+  moon: Id,
+  mass: Mass,
+  inner_radius: F64,
+  outer_radius: F64,
+  // A unit vector square to the ring. Seen from its tip, the rubble goes counterclockwise.
+  normal: Vector,
+}
+
 pub data Body {
   id: Id,
+  // This includes the mass of its rings.
   mass: Mass,
   radius: F64,
   makeup: Makeup,
   position: Vector,
   velocity: Vector,
+  rings: List<Ring> = [],
 }
 
 pub fn Body.new(id: Id, launch: Launch) -> Body fails Refusal {
@@ -53,6 +66,9 @@ pub fn Body.new(id: Id, launch: Launch) -> Body fails Refusal {
 pub fn Body.point(self, gravity: F64) -> Point {
   Point { pull: gravity * F64(@mass), radius: @radius, position: @position, velocity: @velocity }
 }
+
+// Returns the body's mass without its rings.
+pub fn Body.globe_mass(self) -> Int { @mass - @rings.sum(ring => ring.mass) }
 
 pub spec fn mass_of(bodies: [Body]) -> Int { bodies.sum(body => body.mass) }
 

@@ -6,5 +6,7 @@ import ./body { Id }
 pub type Happening =
   // The body hit the other, and is now part of it.
   | merged_into
+  // The body was torn apart by the other's tides, and is now its newest ring.
+  | torn_into_ring_of
 
 pub data Event { time: F64, body: Id, what: Happening, other: Id }

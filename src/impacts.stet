@@ -1,11 +1,12 @@
-// Merges the bodies that touch.
+// Merges the bodies that touch, and tears loose moons into rings.
 
-import ./body { Body, mass_of, sort_heaviest_first }
-import ./event { Event }
+import ./body { Body, Ring, mass_of, sort_heaviest_first }
+import ./event { Event, Happening }
+import ./orbit { Orbit }
 
 // Resolves every impact, including those that an earlier one causes, and returns them in order. The
 // bodies come in heaviest first, and are left that way.
-pub fn resolve(edit bodies: List<Body>, time: F64) -> List<Event> {
+pub fn resolve(edit bodies: List<Body>, gravity_constant: F64, time: F64) -> List<Event> {
   claim mass_of(bodies) == mass_of(old bodies)
   claim terminates
 
@@ -14,20 +15,39 @@ pub fn resolve(edit bodies: List<Body>, time: F64) -> List<Event> {
     invariant mass_of(bodies) == mass_of(old bodies)
     decreases bodies.size
 
-    (heavier, lighter) = find_pair(bodies, are_touching) else return events
+    Impact { heavier, lighter, ring } = find_impact(bodies, gravity_constant) else return events
     victim = bodies.remove(lighter)
-    merge(edit bodies[heavier], victim)
-    events.push(Event { time, body: victim.id, what: :merged_into, other: bodies[heavier].id })
+    edit survivor = bodies[heavier]
+    take_in(edit survivor, victim)
+    what: Happening = if ring is some(rubble) {
+      survivor.rings.push(rubble)
+      :torn_into_ring_of
+    } else {
+      swell(edit survivor, victim.radius)
+      :merged_into
+    }
+
+    events.push(Event { time, body: victim.id, what, other: survivor.id })
     sort_heaviest_first(edit bodies)
   }
 }
 
-fn find_pair(bodies: [Body], matches: pure fn(Body, Body) -> Bool) -> (Size, Size)? {
-  claim if result is some((heavier, lighter)) { heavier < lighter < bodies.size }
+// The places of two bodies in the list, and the ring that the lighter makes if it doesn't merge.
+type Impact { heavier: Size, lighter: Size, ring: Ring? }
+
+fn find_impact(bodies: [Body], gravity_constant: F64) -> Impact? {
+  claim if result is some(impact) { impact.heavier < impact.lighter < bodies.size }
 
   for lighter in 1..bodies.size {
+    moon = bodies[lighter]
     for heavier in 0..lighter {
-      if matches(bodies[heavier], bodies[lighter]) { return (heavier, lighter) }
+      if are_touching(bodies[heavier], moon) { return Impact { heavier, lighter, ring: none } }
+    }
+
+    if moon.makeup is :solid { continue }
+    for heavier in 0..lighter {
+      ring = ring_from(moon, bodies[heavier], gravity_constant) else continue
+      return Impact { heavier, lighter, ring }
     }
   }
 
@@ -45,15 +65,39 @@ fn are_touching(a: Body, b: Body) -> Bool {
     or distance_squared <= resolution * resolution * a.position.length_squared()
 }
 
-// The survivor gets the volume of both.
-fn merge(edit survivor: Body, victim: Body) {
-  claim survivor.id == old survivor.id and survivor.mass == old survivor.mass + victim.mass
+// Returns the ring that the planet's tides make of a loose moon, or none if they leave it whole.
+fn ring_from(moon: Body, planet: Body, gravity_constant: F64) -> Ring? {
+  claim if result is some(ring) { ring.moon == moon.id and ring.mass == moon.mass }
 
-  take_in(edit survivor, victim)
-  survivor.radius = (survivor.radius.powi(3) + victim.radius.powi(3)).cbrt()
+  // This is Roche's limit for a fluid moon, cubed, since a cube root for each pair would be slow.
+  limit_cubed = (2.44 * moon.radius).powi(3) * F64(planet.globe_mass()) / F64(moon.globe_mass())
+  distance = (moon.position - planet.position).length()
+  if distance.powi(3) >= limit_cubed or planet.mass <= moon.mass { return none }
+
+  // Rubble only makes a ring if it neither flies away nor hits the planet.
+  orbit = Orbit(moon.point(gravity_constant), planet.point(gravity_constant))
+  closest = orbit.closest_approach()
+  if not (orbit.is_bound() and closest > planet.radius + moon.radius) { return none }
+
+  Ring {
+    moon: moon.id,
+    mass: moon.mass,
+    inner_radius: closest - moon.radius,
+    outer_radius: min(orbit.circular_radius(), limit_cubed.cbrt()) + moon.radius,
+    normal: orbit.spin().scale(1.0 / orbit.spin().length()),
+  }
 }
 
-// Adds the victim's mass, and keeps the pair's center of mass and its momentum.
+// Adds the volume of a ball to a body, which swallows as much of its rings as it grows over.
+fn swell(edit body: Body, ball_radius: F64) {
+  radius = (body.radius.powi(3) + ball_radius.powi(3)).cbrt()
+  body.radius = radius
+  body.rings.retain(ring => ring.outer_radius > radius)
+  for edit ring in body.rings { ring.inner_radius = max(ring.inner_radius, radius) }
+}
+
+// Adds the victim's mass, with that of its rings, and keeps the pair's center of mass and its
+// momentum.
 fn take_in(edit survivor: Body, victim: Body) {
   survivor.mass += victim.mass
   share = F64(victim.mass) / F64(survivor.mass)

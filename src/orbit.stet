@@ -1,0 +1,28 @@
+// The path that one point would follow around another if nothing else pulled on them.
+
+import ./gravity { Point, Vector }
+
+pub type Orbit { pull: F64, offset: Vector, velocity: Vector }
+
+pub fn Orbit.new(satellite: Point, center: Point) -> Orbit {
+  Orbit {
+    pull: satellite.pull + center.pull,
+    offset: satellite.position - center.position,
+    velocity: satellite.velocity - center.velocity,
+  }
+}
+
+// Says whether the satellite is too slow to get away.
+pub fn Orbit.is_bound(self) -> Bool { @velocity.length_squared() * @offset.length() < 2.0 * @pull }
+
+// Returns the angular momentum for each unit of mass, which is square to the orbit's plane.
+pub fn Orbit.spin(self) -> Vector { @offset.cross(@velocity) }
+
+// Returns the radius of the circular orbit that has the same angular momentum.
+pub fn Orbit.circular_radius(self) -> F64 { @spin().length_squared() / @pull }
+
+pub fn Orbit.closest_approach(self) -> F64 {
+  outward = @offset.scale(1.0 / @offset.length())
+  eccentricity = (@velocity.cross(@spin()).scale(1.0 / @pull) - outward).length()
+  @circular_radius() / (1.0 + eccentricity)
+}

@@ -1,0 +1,88 @@
+import vectors { vec3 }
+import /moons { System }
+import /src/body { Launch }
+import ./scenes { find, run, story, world }
+
+// The planet's radius and pull are 1, and its moons are as dense as it is, so Roche's limit is
+// 2.44.
+const planet_mass = 1_000_000
+
+fn planet_with(moon: Launch) -> System {
+  var system = System(1e-6, Launch { ..world(planet_mass, 0.0, 0.0, 0.0, 0.0), radius: 1.0 })
+  _ = system.add(moon)
+  system
+}
+
+// A loose moon at the far end of its orbit.
+fn moon(farthest: F64, closest: F64) -> Launch {
+  speed = (2.0 * closest / (farthest * (farthest + closest))).sqrt()
+  Launch { ..world(1, farthest, 0.0, 0.0, speed), radius: 0.01, makeup: :loose }
+}
+
+// Leaves out the events that are about the tree.
+fn impacts(edit system: System) -> List<Text> {
+  story(edit system).filter(line => line.contains("into"))
+}
+
+test "what becomes of a loose moon depends on how near it comes" {
+  (closest, expected) = each(
+    (2.45, ""),
+    (2.43, "1 torn_into_ring_of 0"),
+    (1.02, "1 torn_into_ring_of 0"),
+    (0.99, "1 merged_into 0"),
+  )
+  var system = planet_with(moon(10.0, closest))
+  run(edit system, 200.0)
+  expect impacts(edit system).join(",") == expected
+  expect system.bodies().sum(body => body.mass) == planet_mass + 1
+}
+
+test "a solid moon stays whole" {
+  var system = planet_with(Launch { ..moon(10.0, 1.5), makeup: :solid })
+  run(edit system, 200.0)
+  expect impacts(edit system).is_empty()
+}
+
+test "a loose world that only flies past stays whole" {
+  var system = planet_with(Launch { ..moon(1.5, 1.5), velocity: vec3(0.0, 1.2, 0.0) })
+  run(edit system, 200.0)
+  expect impacts(edit system).is_empty()
+}
+
+test "loose twins don't tear each other" {
+  twin = Launch { ..world(5, 0.0, 0.0, 0.0, 0.0), radius: 1.0, makeup: :loose }
+  var system = System(1.0, twin)
+  _ = system.add(Launch { ..twin, position: vec3(2.2, 0.0, 0.0), velocity: vec3(0.0, 2.13, 0.0) })
+  run(edit system, 20.0)
+  expect impacts(edit system).is_empty()
+}
+
+test "a ring has its moon's mass, and lies in the plane of its orbit" {
+  flat = moon(6.0, 1.5)
+  var system = planet_with(Launch { ..flat, velocity: vec3(0.0, 0.0, flat.velocity.y) })
+  run(edit system, 50.0)
+  planet = find(system, 0)
+  [ring] = planet.rings else panic("expected one ring")
+  expect ring.moon == 1 and ring.mass == 1 and planet.globe_mass() == planet_mass
+  expect ring.inner_radius.is_near(1.49, 1e-4) and ring.outer_radius.is_near(2.41, 1e-4)
+  expect (ring.normal - vec3(0.0, -1.0, 0.0)).length() < 1e-9
+  expect (planet.velocity.z * F64(planet.mass)).is_near(flat.velocity.y, 1e-9)
+}
+
+test "a planet that grows swallows the rings that it reaches" {
+  var system = planet_with(moon(1.2, 1.2))
+  _ = system.add(moon(1.26, 1.26))
+  _ = system.add(moon(2.0, 2.0))
+  _ = system.add(Launch { ..world(10, 0.0, 0.0, 0.0, 0.0), radius: 1.0 })
+  planet = find(system, 0)
+  expect planet.rings.map(ring => ring.moon) == [2, 3]
+  expect planet.rings[0].inner_radius == planet.radius
+  expect planet.mass == planet_mass + 13 and planet.globe_mass() == planet_mass + 11
+}
+
+test "a ringed planet that's swallowed takes its rings with it" {
+  var system = planet_with(moon(2.0, 2.0))
+  _ = system.add(world(2 * planet_mass, 0.5, 0.0, 0.0, 0.0))
+  expect impacts(edit system) == ["1 torn_into_ring_of 0", "0 merged_into 2"]
+  expect find(system, 2).globe_mass() == 3 * planet_mass + 1
+}
