@@ -4,6 +4,7 @@ import ./src/body {
   Body, Id, Launch, Mass, Refusal, largest, mass_of, smallest, sort_heaviest_first,
 }
 import ./src/event { Event }
+import ./src/family { Branch, Family }
 import ./src/gravity
 import ./src/impacts
 
@@ -14,6 +15,7 @@ pub type System {
   last_id: Id = 0,
   // Heaviest first.
   bodies: List<Body>,
+  family: Family,
   events: List<Event> = [],
   // The time that `bodies` has reached. Steps take their natural length whatever the caller's frame
   // rate, so this trails `now` by less than one step.
@@ -21,6 +23,7 @@ pub type System {
   now: F64 = 0.0,
 }
   claim mass_of(@bodies) == @total_mass
+  claim @family.lists(@bodies)
 
 // How a call of `advance` ended.
 pub type Progress = arrived | out_of_steps
@@ -32,7 +35,7 @@ export fn System.new(gravity_constant: F64, sun: Launch) -> System fails Refusal
 
   if not smallest <= gravity_constant <= largest { fail :bad_gravity }
   first = Body(0, sun)
-  System { gravity_constant, total_mass: first.mass, bodies: [first] }
+  System { gravity_constant, total_mass: first.mass, bodies: [first], family: Family(first.id) }
 }
 
 // Throws in a body at the present time, and returns its id. If it's put inside another body, the
@@ -50,7 +53,7 @@ export fn System.add(edit self, launch: Launch) -> Id fails Refusal {
   @total_mass = total_mass
   @last_id = newcomer.id
   sort_heaviest_first(edit @bodies)
-  @take_stock()
+  @events.append(take_stock(edit @bodies, edit @family, @gravity_constant, @stepped_to))
   newcomer.id
 }
 
@@ -82,7 +85,7 @@ export fn System.advance(edit self, duration: F64, step_limit: Int) -> Progress 
 
     move(edit @bodies, @gravity_constant, length)
     @stepped_to += length
-    @take_stock()
+    @events.append(take_stock(edit @bodies, edit @family, @gravity_constant, @stepped_to))
     steps_left -= 1
   }
 }
@@ -93,10 +96,25 @@ export fn System.take_events(edit self) -> List<Event> { replace(edit @events, [
 // Returns every body as it is now, heaviest first.
 export fn System.bodies(self) -> List<Body> {
   claim mass_of(result) == @total_mass
+  claim result.size == @bodies.size
+  claim every row in 0..result.size { result[row].id == @bodies[row].id }
 
   var bodies = copy @bodies
   move(edit bodies, @gravity_constant, @now - @stepped_to)
   bodies
+}
+
+// Returns the family tree, with a row for each row of `bodies`.
+export fn System.tree(self) -> List<Branch> {
+  claim result.size == @bodies.size
+  claim every row in 0..result.size { result[row].id == @bodies[row].id }
+
+  // Each link leads to an earlier row, so following them can never come back around.
+  claim every row, branch in result {
+    if branch.parent_row is some(parent) { parent < row }
+  }
+
+  @family.tree()
 }
 
 export fn System.time(self) -> F64 { @now }
@@ -124,10 +142,19 @@ export table explain(refusal: Refusal) -> Text {
 }
 
 // Works out what follows from where the bodies are.
-fn System.take_stock(edit self) {
-  claim @total_mass == old @total_mass and @last_id == old @last_id
+fn take_stock(
+  edit bodies: List<Body>,
+  edit family: Family,
+  gravity_constant: F64,
+  time: F64,
+) -> List<Event> {
+  claim mass_of(bodies) == mass_of(old bodies)
+  claim family.lists(bodies)
 
-  @events.append(impacts.resolve(edit @bodies, @gravity_constant, @stepped_to))
+  events = impacts.resolve(edit bodies, gravity_constant, time)
+  family.regroup(bodies)
+  family.observe(points_of(bodies, gravity_constant))
+  events
 }
 
 fn points_of(bodies: [Body], gravity_constant: F64) -> List<gravity.Point> {
@@ -136,6 +163,7 @@ fn points_of(bodies: [Body], gravity_constant: F64) -> List<gravity.Point> {
 
 fn move(edit bodies: [Body], gravity_constant: F64, duration: F64) {
   claim mass_of(bodies) == mass_of(old bodies)
+  claim every row in 0..bodies.size { bodies[row].id == (old bodies)[row].id }
 
   var points = points_of(bodies, gravity_constant)
   gravity.step(edit points, duration)

@@ -7,6 +7,19 @@ pub type Vector = Vec3<F64>
 // A body as gravity sees it. Its `pull` is its mass times the constant of gravity.
 pub data Point { pull: F64, radius: F64, position: Vector, velocity: Vector }
 
+// Returns one point that stands for both, with their total pull and momentum, at their center of
+// mass.
+pub fn Point.joined(self, other: Point) -> Point {
+  pull = @pull + other.pull
+  share = other.pull / pull
+  Point {
+    pull,
+    radius: @radius,
+    position: @position.mix(other.position, share),
+    velocity: @velocity.mix(other.velocity, share),
+  }
+}
+
 // In one step, no two points close or turn by much more than this fraction of the distance between
 // them. So they can't jump through each other, and a circular orbit takes about 360 steps.
 const step_fraction = 0.025

@@ -41,3 +41,18 @@ pub fn find(system: System, id: Int) -> Body {
 pub fn story(edit system: System) -> List<Text> {
   system.take_events().map(event => "{event.body} {event.what.name} {event.other}")
 }
+
+// Returns the id of the body's parent in the tree.
+pub fn parent(system: System, id: Int) -> Int? {
+  tree = system.tree()
+  branch = tree.first_where(each => each.id == id) else panic("body {id} is gone")
+  tree[try branch.parent_row].id
+}
+
+// A planet with a thousandth of the sun's mass, whose Hill radius is 0.069.
+pub fn giant() -> Launch { world(1_000_000, 1.0, 0.0, 0.0, 1.0) }
+
+// A moon of `giant` at that distance, with a multiple of the speed that would keep it on a circle.
+pub fn moon_of_giant(mass: Int, distance: F64, haste: F64 = 1.0) -> Launch {
+  world(mass, 1.0 + distance, 0.0, 0.0, 1.0 + haste * (1e-3 / distance).sqrt())
+}

@@ -1,0 +1,92 @@
+// Works out what each point orbits at one moment. Points are listed heaviest first, and are named
+// by their rows in that list.
+
+import ./gravity { Point, Vector }
+import ./orbit { Orbit }
+
+// Says that there's no row, or one that comes before `row`. Links like that can't make a loop.
+pub spec fn is_above(link: Size?, row: Int) -> Bool {
+  if link is some(above) { above < row }
+}
+
+// Returns each point's parent, which is the lightest of the heavier points that holds it.
+// `previous` has the parents of a moment ago, which say what travels with what.
+pub fn find_parents(points: [Point], previous: [Size?]) -> List<Size?> {
+  require previous.size == points.size
+  claim result.size == points.size
+  claim every row in 0..result.size { is_above(result[row], row) }
+
+  survey = Survey {
+    points,
+    previous,
+    households: households(points, previous),
+    reaches_squared: reaches_squared(points),
+  }
+
+  List.filled_by(points.size, row => survey.parent_of(row))
+}
+
+type Survey {
+  points: [Point],
+  previous: [Size?],
+  households: List<Point>,
+  reaches_squared: List<F64>,
+}
+
+fn Survey.parent_of(self, row: Size) -> Size? {
+  claim is_above(result, row)
+
+  for host in reverse 0..row {
+    if @holds(host, row) { return host }
+  }
+
+  none
+}
+
+// A host holds a point that's within its reach and too slow to leave. The point is judged together
+// with its own moons, and the host with those that are nearer in. Otherwise the swing of a double
+// planet or a double sun would look like an escape, once in every turn.
+fn Survey.holds(self, host: Size, row: Size) -> Bool {
+  center = @points[host]
+  satellite = @households[row]
+  distance_squared = (satellite.position - center.position).length_squared()
+  if distance_squared >= @reaches_squared[host] { return false }
+
+  var core = center
+  for other in host + 1..@points.size {
+    if other == row or @previous[other] != host { continue }
+    sibling = @households[other]
+    if (sibling.position - center.position).length_squared() < distance_squared {
+      core = core.joined(sibling)
+    }
+  }
+
+  Orbit(satellite, core).is_bound()
+}
+
+// Returns each point joined with all of its descendants.
+fn households(points: [Point], parents: [Size?]) -> List<Point> {
+  var joined = copy points
+  for row in reverse 0..points.size {
+    if parents[row] is some(parent) { joined[parent] = joined[parent].joined(joined[row]) }
+  }
+
+  joined
+}
+
+// A point's reach is its Hill radius, beyond which some heavier point would pull a moon away from
+// it. Nothing limits the heaviest's.
+fn reaches_squared(points: [Point]) -> List<F64> {
+  heft = points.map(point => point.pull.cbrt().powi(2))
+  List.filled_by(points.size, row => {
+    var nearest = F64.infinity()
+    for rival in 0..row {
+      distance_squared = (points[rival].position - points[row].position).length_squared()
+      nearest = min(nearest, distance_squared / heft[rival])
+    }
+
+    nearest * heft[row] / cube_root_of_nine
+  })
+}
+
+const cube_root_of_nine = 2.080083823051904
