@@ -57,6 +57,15 @@ export fn System.add(edit self, launch: Launch) -> Id fails Refusal {
   newcomer.id
 }
 
+// Takes the present tree as old news: each body counts as captured by its parent, with no event.
+// Call it once the show's own planets and moons are in, or each will be announced after its first
+// circuit.
+export fn System.settle(edit self) {
+  claim @total_mass == old @total_mass
+
+  @family.settle()
+}
+
 // Moves time on by `duration`. If that needs more than `step_limit` steps, the clock stops where
 // they reach, so a frame's work is bounded and a tight orbit only slows the show down.
 export fn System.advance(edit self, duration: F64, step_limit: Int) -> Progress fails Refusal {
@@ -152,9 +161,8 @@ fn take_stock(
   claim family.lists(bodies)
 
   events = impacts.resolve(edit bodies, gravity_constant, time)
-  family.regroup(bodies)
-  family.observe(points_of(bodies, gravity_constant))
-  events
+  family.regroup(bodies, events)
+  events + family.observe(points_of(bodies, gravity_constant), time)
 }
 
 fn points_of(bodies: [Body], gravity_constant: F64) -> List<gravity.Point> {

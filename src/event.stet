@@ -8,5 +8,7 @@ pub type Happening =
   | merged_into
   // The body was torn apart by the other's tides, and is now its newest ring.
   | torn_into_ring_of
+  // The body has stayed bound to the other for a full circuit.
+  | captured_by
 
 pub data Event { time: F64, body: Id, what: Happening, other: Id }

@@ -1,7 +1,9 @@
-// Keeps the family tree of what orbits what, from one step to the next.
+// Keeps the family tree of what orbits what, from one step to the next, and announces its changes.
 
 import ./body { Body, Id }
-import ./gravity { Point }
+import ./circuit { Circuit }
+import ./event { Event }
+import ./gravity { Point, Vector }
 import ./hierarchy { find_parents, is_above }
 
 // A body's place in the tree. Other bodies are named by their rows, which are the same in the tree
@@ -10,12 +12,25 @@ pub data Branch {
   id: Id,
   // What it's bound to now. That's always an earlier row.
   parent_row: Size?,
+  // What last captured it. That's always an earlier row too.
+  captor_row: Size?,
+  // How much of a circuit it has made since it was bound to its parent, from 0 to 1.
+  circuit: F64,
 }
 
-type Member { id: Id, parent: Size? = none }
+type Member {
+  id: Id,
+  parent: Size? = none,
+  captor: Size? = none,
+  circuit: Circuit = Circuit.start(Vector.zero()),
+}
+
+spec fn Member.fits_row(self, row: Int) -> Bool {
+  is_above(@parent, row) and is_above(@captor, row)
+}
 
 pub type Family { members: List<Member> }
-  claim every row in 0..@members.size { is_above(@members[row].parent, row) }
+  claim every row in 0..@members.size { @members[row].fits_row(row) }
 
 pub fn Family.new(sun: Id) -> Family { Family { members: [Member { id: sun }] } }
 
@@ -26,12 +41,23 @@ pub spec fn Family.lists(self, bodies: [Body]) -> Bool {
 }
 
 pub fn Family.tree(self) -> List<Branch> {
-  @members.map(member => Branch { id: member.id, parent_row: member.parent })
+  @members.map(member => Branch {
+    id: member.id,
+    parent_row: member.parent,
+    captor_row: member.captor,
+    circuit: member.circuit.fraction(),
+  })
+}
+
+// Makes each member's parent its captor, with no announcement.
+pub fn Family.settle(edit self) {
+  @members = @members.map(member => Member { ..member, captor: member.parent })
 }
 
 // Gives the family the same rows as `bodies`, after some were added, lost or put in a new order. A
-// link is dropped if the body that it names is gone, or is no longer the heavier.
-pub fn Family.regroup(edit self, bodies: [Body]) {
+// link is dropped if the body that it names is gone, or is no longer the heavier. But a body that
+// swallowed a captor in one of the `impacts` inherits its captives.
+pub fn Family.regroup(edit self, bodies: [Body], impacts: [Event]) {
   claim @lists(bodies)
 
   if @members.size == bodies.size
@@ -39,14 +65,38 @@ pub fn Family.regroup(edit self, bodies: [Body]) {
     return
   }
 
-  @members = List.filled_by(bodies.size, row => @regrouped(bodies[row].id, bodies[..row]))
+  @members = List.filled_by(bodies.size, row => @regrouped(bodies[row].id, bodies[..row], impacts))
 }
 
-fn Family.regrouped(self, id: Id, heavier: [Body]) -> Member {
-  claim result.id == id and is_above(result.parent, heavier.size)
+fn Family.regrouped(self, id: Id, heavier: [Body], impacts: [Event]) -> Member {
+  claim result.id == id and result.fits_row(heavier.size)
+
+  // A circuit that was begun around one body is never carried on around another.
+  claim if result.parent is some(row) {
+    any member in @members {
+      member.id == id
+        and identical(member.circuit, result.circuit)
+        and member.parent is some(old_row)
+        and @members[old_row].id == heavier[row].id
+    }
+  }
 
   member = @members.first_where(each => each.id == id) else return Member { id }
-  Member { ..member, parent: row_of(member.parent.map(row => @members[row].id), heavier) }
+  Member {
+    ..member,
+    parent: row_of(member.parent.map(row => @members[row].id), heavier),
+    captor: row_of(member.captor.map(row => heir_of(@members[row].id, impacts)), heavier),
+  }
+}
+
+// Returns the body that this one is now part of, which is itself if it came through the impacts.
+fn heir_of(id: Id, impacts: [Event]) -> Id {
+  var heir = id
+  for impact in impacts {
+    if impact.body == heir { heir = impact.other }
+  }
+
+  heir
 }
 
 fn row_of(id: Id?, bodies: [Body]) -> Size? {
@@ -54,12 +104,63 @@ fn row_of(id: Id?, bodies: [Body]) -> Size? {
   bodies.find_where(body => body.id == wanted)
 }
 
-// Brings the tree up to date with where the members are.
-pub fn Family.observe(edit self, points: [Point]) {
+// Brings the tree up to date with where the members are, and returns what there is to announce.
+pub fn Family.observe(edit self, points: [Point], time: F64) -> List<Event> {
   require points.size == @members.size
   claim @members.size == old @members.size
   claim every row in 0..@members.size { @members[row].id == (old @members)[row].id }
 
+  // A body that has a new parent starts its circuit again.
+  claim every row, member in @members {
+    if member.parent != (old @members)[row].parent { member.circuit.fraction() == 0.0 }
+  }
+
+  // A capture is announced only for a body that has kept its parent and completed that circuit.
+  claim every event in result {
+    if event.what is :captured_by {
+      any row in 0..@members.size {
+        @members[row].parent == (old @members)[row].parent and @has_circled(row, event)
+      }
+    }
+  }
+
+  @follow(points)
+  @announce_captures(time)
+}
+
+// Says that the member in this row is the event's body, and has gone all the way around its other.
+spec fn Family.has_circled(self, row: Size, event: Event) -> Bool {
+  member = @members[row]
+  member.id == event.body
+    and member.circuit.is_complete()
+    and member.parent is some(parent)
+    and @members[parent].id == event.other
+}
+
+fn Family.follow(edit self, points: [Point]) {
+  require points.size == @members.size
+
   parents = find_parents(points, @members.map(member => member.parent))
-  @members = List.filled_by(points.size, row => Member { ..@members[row], parent: parents[row] })
+  @members = List.filled_by(points.size, row => {
+    member = @members[row]
+    parent = parents[row]
+    offset = points[row].position - points[parent else row].position
+    has_kept_parent = parent is not none and parent == member.parent
+    circuit = if has_kept_parent { member.circuit.continued(offset) } else { Circuit.start(offset) }
+    Member { ..member, parent, circuit }
+  })
+}
+
+fn Family.announce_captures(edit self, time: F64) -> List<Event> {
+  var events = List<Event>()
+  for row in 0..@members.size {
+    member = @members[row]
+    parent = member.parent else continue
+    if member.captor == parent or not member.circuit.is_complete() { continue }
+
+    events.push(Event { time, body: member.id, what: :captured_by, other: @members[parent].id })
+    @members[row].captor = parent
+  }
+
+  events
 }

@@ -4,6 +4,7 @@
 import vectors { vec3 }
 import /moons { System }
 import /src/body { Body, Launch }
+import /src/family { Branch }
 
 pub const sun_mass = 1_000_000_000
 pub const gravity_constant = 1e-9
@@ -42,11 +43,16 @@ pub fn story(edit system: System) -> List<Text> {
   system.take_events().map(event => "{event.body} {event.what.name} {event.other}")
 }
 
-// Returns the id of the body's parent in the tree.
+pub fn branch(system: System, id: Int) -> Branch {
+  system.tree().first_where(each => each.id == id) else panic("body {id} is gone")
+}
+
 pub fn parent(system: System, id: Int) -> Int? {
-  tree = system.tree()
-  branch = tree.first_where(each => each.id == id) else panic("body {id} is gone")
-  tree[try branch.parent_row].id
+  system.tree()[try branch(system, id).parent_row].id
+}
+
+pub fn captor(system: System, id: Int) -> Int? {
+  system.tree()[try branch(system, id).captor_row].id
 }
 
 // A planet with a thousandth of the sun's mass, whose Hill radius is 0.069.
