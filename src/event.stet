@@ -10,5 +10,7 @@ pub type Happening =
   | torn_into_ring_of
   // The body has stayed bound to the other for a full circuit.
   | captured_by
+  // The body has got away from the other, which had captured it.
+  | escaped_from
 
 pub data Event { time: F64, body: Id, what: Happening, other: Id }

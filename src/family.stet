@@ -3,6 +3,7 @@
 import ./body { Body, Id }
 import ./circuit { Circuit }
 import ./event { Event }
+import ./getaway { Getaway }
 import ./gravity { Point, Vector }
 import ./hierarchy { find_parents, is_above }
 
@@ -12,7 +13,7 @@ pub data Branch {
   id: Id,
   // What it's bound to now. That's always an earlier row.
   parent_row: Size?,
-  // What last captured it. That's always an earlier row too.
+  // What last captured it, unless it has escaped since. That's always an earlier row too.
   captor_row: Size?,
   // How much of a circuit it has made since it was bound to its parent, from 0 to 1.
   circuit: F64,
@@ -23,6 +24,7 @@ type Member {
   parent: Size? = none,
   captor: Size? = none,
   circuit: Circuit = Circuit.start(Vector.zero()),
+  from_captor: Getaway = Getaway(),
 }
 
 spec fn Member.fits_row(self, row: Int) -> Bool {
@@ -51,7 +53,8 @@ pub fn Family.tree(self) -> List<Branch> {
 
 // Makes each member's parent its captor, with no announcement.
 pub fn Family.settle(edit self) {
-  @members = @members.map(member => Member { ..member, captor: member.parent })
+  @members =
+    @members.map(member => Member { ..member, captor: member.parent, from_captor: Getaway() })
 }
 
 // Gives the family the same rows as `bodies`, after some were added, lost or put in a new order. A
@@ -82,10 +85,13 @@ fn Family.regrouped(self, id: Id, heavier: [Body], impacts: [Event]) -> Member {
   }
 
   member = @members.first_where(each => each.id == id) else return Member { id }
+  captor = member.captor.map(row => @members[row].id)
+  heir = captor.map(captor_id => heir_of(captor_id, impacts))
   Member {
     ..member,
     parent: row_of(member.parent.map(row => @members[row].id), heavier),
-    captor: row_of(member.captor.map(row => heir_of(@members[row].id, impacts)), heavier),
+    captor: row_of(heir, heavier),
+    from_captor: if heir == captor { member.from_captor } else { Getaway() },
   }
 }
 
@@ -125,7 +131,8 @@ pub fn Family.observe(edit self, points: [Point], time: F64) -> List<Event> {
   }
 
   @follow(points)
-  @announce_captures(time)
+  escapes = @announce_escapes(points, time)
+  escapes + @announce_captures(time)
 }
 
 // Says that the member in this row is the event's body, and has gone all the way around its other.
@@ -135,6 +142,15 @@ spec fn Family.has_circled(self, row: Size, event: Event) -> Bool {
     and member.circuit.is_complete()
     and member.parent is some(parent)
     and @members[parent].id == event.other
+}
+
+// Says that the rows, the parents and the circuits are what they were.
+spec fn Family.has_orbits_of(self, before: Family) -> Bool {
+  @members.size == before.members.size and every row, member in @members {
+    member.id == before.members[row].id
+      and member.parent == before.members[row].parent
+      and identical(member.circuit, before.members[row].circuit)
+  }
 }
 
 fn Family.follow(edit self, points: [Point]) {
@@ -151,7 +167,52 @@ fn Family.follow(edit self, points: [Point]) {
   })
 }
 
+// A body has escaped once it's outside its captor's branch of the tree, and has either got clear or
+// gone all the way around something else.
+fn Family.announce_escapes(edit self, points: [Point], time: F64) -> List<Event> {
+  require points.size == @members.size
+  claim @has_orbits_of(old self)
+  claim every event in result { event.what is :escaped_from }
+
+  var events = List<Event>()
+  for row in 0..@members.size {
+    captor = @members[row].captor else continue
+    if @descends_from(row, captor) {
+      @members[row].from_captor = Getaway()
+      continue
+    }
+
+    distance = (points[row].position - points[captor].position).length()
+    is_clear = @members[row].from_captor.is_clear_at(distance)
+    if is_clear or @members[row].circuit.is_complete() {
+      events.push(Event {
+        time,
+        body: @members[row].id,
+        what: :escaped_from,
+        other: @members[captor].id,
+      })
+
+      @members[row].captor = none
+    }
+  }
+
+  events
+}
+
+fn Family.descends_from(self, row: Size, ancestor: Size) -> Bool {
+  require row < @members.size
+
+  var at = row
+  while at > ancestor { at = @members[at].parent else return false }
+  at == ancestor
+}
+
 fn Family.announce_captures(edit self, time: F64) -> List<Event> {
+  claim @has_orbits_of(old self)
+  claim every event in result {
+    any row in 0..@members.size { @has_circled(row, event) }
+  }
+
   var events = List<Event>()
   for row in 0..@members.size {
     member = @members[row]
@@ -160,6 +221,7 @@ fn Family.announce_captures(edit self, time: F64) -> List<Event> {
 
     events.push(Event { time, body: member.id, what: :captured_by, other: @members[parent].id })
     @members[row].captor = parent
+    @members[row].from_captor = Getaway()
   }
 
   events

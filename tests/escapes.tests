@@ -1,0 +1,58 @@
+import vectors { vec3 }
+import /moons { System }
+import /src/body { Launch }
+import ./scenes { captor, find, giant, moon_of_giant, parent, run, story, sun_with, world }
+
+// Changes a body's velocity, by hitting it with a pebble of mass 1.
+fn kick(edit system: System, id: Int, vx: F64, vy: F64) {
+  body = find(system, id)
+  velocity = body.velocity + vec3(vx, vy, 0.0).scale(F64(body.mass + 1))
+  pebble = system.add(Launch { ..world(1, 0.0, 0.0, 0.0, 0.0), position: body.position, velocity })
+  expect story(edit system) == ["{pebble} merged_into {id}"]
+}
+
+test "a moon that's knocked loose escapes once it's clear, and the sun captures it a year later" {
+  var system = sun_with([giant(), moon_of_giant(1, 0.01, -1.0)])
+  system.settle()
+  kick(edit system, 2, 0.0, -0.15)
+  run(edit system, 0.04)
+  expect story(edit system).is_empty() and parent(system, 2) == 0 and captor(system, 2) == 1
+  run(edit system, 0.04)
+  expect story(edit system) == ["2 escaped_from 1"] and captor(system, 2) is none
+  run(edit system, 8.0)
+  expect story(edit system) == ["2 captured_by 0"]
+}
+
+test "a comet that's unbound only while it swings past a planet doesn't escape" {
+  // It passes over the pole, so it leaves with the energy that it came with.
+  comet = Launch { ..world(1, 0.0, 0.0, 0.8, 1.0), position: vec3(0.95, 0.0, 0.003) }
+  var system = sun_with([giant(), comet])
+  system.settle()
+  var was_unbound = false
+  for _ in 0..1000 {
+    run(edit system, 0.0005)
+    if parent(system, 2) is none { was_unbound = true }
+  }
+
+  expect was_unbound and parent(system, 2) == 0 and story(edit system).is_empty()
+}
+
+test "a planet that's held for a while by another hasn't left the sun" {
+  var system = sun_with([world(1, 1.06, 0.0, 0.0, 1.129)])
+  system.settle()
+  _ = system.add(giant())
+  expect parent(system, 1) == 2 and captor(system, 1) == 0
+  run(edit system, 5.0)
+  expect parent(system, 1) == 0 and story(edit system).is_empty()
+}
+
+test "a moon that's stolen escapes before it's captured, even if it stays near" {
+  var system = sun_with([world(1000, 1.0, 0.0, 0.0, 1.0), world(1, 1.005, 0.0, 0.0, 1.0)])
+  system.settle()
+  expect captor(system, 2) == 1
+
+  // The thief is put just beside the moon, at the speed that makes a tight circle of its orbit.
+  _ = system.add(world(100_000, 1.0051, 0.0, 0.0, 2.0))
+  run(edit system, 0.0007)
+  expect story(edit system) == ["2 escaped_from 1", "2 captured_by 3"]
+}
