@@ -25,16 +25,18 @@ type Member {
   captor: Size? = none,
   circuit: Circuit = Circuit.start(Vector.zero()),
   from_captor: Getaway = Getaway(),
+  from_system: Getaway = Getaway(),
+  has_left: Bool = false,
 }
 
 spec fn Member.fits_row(self, row: Int) -> Bool {
   is_above(@parent, row) and is_above(@captor, row)
 }
 
-pub type Family { members: List<Member> }
+pub type Family { members: List<Member>, sun: Id }
   claim every row in 0..@members.size { @members[row].fits_row(row) }
 
-pub fn Family.new(sun: Id) -> Family { Family { members: [Member { id: sun }] } }
+pub fn Family.new(sun: Id) -> Family { Family { members: [Member { id: sun }], sun } }
 
 // Says that the family has exactly these bodies, in the same rows.
 pub spec fn Family.lists(self, bodies: [Body]) -> Bool {
@@ -69,6 +71,7 @@ pub fn Family.regroup(edit self, bodies: [Body], impacts: [Event]) {
   }
 
   @members = List.filled_by(bodies.size, row => @regrouped(bodies[row].id, bodies[..row], impacts))
+  @sun = heir_of(@sun, impacts)
 }
 
 fn Family.regrouped(self, id: Id, heavier: [Body], impacts: [Event]) -> Member {
@@ -132,7 +135,8 @@ pub fn Family.observe(edit self, points: [Point], time: F64) -> List<Event> {
 
   @follow(points)
   escapes = @announce_escapes(points, time)
-  escapes + @announce_captures(time)
+  captures = @announce_captures(time)
+  escapes + captures + @announce_departures(points, time)
 }
 
 // Says that the member in this row is the event's body, and has gone all the way around its other.
@@ -225,4 +229,48 @@ fn Family.announce_captures(edit self, time: F64) -> List<Event> {
   }
 
   events
+}
+
+// The system is the tree that the sun is in. The root of any other tree has left once it has got
+// clear, and is farther out than all that the system has captured.
+fn Family.announce_departures(edit self, points: [Point], time: F64) -> List<Event> {
+  require points.size == @members.size
+  claim @has_orbits_of(old self)
+  claim every event in result { event.what is :left_system_of }
+
+  sun = @members.find_where(member => member.id == @sun) else panic("the sun always has an heir")
+  center = @root_of(sun)
+  distances = points.map(point => (point.position - points[center].position).length())
+  var rim = 0.0
+  for row, member in @members {
+    if member.captor is not none and @root_of(row) == center { rim = max(rim, distances[row]) }
+  }
+
+  var events = List<Event>()
+  for row in 0..@members.size {
+    root = @root_of(row)
+    if root == center or root != row {
+      @members[row].from_system = Getaway()
+      @members[row].has_left = root != center and @members[root].has_left
+      continue
+    }
+
+    is_clear = @members[row].from_system.is_clear_at(distances[row])
+    Member { id, captor, has_left, .. } = @members[row]
+    if is_clear and distances[row] > rim and captor is none and not has_left {
+      events.push(Event { time, body: id, what: :left_system_of, other: @sun })
+      @members[row].has_left = true
+    }
+  }
+
+  events
+}
+
+fn Family.root_of(self, row: Size) -> Size {
+  require row < @members.size
+  claim result <= row
+
+  var at = row
+  while @members[at].parent is some(parent) { at = parent }
+  at
 }

@@ -56,3 +56,50 @@ test "a moon that's stolen escapes before it's captured, even if it stays near" 
   run(edit system, 0.0007)
   expect story(edit system) == ["2 escaped_from 1", "2 captured_by 3"]
 }
+
+test "a world that's thrown too hard leaves once, when it's past the outermost planet" {
+  var system = sun_with([world(1, 0.0, -10.0, 0.316, 0.0)])
+  system.settle()
+  _ = system.add(world(1, 1.0, 0.0, 0.0, 2.0))
+  while story(edit system) != ["2 left_system_of 0"] {
+    expect system.time() < 10.0
+    run(edit system, 0.1)
+  }
+
+  expect 10.0 < find(system, 2).position.length() < 10.5
+  run(edit system, 1000.0)
+  expect story(edit system).is_empty()
+}
+
+test "a world that's still on its way in hasn't left" {
+  var system = sun_with([world(1, -50.0, 1.0, 2.0, 0.0)])
+  run(edit system, 24.0)
+  expect story(edit system).is_empty()
+  run(edit system, 3.0)
+  expect story(edit system) == ["1 left_system_of 0"]
+}
+
+test "a planet that's flung out escapes, and then leaves with its moon" {
+  var system = sun_with([giant(), moon_of_giant(1, 0.002)])
+  system.settle()
+  kick(edit system, 1, 0.0, 0.8)
+  kick(edit system, 2, 0.0, 0.8)
+  _ = system.take_events()
+  run(edit system, 3.0)
+  expect story(edit system) == ["1 escaped_from 0", "1 left_system_of 0"]
+  expect parent(system, 2) == 1
+}
+
+test "it's the passing star that leaves, even if it's heavier than the sun" {
+  var system = sun_with([world(1, 1.0, 0.0, 0.0, 1.0)])
+  system.settle()
+  _ = system.add(world(5_000_000_000, -100.0, 30.0, 5.0, 0.0))
+  run(edit system, 50.0)
+  expect story(edit system) == ["2 left_system_of 0"]
+}
+
+test "whatever swallows the sun takes its place" {
+  var system = sun_with([world(5_000_000_000, 0.0, 0.0, 0.0, 0.0), world(1, 1.0, 0.0, 0.0, 9.0)])
+  run(edit system, 1.0)
+  expect story(edit system) == ["0 merged_into 1", "2 left_system_of 1"]
+}
