@@ -1,0 +1,173 @@
+// Runs whole shows of random throws, and watches the rules from outside, as the dome would.
+
+import math { tau }
+import random
+import vectors { Vec3, vec3 }
+import /moons { System }
+import /src/body { Body, Launch, Makeup }
+import /src/event { Event, Happening }
+import ./scenes { giant, gravity_constant, sun_mass, sun_with }
+
+// A body's unbroken stay with one parent, and the angle that it has covered in that time.
+data Stay { parent: Int, direction: Vec3<F64>, angle: F64 }
+
+type Watcher {
+  mass: Int = 0,
+  momentum: Vec3<F64> = vec3(0.0, 0.0, 0.0),
+  alive: Set<Int> = Set(),
+  stays: Map<Int, Stay> = Map(),
+  seen: Set<Happening> = Set(),
+}
+
+fn Watcher.note_throw(edit self, id: Int, mass: Int, velocity: Vec3<F64>) {
+  @mass += mass
+  @momentum += velocity.scale(F64(mass))
+  @alive.add(id)
+}
+
+// Call this after every step and every throw.
+fn Watcher.watch(edit self, edit system: System) {
+  bodies = system.bodies()
+  @follow_stays(system, bodies)
+  for event in system.take_events() { @check_event(event) }
+
+  expect bodies.size == @alive.size and bodies.all(body => @alive.has(body.id))
+  expect bodies.sum(body => body.mass) == @mass
+  var momentum = vec3(0.0, 0.0, 0.0)
+  for row, body in bodies {
+    momentum += body.velocity.scale(F64(body.mass))
+    expect body.rings.sum(ring => ring.mass) < body.mass
+    expect body.rings.all(ring => body.radius <= ring.inner_radius < ring.outer_radius)
+    expect bodies[..row].all(other => {
+      (other.position - body.position).length() > other.radius + body.radius
+    })
+  }
+
+  expect (momentum - @momentum).length() < 1e-12 * F64(@mass)
+}
+
+fn Watcher.follow_stays(edit self, system: System, bodies: [Body]) {
+  var stays = Map<Int, Stay>()
+  for row, branch in system.tree() {
+    parent = bodies[branch.parent_row else continue]
+    expect parent.mass >= bodies[row].mass
+    direction = (bodies[row].position - parent.position).normalize_or_zero()
+    var angle = 0.0
+    if @stays.get(branch.id) is some(stay) and stay.parent == parent.id {
+      angle = stay.angle + 2.0 * ((direction - stay.direction).length() / 2.0).asin()
+    }
+
+    stays[branch.id] = Stay { parent: parent.id, direction, angle }
+  }
+
+  @stays = stays
+}
+
+fn Watcher.check_event(edit self, event: Event) {
+  @seen.add(event.what)
+  expect @alive.has(event.body) and @alive.has(event.other) and event.body != event.other
+  stay = @stays.get(event.body)
+  match event.what {
+    :merged_into | :torn_into_ring_of => _ = @alive.swap_remove(event.body)
+    :captured_by => expect stay is some(it) and it.parent == event.other and it.angle > tau - 1e-9
+    :escaped_from => expect stay?.parent != event.other
+    :left_system_of => expect stay is none
+  }
+}
+
+fn scatter(edit rng: random.Rng, size: F64) -> Vec3<F64> {
+  vec3(rng.normal(), rng.normal(), 0.2 * rng.normal()).scale(size)
+}
+
+// Aims a throw near one of the bodies, at about the speed of an orbit there.
+fn random_throw(edit rng: random.Rng, system: System) -> Launch {
+  bodies = system.bodies()
+  target = bodies[rng.below(min(bodies.size, 3))]
+  distance = 0.3 * (F64(target.mass) / F64(sun_mass)).cbrt() * (0.1 + rng.float())
+  mass = rng.between(1, 10.pow(rng.between(1, 7)))
+  Launch {
+    mass,
+    radius: 5e-5 * F64(mass).cbrt(),
+    makeup: if rng.chance(0.5) { :loose } else { :solid },
+    position: target.position + scatter(edit rng, distance),
+    velocity: target.velocity
+      + scatter(edit rng, 0.6 * (gravity_constant * F64(target.mass) / distance).sqrt()),
+  }
+}
+
+// Returns the kinds of event that came up.
+fn watch_show(seed: Int, steps_per_throw: Int) -> Set<Happening> {
+  var rng = random.new(seed), system = sun_with([Launch { ..giant(), radius: 0.003 }])
+  var watcher = Watcher {}
+  for body in system.bodies() { watcher.note_throw(body.id, body.mass, body.velocity) }
+  watcher.watch(edit system)
+  for _ in 0..8 {
+    launch = random_throw(edit rng, system)
+    watcher.note_throw(system.add(launch), launch.mass, launch.velocity)
+    watcher.watch(edit system)
+    for _ in 0..steps_per_throw {
+      _ = system.advance(10.0, 1)
+      watcher.watch(edit system)
+    }
+  }
+
+  watcher.seen
+}
+
+test "the rules hold in a random show" (seed: u32) { _ = watch_show(seed, 150) }
+
+test "the rules hold in long shows, which have every kind of event" {
+  set_time_limit(120s)
+  var seen = Set<Happening>()
+  for seed in 0..12 { seen.add_all(watch_show(seed, 1000)) }
+  expect seen == Set.of(Happening.all)
+}
+
+table Extreme | value: F64 {
+  tiny        | 1e-30
+  small       | 1e-9
+  one         | 1.0
+  large       | 1e9
+  huge        | 1e30
+}
+
+table Heft  | mass: Int {
+  least     | 1
+  some_more | 1_000_000
+  most      | 1_000_000_000_000_000_000
+}
+
+data WildThrow {
+  heft: Heft,
+  radius: Extreme,
+  makeup: Makeup,
+  x: Extreme?,
+  vx: Extreme?,
+  is_sideways: Bool,
+  wait: Extreme,
+}
+
+type WildThrows = List<WildThrow> where it.size <= 8
+
+test "the wildest throws leave every number finite" (gravity: Extreme, throws: WildThrows) {
+  origin = vec3(0.0, 0.0, 0.0)
+  sun = Launch { mass: 1000, radius: 1e-30, makeup: :loose, position: origin, velocity: origin }
+  var system = System(gravity.value, sun)
+  for throw in throws {
+    speed = throw.vx?.value else 0.0
+    _ = system.add(Launch {
+      mass: throw.heft.mass,
+      radius: throw.radius.value,
+      makeup: throw.makeup,
+      position: vec3(throw.x?.value else 0.0, 0.0, 0.0),
+      velocity: if throw.is_sideways { vec3(0.0, speed, 0.0) } else { vec3(-speed, 0.0, 0.0) },
+    })
+
+    _ = system.advance(throw.wait.value / 10.0, 200)
+    expect system.tree().all(branch => 0.0 <= branch.circuit <= 1.0)
+    for body in system.bodies() {
+      expect body.position.is_finite() and body.velocity.is_finite() and body.radius.is_finite()
+      expect body.rings.all(ring => ring.normal.is_finite() and ring.outer_radius.is_finite())
+    }
+  }
+}
