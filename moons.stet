@@ -1,5 +1,8 @@
 // Steps a small planetary system under mutual gravity, for a planetarium's C program.
 
+// A panic would abort the dome, so each index and sum has to be proved.
+must only panic explicitly
+
 import ./src/body {
   Body, Id, Launch, Mass, Refusal, largest, mass_of, smallest, sort_heaviest_first,
 }
@@ -24,6 +27,8 @@ pub type System {
 }
   claim mass_of(@bodies) == @total_mass
   claim @family.lists(@bodies)
+  // Each body brings at least one unit of mass, so the ids can't run out first.
+  claim @last_id < @total_mass
 
 // How a call of `advance` ended.
 pub type Progress = arrived | out_of_steps
@@ -157,6 +162,7 @@ fn take_stock(
   gravity_constant: F64,
   time: F64,
 ) -> List<Event> {
+  proved require mass_of(bodies) <= Int.max_value()
   claim mass_of(bodies) == mass_of(old bodies)
   claim family.lists(bodies)
 

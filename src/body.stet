@@ -68,7 +68,14 @@ pub fn Body.point(self, gravity: F64) -> Point {
 }
 
 // Returns the body's mass without its rings.
-pub fn Body.globe_mass(self) -> Int { @mass - @rings.sum(ring => ring.mass) }
+pub fn Body.globe_mass(self) -> Mass {
+  var mass = @mass
+  for ring in @rings {
+    mass = Mass.of(mass - ring.mass) else panic("a body's mass includes its rings")
+  }
+
+  mass
+}
 
 pub spec fn mass_of(bodies: [Body]) -> Int { bodies.sum(body => body.mass) }
 

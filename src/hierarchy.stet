@@ -13,6 +13,7 @@ pub spec fn is_above(link: Size?, row: Int) -> Bool {
 // `previous` has the parents of a moment ago, which say what travels with what.
 pub fn find_parents(points: [Point], previous: [Size?]) -> List<Size?> {
   require previous.size == points.size
+  proved require every row in 0..previous.size { is_above(previous[row], row) }
   claim result.size == points.size
   claim every row in 0..result.size { is_above(result[row], row) }
 
@@ -32,8 +33,12 @@ type Survey {
   households: List<Point>,
   reaches_squared: List<F64>,
 }
+  where previous.size == points.size,
+    households.size == points.size,
+    reaches_squared.size == points.size
 
 fn Survey.parent_of(self, row: Size) -> Size? {
+  require row < @points.size
   claim is_above(result, row)
 
   for host in reverse 0..row {
@@ -47,6 +52,8 @@ fn Survey.parent_of(self, row: Size) -> Size? {
 // with its own moons, and the host with those that are nearer in. Otherwise the swing of a double
 // planet or a double sun would look like an escape, once in every turn.
 fn Survey.holds(self, host: Size, row: Size) -> Bool {
+  require host < row < @points.size
+
   center = @points[host]
   satellite = @households[row]
   distance_squared = (satellite.position - center.position).length_squared()
@@ -66,6 +73,9 @@ fn Survey.holds(self, host: Size, row: Size) -> Bool {
 
 // Returns each point joined with all of its descendants.
 fn households(points: [Point], parents: [Size?]) -> List<Point> {
+  require parents.size == points.size
+  proved require every row in 0..parents.size { is_above(parents[row], row) }
+
   var joined = copy points
   for row in reverse 0..points.size {
     if parents[row] is some(parent) { joined[parent] = joined[parent].joined(joined[row]) }

@@ -7,6 +7,7 @@ import ./orbit { Orbit }
 // Resolves every impact, including those that an earlier one causes, and returns them in order. The
 // bodies come in heaviest first, and are left that way.
 pub fn resolve(edit bodies: List<Body>, gravity_constant: F64, time: F64) -> List<Event> {
+  proved require mass_of(bodies) <= Int.max_value()
   claim mass_of(bodies) == mass_of(old bodies)
   claim terminates
 
@@ -99,6 +100,8 @@ fn swell(edit body: Body, ball_radius: F64) {
 // Adds the victim's mass, with that of its rings, and keeps the pair's center of mass and its
 // momentum.
 fn take_in(edit survivor: Body, victim: Body) {
+  proved require survivor.mass + victim.mass <= Int.max_value()
+
   survivor.mass += victim.mass
   share = F64(victim.mass) / F64(survivor.mass)
   survivor.position = survivor.position.mix(victim.position, share)
