@@ -10,3 +10,10 @@ compile() {
 
 compile tests
 dist/tests
+
+compile dome
+dist/dome > dist/dome.txt
+diff hosts/c/dome.txt dist/dome.txt
+
+compile crowd
+dist/crowd 300 1000

@@ -1,0 +1,54 @@
+// Times a crowded system, and checks that its mass and its tree come through.
+// Usage: crowd BODIES STEPS
+#undef NDEBUG
+#include "moons.h"
+#include <assert.h>
+#include <math.h>
+#include <stdio.h>
+#include <stdlib.h>
+#include <time.h>
+
+int main(int argc, char **argv) {
+  assert(argc == 3);
+  int count = atoi(argv[1]), steps = atoi(argv[2]);
+  moons_Launch sun = {.mass = 1000000000, .radius = 0.005};
+  moons_SystemOrRefusal made = moons_System_new(1e-9, &sun);
+  assert(made.kind == moons_SystemOrRefusal_ok);
+  moons_System *system = &made.ok;
+
+  int64_t mass = sun.mass;
+  for (int i = 1; i < count; i++) {
+    double distance = 1 + 2.0 * i / count, angle = 2.4 * i, speed = 1 / sqrt(distance);
+    moons_Launch world = {
+        .mass = 1 + i * 7919 % 100000,
+        .radius = 0.002,
+        .makeup = i % 2 ? moons_Makeup_loose : moons_Makeup_solid,
+        .position = {distance * cos(angle), distance * sin(angle), 0},
+        .velocity = {-speed * sin(angle), speed * cos(angle), 0.001 * sin(i)},
+    };
+    assert(moons_System_add(system, &world).kind == moons_IntOrRefusal_ok);
+    mass += world.mass;
+  }
+
+  clock_t start = clock();
+  moons_ProgressOrRefusal progress = moons_System_advance(system, 1e9, steps);
+  double seconds = (double)(clock() - start) / CLOCKS_PER_SEC;
+  assert(progress.kind == moons_ProgressOrRefusal_ok && progress.ok == moons_Progress_out_of_steps);
+
+  moons_BodyList bodies = moons_System_bodies(system);
+  moons_BranchList tree = moons_System_tree(system);
+  assert(tree.size == bodies.size);
+  for (size_t row = 0; row < bodies.size; row++) {
+    moons_Branch branch = tree.data[row];
+    assert(branch.id == bodies.data[row].id);
+    assert(!branch.parent_row.is_some || (size_t)branch.parent_row.value < row);
+    mass -= bodies.data[row].mass;
+  }
+  assert(mass == 0);
+  printf("%d bodies, %zu left at time %.1f: %.1f us a step\n", count, bodies.size,
+         moons_System_time(system), 1e6 * seconds / steps);
+
+  moons_drop_BranchList(&tree);
+  moons_drop_BodyList(&bodies);
+  moons_drop_System(system);
+}

@@ -1,0 +1,136 @@
+// A small dome with no projector. Visitors throw five worlds into a solar system, and it prints what
+// the presenter would say. Lengths are in AU, times in years, and masses in units of 1e18 kg.
+#include "moons.h"
+#include <inttypes.h>
+#include <math.h>
+#include <stdio.h>
+#include <stdlib.h>
+
+#define SUN_MASS 1988470000000
+#define GRAVITY (4 * M_PI * M_PI / SUN_MASS)
+#define KM (1 / 149597870.7)
+#define DAY (1 / 365.25)
+#define STEPS_PER_FRAME 2000
+
+// A world is thrown from `distance` beyond the body `near`. Its speeds are relative to that body, in
+// multiples of the speed of a circular orbit there.
+typedef struct {
+  const char *name;
+  int64_t mass;
+  double radius;
+  moons_Makeup makeup;
+  int64_t near;
+  double distance, outward, sideways;
+} World;
+
+// Ids are given out in order, so each is an index into `worlds`.
+enum { SUN, EARTH, MOON, JUPITER, SATURN, FIRST_VISITOR };
+
+static const World worlds[] = {
+    {"the Sun", SUN_MASS, 695700 * KM, moons_Makeup_solid, SUN, 0, 0, 0},
+    {"Earth", 5972000, 6371 * KM, moons_Makeup_solid, SUN, 1, 0, 1},
+    {"the Moon", 73460, 1737 * KM, moons_Makeup_solid, EARTH, 384400 * KM, 0, 1},
+    {"Jupiter", 1898000000, 69911 * KM, moons_Makeup_solid, SUN, 5.2, 0, 1},
+    {"Saturn", 568300000, 58232 * KM, moons_Makeup_solid, SUN, 9.58, 0, 1},
+    {"Marble", 50000, 1600 * KM, moons_Makeup_solid, JUPITER, 5e6 * KM, 0, 0.9},
+    {"Snowball", 40, 210 * KM, moons_Makeup_loose, SATURN, 2e6 * KM, 0, 0.29},
+    {"Brick", 900, 400 * KM, moons_Makeup_solid, JUPITER, 2e7 * KM, -0.5, 0},
+    {"Bully", 9000000, 7500 * KM, moons_Makeup_solid, EARTH, 3e6 * KM, -3, 0.6},
+    {"Bullet", 2000, 500 * KM, moons_Makeup_solid, SUN, 3, 2, 2},
+};
+
+static const char *const phrases[] = {
+    [moons_Happening_merged_into] = "crashes into",
+    [moons_Happening_torn_into_ring_of] = "is torn into a ring around",
+    [moons_Happening_captured_by] = "is captured by",
+    [moons_Happening_escaped_from] = "escapes from",
+    [moons_Happening_left_system_of] = "says goodbye to",
+};
+
+static void give_up(moons_Refusal refusal) {
+  moons_Text why = moons_explain(refusal);
+  fprintf(stderr, "dome: %.*s\n", (int)why.size, why.data);
+  exit(1);
+}
+
+static void throw_in(moons_System *system, const World *world) {
+  moons_Launch launch = {.mass = world->mass, .radius = world->radius, .makeup = world->makeup};
+  moons_BodyList bodies = moons_System_bodies(system);
+  for (size_t row = 0; row < bodies.size; row++) {
+    const moons_Body *near = &bodies.data[row];
+    if (near->id != world->near) continue;
+    double speed = sqrt(GRAVITY * (double)(near->mass + world->mass) / world->distance);
+    launch.position = near->position;
+    launch.position.x += world->distance;
+    launch.velocity = near->velocity;
+    launch.velocity.x += world->outward * speed;
+    launch.velocity.y += world->sideways * speed;
+  }
+  moons_drop_BodyList(&bodies);
+
+  moons_IntOrRefusal added = moons_System_add(system, &launch);
+  if (added.kind == moons_IntOrRefusal_failed) give_up(added.failed);
+}
+
+// One frame shows a day, or less if that would take too many steps.
+static void show_frame(moons_System *system) {
+  moons_ProgressOrRefusal progress = moons_System_advance(system, DAY, STEPS_PER_FRAME);
+  if (progress.kind == moons_ProgressOrRefusal_failed) give_up(progress.failed);
+
+  // A real dome would draw moons_System_bodies(system) here.
+
+  moons_EventList events = moons_System_take_events(system);
+  for (size_t i = 0; i < events.size; i++) {
+    const moons_Event *event = &events.data[i];
+    printf("  day %4.0f: %s %s %s\n", event->time / DAY, worlds[event->body].name,
+           phrases[event->what], worlds[event->other].name);
+  }
+  moons_drop_EventList(&events);
+}
+
+static void print_branch(moons_BodyList bodies, moons_BranchList tree, size_t row, int depth) {
+  const moons_Body *body = &bodies.data[row];
+  printf("%*s%s", 2 * depth, "", worlds[body->id].name);
+  for (size_t i = 0; i < body->rings.size; i++) {
+    const moons_Ring *ring = &body->rings.data[i];
+    printf(", with %s as a ring from %.0f to %.0f km", worlds[ring->moon].name,
+           ring->inner_radius / KM, ring->outer_radius / KM);
+  }
+  puts("");
+
+  for (size_t child = row + 1; child < tree.size; child++) {
+    moons_IntOrNone parent = tree.data[child].parent_row;
+    if (parent.is_some && (size_t)parent.value == row) print_branch(bodies, tree, child, depth + 1);
+  }
+}
+
+static void print_tree(const moons_System *system) {
+  moons_BodyList bodies = moons_System_bodies(system);
+  moons_BranchList tree = moons_System_tree(system);
+  for (size_t row = 0; row < tree.size; row++) {
+    if (!tree.data[row].parent_row.is_some) print_branch(bodies, tree, row, 1);
+  }
+  moons_drop_BranchList(&tree);
+  moons_drop_BodyList(&bodies);
+}
+
+int main(void) {
+  moons_Launch sun = {.mass = worlds[SUN].mass, .radius = worlds[SUN].radius};
+  moons_SystemOrRefusal made = moons_System_new(GRAVITY, &sun);
+  if (made.kind == moons_SystemOrRefusal_failed) give_up(made.failed);
+  moons_System *system = &made.ok;
+  for (int id = EARTH; id < FIRST_VISITOR; id++) throw_in(system, &worlds[id]);
+  moons_System_settle(system);
+
+  for (size_t id = FIRST_VISITOR; id < sizeof worlds / sizeof *worlds; id++) {
+    printf("A visitor throws %s near %s.\n", worlds[id].name, worlds[worlds[id].near].name);
+    throw_in(system, &worlds[id]);
+    double until = moons_System_time(system) + 2;
+    while (moons_System_time(system) < until) show_frame(system);
+  }
+
+  puts("The family tree:");
+  print_tree(system);
+  printf("The total mass is %" PRId64 ".\n", moons_System_mass(system));
+  moons_drop_System(system);
+}
