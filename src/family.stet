@@ -65,6 +65,11 @@ pub fn Family.settle(edit self) {
 pub fn Family.regroup(edit self, bodies: [Body], impacts: [Event]) {
   claim @lists(bodies)
 
+  // A circuit that was begun around one body is never carried on around another.
+  claim every member in @members {
+    if member.parent is some(row) { (old self).has_circuit(member, @members[row].id) }
+  }
+
   if @members.size == bodies.size
       and every row in 0..bodies.size { @members[row].id == bodies[row].id } {
     return
@@ -74,18 +79,19 @@ pub fn Family.regroup(edit self, bodies: [Body], impacts: [Event]) {
   @sun = heir_of(@sun, impacts)
 }
 
+// Says that the family has this member's body, with the same circuit, around this parent.
+spec fn Family.has_circuit(self, member: Member, parent: Id) -> Bool {
+  any own in @members {
+    own.id == member.id
+      and identical(own.circuit, member.circuit)
+      and own.parent is some(row)
+      and @members[row].id == parent
+  }
+}
+
 fn Family.regrouped(self, id: Id, heavier: [Body], impacts: [Event]) -> Member {
   claim result.id == id and result.fits_row(heavier.size)
-
-  // A circuit that was begun around one body is never carried on around another.
-  claim if result.parent is some(row) {
-    any member in @members {
-      member.id == id
-        and identical(member.circuit, result.circuit)
-        and member.parent is some(old_row)
-        and @members[old_row].id == heavier[row].id
-    }
-  }
+  claim if result.parent is some(row) { @has_circuit(result, heavier[row].id) }
 
   member = @members.first_where(each => each.id == id) else return Member { id }
   captor = member.captor.map(row => @members[row].id)

@@ -9,6 +9,7 @@ import ./orbit { Orbit }
 pub fn resolve(edit bodies: List<Body>, gravity_constant: F64, time: F64) -> List<Event> {
   proved require mass_of(bodies) <= Int.max_value()
   claim mass_of(bodies) == mass_of(old bodies)
+  claim every event in result { event.what is :merged_into | :torn_into_ring_of }
   claim terminates
 
   var events = List<Event>()
