@@ -13,3 +13,31 @@ SPEC.md is a brief, so these were decided without the owner.
 4. Worlds never pass through each other, however fast they're thrown, and a close pass doesn't fling them off with energy from nowhere.
 5. What becomes of a world doesn't depend on the dome's frame rate, so a look ahead comes true.
 6. A wild throw can't crash or hang the show. A bad number is refused and changes nothing.
+
+## Other rules
+**Weight and parents**
+- Of two equal masses, the older body counts as the heavier.
+- A body's parent is the lightest heavier body that has it within its Hill radius and below escape speed. A body can have none.
+- A body is judged together with its own moons, and a parent with its nearer satellites, so double planets and double suns keep a steady tree.
+- The tree and the events are worked out at the end of each step and at each throw. Positions are for the exact present, so they can be up to a step newer.
+
+**Captures and escapes**
+- A full circuit is 360 degrees around the parent, in either direction. Turning back undoes it, and any change of parent, however brief, starts it again.
+- A body that comes back to its captor without having escaped isn't announced again.
+- Only a captured body can escape. It has escaped when it's outside its captor's branch of the tree, and has either doubled its least distance since it came loose or completed a circuit of something else.
+- A body has left the system when it has no parent or captor, the sun doesn't orbit it, it has doubled its least distance since it came loose, and it's farther out than every captured body of the system. Its moons go with it unannounced. It's still listed, and still pulls.
+- Whatever swallows a body inherits its captives, and the sun's role if it was the sun, with no further event.
+- A body that grows heavier than its captor is freed with no event.
+
+**Mergers**
+- Bodies merge when they touch at the end of a step. A graze shallower than about 0.01% of their combined radii can be missed.
+- Bodies also count as touching when they're closer than 1e-13 of their distance from the origin, where a double can no longer follow them.
+- The heavier keeps its id and its makeup, and gets the mass, momentum and volume of both. The lighter's rings fall into it, as does any part of its own that it grows over.
+
+**Rings**
+- A loose body is torn apart inside the fluid Roche limit of any body with more mass, including the sun, if it's bound to that body and isn't going to hit it.
+- The ring lies in the plane of the moon's orbit. It runs from the moon's closest approach out to the circular orbit of the same angular momentum, or to Roche's limit if that's nearer, with the moon's radius added on each side.
+- A body's mass includes its rings. Other bodies pass through a ring freely.
+
+**Limits**
+- G and radii are from 1e-30 to 1e30. Distances from the origin and speeds at launch, and the clock, are at most 1e30. A mass is at least 1, and the total is under 2^63.
