@@ -128,6 +128,10 @@ export fn System.tree(self) -> List<Branch> {
     if branch.parent_row is some(parent) { parent < row }
   }
 
+  claim every row, branch in result {
+    if branch.captor_row is some(captor) { captor < row }
+  }
+
   @family.tree()
 }
 

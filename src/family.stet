@@ -45,6 +45,13 @@ pub spec fn Family.lists(self, bodies: [Body]) -> Bool {
 }
 
 pub fn Family.tree(self) -> List<Branch> {
+  claim result.size == @members.size
+  claim every row, member in @members {
+    result[row].id == member.id
+      and result[row].parent_row == member.parent
+      and result[row].captor_row == member.captor
+  }
+
   @members.map(member => Branch {
     id: member.id,
     parent_row: member.parent,

@@ -15,6 +15,11 @@ test "a moon's moon orbits the moon, which orbits the planet, which orbits the s
   pebble = world(1, 1.0103, 0.0, 0.0, moon.velocity.y + (1e-5 / 3e-4).sqrt())
   var system = sun_with([pebble, moon, giant()])
   expect_lasting(edit system, 0.3, [none, 2, 3, 0])
+
+  // By now each moon has gone around, but the planet hasn't.
+  expect system.tree().map(branch => branch.captor_row) == [none, none, 1, 2]
+  system.settle()
+  expect system.tree().map(branch => branch.captor_row) == [none, 0, 1, 2]
 }
 
 test "a planet holds only what's within its Hill radius and slow enough" {

@@ -42,6 +42,7 @@ int main(int argc, char **argv) {
     moons_Branch branch = tree.data[row];
     assert(branch.id == bodies.data[row].id);
     assert(!branch.parent_row.is_some || (size_t)branch.parent_row.value < row);
+    assert(!branch.captor_row.is_some || (size_t)branch.captor_row.value < row);
     mass -= bodies.data[row].mass;
   }
   assert(mass == 0);
