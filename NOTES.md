@@ -19,14 +19,15 @@ SPEC.md is a brief, so these were decided without the owner.
 - Of two equal masses, the older body counts as the heavier.
 - A body's parent is the lightest heavier body that has it within its Hill radius and below escape speed. A body can have none.
 - A body is judged together with its own moons, and a parent with its nearer satellites, so double planets and double suns keep a steady tree.
-- The tree and the events are worked out at the end of each step and at each throw. Positions are for the exact present, so they can be up to a step newer.
+- The tree and the events are worked out at the end of each step and at each throw, and an event has that time. Positions are for the exact present, so they can be up to a step newer.
 
 **Captures and escapes**
 - A full circuit is 360 degrees around the parent, in either direction. Turning back undoes it, and any change of parent, however brief, starts it again.
 - A body that comes back to its captor without having escaped isn't announced again.
 - Only a captured body can escape. It has escaped when it's outside its captor's branch of the tree, and has either doubled its least distance since it came loose or completed a circuit of something else.
 - A body has left the system when it has no parent or captor, the sun doesn't orbit it, it has doubled its least distance since it came loose, and it's farther out than every captured body of the system. Its moons go with it unannounced. It's still listed, and still pulls.
-- Whatever swallows a body inherits its captives, and the sun's role if it was the sun, with no further event.
+- A moon that left with its planet isn't announced if it later comes loose. A body that's bound into the system again can leave again.
+- Whatever swallows a body inherits its captives, and the sun's role if it was the sun, with no further event. A loose captive's least distance starts again, from its new captor.
 - A body that grows heavier than its captor is freed with no event.
 
 **Mergers**
@@ -37,6 +38,7 @@ SPEC.md is a brief, so these were decided without the owner.
 **Rings**
 - A loose body is torn apart inside the fluid Roche limit of any body with more mass, including the sun, if it's bound to that body and isn't going to hit it.
 - The ring lies in the plane of the moon's orbit. It runs from the moon's closest approach out to the circular orbit of the same angular momentum, or to Roche's limit if that's nearer, with the moon's radius added on each side.
+- Roche's limit is worked out from the masses of the two globes, without their rings. A torn moon's own rings become part of the ring that it makes.
 - A body's mass includes its rings. Other bodies pass through a ring freely.
 
 **Limits**

@@ -103,3 +103,46 @@ test "whatever swallows the sun takes its place" {
   run(edit system, 1.0)
   expect story(edit system) == ["0 merged_into 1", "2 left_system_of 1"]
 }
+
+test "a moon that left with its planet doesn't leave again when it comes loose" {
+  var system = sun_with([world(1_000_000, 1.0, 0.0, 0.0, 3.0), world(1, 1.01, 0.0, 0.0, 3.3)])
+  run(edit system, 2.0)
+  expect story(edit system) == ["2 captured_by 1", "1 left_system_of 0"]
+  kick(edit system, 2, 0.0, 2.0)
+  run(edit system, 20.0)
+  expect story(edit system) == ["2 escaped_from 1"] and parent(system, 2) is none
+}
+
+test "a world that has left and come back can leave again" {
+  var system = sun_with([world(1, 1.0, 0.0, 0.0, 2.0)])
+  run(edit system, 2.0)
+  expect story(edit system) == ["1 left_system_of 0"]
+
+  velocity = find(system, 1).velocity
+  kick(edit system, 1, -velocity.x, -velocity.y)
+  expect parent(system, 1) == 0
+  kick(edit system, 1, velocity.x, velocity.y)
+
+  // It has to double its distance from where it came loose this time.
+  distance = find(system, 1).position.length()
+  while story(edit system) != ["1 left_system_of 0"] {
+    expect system.time() < 10.0
+    run(edit system, 0.01)
+  }
+
+  expect 2.0 < find(system, 1).position.length() / distance < 2.1
+}
+
+test "a loose moon has to get clear all over again of what swallows its captor" {
+  var system = sun_with([giant(), moon_of_giant(1, 0.01)])
+  system.settle()
+  kick(edit system, 2, 3.0, 0.0)
+
+  // The merger leaves the new captor 0.028 from the moon, which was 0.01 from the old one.
+  _ = system.add(Launch { ..world(9_000_000, 0.98, 0.0, 0.0, 1.0), radius: 0.021 })
+  expect story(edit system) == ["1 merged_into 4"]
+  run(edit system, 0.008)
+  expect story(edit system).is_empty() and captor(system, 2) == 4
+  run(edit system, 0.003)
+  expect story(edit system) == ["2 escaped_from 4"]
+}

@@ -7,8 +7,12 @@ import ./scenes { find, run, story, world }
 // 2.44.
 const planet_mass = 1_000_000
 
+fn lone_planet() -> System {
+  System(1e-6, Launch { ..world(planet_mass, 0.0, 0.0, 0.0, 0.0), radius: 1.0 })
+}
+
 fn planet_with(moon: Launch) -> System {
-  var system = System(1e-6, Launch { ..world(planet_mass, 0.0, 0.0, 0.0, 0.0), radius: 1.0 })
+  var system = lone_planet()
   _ = system.add(moon)
   system
 }
@@ -85,4 +89,62 @@ test "a ringed planet that's swallowed takes its rings with it" {
   _ = system.add(world(2 * planet_mass, 0.5, 0.0, 0.0, 0.0))
   expect impacts(edit system) == ["1 torn_into_ring_of 0", "0 merged_into 2"]
   expect find(system, 2).globe_mass() == 3 * planet_mass + 1
+}
+
+test "a ring reaches no farther than Roche's limit, plus its moon's radius" {
+  // A circular orbit of the same angular momentum would have a radius of 3.33.
+  var system = planet_with(moon(10.0, 2.0))
+  run(edit system, 100.0)
+  [ring] = find(system, 0).rings else panic("expected one ring")
+  expect ring.inner_radius.is_near(1.99, 1e-4) and ring.outer_radius.is_near(2.45, 1e-9)
+}
+
+// A loose body with this mass and radius, on a circular orbit around a body of the system.
+fn circling(system: System, id: Int, distance: F64, mass: Int, radius: F64) -> Launch {
+  center = find(system, id)
+  speed = (1e-6 * F64(center.mass + mass) / distance).sqrt()
+  Launch {
+    mass,
+    radius,
+    makeup: :loose,
+    position: center.position + vec3(distance, 0.0, 0.0),
+    velocity: center.velocity + vec3(0.0, speed, 0.0),
+  }
+}
+
+test "a planet's rings don't widen its Roche limit" {
+  var system = lone_planet()
+  _ = system.add(circling(system, 0, 1.9, 700_000, 0.8))
+  expect impacts(edit system) == ["1 torn_into_ring_of 0"]
+
+  // With the ring's mass, the limit would be 2.91.
+  (distance, expected) = each((2.45, ""), (2.43, "2 torn_into_ring_of 0"))
+  _ = system.add(circling(system, 0, distance, 1, 0.01))
+  expect impacts(edit system).join(",") == expected
+}
+
+// Body 0 is a loose globe of mass 1000 and radius 0.1, with a ring of mass 700.
+fn ringed_moon() -> System {
+  var system =
+    System(1e-6, Launch { ..world(1000, 0.0, 0.0, 0.0, 0.0), radius: 0.1, makeup: :loose })
+  _ = system.add(circling(system, 0, 0.2, 700, 0.09))
+  expect impacts(edit system) == ["1 torn_into_ring_of 0"]
+  system
+}
+
+test "a moon's rings don't help to hold it together" {
+  var system = ringed_moon()
+
+  // With the ring's mass, the limit would be 2.04.
+  (distance, expected) = each((2.45, ""), (2.43, "0 torn_into_ring_of 2"))
+  _ = system.add(circling(system, 0, distance, planet_mass, 1.0))
+  expect impacts(edit system).join(",") == expected
+}
+
+test "a torn moon's own rings become part of the ring that it makes" {
+  var system = ringed_moon()
+  _ = system.add(circling(system, 0, 1.5, planet_mass, 1.0))
+  planet = find(system, 2)
+  expect planet.rings.map(ring => (ring.moon, ring.mass)) == [(0, 1700)]
+  expect planet.mass == planet_mass + 1700 and planet.globe_mass() == planet_mass
 }

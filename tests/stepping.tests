@@ -65,3 +65,20 @@ test "numbers just out of range are refused" {
   expect system.add(Launch { ..planet(), mass: Int.max_value() - sun_mass }) == 1
   expect system.add(planet()) fails :too_much_mass
 }
+
+test "an event has the time of the step or the throw that brought it about" {
+  var system = sun_with([planet(), world(1, 0.0, 2.0, 0.0, 0.0)])
+  var kinds = List<Text>()
+  while system.time() < 7.0 {
+    expect system.advance(1e9, 1) == :out_of_steps
+    for event in system.take_events() {
+      expect event.time == system.time()
+      kinds.push(event.what.name)
+    }
+  }
+
+  expect kinds == ["merged_into", "captured_by"]
+  run(edit system, 0.001)  // This is less than a step.
+  _ = system.add(world(1, 0.0, 0.0, 0.0, 0.0))
+  expect system.take_events().map(event => event.time) == [system.time()]
+}
