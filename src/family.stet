@@ -33,10 +33,15 @@ spec fn Member.fits_row(self, row: Int) -> Bool {
   is_above(@parent, row) and is_above(@captor, row)
 }
 
-pub type Family { members: List<Member>, sun: Id }
+pub type Family {
+  members: List<Member>,
+  sun: Id,
+  // The root of the sun's tree, from which each `from_system` is measured.
+  center: Id,
+}
   claim every row in 0..@members.size { @members[row].fits_row(row) }
 
-pub fn Family.new(sun: Id) -> Family { Family { members: [Member { id: sun }], sun } }
+pub fn Family.new(sun: Id) -> Family { Family { members: [Member { id: sun }], sun, center: sun } }
 
 // Says that the family has exactly these bodies, in the same rows.
 pub spec fn Family.lists(self, bodies: [Body]) -> Bool {
@@ -253,6 +258,11 @@ fn Family.announce_departures(edit self, points: [Point], time: F64) -> List<Eve
 
   sun = @members.find_where(member => member.id == @sun) else panic("the sun always has an heir")
   center = @root_of(sun)
+  if @members[center].id != @center {
+    @center = @members[center].id
+    for row in 0..@members.size { @members[row].from_system = Getaway() }
+  }
+
   distances = points.map(point => (point.position - points[center].position).length())
   var rim = 0.0
   for row, member in @members {

@@ -146,3 +146,12 @@ test "a loose moon has to get clear all over again of what swallows its captor" 
   run(edit system, 0.003)
   expect story(edit system) == ["2 escaped_from 4"]
 }
+
+test "a world that's on its way in hasn't left just because the sun now orbits a distant star" {
+  var system = sun_with([world(1, -5.0, 1.0, 2.0, 0.0)])
+  _ = system.add(world(2_000_000_000, 100.0, 0.0, 0.0, 0.17))
+  run(edit system, 1.0)
+  expect parent(system, 0) == 2 and story(edit system).is_empty()
+  run(edit system, 200.0)
+  expect story(edit system) == ["1 left_system_of 0"]
+}
