@@ -5,6 +5,7 @@ SPEC.md is a brief, so these were decided without the owner.
 - **Is a loose world torn apart when it only flies past a planet?** Here it isn't. It has to be bound to the planet, since otherwise its rubble would fly on and leave no ring.
 - **Does the tree show a new parent before the capture is announced?** Here it does, so that a new world has a place in the tree at once. Each body also names its announced captor, for a dome that would rather draw that.
 - **Are rings made of bodies?** Here they aren't. A ring is a band that its planet carries, and it pulls as part of that planet.
+- **What becomes of two specks that miss each other by less than doubles can follow?** Here they merge, since rounding would otherwise fling them apart, against rule 4. In an orbit of 1 AU, at 1 AU from the origin, that's a miss of at most 150 km, so planets collide long before it matters.
 
 ## Rules that must always hold
 1. No mass is ever lost or invented. The total, in whole units, survives every merger and breakup.
@@ -33,7 +34,9 @@ SPEC.md is a brief, so these were decided without the owner.
 
 **Mergers**
 - Bodies merge when they touch at the end of a step. A graze shallower than about 0.01% of their combined radii can be missed.
-- Bodies also count as touching when they're closer than 1e-13 of their distance from the origin, where a double can no longer follow them.
+- Bodies also count as touching where a double can no longer follow them. Say that they're R from the origin, and that the semi-major axis of their orbit around each other is A. That's when they're closer than 1e-13 R, 1e-11 A or the square root of 1e-13 R A.
+- Nothing can have fallen from much farther than the cube root of G M t², where M is the heaviest mass and t is the clock. That stands in for A if it's less, or if A is over a million times the pair's distance, and so can't be measured.
+- A pass that only just misses those limits can change the pair's energy by a few percent.
 - The heavier keeps its id and its makeup, and gets the mass, momentum and volume of both. The lighter's rings fall into it, as does any part of its own that it grows over.
 
 **Rings**

@@ -2,6 +2,7 @@
 
 import ./body { Body, Ring, mass_of, sort_heaviest_first }
 import ./event { Event, Happening }
+import ./gravity { Point }
 import ./orbit { Orbit }
 
 // Resolves every impact, including those that an earlier one causes, and returns them in order. The
@@ -17,7 +18,8 @@ pub fn resolve(edit bodies: List<Body>, gravity_constant: F64, time: F64) -> Lis
     invariant mass_of(bodies) == mass_of(old bodies)
     decreases bodies.size
 
-    Impact { heavier, lighter, ring } = find_impact(bodies, gravity_constant) else return events
+    Impact { heavier, lighter, ring } =
+      find_impact(bodies, gravity_constant, time) else return events
     victim = bodies.remove(lighter)
     edit survivor = bodies[heavier]
     take_in(edit survivor, victim)
@@ -37,13 +39,26 @@ pub fn resolve(edit bodies: List<Body>, gravity_constant: F64, time: F64) -> Lis
 // The places of two bodies in the list, and the ring that the lighter makes if it doesn't merge.
 type Impact { heavier: Size, lighter: Size, ring: Ring? }
 
-fn find_impact(bodies: [Body], gravity_constant: F64) -> Impact? {
+fn find_impact(bodies: [Body], gravity_constant: F64, time: F64) -> Impact? {
   claim if result is some(impact) { impact.heavier < impact.lighter < bodies.size }
 
+  heaviest = try bodies.first()
+  longest_fall = (heaviest.point(gravity_constant).pull * time * time).cbrt()
   for lighter in 1..bodies.size {
     moon = bodies[lighter]
+
+    // No pair that's farther apart than this is too close to follow, which spares most that test.
+    safe_squared = resolution * max(moon.position.length_squared(), longest_fall * longest_fall)
     for heavier in 0..lighter {
-      if are_touching(bodies[heavier], moon) { return Impact { heavier, lighter, ring: none } }
+      planet = bodies[heavier]
+      distance_squared = (planet.position - moon.position).length_squared()
+      contact = planet.radius + moon.radius
+      merger = Impact { heavier, lighter, ring: none }
+      if distance_squared <= contact * contact { return merger }
+      if distance_squared > safe_squared { continue }
+      if is_too_close(moon.point(gravity_constant), planet.point(gravity_constant), longest_fall) {
+        return merger
+      }
     }
 
     if moon.makeup is :solid { continue }
@@ -56,15 +71,27 @@ fn find_impact(bodies: [Body], gravity_constant: F64) -> Impact? {
   none
 }
 
-// Closer than this fraction of their distance from the origin, two bodies move too little in a step
-// for a double to show it. They count as touching, or they would hang there and stop the clock.
+// A position is only trusted to this fraction of its distance from the origin.
 const resolution = 1e-13
 
-fn are_touching(a: Body, b: Body) -> Bool {
-  distance_squared = (a.position - b.position).length_squared()
-  contact = a.radius + b.radius
-  distance_squared <= contact * contact
-    or distance_squared <= resolution * resolution * a.position.length_squared()
+// The steps only keep an orbit's energy while it stays outside this fraction of its size.
+const deepest_plunge = 1e-11
+
+// Inside this fraction of an orbit's size, the steps' small errors hide what that size is.
+const deepest_measurable = 1e-6
+
+// Says that a speck is too close to another for doubles to follow. If they didn't merge, they would
+// either hang there and stop the clock, or be flung apart by rounding errors. `longest_fall` is
+// about the farthest that anything can have fallen since time 0.
+fn is_too_close(speck: Point, other: Point, longest_fall: F64) -> Bool {
+  distance = (speck.position - other.position).length()
+  measured = Orbit(speck, other).size()
+  is_measurable = distance > deepest_measurable * measured
+  size = if is_measurable { min(measured, longest_fall) } else { longest_fall }
+
+  // Being off by `grain` changes the orbit's energy by grain * size / distance² of itself.
+  grain = resolution * speck.position.length()
+  distance <= max(grain, deepest_plunge * size) or distance * distance <= grain * size
 }
 
 // Returns the ring that the planet's tides make of a loose moon, or none if they leave it whole.

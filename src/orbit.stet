@@ -15,6 +15,12 @@ pub fn Orbit.new(satellite: Point, center: Point) -> Orbit {
 // Says whether the satellite is too slow to get away.
 pub fn Orbit.is_bound(self) -> Bool { @velocity.length_squared() * @offset.length() < 2.0 * @pull }
 
+// Returns the length of the semi-major axis, whether or not the orbit is bound. The less energy it
+// has of either sign, the larger it is.
+pub fn Orbit.size(self) -> F64 {
+  1.0 / (2.0 / @offset.length() - @velocity.length_squared() / @pull).abs()
+}
+
 // Returns the angular momentum for each unit of mass, which is square to the orbit's plane.
 pub fn Orbit.spin(self) -> Vector { @offset.cross(@velocity) }
 

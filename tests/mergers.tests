@@ -1,3 +1,4 @@
+import random
 import vectors { vec3 }
 import /moons { System }
 import /src/body { Launch }
@@ -55,4 +56,63 @@ test "specks too small for a double to place still merge" {
   _ = system.add(ball(1, 1e-30, 1e6 + 1.0, 0.0))
   run(edit system, 1.0)
   expect story(edit system) == ["1 merged_into 0"]
+}
+
+// Two specks that are 1 apart, at that distance from the origin. The heavier's pull is 1.
+fn specks(from_origin: F64, heavy_mass: Int, vx: F64, vy: F64) -> System {
+  heavy = Launch { ..world(heavy_mass, from_origin, from_origin, 0.0, 0.0), radius: 1e-30 }
+  var system = System(1.0 / F64(heavy_mass), heavy)
+  _ = system.add(Launch { ..world(1, from_origin + 1.0, from_origin, vx, vy), radius: 1e-30 })
+  system
+}
+
+fn distance_of_pair(system: System) -> F64 {
+  (find(system, 0).position - find(system, 1).position).length()
+}
+
+fn energy_of_pair(system: System) -> F64 {
+  speed = (find(system, 0).velocity - find(system, 1).velocity).length()
+  speed * speed / 2.0 - 1.0 / distance_of_pair(system)
+}
+
+test "specks merge if they come too close to follow, and otherwise part with the same energy" {
+  (from_origin, heavy_mass, first_to_merge) = each(
+    (0.0, 1_000_000_000_000_000_000, 11),
+    (0.0, 1_000_000_000, 11),
+    (1e-3, 1_000_000_000, 8),
+    (1.0, 1_000_000_000, 7),
+    (100.0, 1_000_000_000, 6),
+  )
+
+  // They miss by 10 to the minus this.
+  digits = each(2..20)
+  var system = specks(from_origin, heavy_mass, 0.0, (2.0 * 0.1.powi(digits)).sqrt())
+  before = energy_of_pair(system)
+  run(edit system, 2.2)
+  if digits >= first_to_merge {
+    expect story(edit system) == ["1 merged_into 0"]
+  } else {
+    expect energy_of_pair(system).is_near(before, 0.02)
+  }
+}
+
+test "no close pass of two specks makes energy from nowhere" (seed: u32) {
+  var rng = random.new(seed)
+  from_origin = 10.0.pow(rng.float() * 16.0 - 12.0)
+  inward = rng.float() * 3.0
+  var system =
+    specks(from_origin, 1_000_000_000_000_000_000, -inward, 0.1.pow(1.0 + rng.float() * 7.0))
+  before = energy_of_pair(system)
+  while system.bodies().size == 2 and distance_of_pair(system) > 0.5 { _ = system.advance(1e9, 10) }
+  while system.bodies().size == 2 and distance_of_pair(system) < 0.5 { _ = system.advance(1e9, 10) }
+
+  // An orbit with almost no energy is judged by that of the fall.
+  expect system.bodies().size == 1
+    or energy_of_pair(system).is_near(before, 0.05 * max(before.abs(), 1.0))
+}
+
+test "a speck that's thrown at exactly escape speed gets away" {
+  var system = specks(each(0.0, 1.0, 1e6), 1_000_000_000_000_000_000, 1.0, 1.0)
+  run(edit system, 1000.0)
+  expect system.bodies().size == 2
 }
