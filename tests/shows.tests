@@ -6,7 +6,8 @@ import vectors { Vec3, vec3 }
 import /moons { System }
 import /src/body { Body, Launch, Makeup }
 import /src/event { Event, Happening }
-import ./scenes { giant, gravity_constant, sun_mass, sun_with }
+import ./newton
+import ./scenes { giant, gravity_constant, run, sun_mass, sun_with }
 
 // A body's unbroken stay with one parent, and the angle that it has covered in that time.
 data Stay { parent: Int, direction: Vec3<F64>, angle: F64 }
@@ -17,19 +18,32 @@ type Watcher {
   alive: Set<Int> = Set(),
   stays: Map<Int, Stay> = Map(),
   seen: Set<Happening> = Set(),
+  // The last look at the system.
+  time: F64 = 0.0,
+  bodies: List<Body> = [],
+  // The energy just after the last throw or impact, and the deepest that the potential has been
+  // since.
+  energy: F64 = 0.0,
+  depth: F64 = 0.0,
 }
 
-fn Watcher.note_throw(edit self, id: Int, mass: Int, velocity: Vec3<F64>) {
-  @mass += mass
-  @momentum += velocity.scale(F64(mass))
-  @alive.add(id)
-}
+// Call this after every step, and after every throw with the bodies that were thrown.
+fn Watcher.watch(edit self, edit system: System, thrown: [Body] = []) {
+  for body in thrown {
+    @mass += body.mass
+    @momentum += body.velocity.scale(F64(body.mass))
+    @alive.add(body.id)
+  }
 
-// Call this after every step and every throw.
-fn Watcher.watch(edit self, edit system: System) {
   bodies = system.bodies()
+  events = system.take_events()
+  impacts = events.filter(event => event.what is :merged_into | :torn_into_ring_of)
+  expect events.all(event => event.time == system.time())
   @follow_stays(system, bodies)
-  for event in system.take_events() { @check_event(event) }
+  for event in events { @check_event(event) }
+  @check_motion(bodies, system.time() - @time, thrown, impacts)
+  @check_energy(bodies, is_fresh_start: not (thrown.is_empty() and impacts.is_empty()))
+  (@time, @bodies) = (system.time(), bodies)
 
   expect bodies.size == @alive.size and bodies.all(body => @alive.has(body.id))
   expect bodies.sum(body => body.mass) == @mass
@@ -44,6 +58,32 @@ fn Watcher.watch(edit self, edit system: System) {
   }
 
   expect (momentum - @momentum).length() < 1e-12 * F64(@mass)
+}
+
+// A pebble could be flung anywhere without showing in the total energy. So each body has to gain
+// just the speed that the others' pulls give it, in a step that has an impact too.
+fn Watcher.check_motion(self, bodies: [Body], duration: F64, thrown: [Body], impacts: [Event]) {
+  var expected = newton.moved(@bodies, duration) + thrown
+  for impact in impacts { newton.apply_impact(edit expected, impact) }
+  for body in bodies {
+    twin = expected.first_where(each => each.id == body.id) else panic("a body came from nowhere")
+    tolerance = 1e-5 * newton.pulls_on(body, @bodies) * duration
+    expect (body.velocity - twin.velocity).length()
+      < tolerance + 1e-14 * (1.0 + body.velocity.length())
+
+    // The duration is only known as precisely as the clock.
+    rounding = 1e-14 * (1.0 + body.position.length() + body.velocity.length() * @time)
+    expect (body.position - twin.position).length() < tolerance * duration + rounding
+    expect body.mass == twin.mass and body.radius.is_near(twin.radius, 1e-15)
+  }
+}
+
+// Small errors in each step mustn't add up either.
+fn Watcher.check_energy(edit self, bodies: [Body], is_fresh_start: Bool) {
+  energy = newton.energy(bodies)
+  if is_fresh_start { (@energy, @depth) = (energy, 0.0) }
+  @depth = max(@depth, -newton.potential_energy(bodies))
+  expect energy.is_near(@energy, 1e-7 * @depth)
 }
 
 fn Watcher.follow_stays(edit self, system: System, bodies: [Body]) {
@@ -95,20 +135,33 @@ fn random_throw(edit rng: random.Rng, system: System) -> Launch {
   }
 }
 
+// Returns none once the show has died down, and what's left only coasts apart in very long steps.
+fn one_step_later(system: System) -> System? {
+  var later = system.duplicate()
+  if later.advance(20.0, 1) is :out_of_steps { later } else { none }
+}
+
 // Returns the kinds of event that came up.
 fn watch_show(seed: Int, steps_per_throw: Int) -> Set<Happening> {
   var rng = random.new(seed), system = sun_with([Launch { ..giant(), radius: 0.003 }])
   var watcher = Watcher {}
-  for body in system.bodies() { watcher.note_throw(body.id, body.mass, body.velocity) }
-  watcher.watch(edit system)
+  watcher.watch(edit system, system.bodies())
   for _ in 0..8 {
     launch = random_throw(edit rng, system)
-    watcher.note_throw(system.add(launch), launch.mass, launch.velocity)
-    watcher.watch(edit system)
+    Launch { mass, radius, makeup, position, velocity } = launch
+    id = system.add(launch)
+    watcher.watch(edit system, [Body { id, mass, radius, makeup, position, velocity }])
+
+    // Few throws are both captured and lost again, so this is what makes escapes common.
+    if rng.chance(0.3) { system.settle() }
     for _ in 0..steps_per_throw {
-      _ = system.advance(10.0, 1)
+      system = one_step_later(system) else break
       watcher.watch(edit system)
     }
+
+    // The next throw comes between two steps.
+    next_step_at = one_step_later(system)?.time() else system.time()
+    run(edit system, (next_step_at - system.time()) * 0.99 * rng.float())
   }
 
   watcher.seen
@@ -119,7 +172,7 @@ test "the rules hold in a random show" (seed: u32) { _ = watch_show(seed, 150) }
 test "the rules hold in long shows, which have every kind of event" {
   set_time_limit(120s)
   var seen = Set<Happening>()
-  for seed in 0..12 { seen.add_all(watch_show(seed, 1000)) }
+  for seed in 0..40 { seen.add_all(watch_show(seed, 1000)) }
   expect seen == Set.of(Happening.all)
 }
 

@@ -1,0 +1,103 @@
+// Newton's laws and the rules for impacts, written plainly and sharing no code with the library.
+
+import vectors { Vec3, vec3 }
+import /src/body { Body }
+import /src/event { Event }
+import ./scenes { gravity_constant }
+
+pub fn pull_of(body: Body) -> F64 { gravity_constant * F64(body.mass) }
+
+pub fn distance_between(a: Body, b: Body) -> F64 { (a.position - b.position).length() }
+
+pub fn potential_energy(bodies: [Body]) -> F64 {
+  var total = 0.0
+  for row, a in bodies {
+    for b in bodies[..row] { total -= pull_of(a) * pull_of(b) / distance_between(a, b) }
+  }
+
+  total
+}
+
+pub fn energy(bodies: [Body]) -> F64 {
+  var total = potential_energy(bodies)
+  for body in bodies {
+    total += pull_of(body) * body.velocity.length_squared() / 2.0
+  }
+
+  total
+}
+
+// Returns the sum of the sizes of all the pulls on a body, for each unit of its mass.
+pub fn pulls_on(body: Body, bodies: [Body]) -> F64 {
+  var total = 0.0
+  for other in bodies {
+    if other.id != body.id {
+      total += pull_of(other) / distance_between(body, other).powi(2)
+    }
+  }
+
+  total
+}
+
+fn accelerations(bodies: [Body], position_of: fn(Int) -> Vec3<F64>) -> List<Vec3<F64>> {
+  positions = List.filled_by(bodies.size, row => position_of(row))
+  List.filled_by(bodies.size, row => {
+    var total = vec3(0.0, 0.0, 0.0)
+    for other in 0..bodies.size {
+      offset = positions[other] - positions[row]
+      if other != row {
+        total += offset.scale(pull_of(bodies[other]) / offset.length().powi(3))
+      }
+    }
+
+    total
+  })
+}
+
+// Returns the bodies after a short time, by one step of the Runge-Kutta-Nyström method.
+pub fn moved(bodies: [Body], time: F64) -> List<Body> {
+  start = accelerations(bodies, row => bodies[row].position)
+  middle = accelerations(bodies, row => coasted(bodies[row], start[row], time / 2.0))
+  end = accelerations(bodies, row => coasted(bodies[row], middle[row], time))
+  List.filled_by(bodies.size, row => Body {
+    ..bodies[row],
+    position: coasted(bodies[row], (start[row] + middle[row].scale(2.0)).scale(1.0 / 3.0), time),
+    velocity: bodies[row].velocity
+      + (start[row] + middle[row].scale(4.0) + end[row]).scale(time / 6.0),
+  })
+}
+
+fn coasted(body: Body, acceleration: Vec3<F64>, time: F64) -> Vec3<F64> {
+  body.position + body.velocity.scale(time) + acceleration.scale(time * time / 2.0)
+}
+
+// Returns one body that has the mass and momentum of all of these, at their center of mass.
+pub fn lumped(bodies: [Body]) -> Body {
+  mass = bodies.sum(body => body.mass)
+  var position = vec3(0.0, 0.0, 0.0), velocity = vec3(0.0, 0.0, 0.0)
+  for body in bodies {
+    position += body.position.scale(F64(body.mass) / F64(mass))
+    velocity += body.velocity.scale(F64(body.mass) / F64(mass))
+  }
+
+  Body { ..bodies[0], mass, position, velocity }
+}
+
+// Carries out a merger or a breakup that the library has announced, and expects that it was due.
+pub fn apply_impact(edit bodies: List<Body>, event: Event) {
+  victim = bodies.remove(bodies.find_where(body => body.id == event.body) else panic("no victim"))
+  edit survivor = bodies.first_where(body => body.id == event.other) else panic("no survivor")
+  expect (-survivor.mass, survivor.id) < (-victim.mass, victim.id)
+
+  distance = distance_between(victim, survivor)
+  if event.what is :merged_into {
+    expect distance < 1.000001 * (victim.radius + survivor.radius)
+    survivor.radius = (victim.radius.powi(3) + survivor.radius.powi(3)).cbrt()
+  } else {
+    speed = (victim.velocity - survivor.velocity).length()
+    expect victim.makeup is :loose and distance > victim.radius + survivor.radius
+    expect speed * speed / 2.0 < (pull_of(victim) + pull_of(survivor)) / distance
+  }
+
+  survivor = lumped([survivor, victim])
+}
