@@ -36,6 +36,7 @@ type Survey {
   where previous.size == points.size,
     households.size == points.size,
     reaches_squared.size == points.size
+  claim every row in 0..@previous.size { is_above(@previous[row], row) }
 
 fn Survey.parent_of(self, row: Size) -> Size? {
   require row < @points.size
@@ -59,16 +60,28 @@ fn Survey.holds(self, host: Size, row: Size) -> Bool {
   distance_squared = (satellite.position - center.position).length_squared()
   if distance_squared >= @reaches_squared[host] { return false }
 
+  // The point may have been a sibling's moon until now, but it can't help to hold itself.
+  own_branch = @highest_below(host, row)
   var core = center
   for other in host + 1..@points.size {
     if other == row or @previous[other] != host { continue }
-    sibling = @households[other]
+    var sibling = @households[other]
+    if other == own_branch { sibling = sibling.without(satellite) }
     if (sibling.position - center.position).length_squared() < distance_squared {
       core = core.joined(sibling)
     }
   }
 
   Orbit(satellite, core).is_bound()
+}
+
+// Follows the previous parents up from `row`, and returns the last row that's below the host's.
+fn Survey.highest_below(self, host: Size, row: Size) -> Size {
+  require row < @points.size
+
+  var at = row
+  while @previous[at] is some(parent) and parent > host { at = parent }
+  at
 }
 
 // Returns each point joined with all of its descendants.

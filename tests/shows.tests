@@ -6,6 +6,8 @@ import vectors { Vec3, vec3 }
 import /moons { System }
 import /src/body { Body, Launch, Makeup }
 import /src/event { Event, Happening }
+import /src/family { Branch }
+import ./model { Model }
 import ./newton
 import ./scenes { giant, gravity_constant, run, sun_mass, sun_with }
 
@@ -18,6 +20,7 @@ type Watcher {
   alive: Set<Int> = Set(),
   stays: Map<Int, Stay> = Map(),
   seen: Set<Happening> = Set(),
+  model: Model = Model {},
   // The last look at the system.
   time: F64 = 0.0,
   bodies: List<Body> = [],
@@ -41,6 +44,8 @@ fn Watcher.watch(edit self, edit system: System, thrown: [Body] = []) {
   expect events.all(event => event.time == system.time())
   @follow_stays(system, bodies)
   for event in events { @check_event(event) }
+  expect events == impacts + @model.update(bodies, impacts, system.time())
+  @check_tree(system.tree(), bodies)
   @check_motion(bodies, system.time() - @time, thrown, impacts)
   @check_energy(bodies, is_fresh_start: not (thrown.is_empty() and impacts.is_empty()))
   (@time, @bodies) = (system.time(), bodies)
@@ -58,6 +63,19 @@ fn Watcher.watch(edit self, edit system: System, thrown: [Body] = []) {
   }
 
   expect (momentum - @momentum).length() < 1e-12 * F64(@mass)
+}
+
+// The model finds each parent from positions and velocities. So this also shows that a body was
+// really bound at each step of a stay.
+fn Watcher.check_tree(self, tree: [Branch], bodies: [Body]) {
+  expect tree.map(branch => branch.id) == bodies.map(body => body.id)
+  expect bodies.map(body => (-body.mass, body.id)).is_sorted()
+  for branch in tree {
+    entry = @model.entries[branch.id]
+    expect branch.parent_row.map(row => bodies[row].id) == entry.parent
+    expect branch.captor_row.map(row => bodies[row].id) == entry.captor
+    expect branch.circuit.is_near(entry.circuit(), 1e-9)
+  }
 }
 
 // A pebble could be flung anywhere without showing in the total energy. So each body has to gain
@@ -153,7 +171,11 @@ fn watch_show(seed: Int, steps_per_throw: Int) -> Set<Happening> {
     watcher.watch(edit system, [Body { id, mass, radius, makeup, position, velocity }])
 
     // Few throws are both captured and lost again, so this is what makes escapes common.
-    if rng.chance(0.3) { system.settle() }
+    if rng.chance(0.3) {
+      system.settle()
+      watcher.model.settle()
+    }
+
     for _ in 0..steps_per_throw {
       system = one_step_later(system) else break
       watcher.watch(edit system)
@@ -168,6 +190,10 @@ fn watch_show(seed: Int, steps_per_throw: Int) -> Set<Happening> {
 }
 
 test "the rules hold in a random show" (seed: u32) { _ = watch_show(seed, 150) }
+
+test "the rules hold in a show where a moon was once counted twice" {
+  _ = watch_show(3311021025, 150)
+}
 
 test "the rules hold in long shows, which have every kind of event" {
   set_time_limit(120s)

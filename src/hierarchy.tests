@@ -1,0 +1,13 @@
+import vectors { vec3 }
+
+fn point(pull: F64, x: F64, speed: F64) -> Point {
+  Point { pull, radius: 1e-9, position: vec3(x, 0.0, 0.0), velocity: vec3(0.0, speed, 0.0) }
+}
+
+test "a moon that has just lost its planet doesn't help the sun to hold it" {
+  // The speed of escape from the sun and the planet together is 1.121.
+  (speed, expected) = each((1.11, true), (1.13, false))
+  points = [point(1.0, 0.0, 0.0), point(0.1, 1.0, 0.0), point(0.1, 2.0, speed)]
+  parents = find_parents(points, [none, 0, each(0, 1)])
+  expect (parents[2] == 0) == expected
+}

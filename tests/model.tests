@@ -1,0 +1,172 @@
+// The family tree and its events, worked out slowly from positions and velocities by the rules in
+// NOTES.md. It shares no code with the library, and never looks at the library's tree.
+
+import math { tau }
+import vectors { Vec3, vec3 }
+import /src/body { Body }
+import /src/event { Event }
+import ./newton { distance_between, lumped, pull_of }
+
+// What's known of one body. It names the others by their ids.
+pub data Entry {
+  parent: Int? = none,
+  captor: Int? = none,
+  // Its direction from its parent, and its turns since it was bound, as axes times angles.
+  direction: Vec3<F64> = vec3(0.0, 0.0, 0.0),
+  turned: Vec3<F64> = vec3(0.0, 0.0, 0.0),
+  least_from_captor: F64 = F64.infinity(),
+  least_from_center: F64 = F64.infinity(),
+  has_left: Bool = false,
+}
+
+pub fn Entry.circuit(self) -> F64 { min(@turned.length() / tau, 1.0) }
+
+pub data Model { entries: Map<Int, Entry> = Map(), sun: Int = 0, center: Int = 0 }
+
+pub fn Model.settle(edit self) {
+  for _, edit entry in @entries {
+    entry.captor = entry.parent
+    entry.least_from_captor = F64.infinity()
+  }
+}
+
+// Takes the bodies after a step or a throw, heaviest first, and returns what should be announced
+// after the impacts.
+pub fn Model.update(edit self, bodies: [Body], impacts: [Event], time: F64) -> List<Event> {
+  for impact in impacts { @hand_over(impact.body, impact.other) }
+  for row, body in bodies {
+    edit entry = @entries.get_or_insert(body.id, Entry {})
+    if not bodies[..row].any(heavier => heavier.id == entry.parent) { entry.parent = none }
+    if not bodies[..row].any(heavier => heavier.id == entry.captor) { entry.captor = none }
+  }
+
+  parents = List.filled_by(bodies.size, row => @parent_of(row, bodies))
+  for row, body in bodies { @entries[body.id].follow(body, parents[row]) }
+
+  var events = List<Event>()
+  for body in bodies {
+    if @note_escape(body, bodies) is some(other) {
+      events.push(Event { time, body: body.id, what: :escaped_from, other })
+    }
+  }
+
+  for body in bodies {
+    if @entries[body.id].note_capture() is some(other) {
+      events.push(Event { time, body: body.id, what: :captured_by, other })
+    }
+  }
+
+  for id in @note_departures(bodies) {
+    events.push(Event { time, body: id, what: :left_system_of, other: @sun })
+  }
+
+  events
+}
+
+fn Model.hand_over(edit self, gone: Int, heir: Int) {
+  _ = @entries.swap_remove(gone)
+  if @sun == gone { @sun = heir }
+  for _, edit entry in @entries {
+    if entry.captor == gone {
+      (entry.captor, entry.least_from_captor) = (heir, F64.infinity())
+    }
+  }
+}
+
+fn Model.parent_of(self, row: Int, bodies: [Body]) -> Body? {
+  id = bodies[row].id
+  satellite = lumped(bodies.filter(body => @is_in_branch(body.id, id)))
+  others = bodies.filter(body => not @is_in_branch(body.id, id))
+  for host_row, host in reverse bodies[..row] {
+    distance = distance_between(satellite, host)
+    is_within_hill_radius = bodies[..host_row].all(rival => {
+      distance < distance_between(host, rival) * (F64(host.mass) / F64(rival.mass) / 3.0).cbrt()
+    })
+
+    if not is_within_hill_radius { continue }
+    branches = others
+      .filter(moon => @entries[moon.id].parent == host.id)
+      .map(moon => lumped(others.filter(body => @is_in_branch(body.id, moon.id))))
+    core = lumped([host] + branches.filter(branch => distance_between(branch, host) < distance))
+    pull = pull_of(core) + pull_of(satellite)
+    escape_speed = (2.0 * pull / distance_between(satellite, core)).sqrt()
+    if (satellite.velocity - core.velocity).length() < escape_speed { return host }
+  }
+
+  none
+}
+
+fn Model.is_in_branch(self, id: Int, ancestor: Int) -> Bool {
+  id == ancestor or (@entries[id].parent is some(parent) and @is_in_branch(parent, ancestor))
+}
+
+fn Model.root_of(self, id: Int) -> Int { @root_of(@entries[id].parent else return id) }
+
+fn Entry.follow(edit self, body: Body, parent: Body?) {
+  direction = ((body.position - (parent else body).position)).normalize_or_zero()
+  if parent is none or parent?.id != @parent {
+    @turned = vec3(0.0, 0.0, 0.0)
+  } else if @circuit() < 1.0 {
+    angle = 2.0 * ((direction - @direction).length() / 2.0).asin()
+    @turned += @direction.cross(direction).normalize_or_zero().scale(angle)
+  }
+
+  (@parent, @direction) = (parent?.id, direction)
+}
+
+// Returns the captor that it has just escaped from.
+fn Model.note_escape(edit self, body: Body, bodies: [Body]) -> Int? {
+  captor = try @entries[body.id].captor
+  is_loose = not @is_in_branch(body.id, captor)
+  distance = distance_between(body, find(bodies, captor))
+  edit entry = @entries[body.id]
+  entry.least_from_captor = if is_loose {
+    min(entry.least_from_captor, distance)
+  } else {
+    F64.infinity()
+  }
+
+  if is_loose and (distance > 2.0 * entry.least_from_captor or entry.circuit() == 1.0) {
+    return entry.captor.take()
+  }
+
+  none
+}
+
+// Returns the parent that has just captured it.
+fn Entry.note_capture(edit self) -> Int? {
+  if @circuit() < 1.0 or @captor == @parent { return none }
+  (@captor, @least_from_captor) = (@parent, F64.infinity())
+  @captor
+}
+
+// Returns the bodies that have just left.
+fn Model.note_departures(edit self, bodies: [Body]) -> List<Int> {
+  center = find(bodies, @root_of(@sun))
+  is_new_center = replace(edit @center, center.id) != center.id
+  captives =
+    bodies.filter(body => @entries[body.id].captor is not none and @root_of(body.id) == center.id)
+  var departed = List<Int>()
+  for body in bodies {
+    root = @root_of(body.id)
+    has_root_left = root != center.id and @entries[root].has_left
+    is_adrift = root == body.id and root != center.id
+    edit entry = @entries[body.id]
+    entry.has_left = has_root_left
+    if is_new_center or not is_adrift { entry.least_from_center = F64.infinity() }
+    if not is_adrift or entry.has_left { continue }
+
+    distance = distance_between(body, center)
+    entry.least_from_center = min(entry.least_from_center, distance)
+    entry.has_left = entry.captor is none
+      and distance > 2.0 * entry.least_from_center
+      and captives.all(captive => distance > distance_between(captive, center))
+    if entry.has_left { departed.push(body.id) }
+  }
+
+  departed
+}
+
+fn find(bodies: [Body], id: Int) -> Body {
+  bodies.first_where(body => body.id == id) else panic("body {id} is gone")
+}
