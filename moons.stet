@@ -4,7 +4,8 @@
 must only panic explicitly
 
 import ./src/body {
-  Body, Id, Launch, Mass, Refusal, largest, mass_of, smallest, sort_heaviest_first,
+  Body, Id, Launch, Mass, Refusal, all_outweigh_rings, largest, mass_of, smallest,
+  sort_heaviest_first,
 }
 import ./src/event { Event }
 import ./src/family { Branch, Family }
@@ -26,6 +27,7 @@ pub type System {
   now: F64 = 0.0,
 }
   claim mass_of(@bodies) == @total_mass
+  claim all_outweigh_rings(@bodies)
   claim @family.lists(@bodies)
   // Each body brings at least one unit of mass, so the ids can't run out first.
   claim @last_id < @total_mass
@@ -110,6 +112,7 @@ export fn System.take_events(edit self) -> List<Event> { replace(edit @events, [
 // Returns every body as it is now, heaviest first.
 export fn System.bodies(self) -> List<Body> {
   claim mass_of(result) == @total_mass
+  claim all_outweigh_rings(result)
   claim result.size == @bodies.size
   claim every row in 0..result.size { result[row].id == @bodies[row].id }
 
@@ -166,8 +169,9 @@ fn take_stock(
   gravity_constant: F64,
   time: F64,
 ) -> List<Event> {
-  proved require mass_of(bodies) <= Int.max_value()
+  proved require mass_of(bodies) <= Int.max_value(), all_outweigh_rings(bodies)
   claim mass_of(bodies) == mass_of(old bodies)
+  claim all_outweigh_rings(bodies)
   claim family.lists(bodies)
 
   events = impacts.resolve(edit bodies, gravity_constant, time)
@@ -182,6 +186,7 @@ fn points_of(bodies: [Body], gravity_constant: F64) -> List<gravity.Point> {
 fn move(edit bodies: [Body], gravity_constant: F64, duration: F64) {
   claim mass_of(bodies) == mass_of(old bodies)
   claim every row in 0..bodies.size { bodies[row].id == (old bodies)[row].id }
+  claim if all_outweigh_rings(old bodies) { all_outweigh_rings(bodies) }
 
   var points = points_of(bodies, gravity_constant)
   gravity.step(edit points, duration)

@@ -52,7 +52,9 @@ pub data Body {
 }
 
 pub fn Body.new(id: Id, launch: Launch) -> Body fails Refusal {
-  claim if succeeds { result.id == id and result.mass == launch.mass }
+  claim if succeeds {
+    result.id == id and result.mass == launch.mass and result.outweighs_rings()
+  }
 
   Launch { radius, makeup, position, velocity, .. } = launch
   mass = Mass.of(launch.mass) else fail :bad_mass
@@ -69,12 +71,18 @@ pub fn Body.point(self, gravity: F64) -> Point {
 
 // Returns the body's mass without its rings.
 pub fn Body.globe_mass(self) -> Mass {
-  var mass = @mass
-  for ring in @rings {
-    mass = Mass.of(mass - ring.mass) else panic("a body's mass includes its rings")
-  }
+  proved require @outweighs_rings()
+  claim result == @mass - @rings.sum(ring => ring.mass)
 
+  var mass = @mass
+  for ring in @rings { mass -= ring.mass }
   mass
+}
+
+pub spec fn Body.outweighs_rings(self) -> Bool { @rings.sum(ring => ring.mass) < @mass }
+
+pub spec fn all_outweigh_rings(bodies: [Body]) -> Bool {
+  every body in bodies { body.outweighs_rings() }
 }
 
 pub spec fn mass_of(bodies: [Body]) -> Int { bodies.sum(body => body.mass) }

@@ -1,6 +1,6 @@
 // Merges the bodies that touch, and tears loose moons into rings.
 
-import ./body { Body, Ring, mass_of, sort_heaviest_first }
+import ./body { Body, Ring, all_outweigh_rings, mass_of, sort_heaviest_first }
 import ./event { Event, Happening }
 import ./gravity { Point }
 import ./orbit { Orbit }
@@ -8,14 +8,16 @@ import ./orbit { Orbit }
 // Resolves every impact, including those that an earlier one causes, and returns them in order. The
 // bodies come in heaviest first, and are left that way.
 pub fn resolve(edit bodies: List<Body>, gravity_constant: F64, time: F64) -> List<Event> {
-  proved require mass_of(bodies) <= Int.max_value()
+  proved require mass_of(bodies) <= Int.max_value(), all_outweigh_rings(bodies)
   claim mass_of(bodies) == mass_of(old bodies)
+  claim all_outweigh_rings(bodies)
   claim every event in result { event.what is :merged_into | :torn_into_ring_of }
   claim terminates
 
   var events = List<Event>()
   loop {
     invariant mass_of(bodies) == mass_of(old bodies)
+    invariant all_outweigh_rings(bodies)
     decreases bodies.size
 
     Impact { heavier, lighter, ring } =
@@ -40,7 +42,11 @@ pub fn resolve(edit bodies: List<Body>, gravity_constant: F64, time: F64) -> Lis
 type Impact { heavier: Size, lighter: Size, ring: Ring? }
 
 fn find_impact(bodies: [Body], gravity_constant: F64, time: F64) -> Impact? {
+  proved require all_outweigh_rings(bodies)
   claim if result is some(impact) { impact.heavier < impact.lighter < bodies.size }
+  claim if result is some(impact) and impact.ring is some(ring) {
+    ring.mass == bodies[impact.lighter].mass
+  }
 
   heaviest = try bodies.first()
   longest_fall = (heaviest.point(gravity_constant).pull * time * time).cbrt()
@@ -96,6 +102,7 @@ fn is_too_close(speck: Point, other: Point, longest_fall: F64) -> Bool {
 
 // Returns the ring that the planet's tides make of a loose moon, or none if they leave it whole.
 fn ring_from(moon: Body, planet: Body, gravity_constant: F64) -> Ring? {
+  proved require moon.outweighs_rings(), planet.outweighs_rings()
   claim if result is some(ring) { ring.moon == moon.id and ring.mass == moon.mass }
 
   // This is Roche's limit for a fluid moon, cubed, since a cube root for each pair would be slow.
@@ -119,6 +126,9 @@ fn ring_from(moon: Body, planet: Body, gravity_constant: F64) -> Ring? {
 
 // Adds the volume of a ball to a body, which swallows as much of its rings as it grows over.
 fn swell(edit body: Body, ball_radius: F64) {
+  claim body.id == old body.id and body.mass == old body.mass
+  claim body.rings.sum(ring => ring.mass) <= (old body.rings).sum(ring => ring.mass)
+
   radius = (body.radius.powi(3) + ball_radius.powi(3)).cbrt()
   body.radius = radius
   body.rings.retain(ring => ring.outer_radius > radius)
