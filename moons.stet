@@ -1,10 +1,10 @@
 // Steps a small planetary system under mutual gravity, for a planetarium's C program.
 
-// A panic would abort the dome, so each index and sum has to be proved.
-must only panic explicitly
+// A panic would abort the dome, so there has to be a proof that none can happen.
+must not panic
 
 import ./src/body {
-  Body, Id, Launch, Mass, Refusal, all_outweigh_rings, largest, mass_of, smallest,
+  Body, Id, Launch, Mass, Refusal, all_outweigh_rings, count_with_id, largest, mass_of, smallest,
   sort_heaviest_first,
 }
 import ./src/event { Event }
@@ -29,6 +29,10 @@ pub type System {
   claim mass_of(@bodies) == @total_mass
   claim all_outweigh_rings(@bodies)
   claim @family.lists(@bodies)
+  // No two bodies share an id, and the next one is new.
+  claim every id: Id {
+    count_with_id(@bodies, id) <= if id <= @last_id { 1 } else { 0 }
+  }
   // Each body brings at least one unit of mass, so the ids can't run out first.
   claim @last_id < @total_mass
 
@@ -170,8 +174,10 @@ fn take_stock(
   time: F64,
 ) -> List<Event> {
   proved require mass_of(bodies) <= Int.max_value(), all_outweigh_rings(bodies)
+  proved require count_with_id(bodies, family.sun) > 0
   claim mass_of(bodies) == mass_of(old bodies)
   claim all_outweigh_rings(bodies)
+  claim every id: Id { count_with_id(bodies, id) <= count_with_id(old bodies, id) }
   claim family.lists(bodies)
 
   events = impacts.resolve(edit bodies, gravity_constant, time)
@@ -186,6 +192,7 @@ fn points_of(bodies: [Body], gravity_constant: F64) -> List<gravity.Point> {
 fn move(edit bodies: [Body], gravity_constant: F64, duration: F64) {
   claim mass_of(bodies) == mass_of(old bodies)
   claim every row in 0..bodies.size { bodies[row].id == (old bodies)[row].id }
+  claim every id: Id { count_with_id(bodies, id) == count_with_id(old bodies, id) }
   claim if all_outweigh_rings(old bodies) { all_outweigh_rings(bodies) }
 
   var points = points_of(bodies, gravity_constant)

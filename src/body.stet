@@ -87,7 +87,13 @@ pub spec fn all_outweigh_rings(bodies: [Body]) -> Bool {
 
 pub spec fn mass_of(bodies: [Body]) -> Int { bodies.sum(body => body.mass) }
 
+pub spec fn count_with_id(bodies: [Body], id: Id) -> Int { bodies.count(body => body.id == id) }
+
 // Of two equal masses, the older body counts as the heavier.
 pub fn sort_heaviest_first(edit bodies: List<Body>) {
+  claim mass_of(bodies) == mass_of(old bodies)
+  claim every id: Id { count_with_id(bodies, id) == count_with_id(old bodies, id) }
+  claim if all_outweigh_rings(old bodies) { all_outweigh_rings(bodies) }
+
   bodies.sort_by(body => (-body.mass, body.id))
 }

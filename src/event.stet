@@ -17,3 +17,11 @@ pub type Happening =
   | left_system_of
 
 pub data Event { time: F64, body: Id, what: Happening, other: Id }
+
+// Returns the body that this one is part of after these impacts, which is itself if it came
+// through.
+pub spec fn heir_after(id: Id, impacts: [Event]) -> Id {
+  last = impacts.last() else return id
+  heir = heir_after(id, impacts[..impacts.size - 1])
+  if last.body == heir { last.other } else { heir }
+}

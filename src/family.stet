@@ -1,8 +1,8 @@
 // Keeps the family tree of what orbits what, from one step to the next, and announces its changes.
 
-import ./body { Body, Id }
+import ./body { Body, Id, count_with_id }
 import ./circuit { Circuit }
-import ./event { Event }
+import ./event { Event, heir_after }
 import ./getaway { Getaway }
 import ./gravity { Point, Vector }
 import ./hierarchy { find_parents, is_above }
@@ -35,11 +35,13 @@ spec fn Member.fits_row(self, row: Int) -> Bool {
 
 pub type Family {
   members: List<Member>,
-  sun: Id,
+  // The sun, or what swallowed it.
+  pub readonly sun: Id,
   // The root of the sun's tree, from which each `from_system` is measured.
   center: Id,
 }
   claim every row in 0..@members.size { @members[row].fits_row(row) }
+  claim any member in @members { member.id == @sun }
 
 pub fn Family.new(sun: Id) -> Family { Family { members: [Member { id: sun }], sun, center: sun } }
 
@@ -75,6 +77,7 @@ pub fn Family.settle(edit self) {
 // link is dropped if the body that it names is gone, or is no longer the heavier. But a body that
 // swallowed a captor in one of the `impacts` inherits its captives.
 pub fn Family.regroup(edit self, bodies: [Body], impacts: [Event]) {
+  proved require count_with_id(bodies, heir_after(@sun, impacts)) > 0
   claim @lists(bodies)
 
   // A circuit that was begun around one body is never carried on around another.
@@ -118,6 +121,8 @@ fn Family.regrouped(self, id: Id, heavier: [Body], impacts: [Event]) -> Member {
 
 // Returns the body that this one is now part of, which is itself if it came through the impacts.
 fn heir_of(id: Id, impacts: [Event]) -> Id {
+  claim result == heir_after(id, impacts)
+
   var heir = id
   for impact in impacts {
     if impact.body == heir { heir = impact.other }
@@ -256,7 +261,7 @@ fn Family.announce_departures(edit self, points: [Point], time: F64) -> List<Eve
   claim @has_orbits_of(old self)
   claim every event in result { event.what is :left_system_of }
 
-  sun = @members.find_where(member => member.id == @sun) else panic("the sun always has an heir")
+  sun = @members.find_where(member => member.id == @sun) else never
   center = @root_of(sun)
   if @members[center].id != @center {
     @center = @members[center].id

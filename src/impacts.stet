@@ -1,7 +1,7 @@
 // Merges the bodies that touch, and tears loose moons into rings.
 
-import ./body { Body, Ring, all_outweigh_rings, mass_of, sort_heaviest_first }
-import ./event { Event, Happening }
+import ./body { Body, Id, Ring, all_outweigh_rings, count_with_id, mass_of, sort_heaviest_first }
+import ./event { Event, Happening, heir_after }
 import ./gravity { Point }
 import ./orbit { Orbit }
 
@@ -12,16 +12,20 @@ pub fn resolve(edit bodies: List<Body>, gravity_constant: F64, time: F64) -> Lis
   claim mass_of(bodies) == mass_of(old bodies)
   claim all_outweigh_rings(bodies)
   claim every event in result { event.what is :merged_into | :torn_into_ring_of }
+  claim accounts_for(result, old bodies, bodies)
   claim terminates
 
   var events = List<Event>()
   loop {
     invariant mass_of(bodies) == mass_of(old bodies)
     invariant all_outweigh_rings(bodies)
+    invariant accounts_for(events, old bodies, bodies)
     decreases bodies.size
 
     Impact { heavier, lighter, ring } =
       find_impact(bodies, gravity_constant, time) else return events
+    spec before = bodies
+    spec earlier = events
     victim = bodies.remove(lighter)
     edit survivor = bodies[heavier]
     take_in(edit survivor, victim)
@@ -34,7 +38,32 @@ pub fn resolve(edit bodies: List<Body>, gravity_constant: F64, time: F64) -> Lis
     }
 
     events.push(Event { time, body: victim.id, what, other: survivor.id })
+    prove every id: Id {
+      count_with_id(bodies, id) + (if id == victim.id { 1 } else { 0 }) == count_with_id(before, id)
+    }
+
+    prove count_with_id(bodies, before[heavier].id) > 0
+    prove identical(events[..events.size - 1], earlier)
+    prove every id: Id {
+      heir_after(id, events)
+        == if heir_after(id, earlier) == victim.id {
+          before[heavier].id
+        } else {
+          heir_after(id, earlier)
+        }
+    }
+
     sort_heaviest_first(edit bodies)
+  }
+}
+
+// Says that the bodies that are gone are just the victims of these impacts, and that each is now
+// part of a body that's left.
+spec fn accounts_for(impacts: [Event], before: [Body], after: [Body]) -> Bool {
+  every id: Id {
+    count_with_id(after, id) + impacts.count(impact => impact.body == id)
+        == count_with_id(before, id)
+      and if count_with_id(before, id) > 0 { count_with_id(after, heir_after(id, impacts)) > 0 }
   }
 }
 
