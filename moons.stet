@@ -42,6 +42,7 @@ pub type Progress = arrived | out_of_steps
 // Starts a system at time 0 with just its sun, whose id is 0. `gravity_constant` is G in the
 // caller's units of length, mass and time.
 export fn System.new(gravity_constant: F64, sun: Launch) -> System fails Refusal {
+  claim succeeds == (1e-30 <= gravity_constant <= 1e30 and sun.is_within_limits())
   claim if succeeds { result.total_mass == sun.mass }
 
   if not smallest <= gravity_constant <= largest { fail :bad_gravity }
@@ -52,8 +53,11 @@ export fn System.new(gravity_constant: F64, sun: Launch) -> System fails Refusal
 // Throws in a body at the present time, and returns its id. If it's put inside another body, the
 // two merge at once.
 export fn System.add(edit self, launch: Launch) -> Id fails Refusal {
+  claim succeeds == (launch.is_within_limits() and old @total_mass + launch.mass < 1 << 63)
   claim if succeeds { @total_mass == old @total_mass + launch.mass }
+  claim if succeeds { result == old @last_id + 1 and @last_id == result }
   claim if fails { identical(self, old self) }
+  claim terminates
 
   newcomer = Body(@last_id + 1, launch)
   total_mass = @total_mass.checked_add(newcomer.mass) else fail :too_much_mass
@@ -72,7 +76,7 @@ export fn System.add(edit self, launch: Launch) -> Id fails Refusal {
 // Call it once the show's own planets and moons are in, or each will be announced after its first
 // circuit.
 export fn System.settle(edit self) {
-  claim @total_mass == old @total_mass
+  claim identical(self, System { ..old self, family: @family })
 
   @family.settle()
 }
@@ -80,7 +84,9 @@ export fn System.settle(edit self) {
 // Moves time on by `duration`. If that needs more than `step_limit` steps, the clock stops where
 // they reach, so a frame's work is bounded and a tight orbit only slows the show down.
 export fn System.advance(edit self, duration: F64, step_limit: Int) -> Progress fails Refusal {
-  claim @total_mass == old @total_mass
+  claim succeeds == (duration >= 0.0 and old @now + duration <= 1e30 and step_limit >= 1)
+  claim @total_mass == old @total_mass and @last_id == old @last_id
+  claim if succeeds { gravity.step.calls.size <= step_limit }
   claim if fails { identical(self, old self) }
   claim terminates
 
@@ -111,7 +117,12 @@ export fn System.advance(edit self, duration: F64, step_limit: Int) -> Progress 
 }
 
 // Returns what has happened since the last call, oldest first.
-export fn System.take_events(edit self) -> List<Event> { replace(edit @events, []) }
+export fn System.take_events(edit self) -> List<Event> {
+  claim identical(result, old @events)
+  claim identical(self, System { ..old self, events: [] })
+
+  replace(edit @events, [])
+}
 
 // Returns every body as it is now, heaviest first.
 export fn System.bodies(self) -> List<Body> {
@@ -152,7 +163,11 @@ export fn System.mass(self) -> Int {
 }
 
 // Returns a separate system with the same future. Advance it to see what will become of a world.
-export fn System.duplicate(self) -> System { self }
+export fn System.duplicate(self) -> System {
+  claim identical(result, self)
+
+  self
+}
 
 // Says in English what a refused call should have been given.
 export table explain(refusal: Refusal) -> Text {

@@ -29,6 +29,14 @@ pub type Refusal =
 pub const smallest = 1e-30
 pub const largest = 1e30
 
+// The limits as NOTES.md gives them. Nothing here is true of a NaN.
+pub spec fn Launch.is_within_limits(self) -> Bool {
+  @mass >= 1
+    and 1e-30 <= @radius <= 1e30
+    and @position.length() <= 1e30
+    and @velocity.length() <= 1e30
+}
+
 // What's left of a moon: a flat band around its planet.
 pub data Ring {
   // The moon that it was made from.
@@ -52,6 +60,7 @@ pub data Body {
 }
 
 pub fn Body.new(id: Id, launch: Launch) -> Body fails Refusal {
+  claim succeeds == launch.is_within_limits()
   claim if succeeds {
     result.id == id and result.mass == launch.mass and result.outweighs_rings()
   }
