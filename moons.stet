@@ -10,6 +10,7 @@ import ./src/body {
 import ./src/event { Event }
 import ./src/family { Branch, Family }
 import ./src/gravity
+import ./src/history { earns_captures, ends_in_circuit }
 import ./src/impacts
 
 // A sun and everything that has been thrown in with it.
@@ -33,8 +34,16 @@ pub type System {
   claim every id: Id {
     count_with_id(@bodies, id) <= if id <= @last_id { 1 } else { 0 }
   }
+  // Each capture that's waiting for the dome has a full circuit behind it.
+  claim earns_captures(@family.history.looks(), @events)
+  // The latest look is of the bodies and the tree as they are.
+  claim if @family.history.looks().last() is some(look) {
+    identical(look, @family.look_at(@bodies.map(body => body.position), @stepped_to))
+  }
   // Each body brings at least one unit of mass, so the ids can't run out first.
   claim @last_id < @total_mass
+
+spec fn System.look_count(self) -> Int { @family.history.looks().size }
 
 // How a call of `advance` ended.
 pub type Progress = arrived | out_of_steps
@@ -56,6 +65,7 @@ export fn System.add(edit self, launch: Launch) -> Id fails Refusal {
   claim succeeds == (launch.is_within_limits() and old @total_mass + launch.mass < 1 << 63)
   claim if succeeds { @total_mass == old @total_mass + launch.mass }
   claim if succeeds { result == old @last_id + 1 and @last_id == result }
+  claim if succeeds { @look_count() == (old self).look_count() + 1 }
   claim if fails { identical(self, old self) }
   claim terminates
 
@@ -90,6 +100,9 @@ export fn System.advance(edit self, duration: F64, step_limit: Int) -> Progress 
   claim if fails { identical(self, old self) }
   claim terminates
 
+  // No step goes unseen, so a body can't come loose and back between two looks.
+  claim @look_count() == (old self).look_count() + gravity.step.calls.size
+
   target = @now + duration
   if not (duration >= 0.0 and target <= largest) { fail :bad_duration }
   if step_limit < 1 { fail :bad_step_limit }
@@ -119,6 +132,7 @@ export fn System.advance(edit self, duration: F64, step_limit: Int) -> Progress 
 // Returns what has happened since the last call, oldest first.
 export fn System.take_events(edit self) -> List<Event> {
   claim identical(result, old @events)
+  claim earns_captures(@family.history.looks(), result)
   claim identical(self, System { ..old self, events: [] })
 
   replace(edit @events, [])
@@ -138,6 +152,7 @@ export fn System.bodies(self) -> List<Body> {
 
 // Returns the family tree, with a row for each row of `bodies`.
 export fn System.tree(self) -> List<Branch> {
+  claim identical(result, @family.tree())
   claim result.size == @bodies.size
   claim every row in 0..result.size { result[row].id == @bodies[row].id }
 
@@ -190,10 +205,18 @@ fn take_stock(
 ) -> List<Event> {
   proved require mass_of(bodies) <= Int.max_value(), all_outweigh_rings(bodies)
   proved require count_with_id(bodies, family.sun) > 0
+  proved require every id: Id { count_with_id(bodies, id) <= 1 }
   claim mass_of(bodies) == mass_of(old bodies)
   claim all_outweigh_rings(bodies)
   claim every id: Id { count_with_id(bodies, id) <= count_with_id(old bodies, id) }
   claim family.lists(bodies)
+  claim identical(
+    family.history.looks(),
+    (old family).history.looks() + [family.look_at(bodies.map(body => body.position), time)],
+  )
+  claim every event in result {
+    if event.what is :captured_by { ends_in_circuit(family.history.looks(), event) }
+  }
 
   events = impacts.resolve(edit bodies, gravity_constant, time)
   family.regroup(bodies, events)

@@ -6,6 +6,7 @@ import ./event { Event, heir_after }
 import ./getaway { Getaway }
 import ./gravity { Point, Vector }
 import ./hierarchy { find_parents, is_above }
+import ./history { History, Look, ends_in_circuit, shows_circuit }
 
 // A body's place in the tree. Other bodies are named by their rows, which are the same in the tree
 // and in the list of bodies.
@@ -39,9 +40,20 @@ pub type Family {
   pub readonly sun: Id,
   // The root of the sun's tree, from which each `from_system` is measured.
   center: Id,
+  // One for each call of `observe`.
+  pub readonly history: History = History(),
 }
   claim every row in 0..@members.size { @members[row].fits_row(row) }
   claim any member in @members { member.id == @sun }
+  claim every row in 0..@members.size {
+    every other in 0..row { @members[other].id != @members[row].id }
+  }
+  claim every member in @members {
+    if member.parent is some(row) {
+      row < @members.size
+        and shows_circuit(@history.looks(), member.id, @members[row].id, member.circuit)
+    }
+  }
 
 pub fn Family.new(sun: Id) -> Family { Family { members: [Member { id: sun }], sun, center: sun } }
 
@@ -78,7 +90,9 @@ pub fn Family.settle(edit self) {
 // swallowed a captor in one of the `impacts` inherits its captives.
 pub fn Family.regroup(edit self, bodies: [Body], impacts: [Event]) {
   proved require count_with_id(bodies, heir_after(@sun, impacts)) > 0
+  proved require every id: Id { count_with_id(bodies, id) <= 1 }
   claim @lists(bodies)
+  claim identical(@history.looks(), (old self).history.looks())
 
   // A circuit that was begun around one body is never carried on around another.
   claim every member in @members {
@@ -107,6 +121,9 @@ spec fn Family.has_circuit(self, member: Member, parent: Id) -> Bool {
 fn Family.regrouped(self, id: Id, heavier: [Body], impacts: [Event]) -> Member {
   claim result.id == id and result.fits_row(heavier.size)
   claim if result.parent is some(row) { @has_circuit(result, heavier[row].id) }
+  claim if result.parent is some(row) {
+    shows_circuit(@history.looks(), id, heavier[row].id, result.circuit)
+  }
 
   member = @members.first_where(each => each.id == id) else return Member { id }
   captor = member.captor.map(row => @members[row].id)
@@ -156,10 +173,42 @@ pub fn Family.observe(edit self, points: [Point], time: F64) -> List<Event> {
     }
   }
 
-  @follow(points)
+  // Nor is one missed. A body that has completed a circuit of anything but its captor is announced.
+  claim every row, member in @members {
+    if member.parent is some(parent)
+        and member.circuit.is_complete()
+        and (old @members)[row].captor != parent {
+      any event in result { event.what is :captured_by and @has_circled(row, event) }
+    }
+  }
+
+  // The history gains this look, and shows the whole circuit behind each capture.
+  claim identical(
+    @history.looks(),
+    (old self).history.looks() + [@look_at(points.map(point => point.position), time)],
+  )
+  claim every event in result {
+    if event.what is :captured_by { ends_in_circuit(@history.looks(), event) }
+  }
+
+  @follow(points, time)
   escapes = @announce_escapes(points, time)
   captures = @announce_captures(time)
   escapes + captures + @announce_departures(points, time)
+}
+
+// Returns the present tree as a look, with its members at these positions.
+pub spec fn Family.look_at(self, positions: [Vector], time: F64) -> Look {
+  look_of(@members, positions, time)
+}
+
+spec fn look_of(members: [Member], positions: [Vector], time: F64) -> Look {
+  Look {
+    time,
+    ids: members.map(member => member.id),
+    positions,
+    parents: members.map(member => member.parent),
+  }
 }
 
 // Says that the member in this row is the event's body, and has gone all the way around its other.
@@ -171,18 +220,25 @@ spec fn Family.has_circled(self, row: Size, event: Event) -> Bool {
     and @members[parent].id == event.other
 }
 
-// Says that the rows, the parents and the circuits are what they were.
+// Says that the looks, the rows, the parents and the circuits are what they were.
 spec fn Family.has_orbits_of(self, before: Family) -> Bool {
-  @members.size == before.members.size and every row, member in @members {
-    member.id == before.members[row].id
-      and member.parent == before.members[row].parent
-      and identical(member.circuit, before.members[row].circuit)
-  }
+  identical(@history.looks(), before.history.looks())
+    and @members.size == before.members.size
+    and every row, member in @members {
+      member.id == before.members[row].id
+        and member.parent == before.members[row].parent
+        and identical(member.circuit, before.members[row].circuit)
+    }
 }
 
-fn Family.follow(edit self, points: [Point]) {
+fn Family.follow(edit self, points: [Point], time: F64) {
   require points.size == @members.size
+  claim identical(
+    @history.looks(),
+    (old self).history.looks() + [@look_at(points.map(point => point.position), time)],
+  )
 
+  spec before = @members
   parents = find_parents(points, @members.map(member => member.parent))
   @members = List.filled_by(points.size, row => {
     member = @members[row]
@@ -192,6 +248,29 @@ fn Family.follow(edit self, points: [Point]) {
     circuit = if has_kept_parent { member.circuit.continued(offset) } else { Circuit.start(offset) }
     Member { ..member, parent, circuit }
   })
+
+  spec look = look_of(@members, points.map(point => point.position), time)
+  prove every row in 0..@members.size { @members[row].id == before[row].id }
+  prove every row, member in @members {
+    if member.parent is some(parent) {
+      shows_circuit(@history.looks() + [look], member.id, @members[parent].id, member.circuit)
+    }
+  } by {
+    if member.parent is some(parent) {
+      offset = points[row].position - points[parent].position
+      prove look.ids.find(member.id) == row
+      prove look.offset(member.id, @members[parent].id) is some(seen) and identical(seen, offset)
+      history.look_extends_circuit(
+        @history.looks(),
+        look,
+        member.id,
+        @members[parent].id,
+        before[row].circuit,
+      )
+    }
+  }
+
+  @history.record(proof_only(look))
 }
 
 // A body has escaped once it's outside its captor's branch of the tree, and has either got clear or
@@ -200,6 +279,9 @@ fn Family.announce_escapes(edit self, points: [Point], time: F64) -> List<Event>
   require points.size == @members.size
   claim @has_orbits_of(old self)
   claim every event in result { event.what is :escaped_from }
+  claim every row, member in @members {
+    member.captor is none or member.captor == (old @members)[row].captor
+  }
 
   var events = List<Event>()
   for row in 0..@members.size {
@@ -238,6 +320,13 @@ fn Family.announce_captures(edit self, time: F64) -> List<Event> {
   claim @has_orbits_of(old self)
   claim every event in result {
     any row in 0..@members.size { @has_circled(row, event) }
+  }
+
+  claim every event in result { identical(event.time, time) }
+  claim every row, member in old @members {
+    if member.parent is some(parent) and member.circuit.is_complete() and member.captor != parent {
+      any event in result { event.what is :captured_by and @has_circled(row, event) }
+    }
   }
 
   var events = List<Event>()
