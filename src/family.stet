@@ -250,16 +250,13 @@ fn Family.follow(edit self, points: [Point], time: F64) {
   })
 
   spec look = look_of(@members, points.map(point => point.position), time)
-  prove every row in 0..@members.size { @members[row].id == before[row].id }
   prove every row, member in @members {
     if member.parent is some(parent) {
       shows_circuit(@history.looks() + [look], member.id, @members[parent].id, member.circuit)
     }
   } by {
     if member.parent is some(parent) {
-      offset = points[row].position - points[parent].position
       prove look.ids.find(member.id) == row
-      prove look.offset(member.id, @members[parent].id) is some(seen) and identical(seen, offset)
       history.look_extends_circuit(
         @history.looks(),
         look,

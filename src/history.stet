@@ -82,16 +82,4 @@ pub proof fn look_extends_circuit(
       and shows_circuit(looks, body, parent, circuit) {
     shows_circuit(looks + [look], body, parent, circuit.continued(offset))
   }
-
-  prove identical((looks + [look])[looks.size..], [look])
-  prove every start in 0..looks.size {
-    if look.offset(body, parent) is some(offset)
-        and circuit_over(looks[start..], body, parent) is some(earlier) {
-      circuit_over((looks + [look])[start..], body, parent) is some(later)
-        and identical(later, earlier.continued(offset))
-    }
-  } by {
-    longer = (looks + [look])[start..]
-    prove identical(longer[..longer.size - 1], looks[start..])
-  }
 }

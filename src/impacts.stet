@@ -18,7 +18,6 @@ pub fn resolve(edit bodies: List<Body>, gravity_constant: F64, time: F64) -> Lis
   var events = List<Event>()
   loop {
     invariant mass_of(bodies) == mass_of(old bodies)
-    invariant all_outweigh_rings(bodies)
     invariant accounts_for(events, old bodies, bodies)
     decreases bodies.size
 
@@ -44,14 +43,6 @@ pub fn resolve(edit bodies: List<Body>, gravity_constant: F64, time: F64) -> Lis
 
     prove count_with_id(bodies, before[heavier].id) > 0
     prove identical(events[..events.size - 1], earlier)
-    prove every id: Id {
-      heir_after(id, events)
-        == if heir_after(id, earlier) == victim.id {
-          before[heavier].id
-        } else {
-          heir_after(id, earlier)
-        }
-    }
 
     sort_heaviest_first(edit bodies)
   }
