@@ -202,6 +202,24 @@ test "the rules hold in long shows, which have every kind of event" {
   expect seen == Set.of(Happening.all)
 }
 
+test "a look ahead comes true in a random show, whatever the frames and step limits" (seed: u32) {
+  var rng = random.new(seed), system = sun_with([Launch { ..giant(), radius: 0.003 }])
+  for throw in 0..6 {
+    _ = system.add(random_throw(edit rng, system))
+    var ahead = system.duplicate()
+    run(edit ahead, 0.5)
+
+    // These times are exact in binary, so both clocks end at the same one.
+    frames = 1 << rng.between(1, 8)
+    for frame in 1..=frames {
+      end = 0.5 * (F64(throw) + F64(frame) / F64(frames))
+      while system.advance(end - system.time(), rng.between(1, 20)) is :out_of_steps {}
+    }
+
+    expect system == ahead
+  }
+}
+
 table Extreme | value: F64 {
   tiny        | 1e-30
   small       | 1e-9
