@@ -1,10 +1,11 @@
 // The family tree and its events, worked out slowly from positions and velocities by the rules in
-// NOTES.md. It shares no code with the library, and never looks at the library's tree.
+// NOTES.md. It shares no code with the library, and takes nothing from the library's tree.
 
 import math { tau }
 import vectors { Vec3, vec3 }
 import /src/body { Body }
 import /src/event { Event }
+import /src/family { Branch }
 import ./newton { distance_between, lumped, pull_of }
 
 // What's known of one body. It names the others by their ids.
@@ -61,6 +62,17 @@ pub fn Model.update(edit self, bodies: [Body], impacts: [Event], time: F64) -> L
   }
 
   events
+}
+
+pub fn Model.check_tree(self, tree: [Branch], bodies: [Body]) {
+  expect tree.map(branch => branch.id) == bodies.map(body => body.id)
+  expect bodies.map(body => (-body.mass, body.id)).is_sorted()
+  for branch in tree {
+    entry = @entries[branch.id]
+    expect branch.parent_row.map(row => bodies[row].id) == entry.parent
+    expect branch.captor_row.map(row => bodies[row].id) == entry.captor
+    expect branch.circuit.is_near(entry.circuit(), 1e-9)
+  }
 }
 
 fn Model.hand_over(edit self, gone: Int, heir: Int) {

@@ -6,7 +6,6 @@ import vectors { Vec3, vec3 }
 import /moons { System }
 import /src/body { Body, Launch, Makeup }
 import /src/event { Event, Happening }
-import /src/family { Branch }
 import ./model { Model }
 import ./newton
 import ./scenes { giant, gravity_constant, run, sun_mass, sun_with }
@@ -45,7 +44,11 @@ fn Watcher.watch(edit self, edit system: System, thrown: [Body] = []) {
   @follow_stays(system, bodies)
   for event in events { @check_event(event) }
   expect events == impacts + @model.update(bodies, impacts, system.time())
-  @check_tree(system.tree(), bodies)
+
+  // The model finds each parent from positions and velocities. So this also shows that a body was
+  // really bound at each step of a stay.
+  @model.check_tree(system.tree(), bodies)
+
   @check_motion(bodies, system.time() - @time, thrown, impacts)
   @check_energy(bodies, is_fresh_start: not (thrown.is_empty() and impacts.is_empty()))
   (@time, @bodies) = (system.time(), bodies)
@@ -63,19 +66,6 @@ fn Watcher.watch(edit self, edit system: System, thrown: [Body] = []) {
   }
 
   expect (momentum - @momentum).length() < 1e-12 * F64(@mass)
-}
-
-// The model finds each parent from positions and velocities. So this also shows that a body was
-// really bound at each step of a stay.
-fn Watcher.check_tree(self, tree: [Branch], bodies: [Body]) {
-  expect tree.map(branch => branch.id) == bodies.map(body => body.id)
-  expect bodies.map(body => (-body.mass, body.id)).is_sorted()
-  for branch in tree {
-    entry = @model.entries[branch.id]
-    expect branch.parent_row.map(row => bodies[row].id) == entry.parent
-    expect branch.captor_row.map(row => bodies[row].id) == entry.captor
-    expect branch.circuit.is_near(entry.circuit(), 1e-9)
-  }
 }
 
 // A pebble could be flung anywhere without showing in the total energy. So each body has to gain

@@ -1,0 +1,120 @@
+// Compares the family with the model while bodies are moved about by hand, with no gravity. That
+// reaches in a few moves what a show seldom does, such as a moon that comes loose and back twice.
+
+import random
+import vectors { Vec3, vec3 }
+import /src/body { Body }
+import /src/event { Event }
+import /src/family { Family }
+import ./model { Model }
+import ./newton { distance_between, pull_of }
+
+type Move = add | place | swing | stretch | loosen | bind | merge | settle
+
+type Shuffle {
+  rng: random.Rng,
+  bodies: List<Body> = [],
+  next_id: Int = 0,
+  family: Family = Family(0),
+  model: Model = Model {},
+}
+
+fn Shuffle.make(edit self, move: Move) {
+  row = @rng.below(@bodies.size)
+  if row == 0 and move is not (:add | :settle) { return }
+
+  // Most moves are about the body's parent or its captor.
+  entry = @model.entries[@bodies[row].id]
+  other = @bodies[@rng.below(max(row, 1))]
+  host = @bodies.first_where(body => body.id == (entry.parent else entry.captor)) else other
+  offset = @bodies[row].position - host.position
+  match move {
+    :add => if @bodies.size < 7 { @add() }
+    :place => @place(row, other)
+    :swing => for _ in 0..@rng.between(1, 6) {
+      Vec3 { x, y, z } = @bodies[row].position - host.position
+      @bodies[row].position = host.position + vec3(0.28 * x - 0.96 * y, 0.96 * x + 0.28 * y, z)
+      @compare([])
+    }
+    :stretch => @bodies[row].position = host.position + offset.scale(0.3 + 2.2 * @rng.float())
+    :loosen => @set_speed(row, host, 1.0 + @rng.float())
+    :bind => @set_speed(row, host, @rng.float())
+    :merge => return @merge()
+    :settle => {
+      @family.settle()
+      @model.settle()
+    }
+  }
+
+  @compare([])
+}
+
+fn Shuffle.add(edit self) {
+  mass = @rng.between(1, 10.pow(@rng.between(6, 9)))
+  zero = vec3(0.0, 0.0, 0.0)
+  @bodies.push(Body {
+    id: @next_id,
+    mass,
+    radius: 1e-9,
+    makeup: :solid,
+    position: zero,
+    velocity: zero,
+  })
+
+  @next_id += 1
+  if @bodies.size > 1 {
+    @place(@bodies.size - 1, @bodies[@rng.below(@bodies.size - 1)])
+  }
+}
+
+fn Shuffle.place(edit self, row: Int, host: Body) {
+  @bodies[row].position = host.position + @direction().scale(0.001.pow(@rng.float()))
+  @set_speed(row, host, 1.2 * @rng.float())
+}
+
+// The speed is a multiple of what it takes to escape from the host.
+fn Shuffle.set_speed(edit self, row: Int, host: Body, haste: F64) {
+  body = @bodies[row]
+  speed = haste * (2.0 * (pull_of(host) + pull_of(body)) / distance_between(host, body)).sqrt()
+  @bodies[row].velocity = host.velocity + @direction().scale(speed)
+}
+
+fn Shuffle.direction(edit self) -> Vec3<F64> {
+  vec3(@rng.normal(), @rng.normal(), 0.2 * @rng.normal()).normalize_or_zero()
+}
+
+// Makes one merger, or several at the same moment.
+fn Shuffle.merge(edit self) {
+  var impacts = List<Event>()
+  while @bodies.size > 1 and (impacts.is_empty() or @rng.chance(0.3)) {
+    row = @rng.between(1, @bodies.size - 1)
+    victim = @bodies.remove(row)
+    edit survivor = @bodies[@rng.below(row)]
+    survivor.mass += victim.mass
+    impacts.push(Event { time: 0.0, body: victim.id, what: :merged_into, other: survivor.id })
+  }
+
+  @compare(impacts)
+}
+
+fn Shuffle.compare(edit self, impacts: [Event]) {
+  @bodies.sort_by(body => (-body.mass, body.id))
+  @family.regroup(@bodies, impacts)
+  events = @family.observe(@bodies.map(body => body.point(1e-9)), 0.0)
+  expect events == @model.update(@bodies, impacts, 0.0)
+  @model.check_tree(@family.tree(), @bodies)
+}
+
+fn shuffle(seed: Int) {
+  var state = Shuffle { rng: random.new(seed) }
+  state.add()
+  state.compare([])
+  for _ in 0..300 { state.make(state.rng.choice(Move.all) else never) }
+}
+
+test "the family agrees with the model, however the bodies are moved" (seed: u32) { shuffle(seed) }
+
+test "the family agrees with the model in a thousand fixed shuffles" {
+  set_time_limit(120s)
+  for seed in 0..1000 { shuffle(seed) }
+}
