@@ -11,3 +11,11 @@ test "a moon that has just lost its planet doesn't help the sun to hold it" {
   parents = find_parents(points, [none, 0, each(0, 1)])
   expect (parents[2] == 0) == expected
 }
+
+test "a moon's moon doesn't help the sun to hold it either" {
+  // The speed of escape from the other three together is 1.194.
+  (speed, expected) = each((1.18, true), (1.2, false))
+  others = [point(1.0, 0.0, 0.0), point(0.1, 1.0, 0.0), point(0.1, 1.1, 0.0)]
+  parents = find_parents(others + [point(0.1, 2.0, speed)], [none, 0, 1, each(0, 1, 2)])
+  expect (parents[3] == 0) == expected
+}

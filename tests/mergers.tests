@@ -116,3 +116,20 @@ test "a speck that's thrown at exactly escape speed gets away" {
   run(edit system, 1000.0)
   expect system.bodies().size == 2
 }
+
+test "specks that a double can hardly tell apart merge, however fast they pass" {
+  (gap, expected) = each((0.9e-7, 1), (1.1e-7, 2))
+  var system = System(1.0, ball(1, 1e-30, 1e6, 0.0))
+  _ = system.add(ball(1, 1e-30, 1e6 + gap, 1e9))
+  expect system.bodies().size == expected
+}
+
+test "a pair that doubles can follow stays apart, however far out it is" {
+  // One has a wide orbit early in a show, and the other a tight one late in a show.
+  (wait, speed) = each((0.0, 1.414212), (1e9, 1.0))
+  var system = System(1e-18, ball(1_000_000_000_000_000_000, 1e-30, 1e9, 0.0))
+  run(edit system, wait)
+  _ = system.add(Launch { ..world(1, 1e9 + 1.0, 0.0, 0.0, speed), radius: 1e-30 })
+  run(edit system, 10.0)
+  expect system.bodies().size == 2
+}

@@ -83,6 +83,25 @@ pub fn lumped(bodies: [Body]) -> Body {
   Body { ..bodies[0], mass, position, velocity }
 }
 
+// Says that a loose moon is inside the Roche limit of a body that it will neither leave nor hit.
+pub fn is_due_to_tear(moon: Body, planet: Body) -> Bool {
+  if moon.makeup is :solid or planet.mass <= moon.mass { return false }
+
+  distance = distance_between(moon, planet)
+  limit = 2.44 * planet.radius * (density(planet) / density(moon)).cbrt()
+  pull = pull_of(moon) + pull_of(planet)
+  velocity = moon.velocity - planet.velocity
+  energy = velocity.length_squared() / 2.0 - pull / distance
+  spin_squared = (moon.position - planet.position).cross(velocity).length_squared()
+  eccentricity = max(1.0 + 2.0 * energy * spin_squared / (pull * pull), 0.0).sqrt()
+  closest = -pull / (2.0 * energy) * (1.0 - eccentricity)
+  distance < limit and energy < 0.0 and closest > moon.radius + planet.radius
+}
+
+fn density(body: Body) -> F64 {
+  F64(body.mass - body.rings.sum(ring => ring.mass)) / body.radius.powi(3)
+}
+
 // Carries out a merger or a breakup that the library has announced, and expects that it was due.
 pub fn apply_impact(edit bodies: List<Body>, event: Event) {
   victim = bodies.remove(bodies.find_where(body => body.id == event.body) else panic("no victim"))

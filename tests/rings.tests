@@ -148,3 +148,9 @@ test "a torn moon's own rings become part of the ring that it makes" {
   expect planet.rings.map(ring => (ring.moon, ring.mass)) == [(0, 1700)]
   expect planet.mass == planet_mass + 1700 and planet.globe_mass() == planet_mass
 }
+
+test "a body that only outweighs a moon with its rings can still tear it" {
+  var system = ringed_moon()
+  _ = system.add(circling(system, 0, 1.0, 1200, 0.5))
+  expect impacts(edit system) == ["2 torn_into_ring_of 0"]
+}

@@ -60,6 +60,7 @@ fn Watcher.watch(edit self, edit system: System, thrown: [Body] = []) {
     momentum += body.velocity.scale(F64(body.mass))
     expect body.rings.sum(ring => ring.mass) < body.mass
     expect body.rings.all(ring => body.radius <= ring.inner_radius < ring.outer_radius)
+    expect not bodies[..row].any(other => newton.is_due_to_tear(body, other))
     expect bodies[..row].all(other => {
       (other.position - body.position).length() > other.radius + body.radius
     })

@@ -118,3 +118,7 @@ test "the family agrees with the model in a thousand fixed shuffles" {
   set_time_limit(120s)
   for seed in 0..1000 { shuffle(seed) }
 }
+
+test "a body that comes loose just after a new capture doesn't keep its old least distance" {
+  shuffle(2195321429)
+}
