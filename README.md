@@ -61,13 +61,20 @@ A bad number is refused, and `moons_explain` says why. Free each list, text and 
 An orbit takes about 360 steps, and the fastest orbit sets the pace for all. On one core, a step took about 4 µs with 10 bodies, 30 µs with 30, and 340 µs with 100 (hosts/c/crowd.c).
 
 ## What's proved
-- **Mass.** The listed bodies' masses always add up to exactly what was thrown in, through every merger and breakup.
-- **No loops.** The tree has the same rows as the list of bodies, and each parent and captor is an earlier row.
-- **Captures.** One is announced only for a body whose circuit of that same parent is complete, and a circuit starts again from nothing when the parent changes. Deciding what a body is bound to, and measuring how far it has gone around, are only tested.
-- A refused `add` or `advance` changes nothing, and `advance` always ends.
-- No index or whole-number sum can abort the dome.
+- **Mass.** The listed bodies' masses always add up to exactly what was thrown in, through every merger and breakup. Each body outweighs its rings. Which body or ring gets the mass is only tested.
+- **No loops.** The tree has the same rows as the list of bodies, and each parent and captor is an earlier row. No two bodies share an id, and each throw gets a new one.
+- **Captures.** Each capture that `take_events` hands over has a full circuit behind it. The tree gave that body that parent after every step and throw of an unbroken run, which ended at the event's time, and the circuit measured from their positions over that run was complete. The proof stops at two things, which are only tested: deciding from positions and velocities what a body is bound to, and the formula that adds up its turns.
+- **Refusals.** `new`, `add` and `advance` accept exactly the numbers that are within the limits in NOTES.md, with a duration of at least 0 and a step limit of at least 1. A refused call changes nothing. Which reason it gives is only tested.
+- **No hangs.** `add` and `advance` always end, and `advance` takes no more steps than its limit.
+- **No crashes.** No call can panic, so no index, sum or missing body can abort the dome.
 
-Two things are checked at run time, and would abort the dome if a bug broke them: a body outweighs its rings, and the sun or what swallowed it is in the tree. Running out of memory aborts it too, and so does passing an enum value that the header doesn't list.
+Running out of memory still aborts it. So does passing an enum value that the header doesn't list, which is checked at run time.
 
 ## What's only tested
-All the physics is. Orbits are compared with Kepler's laws and the published end of Burrau's three-body problem. Staged scenes cover each event, including collisions at any speed, each ring's size and mass, and the same results at any frame rate. Random shows are watched after every step for lost momentum, overlaps and early captures, and extreme throws for numbers that aren't finite. The C callers in hosts/c/ run as tests too.
+All the physics is, and so are escapes, departures, that no event is missed, and that results don't depend on the frame rate.
+- **Orbits** are compared with Kepler's laws and the published end of Burrau's three-body problem.
+- **Staged scenes** cover each event and its time, collisions at any speed, and each ring's size and mass. They also check that the closest passes either merge or keep their energy to within 5%.
+- **Random shows** are watched after every step for lost mass or momentum, drifting energy, overlaps and missed breakups. Each body's motion is compared with a second integrator (tests/newton.tests). Others are run at random frame rates, and have to match their look ahead exactly.
+- **A plain model** (tests/model.tests) works out the tree, the captures, the escapes and the departures from positions and velocities alone. The library has to agree with it at every step of the watched shows, and while bodies are moved about by hand.
+- **Extreme throws** have to leave every number finite.
+- **The C callers** in hosts/c/ run as tests too.
