@@ -60,15 +60,21 @@ fn Survey.holds(self, host: Size, row: Size) -> Bool {
   distance_squared = (satellite.position - center.position).length_squared()
   if distance_squared >= @reaches_squared[host] { return false }
 
-  // The point may have been a sibling's moon until now, but it can't help to hold itself.
   own_branch = @highest_below(host, row)
   var core = center
   for other in host + 1..@points.size {
-    if other == row or @previous[other] != host { continue }
-    var sibling = @households[other]
-    if other == own_branch { sibling = sibling.without(satellite) }
+    if other == own_branch or @previous[other] != host { continue }
+    sibling = @households[other]
     if (sibling.position - center.position).length_squared() < distance_squared {
       core = core.joined(sibling)
+    }
+  }
+
+  // The point may have been a sibling's moon until now, but it can't help to hold itself.
+  if own_branch != row and @previous[own_branch] == host {
+    rest = @households[own_branch].without(satellite)
+    if (rest.position - center.position).length_squared() < distance_squared {
+      core = core.joined(rest)
     }
   }
 
