@@ -233,6 +233,11 @@ spec fn Family.has_orbits_of(self, before: Family) -> Bool {
 
 fn Family.follow(edit self, points: [Point], time: F64) {
   require points.size == @members.size
+  claim @members.size == old @members.size
+  claim every row, member in @members {
+    member.parent == (old @members)[row].parent or member.circuit.fraction() == 0.0
+  }
+
   claim identical(
     @history.looks(),
     (old self).history.looks() + [@look_at(points.map(point => point.position), time)],
