@@ -32,6 +32,25 @@ test "a settled system is quiet, until a visitor's moon has gone around" {
   expect story(edit system) == ["3 captured_by 1"]
 }
 
+test "a double planet that's settled is quiet, whichever twin was thrown first" {
+  // The fast twin alone would leave the sun.
+  slow = world(1_000_000, 0.9995, 0.0, 0.0, 0.293)
+  fast = world(1_000_000, 1.0005, 0.0, 0.0, 1.707)
+  var system = sun_with(if each(true, false) { [slow, fast] } else { [fast, slow] })
+  expect parent(system, 1) == 0 and parent(system, 2) == 1
+  system.settle()
+  run(edit system, 7.0)
+  expect story(edit system).is_empty()
+}
+
+test "a planet that's settled is quiet, even if its second sun was thrown after it" {
+  var system = sun_with([world(1, 6.5, 0.0, 0.0, 1.284), world(sun_mass, 1.0, 0.0, 0.0, 1.414)])
+  expect parent(system, 1) == 0
+  system.settle()
+  run(edit system, 90.0)
+  expect story(edit system).is_empty()
+}
+
 test "a world that's bound for less than a circuit isn't captured" {
   var system = sun_with([giant(), moon_of_giant(1, 0.06)])
   expect parent(system, 2) == 1
