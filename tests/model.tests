@@ -37,11 +37,10 @@ pub fn Model.update(edit self, bodies: [Body], impacts: [Event], time: F64) -> L
   for impact in impacts { @hand_over(impact.body, impact.other) }
   for row, body in bodies {
     edit entry = @entries.get_or_insert(body.id, Entry {})
-    if not bodies[..row].any(heavier => heavier.id == entry.parent) { entry.parent = none }
     if not bodies[..row].any(heavier => heavier.id == entry.captor) { entry.captor = none }
   }
 
-  parents = List.filled_by(bodies.size, row => @parent_of(row, bodies))
+  parents = present_parents(bodies)
   for row, body in bodies { @entries[body.id].follow(body, parents[row]) }
 
   var events = List<Event>()
@@ -82,6 +81,22 @@ fn Model.hand_over(edit self, gone: Int, heir: Int) {
     if entry.captor == gone {
       (entry.captor, entry.least_from_captor) = (heir, F64.infinity())
     }
+  }
+}
+
+// The rule for a parent speaks of the other bodies' parents. So this starts with none, and applies
+// the rule until every body obeys it at once.
+fn present_parents(bodies: [Body]) -> List<Body?> {
+  var guess = Model { entries: Map.of(bodies, body => (body.id, Entry {})) }
+  loop {
+    parents = List.filled_by(bodies.size, row => guess.parent_of(row, bodies))
+    var next = guess
+    for row, body in bodies { next.entries[body.id].parent = parents[row]?.id }
+    if bodies.all(body => next.entries[body.id].parent == guess.entries[body.id].parent) {
+      return parents
+    }
+
+    guess = next
   }
 }
 
