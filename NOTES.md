@@ -19,7 +19,8 @@ SPEC.md is a brief, so these were decided without the owner.
 **Weight and parents**
 - Of two equal masses, the older body counts as the heavier.
 - A body's parent is the lightest heavier body that has it within its Hill radius and below escape speed. A body can have none.
-- A body is judged together with its own moons, and a parent with its nearer satellites, so double planets and double suns keep a steady tree.
+- A body is judged together with its own moons, and a parent with its nearer satellites, so double planets and double suns keep a steady tree. Of two satellites at the same distance, the heavier counts as the nearer.
+- Parents depend only on where the bodies are and how they move, and not on earlier parents.
 - The tree and the events are worked out at the end of each step and at each throw, and an event has that time. Positions are for the exact present, so they can be up to a step newer.
 
 **Captures and escapes**

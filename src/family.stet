@@ -244,7 +244,7 @@ fn Family.follow(edit self, points: [Point], time: F64) {
   )
 
   spec before = @members
-  parents = find_parents(points, @members.map(member => member.parent))
+  parents = find_parents(points)
   @members = List.filled_by(points.size, row => {
     member = @members[row]
     parent = parents[row]

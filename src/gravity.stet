@@ -20,9 +20,6 @@ pub fn Point.joined(self, other: Point) -> Point {
   }
 }
 
-// Returns what's left of a joined point once a part of it is taken out.
-pub fn Point.without(self, part: Point) -> Point { @joined(Point { ..part, pull: -part.pull }) }
-
 // In one step, no two points close or turn by much more than this fraction of the distance between
 // them. So they can't jump through each other, and a circular orbit takes about 360 steps.
 const step_fraction = 0.025

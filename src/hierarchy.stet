@@ -1,7 +1,7 @@
 // Works out what each point orbits at one moment. Points are listed heaviest first, and are named
 // by their rows in that list.
 
-import ./gravity { Point, Vector }
+import ./gravity { Point }
 import ./orbit { Orbit }
 
 // Says that there's no row, or one that comes before `row`. Links like that can't make a loop.
@@ -10,98 +10,48 @@ pub spec fn is_above(link: Size?, row: Int) -> Bool {
 }
 
 // Returns each point's parent, which is the lightest of the heavier points that holds it.
-// `previous` has the parents of a moment ago, which say what travels with what.
-pub fn find_parents(points: [Point], previous: [Size?]) -> List<Size?> {
-  require previous.size == points.size
-  proved require every row in 0..previous.size { is_above(previous[row], row) }
+//
+// A host holds a point that's within its reach and too slow to leave. The point is judged together
+// with its own moons, and the host with those that are nearer in. Otherwise the swing of a double
+// planet or a double sun would look like an escape, once in every turn. So the lightest host goes
+// first, and each works outward.
+pub fn find_parents(points: [Point]) -> List<Size?> {
   claim result.size == points.size
   claim every row in 0..result.size { is_above(result[row], row) }
 
-  survey = Survey {
-    points,
-    previous,
-    households: households(points, previous),
-    reaches_squared: reaches_squared(points),
-  }
+  reaches = reaches_squared(points)
+  var parents: List<Size?> = List.filled(points.size, none)
 
-  List.filled_by(points.size, row => survey.parent_of(row))
-}
+  // Each point, joined with all the descendants that it's been found to have.
+  var households = copy points
+  for host in reverse 0..points.size {
+    invariant every row in 0..parents.size { is_above(parents[row], row) }
 
-type Survey {
-  points: [Point],
-  previous: [Size?],
-  households: List<Point>,
-  reaches_squared: List<F64>,
-}
-  where previous.size == points.size,
-    households.size == points.size,
-    reaches_squared.size == points.size
-  claim every row in 0..@previous.size { is_above(@previous[row], row) }
+    var nearby = List<Neighbor>()
+    for row in host + 1..points.size {
+      invariant every neighbor in nearby { host < neighbor.row < points.size }
 
-fn Survey.parent_of(self, row: Size) -> Size? {
-  require row < @points.size
-  claim is_above(result, row)
+      distance_squared = (households[row].position - points[host].position).length_squared()
+      if parents[row] is none and distance_squared < reaches[host] {
+        nearby.push(Neighbor { row, distance_squared })
+      }
+    }
 
-  for host in reverse 0..row {
-    if @holds(host, row) { return host }
-  }
+    nearby.sort_by(neighbor => neighbor.distance_squared)
+    for Neighbor { row, .. } in nearby {
+      invariant every each in 0..parents.size { is_above(parents[each], each) }
 
-  none
-}
-
-// A host holds a point that's within its reach and too slow to leave. The point is judged together
-// with its own moons, and the host with those that are nearer in. Otherwise the swing of a double
-// planet or a double sun would look like an escape, once in every turn.
-fn Survey.holds(self, host: Size, row: Size) -> Bool {
-  require host < row < @points.size
-
-  center = @points[host]
-  satellite = @households[row]
-  distance_squared = (satellite.position - center.position).length_squared()
-  if distance_squared >= @reaches_squared[host] { return false }
-
-  own_branch = @highest_below(host, row)
-  var core = center
-  for other in host + 1..@points.size {
-    if other == own_branch or @previous[other] != host { continue }
-    sibling = @households[other]
-    if (sibling.position - center.position).length_squared() < distance_squared {
-      core = core.joined(sibling)
+      if Orbit(households[row], households[host]).is_bound() {
+        parents[row] = host
+        households[host] = households[host].joined(households[row])
+      }
     }
   }
 
-  // The point may have been a sibling's moon until now, but it can't help to hold itself.
-  if own_branch != row and @previous[own_branch] == host {
-    rest = @households[own_branch].without(satellite)
-    if (rest.position - center.position).length_squared() < distance_squared {
-      core = core.joined(rest)
-    }
-  }
-
-  Orbit(satellite, core).is_bound()
+  parents
 }
 
-// Follows the previous parents up from `row`, and returns the last row that's below the host's.
-fn Survey.highest_below(self, host: Size, row: Size) -> Size {
-  require row < @points.size
-
-  var at = row
-  while @previous[at] is some(parent) and parent > host { at = parent }
-  at
-}
-
-// Returns each point joined with all of its descendants.
-fn households(points: [Point], parents: [Size?]) -> List<Point> {
-  require parents.size == points.size
-  proved require every row in 0..parents.size { is_above(parents[row], row) }
-
-  var joined = copy points
-  for row in reverse 0..points.size {
-    if parents[row] is some(parent) { joined[parent] = joined[parent].joined(joined[row]) }
-  }
-
-  joined
-}
+type Neighbor { row: Size, distance_squared: F64 }
 
 // A point's reach is its Hill radius, beyond which some heavier point would pull a moon away from
 // it. Nothing limits the heaviest's.
