@@ -1,6 +1,6 @@
 import vectors { vec3 }
 import /moons { System }
-import /src/body { Launch }
+import /src/body { Body, Launch }
 import ./scenes { captor, find, giant, moon_of_giant, parent, run, story, sun_with, world }
 
 // Changes a body's velocity, by hitting it with a pebble of mass 1.
@@ -111,6 +111,32 @@ test "a moon that left with its planet doesn't leave again when it comes loose" 
   kick(edit system, 2, 0.0, 2.0)
   run(edit system, 20.0)
   expect story(edit system) == ["2 escaped_from 1"] and parent(system, 2) is none
+}
+
+test "a world that has left doesn't leave again because a rogue planet held it for a moment" {
+  var system = sun_with([world(1, 1.0, 0.0, 0.0, 3.0)])
+  run(edit system, 2.0)
+  expect story(edit system) == ["1 left_system_of 0"]
+
+  Body { position, velocity, .. } = find(system, 1)
+  _ = system.add(world(1_000_000, position.x + 0.1, position.y, velocity.x, velocity.y))
+  expect parent(system, 1) == 2
+  kick(edit system, 1, 0.0, 1.0)
+  run(edit system, 20.0)
+  expect story(edit system) == ["2 left_system_of 0"]
+}
+
+test "a world that's held for a moment by a planet that has left still gets its own goodbye" {
+  var system = sun_with([world(1_000_000, 1.0, 0.0, 0.0, 3.0)])
+  run(edit system, 2.0)
+  expect story(edit system) == ["1 left_system_of 0"]
+
+  Body { position, velocity, .. } = find(system, 1)
+  _ = system.add(world(1, position.x + 0.1, position.y, velocity.x, velocity.y))
+  expect parent(system, 2) == 1
+  kick(edit system, 2, 0.0, 1.0)
+  run(edit system, 20.0)
+  expect story(edit system) == ["2 left_system_of 0"]
 }
 
 test "a world that has left and come back can leave again" {
