@@ -17,12 +17,18 @@ pub data Entry {
   turned: Vec3<F64> = vec3(0.0, 0.0, 0.0),
   least_from_captor: F64 = F64.infinity(),
   least_from_center: F64 = F64.infinity(),
-  has_left: Bool = false,
 }
 
 pub fn Entry.circuit(self) -> F64 { min(@turned.length() / tau, 1.0) }
 
-pub data Model { entries: Map<Int, Entry> = Map(), sun: Int = 0, center: Int = 0 }
+pub data Model {
+  entries: Map<Int, Entry> = Map(),
+  sun: Int = 0,
+  center: Int = 0,
+  // Those that were announced as leaving, or were moons of one at that moment, and haven't been in
+  // the sun's tree since.
+  gone: Set<Int> = Set(),
+}
 
 pub fn Model.settle(edit self) {
   for _, edit entry in @entries {
@@ -176,19 +182,23 @@ fn Model.note_departures(edit self, bodies: [Body]) -> List<Int> {
   var departed = List<Int>()
   for body in bodies {
     root = @root_of(body.id)
-    has_root_left = root != center.id and @entries[root].has_left
+    if root == center.id { _ = @gone.swap_remove(body.id) }
     is_adrift = root == body.id and root != center.id
     edit entry = @entries[body.id]
-    entry.has_left = has_root_left
     if is_new_center or not is_adrift { entry.least_from_center = F64.infinity() }
-    if not is_adrift or entry.has_left { continue }
+    if not is_adrift or @gone.has(body.id) { continue }
 
     distance = distance_between(body, center)
     entry.least_from_center = min(entry.least_from_center, distance)
-    entry.has_left = entry.captor is none
-      and distance > 2.0 * entry.least_from_center
-      and captives.all(captive => distance > distance_between(captive, center))
-    if entry.has_left { departed.push(body.id) }
+    if entry.captor is none
+        and distance > 2.0 * entry.least_from_center
+        and captives.all(captive => distance > distance_between(captive, center)) {
+      departed.push(body.id)
+    }
+  }
+
+  for body in bodies {
+    if departed.has(@root_of(body.id)) { @gone.add(body.id) }
   }
 
   departed
