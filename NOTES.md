@@ -29,7 +29,7 @@ SPEC.md is a brief, so these were decided without the owner.
 - Only a captured body can escape. It has escaped when it's outside its captor's branch of the tree, and has either doubled its least distance since it came loose or completed a circuit of something else.
 - A body has left the system when it has no parent or captor, the sun doesn't orbit it, it has doubled its least distance since it came loose, and it's farther out than every captured body of the system. Its moons go with it unannounced. It's still listed, and still pulls.
 - Those distances are from the root of the sun's tree, which is the sun unless it orbits something heavier. When that root changes, each least distance starts again.
-- A moon that left with its planet isn't announced if it later comes loose. A body that's bound into the system again can leave again.
+- A moon that left with its planet isn't announced if it later comes loose. One that only joined the planet afterward is. A body can leave again only if it has been bound into the system again.
 - Whatever swallows a body inherits its captives, and the sun's role if it was the sun, with no further event. A loose captive's least distance starts again, from its new captor.
 - A body that grows heavier than its captor is freed with no event.
 

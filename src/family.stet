@@ -27,6 +27,7 @@ type Member {
   circuit: Circuit = Circuit.start(Vector.zero()),
   from_captor: Getaway = Getaway(),
   from_system: Getaway = Getaway(),
+  // It has had its goodbye, or shared its planet's, and hasn't been back in the system since.
   has_left: Bool = false,
 }
 
@@ -370,7 +371,8 @@ fn Family.announce_departures(edit self, points: [Point], time: F64) -> List<Eve
     root = @root_of(row)
     if root == center or root != row {
       @members[row].from_system = Getaway()
-      @members[row].has_left = root != center and @members[root].has_left
+      is_leaving = events.any(event => event.body == @members[root].id)
+      @members[row].has_left = root != center and (@members[row].has_left or is_leaving)
       continue
     }
 
