@@ -1,7 +1,8 @@
+import math { tau }
 import random
 import vectors { vec3 }
 import /moons { System }
-import /src/body { Launch }
+import /src/body { Body, Launch }
 import ./scenes { find, run, story, sun_mass, sun_with, world }
 
 fn ball(mass: Int, radius: F64, x: F64, vx: F64) -> Launch {
@@ -115,6 +116,27 @@ test "a speck that's thrown at exactly escape speed gets away" {
   var system = specks(each(0.0, 1.0, 1e6), 1_000_000_000_000_000_000, 1.0, 1.0)
   run(edit system, 1000.0)
   expect system.bodies().size == 2
+}
+
+test "a pebble that's thrown away from Pluto at escape speed doesn't crash into it" {
+  // The units are AU, years and 1e18 kg, as in hosts/c/dome.c.
+  (sun, pluto, km) = (1_988_470_000_000, 13_030, 1.0 / 149_597_870.7)
+  gravity = tau * tau / F64(sun)
+  var system = System(gravity, ball(sun, 695_700.0 * km, 0.0, 0.0))
+  _ = system.add(Launch { ..world(pluto, 39.5, 0.0, 0.0, 1.0), radius: 1188.0 * km })
+  system.settle()
+  run(edit system, each(0.0, 300.0))
+
+  Body { position, velocity, .. } = find(system, 1)
+  speed = (gravity * F64(pluto + 1) / (2500.0 * km)).sqrt()
+  _ = system.add(Launch {
+    ..ball(1, 50.0 * km, 0.0, 0.0),
+    position: position + vec3(2500.0 * km, 0.0, 0.0),
+    velocity: velocity + vec3(speed, speed, 0.0),
+  })
+
+  run(edit system, 0.01)
+  expect story(edit system).is_empty()
 }
 
 test "specks that a double can hardly tell apart merge, however fast they pass" {
