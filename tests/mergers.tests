@@ -139,6 +139,35 @@ test "a pebble that's thrown away from Pluto at escape speed doesn't crash into 
   expect story(edit system).is_empty()
 }
 
+test "two worlds merge just when their paths touch, wherever and whenever they meet" (seed: u32) {
+  // The planet's pull is 1. It goes around a distant sun for a while, and then meets a pebble.
+  var rng = random.new(seed), system = System(1e-9, ball(1_000_000_000_000_000_000, 1.0, 0.0, 0.0))
+  far = 10.0.pow(6.0 + 3.0 * rng.float())
+  pace = (1e9 / far).sqrt()
+  _ = system.add(Launch { ..world(1_000_000_000, far, 0.0, 0.0, pace), radius: 0.5 })
+  run(edit system, rng.float() * 3.0 * tau * far / pace)
+
+  // The speed is within a tenth of that of escape, and is often almost exactly that.
+  speed = 2.0.sqrt() * (1.0 + (2.0 * rng.float() - 1.0) * 0.1.powi(rng.between(1, 12)))
+  angle = tau * rng.float()
+  Body { position, velocity, .. } = find(system, 1)
+  _ = system.add(Launch {
+    ..world(1, 0.0, 0.0, 0.0, 0.0),
+    position: position + vec3(1.0, 0.0, 0.0),
+    velocity: velocity + vec3(angle.cos(), angle.sin(), 0.0).scale(speed),
+  })
+
+  // This is long enough to fall in, and too short to go out and come back.
+  run(edit system, 2.0)
+  spin_squared = (speed * angle.sin()).powi(2)
+  closest = spin_squared / (1.0 + (1.0 + (speed * speed - 2.0) * spin_squared).sqrt())
+  if closest > 0.501 or angle.cos() > 0.0 {
+    expect system.bodies().size == 3
+  } else if closest < 0.499 {
+    expect system.bodies().size == 2
+  }
+}
+
 test "specks that a double can hardly tell apart merge, however fast they pass" {
   (gap, expected) = each((0.9e-7, 1), (1.1e-7, 2))
   var system = System(1.0, ball(1, 1e-30, 1e6, 0.0))
