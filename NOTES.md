@@ -36,9 +36,9 @@ SPEC.md is a brief, so these were decided without the owner.
 **Mergers**
 - Bodies merge when they touch at the end of a step. A graze shallower than about 0.01% of their combined radii can be missed.
 - Bodies also count as touching where a double can no longer follow them. Say that they're R from the origin, and that the semi-major axis of their orbit around each other is A. That's when they're closer than 1e-13 R, 1e-11 A or the square root of 1e-13 R A.
-- Nothing can have fallen from much farther than the cube root of G M t², where M is the heaviest mass and t is the clock. That stands in for A if it's less, or if A is over a million times the pair's distance, and so can't be measured.
+- They can't have fallen together from much farther than the cube root of G M t², where M is their two masses and t is the younger one's age. That stands in for A if it's less, or if A is over a million times the pair's distance, and so can't be measured.
 - A pass that only just misses those limits can change the pair's energy by a few percent.
-- The heavier keeps its id and its makeup, and gets the mass, momentum and volume of both. The lighter's rings fall into it, as does any part of its own that it grows over.
+- The heavier keeps its id, its age and its makeup, and gets the mass, momentum and volume of both. The lighter's rings fall into it, as does any part of its own that it grows over.
 
 **Rings**
 - A loose body is torn apart inside the fluid Roche limit of any body with more mass, including the sun, if it's bound to that body and isn't going to hit it.

@@ -50,7 +50,7 @@ int main(void) {
 | `add(launch)` | Throws in a body, and returns its id. |
 | `settle()` | Takes the present tree as old news. Call it after adding the show's own planets. |
 | `advance(duration, step_limit)` | Moves time on. If the steps run out first, it says so, and the clock stops where they reached. |
-| `bodies()` | Lists each body's position, velocity, mass, size and rings, heaviest first. |
+| `bodies()` | Lists each body's position, velocity, mass, size, rings and age, heaviest first. |
 | `tree()` | Lists, in the same rows, what each is bound to, what has captured it, and how much of a circuit it has made. |
 | `take_events()` | Hands over the mergers, breakups, captures, escapes and departures since the last call. |
 | `duplicate()` | Copies the system. The copy's future is exactly the original's, until the next throw. |

@@ -238,5 +238,6 @@ fn move(edit bodies: [Body], gravity_constant: F64, duration: F64) {
   for i, edit body in bodies {
     body.position = points[i].position
     body.velocity = points[i].velocity
+    body.age += duration
   }
 }

@@ -57,6 +57,8 @@ pub data Body {
   position: Vector,
   velocity: Vector,
   rings: List<Ring> = [],
+  // The time since it was thrown in.
+  age: F64 = 0.0,
 }
 
 pub fn Body.new(id: Id, launch: Launch) -> Body fails Refusal {

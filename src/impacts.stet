@@ -2,7 +2,6 @@
 
 import ./body { Body, Id, Ring, all_outweigh_rings, count_with_id, mass_of, sort_heaviest_first }
 import ./event { Event, Happening, heir_after }
-import ./gravity { Point }
 import ./orbit { Orbit }
 
 // Resolves every impact, including those that an earlier one causes, and returns them in order. The
@@ -69,12 +68,12 @@ fn find_impact(bodies: [Body], gravity_constant: F64, time: F64) -> Impact? {
   }
 
   heaviest = try bodies.first()
-  longest_fall = (heaviest.point(gravity_constant).pull * time * time).cbrt()
+  any_fall = longest_fall(2.0 * heaviest.point(gravity_constant).pull, time)
   for lighter in 1..bodies.size {
     moon = bodies[lighter]
 
     // No pair that's farther apart than this is too close to follow, which spares most that test.
-    safe_squared = resolution * max(moon.position.length_squared(), longest_fall * longest_fall)
+    safe_squared = resolution * max(moon.position.length_squared(), any_fall * any_fall)
     for heavier in 0..lighter {
       planet = bodies[heavier]
       distance_squared = (planet.position - moon.position).length_squared()
@@ -82,9 +81,7 @@ fn find_impact(bodies: [Body], gravity_constant: F64, time: F64) -> Impact? {
       merger = Impact { heavier, lighter, ring: none }
       if distance_squared <= contact * contact { return merger }
       if distance_squared > safe_squared { continue }
-      if is_too_close(moon.point(gravity_constant), planet.point(gravity_constant), longest_fall) {
-        return merger
-      }
+      if is_too_close(moon, planet, gravity_constant) { return merger }
     }
 
     if moon.makeup is :solid { continue }
@@ -107,18 +104,22 @@ const deepest_plunge = 1e-11
 const deepest_measurable = 1e-6
 
 // Says that a speck is too close to another for doubles to follow. If they didn't merge, they would
-// either hang there and stop the clock, or be flung apart by rounding errors. `longest_fall` is
-// about the farthest that anything can have fallen since time 0.
-fn is_too_close(speck: Point, other: Point, longest_fall: F64) -> Bool {
-  distance = (speck.position - other.position).length()
-  measured = Orbit(speck, other).size()
+// either hang there and stop the clock, or be flung apart by rounding errors.
+fn is_too_close(speck: Body, other: Body, gravity_constant: F64) -> Bool {
+  (a, b) = (speck.point(gravity_constant), other.point(gravity_constant))
+  distance = (a.position - b.position).length()
+  fall = longest_fall(a.pull + b.pull, min(speck.age, other.age))
+  measured = Orbit(a, b).size()
   is_measurable = distance > deepest_measurable * measured
-  size = if is_measurable { min(measured, longest_fall) } else { longest_fall }
+  size = if is_measurable { min(measured, fall) } else { fall }
 
   // Being off by `grain` changes the orbit's energy by grain * size / distance² of itself.
   grain = resolution * speck.position.length()
   distance <= max(grain, deepest_plunge * size) or distance * distance <= grain * size
 }
+
+// Returns about the farthest that a pair with this much pull can have fallen together in this time.
+fn longest_fall(pull: F64, time: F64) -> F64 { (pull * time * time).cbrt() }
 
 // Returns the ring that the planet's tides make of a loose moon, or none if they leave it whole.
 fn ring_from(moon: Body, planet: Body, gravity_constant: F64) -> Ring? {

@@ -22,6 +22,8 @@ test "a body that's thrown in between steps starts where it was put" {
   expect system.add(world(7, 3.0, 4.0, 0.5, 0.0)) == 2
   expect find(system, 2).position == vec3(3.0, 4.0, 0.0) and find(system, 1).position == before
   expect system.mass() == sun_mass + 8
+  run(edit system, 0.1)
+  expect find(system, 1).age.is_near(0.223, 1e-12) and find(system, 2).age.is_near(0.1, 1e-12)
 }
 
 test "a look ahead comes true, whatever the frame rate" {
