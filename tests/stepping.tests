@@ -46,6 +46,26 @@ test "running out of steps stops the clock early, and changes nothing else" {
   expect system == unhurried
 }
 
+test "a paused show stands still, even if its steps are too short for the clock to show" {
+  var system = sun_with([])
+  run(edit system, 5000.0)
+
+  // This is a pebble that skims a neutron star.
+  _ = system.add(Launch { ..world(sun_mass, 50.0, 0.0, 0.0, 0.2), radius: 1e-8 })
+  _ = system.add(Launch { ..world(1, 50.00000005, 0.0, 0.0, 4472.0), radius: 1e-9 })
+  before = system.bodies()
+  expect system.advance(0.0, 2000) == :arrived
+  expect system.bodies() == before and system.take_events().is_empty()
+}
+
+test "a planet keeps time late in a show" {
+  var system = sun_with([])
+  run(edit system, each(1e12, 1e14, 1e15))
+  _ = system.add(planet())
+  expect system.advance(8.0, 1000) == :arrived
+  expect (find(system, 1).position - vec3(8.0.cos(), 8.0.sin(), 0.0)).length() < 1e-6
+}
+
 test "bad numbers are refused" {
   var system = sun_with([planet()])
   bad = each(F64.nan(), F64.infinity(), -F64.infinity(), 2e30, -2e30)
