@@ -211,6 +211,36 @@ test "a look ahead comes true in a random show, whatever the frames and step lim
   }
 }
 
+test "a random show plays the same however late it begins, and stops when it's paused" (seed: u32) {
+  // At the latest, the clock can't show any time between the show's start and its end.
+  var rng = random.new(seed), early = sun_with([]), late = sun_with([])
+  start = F64(1 << rng.between(0, 51))
+  run(edit late, start)
+  for _ in 0..4 {
+    launch = random_throw(edit rng, early)
+    expect late.add(launch) == early.add(launch)
+  }
+
+  run(edit early, 0.5)
+  while late.advance(start + 0.5 - late.time(), rng.between(1, 20)) is :out_of_steps {
+    before = late.duplicate()
+    expect late.advance(0.0, 1) == :arrived and late == before
+  }
+
+  expect late.time() == start + 0.5 and late.tree() == early.tree()
+  (bodies, events) = (early.bodies(), early.take_events())
+  for row, body in late.bodies() {
+    expect (body.position - bodies[row].position).length() < 1e-9
+  }
+
+  late_events = late.take_events()
+  expect late_events.size == events.size
+  for i, event in late_events {
+    expect event == Event { ..events[i], time: event.time }
+    expect (event.time - start).is_near(events[i].time, 2.0 * start * F64.epsilon())
+  }
+}
+
 table Extreme | value: F64 {
   tiny        | 1e-30
   small       | 1e-9
