@@ -22,6 +22,7 @@ SPEC.md is a brief, so these were decided without the owner.
 - A body is judged together with its own moons, and a parent with its nearer satellites, so double planets and double suns keep a steady tree. Of two satellites at the same distance, the heavier counts as the nearer.
 - Parents depend only on where the bodies are and how they move, and not on earlier parents.
 - The tree and the events are worked out at the end of each step and at each throw, and an event has that time. Positions are for the exact present, so they can be up to a step newer.
+- Steps that are too short for a double to add to the clock still count. An event's time is rounded up to a double, and the clock is rounded down if the steps run out among such short ones.
 
 **Captures and escapes**
 - A full circuit is 360 degrees around the parent, in either direction. Turning back undoes it, and any change of parent, however brief, starts it again.

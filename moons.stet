@@ -12,6 +12,7 @@ import ./src/family { Branch, Family }
 import ./src/gravity
 import ./src/history { earns_captures, ends_in_circuit }
 import ./src/impacts
+import ./src/instant { Instant }
 
 // A sun and everything that has been thrown in with it.
 pub type System {
@@ -23,8 +24,9 @@ pub type System {
   family: Family,
   events: List<Event> = [],
   // The time that `bodies` has reached. Steps take their natural length whatever the caller's frame
-  // rate, so this trails `now` by less than one step.
-  stepped_to: F64 = 0.0,
+  // rate, so this trails `now` by less than one step. It's only ahead if the steps ran out between
+  // two times that `now` can show.
+  stepped_to: Instant = Instant(0.0),
   now: F64 = 0.0,
 }
   claim mass_of(@bodies) == @total_mass
@@ -38,7 +40,7 @@ pub type System {
   claim earns_captures(@family.history.looks(), @events)
   // The latest look is of the bodies and the tree as they are.
   claim if @family.history.looks().last() is some(look) {
-    identical(look, @family.look_at(@bodies.map(body => body.position), @stepped_to))
+    identical(look, @family.look_at(@bodies.map(body => body.position), @stepped_to.reading))
   }
   // Each body brings at least one unit of mass, so the ids can't run out first.
   claim @last_id < @total_mass
@@ -72,13 +74,13 @@ export fn System.add(edit self, launch: Launch) -> Id fails Refusal {
   newcomer = Body(@last_id + 1, launch)
   total_mass = @total_mass.checked_add(newcomer.mass) else fail :too_much_mass
 
-  move(edit @bodies, @gravity_constant, @now - @stepped_to)
-  @stepped_to = @now
+  move(edit @bodies, @gravity_constant, @stepped_to.until(@now))
+  if @now >= @stepped_to.reading { @stepped_to = Instant(@now) }
   @bodies.push(newcomer)
   @total_mass = total_mass
   @last_id = newcomer.id
   sort_heaviest_first(edit @bodies)
-  @events.append(take_stock(edit @bodies, edit @family, @gravity_constant, @stepped_to))
+  @events.append(take_stock(edit @bodies, edit @family, @gravity_constant, @stepped_to.reading))
   newcomer.id
 }
 
@@ -112,19 +114,20 @@ export fn System.advance(edit self, duration: F64, step_limit: Int) -> Progress 
     decreases steps_left
 
     length = gravity.step_length(points_of(@bodies, @gravity_constant))
-    if @stepped_to + length > target {
+    end = @stepped_to.after(length)
+    if end.reading > target {
       @now = target
       return :arrived
     }
 
     if steps_left <= 0 {
-      @now = max(@now, @stepped_to)
+      @now = max(@now, @stepped_to.reading_before(end))
       return :out_of_steps
     }
 
     move(edit @bodies, @gravity_constant, length)
-    @stepped_to += length
-    @events.append(take_stock(edit @bodies, edit @family, @gravity_constant, @stepped_to))
+    @stepped_to = end
+    @events.append(take_stock(edit @bodies, edit @family, @gravity_constant, @stepped_to.reading))
     steps_left -= 1
   }
 }
@@ -146,7 +149,7 @@ export fn System.bodies(self) -> List<Body> {
   claim every row in 0..result.size { result[row].id == @bodies[row].id }
 
   var bodies = copy @bodies
-  move(edit bodies, @gravity_constant, @now - @stepped_to)
+  move(edit bodies, @gravity_constant, @stepped_to.until(@now))
   bodies
 }
 
