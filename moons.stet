@@ -102,6 +102,10 @@ export fn System.advance(edit self, duration: F64, step_limit: Int) -> Progress 
   claim if fails { identical(self, old self) }
   claim terminates
 
+  // The clock only falls short once every step that was allowed has been taken.
+  claim if succeeds and result is :arrived { identical(@now, old @now + duration) }
+  claim if succeeds and result is :out_of_steps { gravity.step.calls.size == step_limit }
+
   // No step goes unseen, so a body can't come loose and back between two looks.
   claim @look_count() == (old self).look_count() + gravity.step.calls.size
 
@@ -111,6 +115,7 @@ export fn System.advance(edit self, duration: F64, step_limit: Int) -> Progress 
 
   var steps_left = step_limit
   loop {
+    invariant gravity.step.calls.size == step_limit - steps_left
     decreases steps_left
 
     length = gravity.step_length(points_of(@bodies, @gravity_constant))
