@@ -154,3 +154,15 @@ test "a body that only outweighs a moon with its rings can still tear it" {
   _ = system.add(circling(system, 0, 1.0, 1200, 0.5))
   expect impacts(edit system) == ["2 torn_into_ring_of 0"]
 }
+
+test "a moon that weighs as much as its planet, with its rings, stays whole" {
+  (mass, expected) = each((1700, ""), (1701, "1 torn_into_ring_of 0"))
+  var system = System(1e-6, Launch { ..world(mass, 0.0, 0.0, 0.0, 0.0), radius: 0.1 })
+
+  // Once it has its ring, it's at 5 from the planet, and will fall to 0.25. Roche's limit is 0.29.
+  _ = system.add(Launch { ..world(1000, 4.918, 0.0, 0.0, -0.0299), radius: 0.1, makeup: :loose })
+  _ = system.add(circling(system, 1, 0.2, 700, 0.09))
+  expect impacts(edit system) == ["2 torn_into_ring_of 1"]
+  run(edit system, 300.0)
+  expect impacts(edit system).join(",") == expected
+}
