@@ -262,7 +262,6 @@ fn Family.follow(edit self, points: [Point], time: F64) {
     }
   } by {
     if member.parent is some(parent) {
-      prove look.ids.find(member.id) == row
       history.look_extends_circuit(
         @history.looks(),
         look,

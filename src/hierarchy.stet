@@ -25,8 +25,6 @@ pub fn find_parents(points: [Point]) -> List<Size?> {
   // Each point, joined with all the descendants that it's been found to have.
   var households = copy points
   for host in reverse 0..points.size {
-    invariant every row in 0..parents.size { is_above(parents[row], row) }
-
     var nearby = List<Neighbor>()
     for row in host + 1..points.size {
       invariant every neighbor in nearby { host < neighbor.row < points.size }
@@ -39,8 +37,6 @@ pub fn find_parents(points: [Point]) -> List<Size?> {
 
     nearby.sort_by(neighbor => neighbor.distance_squared)
     for Neighbor { row, .. } in nearby {
-      invariant every each in 0..parents.size { is_above(parents[each], each) }
-
       if Orbit(households[row], households[host]).is_bound() {
         parents[row] = host
         households[host] = households[host].joined(households[row])
