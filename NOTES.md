@@ -5,7 +5,11 @@ SPEC.md is a brief, so these were decided without the owner.
 - **Is a loose world torn apart when it only flies past a planet?** Here it isn't. It has to be bound to the planet, since otherwise its rubble would fly on and leave no ring.
 - **Does the tree show a new parent before the capture is announced?** Here it does, so that a new world has a place in the tree at once. Each body also names its announced captor, for a dome that would rather draw that.
 - **Are rings made of bodies?** Here they aren't. A ring is a band that its planet carries, and it pulls as part of that planet.
-- **What becomes of two specks that miss each other by less than doubles can follow?** Here they merge, since rounding would otherwise fling them apart, against rule 4. In an orbit of 1 AU, at 1 AU from the origin, that's a miss of at most 150 km, so planets collide long before it matters.
+- **What becomes of two specks that miss each other by less than doubles can follow?** Here they merge, since rounding would otherwise fling them apart, against rule 4. In an orbit of 1 AU, at 1 AU from the origin, that's a miss of at most 150 km, so planets collide long before it matters. But two worlds that are flung out side by side also merge, once they're 1e13 times farther from the origin than from each other.
+- **Should the dome be able to remove a body?** Here it can't, so one throw can slow the show for good. With a pebble 1,000 km from a neutron star, 2,000 steps cover under 3 seconds of the show. Bodies that have left also cost as much as any other.
+- **Should a goodbye wait for worlds that haven't been captured yet?** Here it waits only for captured ones, so that a stray throw far out doesn't hold up every goodbye. So a world can get its goodbye, and then hit a distant planet that's still on its first circuit.
+- **Does a planet of a double sun escape when the other sun becomes the heavier?** Here it does, and is captured by the other, a circuit later. If the suns are equal, one pebble can bring that about, though the planet's orbit doesn't change. It could pass to the other with no event instead.
+- **Should a makeup that's neither solid nor loose be refused?** Here it aborts the dome, as a bug in the caller, unless the call is inside `moons_TRY`. To refuse it, the field would have to be a plain number and not an enum.
 
 ## Rules that must always hold
 1. No mass is ever lost or invented. The total, in whole units, survives every merger and breakup.
