@@ -2,18 +2,11 @@
 
 ## Open questions
 SPEC.md is a brief, so these were decided without the owner.
-- **Is a loose world torn apart when it only flies past a planet?** Here it isn't. It has to be bound to the planet, since otherwise its rubble would fly on and leave no ring.
-- **Does the tree show a new parent before the capture is announced?** Here it does, so that a new world has a place in the tree at once. Each body also names its announced captor, for a dome that would rather draw that.
-- **Are rings made of bodies?** Here they aren't. A ring is a band that its planet carries, and it pulls as part of that planet.
-- **What becomes of two specks that miss each other by less than doubles can follow?** Here they merge, since rounding would otherwise fling them apart, against rule 4. In an orbit of 1 AU, at 1 AU from the origin, that's a miss of at most 150 km, so planets collide long before it matters. But two worlds that are flung out side by side also merge, once they're 1e13 times farther from the origin than from each other.
-- **Should the dome be able to remove a body?** Here it can't, so one throw can slow the show for good. With a pebble 1,000 km from a neutron star, 2,000 steps cover under 3 seconds of the show. Bodies that have left also cost as much as any other.
-- **Should a goodbye wait for worlds that haven't been captured yet?** Here it waits only for captured ones, so that a stray throw far out doesn't hold up every goodbye. So a world can get its goodbye, and then hit a distant planet that's still on its first circuit.
 - **Does a planet of a double sun escape when the other sun becomes the heavier?** Here it does, and is captured by the other, a circuit later. If the suns are equal, one pebble can bring that about, though the planet's orbit doesn't change. It could pass to the other with no event instead.
-- **Should a makeup that's neither solid nor loose be refused?** Here it aborts the dome, as a bug in the caller, unless the call is inside `moons_TRY`. To refuse it, the field would have to be a plain number and not an enum.
 
 ## Rules that must always hold
-1. No mass is ever lost or invented. The total, in whole units, survives every merger and breakup.
-2. The tree of orbits never contains a loop, and never names a body that's gone.
+1. No mass is ever lost or invented. Through every merger and breakup, the listed masses add up to exactly what was thrown in, less what was taken out.
+2. The tree of orbits never contains a loop, and never names a body that's gone, however it went.
 3. A capture is announced only after a body has stayed bound to its new parent for a full circuit.
 4. Worlds never pass through each other, however fast they're thrown, and a close pass doesn't fling them off with energy from nowhere.
 5. What becomes of a world doesn't depend on the dome's frame rate, so a look ahead comes true.
@@ -25,7 +18,8 @@ SPEC.md is a brief, so these were decided without the owner.
 - A body's parent is the lightest heavier body that has it within its Hill radius and below escape speed. A body can have none.
 - A body is judged together with its own moons, and a parent with its nearer satellites, so double planets and double suns keep a steady tree. Of two satellites at the same distance, the heavier counts as the nearer.
 - Parents depend only on where the bodies are and how they move, and not on earlier parents.
-- The tree and the events are worked out at the end of each step and at each throw, and an event has that time. Positions are for the exact present, so they can be up to a step newer.
+- The tree shows a new parent at once, before the capture is announced. Each body also names its captor.
+- The tree and the events are worked out at the end of each step, at each throw and at each removal, and an event has that time. Positions are for the exact present, so they can be up to a step newer.
 - Steps that are too short for a double to add to the clock still count. An event's time is rounded up to a double, and the clock is rounded down if the steps run out among such short ones.
 
 **Captures and escapes**
@@ -33,7 +27,8 @@ SPEC.md is a brief, so these were decided without the owner.
 - A body that comes back to its captor without having escaped isn't announced again.
 - Only a captured body can escape. It has escaped when it's outside its captor's branch of the tree, and has either doubled its least distance since it came loose or completed a circuit of something else.
 - A body has left the system when it has no parent or captor, the sun doesn't orbit it, it has doubled its least distance since it came loose, and it's farther out than every captured body of the system. Its moons go with it unannounced. It's still listed, and still pulls.
-- Those distances are from the root of the sun's tree, which is the sun unless it orbits something heavier. When that root changes, each least distance starts again.
+- A goodbye waits only for captured worlds. So a world can get its goodbye, and then hit a distant planet that's still on its first circuit.
+- The distances for a goodbye are from the root of the sun's tree, which is the sun unless it orbits something heavier. When that root changes, each least distance starts again.
 - A moon that left with its planet isn't announced if it later comes loose. One that only joined the planet afterward is. A body can leave again only if it has been bound into the system again.
 - Whatever swallows a body inherits its captives, and the sun's role if it was the sun, with no further event. A loose captive's least distance starts again, from its new captor.
 - A body that grows heavier than its captor is freed with no event.
@@ -42,14 +37,24 @@ SPEC.md is a brief, so these were decided without the owner.
 - Bodies merge when they touch at the end of a step. A graze shallower than about 0.01% of their combined radii can be missed.
 - Bodies also count as touching where a double can no longer follow them. Say that they're R from the origin, and that the semi-major axis of their orbit around each other is A. That's when they're closer than 1e-13 R, 1e-11 A or the square root of 1e-13 R A.
 - They can't have fallen together from much farther than the cube root of G M t², where M is their two masses and t is the younger one's age. That stands in for A if it's less, or if A is over a million times the pair's distance, and so can't be measured.
+- So two worlds that are flung out side by side merge, once they're 1e13 times farther from the origin than from each other.
 - A pass that only just misses those limits can change the pair's energy by a few percent.
 - The heavier keeps its id, its age and its makeup, and gets the mass, momentum and volume of both. The lighter's rings fall into it, as does any part of its own that it grows over.
 
 **Rings**
-- A loose body is torn apart inside the fluid Roche limit of any body with more mass, including the sun, if it's bound to that body and isn't going to hit it.
+- A loose body is torn apart inside the fluid Roche limit of any body with more mass, including the sun, if it's bound to that body and isn't going to hit it. One that only flies past isn't torn apart.
+- A ring is a band that its planet carries, and it pulls as part of that planet.
 - The ring lies in the plane of the moon's orbit. It runs from the moon's closest approach out to the circular orbit of the same angular momentum, or to Roche's limit if that's nearer, with the moon's radius added on each side.
 - Roche's limit is worked out from the masses of the two globes, without their rings. A torn moon's own rings become part of the ring that it makes.
 - A body's mass includes its rings. Other bodies pass through a ring freely.
 
+**Taking a body out**
+- The dome can take out any listed body but the sun, at the present time, and is given its mass. Its rings go with it, and its id is never used again.
+- Every other body stays, its moons too, with its present position and velocity. Impacts, the tree and events are then worked out as at a throw.
+- A removal is no event, and the body's captives are freed with no event. Events that the dome hasn't yet taken stay, even if they name the body.
+- The sun, or what swallowed it, is refused, even while it orbits something heavier. An id that isn't listed is refused for a different reason. A refusal changes nothing.
+
 **Limits**
-- G and radii are from 1e-30 to 1e30. Distances from the origin and speeds at launch, and the clock, are at most 1e30. A mass is at least 1, and the total is under 2^63.
+- G and radii are from 1e-30 to 1e30. Distances from the origin and speeds at launch, and the clock, are at most 1e30. A mass is at least 1, and the total is under 2^63. Mass that was taken out doesn't count.
+- A throw is refused once every id below 2^63 has been used.
+- A makeup that's neither solid nor loose is the caller's bug. It aborts the dome, unless the call is inside `moons_TRY`.
