@@ -3,7 +3,7 @@ import random
 import vectors { vec3 }
 import /moons { System }
 import /src/body { Body, Launch }
-import ./scenes { find, run, story, sun_mass, sun_with, world }
+import ./scenes { drop_on, find, globe, light_sun_with, run, story, sun_mass, sun_with, world }
 
 fn ball(mass: Int, radius: F64, x: F64, vx: F64) -> Launch {
   Launch { ..world(mass, x, 0.0, vx, 0.0), radius }
@@ -33,6 +33,15 @@ test "a merger keeps momentum, volume and the center of mass" {
 test "of two equal masses, the older survives" {
   var system = sun_with([ball(5, 0.1, 1.0, 0.0), ball(5, 0.1, 1.1, 0.0)])
   expect story(edit system) == ["2 merged_into 1"]
+}
+
+test "the heavier keeps its own age, whether it's the older or the younger" {
+  (mass, survivor, age) = each((1, 1, 5.0), (1001, 2, 0.0))
+  var system = light_sun_with([globe(1000, 1.0, 0.0, 0.0, 1.0)])
+  run(edit system, 5.0)
+  drop_on(edit system, 1, mass)
+  expect system.bodies().map(body => body.id) == [0, survivor]
+  expect find(system, survivor).age.is_near(age, 1e-12)
 }
 
 test "a merger that makes a body touch another goes on to merge that too" {

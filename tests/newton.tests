@@ -64,6 +64,7 @@ pub fn moved(bodies: [Body], time: F64) -> List<Body> {
     position: coasted(bodies[row], (start[row] + middle[row].scale(2.0)).scale(1.0 / 3.0), time),
     velocity: bodies[row].velocity
       + (start[row] + middle[row].scale(4.0) + end[row]).scale(time / 6.0),
+    age: bodies[row].age + time,
   })
 }
 

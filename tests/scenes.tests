@@ -28,6 +28,24 @@ pub fn sun_with(launches: [Launch]) -> System {
   system
 }
 
+// Returns a system in coarser units, where the sun's mass is a million and its pull is still 1.
+pub fn light_sun_with(launches: [Launch]) -> System {
+  var system = System(1e-6, Launch { ..world(1_000_000, 0.0, 0.0, 0.0, 0.0), radius: 0.005 })
+  for launch in launches { _ = system.add(launch) }
+  system
+}
+
+// A `world` with a radius of 1e-4.
+pub fn globe(mass: Int, x: F64, y: F64, vx: F64, vy: F64) -> Launch {
+  Launch { ..world(mass, x, y, vx, vy), radius: 1e-4 }
+}
+
+// Throws a globe of this mass at a body's own position and velocity, so that the two merge at once.
+pub fn drop_on(edit system: System, id: Int, mass: Int) {
+  Body { position, velocity, .. } = find(system, id)
+  _ = system.add(Launch { ..globe(mass, 0.0, 0.0, 0.0, 0.0), position, velocity })
+}
+
 pub fn run(edit system: System, duration: F64) {
   if system.advance(duration, 1_000_000) is :out_of_steps {
     panic("the scene needs too many steps")

@@ -84,6 +84,7 @@ fn Watcher.check_motion(self, bodies: [Body], duration: F64, thrown: [Body], imp
     rounding = 1e-14 * (1.0 + body.position.length() + body.velocity.length() * @time)
     expect (body.position - twin.position).length() < tolerance * duration + rounding
     expect body.mass == twin.mass and body.radius.is_near(twin.radius, 1e-15)
+    expect body.makeup == twin.makeup and body.age.is_near(twin.age, 1e-14 * (1.0 + @time))
   }
 }
 
