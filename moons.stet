@@ -42,8 +42,6 @@ pub type System {
   claim if @family.history.looks().last() is some(look) {
     identical(look, @family.look_at(@bodies.map(body => body.position), @stepped_to.reading))
   }
-  // Each body brings at least one unit of mass, so the ids can't run out first.
-  claim @last_id < @total_mass
 
 spec fn System.look_count(self) -> Int { @family.history.looks().size }
 
@@ -64,24 +62,58 @@ export fn System.new(gravity_constant: F64, sun: Launch) -> System fails Refusal
 // Throws in a body at the present time, and returns its id. If it's put inside another body, the
 // two merge at once.
 export fn System.add(edit self, launch: Launch) -> Id fails Refusal {
-  claim succeeds == (launch.is_within_limits() and old @total_mass + launch.mass < 1 << 63)
+  claim succeeds
+    == (launch.is_within_limits()
+      and old @total_mass + launch.mass < 1 << 63
+      and old @last_id + 1 < 1 << 63)
   claim if succeeds { @total_mass == old @total_mass + launch.mass }
   claim if succeeds { result == old @last_id + 1 and @last_id == result }
   claim if succeeds { @look_count() == (old self).look_count() + 1 }
   claim if fails { identical(self, old self) }
   claim terminates
 
-  newcomer = Body(@last_id + 1, launch)
+  id = @last_id.checked_add(1) else fail :out_of_ids
+  newcomer = Body(id, launch)
   total_mass = @total_mass.checked_add(newcomer.mass) else fail :too_much_mass
 
-  move(edit @bodies, @gravity_constant, @stepped_to.until(@now))
-  if @now >= @stepped_to.reading { @stepped_to = Instant(@now) }
+  catch_up(edit @bodies, edit @stepped_to, @gravity_constant, @now)
   @bodies.push(newcomer)
   @total_mass = total_mass
   @last_id = newcomer.id
   sort_heaviest_first(edit @bodies)
   @events.append(take_stock(edit @bodies, edit @family, @gravity_constant, @stepped_to.reading))
   newcomer.id
+}
+
+// Takes a body out at the present time, with its rings, and returns its mass. Its moons stay, and
+// those that it had captured are freed with no event. The sun, or what swallowed it, is refused.
+export fn System.remove(edit self, id: Int) -> Mass fails Refusal {
+  claim succeeds == (id != old @family.sun and any body in old @bodies { body.id == id })
+  claim if succeeds {
+    any body in old @bodies { body.id == id and body.mass == result }
+  }
+
+  claim if succeeds { @total_mass == old @total_mass - result }
+  claim if succeeds {
+    every body in @bodies { body.id != id }
+  }
+
+  claim @last_id == old @last_id and identical(@now, old @now)
+  claim if succeeds { @look_count() == (old self).look_count() + 1 }
+  claim if fails { identical(self, old self) }
+  claim terminates
+
+  // The events that were waiting for the dome still are.
+  claim @events.size >= old @events.size and identical(@events[..old @events.size], old @events)
+
+  row = @bodies.find_where(body => body.id == id) else fail :not_listed
+  if id == @family.sun { fail :is_the_sun }
+
+  catch_up(edit @bodies, edit @stepped_to, @gravity_constant, @now)
+  mass = @bodies.remove(row).mass
+  @total_mass -= mass
+  @events.append(take_stock(edit @bodies, edit @family, @gravity_constant, @stepped_to.reading))
+  mass
 }
 
 // Takes the present tree as old news: each body counts as captured by its parent, with no event.
@@ -178,7 +210,7 @@ export fn System.tree(self) -> List<Branch> {
 
 export fn System.time(self) -> F64 { @now }
 
-// Returns the mass of all the bodies, which is the mass of all that were ever added.
+// Returns the mass of all the bodies, which is all that was added less all that was taken out.
 export fn System.mass(self) -> Int {
   claim result == mass_of(@bodies)
 
@@ -202,6 +234,9 @@ export table explain(refusal: Refusal) -> Text {
   :too_much_mass  => "the total mass must fit in 63 bits"
   :bad_duration   => "a duration must be at least 0, and keep the clock within 1e30"
   :bad_step_limit => "a step limit must be at least 1"
+  :not_listed     => "an id must be in the list of bodies"
+  :is_the_sun     => "the sun, or what swallowed it, must stay"
+  :out_of_ids     => "a new id must fit in 63 bits"
 }
 
 // Works out what follows from where the bodies are.
@@ -229,6 +264,12 @@ fn take_stock(
   events = impacts.resolve(edit bodies, gravity_constant, time)
   family.regroup(bodies, events)
   events + family.observe(points_of(bodies, gravity_constant), time)
+}
+
+// Moves the bodies on by the part of a step that they trail the clock by.
+fn catch_up(edit bodies: [Body], edit stepped_to: Instant, gravity_constant: F64, now: F64) {
+  move(edit bodies, gravity_constant, stepped_to.until(now))
+  if now >= stepped_to.reading { stepped_to = Instant(now) }
 }
 
 fn points_of(bodies: [Body], gravity_constant: F64) -> List<gravity.Point> {

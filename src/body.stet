@@ -24,6 +24,9 @@ pub type Refusal =
   | too_much_mass
   | bad_duration
   | bad_step_limit
+  | not_listed
+  | is_the_sun
+  | out_of_ids
 
 // Within these limits, no formula in the library overflows a double or divides by zero.
 pub const smallest = 1e-30

@@ -5,7 +5,7 @@ import ./circuit { Circuit }
 import ./event { Event }
 import ./gravity { Vector }
 
-// What the dome could have seen just after a step or a throw, with a row for each body.
+// What the dome could have seen just after a step, a throw or a removal, with a row for each body.
 pub spec data Look { time: F64, ids: [Id], positions: [Vector], parents: [Size?] }
 
 pub type History { seen: ProofOnly<List<Look>> }

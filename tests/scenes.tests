@@ -61,6 +61,13 @@ pub fn story(edit system: System) -> List<Text> {
   system.take_events().map(event => "{event.body} {event.what.name} {event.other}")
 }
 
+// Takes the events, and expects this story, with each event within 0.02 of its time.
+pub fn expect_timed_story(edit system: System, expected: [(Str, F64)]) {
+  times = system.duplicate().take_events().map(event => event.time)
+  expect story(edit system) == expected.map(((line, _)) => "{line}")
+  for i, (_, time) in expected { expect times[i].is_near(time, 0.02) }
+}
+
 pub fn branch(system: System, id: Int) -> Branch {
   system.tree().first_where(each => each.id == id) else panic("body {id} is gone")
 }
