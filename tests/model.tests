@@ -37,8 +37,16 @@ pub fn Model.settle(edit self) {
   }
 }
 
-// Takes the bodies after a step or a throw, heaviest first, and returns what should be announced
-// after the impacts.
+// Forgets a body that the dome has taken out. Call `update` next.
+pub fn Model.remove(edit self, id: Int) {
+  _ = @entries.swap_remove(id)
+  for _, edit entry in @entries {
+    if entry.captor == id { entry.captor = none }
+  }
+}
+
+// Takes the bodies after a step, a throw or a removal, heaviest first, and returns what should be
+// announced after the impacts.
 pub fn Model.update(edit self, bodies: [Body], impacts: [Event], time: F64) -> List<Event> {
   for impact in impacts { @hand_over(impact.body, impact.other) }
   for row, body in bodies {

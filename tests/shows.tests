@@ -23,18 +23,25 @@ type Watcher {
   // The last look at the system.
   time: F64 = 0.0,
   bodies: List<Body> = [],
-  // The energy just after the last throw or impact, and the deepest that the potential has been
-  // since.
+  // The energy just after the last throw, removal or impact, and the deepest that the potential has
+  // been since.
   energy: F64 = 0.0,
   depth: F64 = 0.0,
 }
 
-// Call this after every step, and after every throw with the bodies that were thrown.
-fn Watcher.watch(edit self, edit system: System, thrown: [Body] = []) {
+// Call this after every step, and after every throw or removal with the bodies that came or went.
+fn Watcher.watch(edit self, edit system: System, thrown: [Body] = [], removed: [Body] = []) {
   for body in thrown {
     @mass += body.mass
     @momentum += body.velocity.scale(F64(body.mass))
     @alive.add(body.id)
+  }
+
+  for body in removed {
+    @mass -= body.mass
+    @momentum -= body.velocity.scale(F64(body.mass))
+    _ = @alive.swap_remove(body.id)
+    @model.remove(body.id)
   }
 
   bodies = system.bodies()
@@ -50,7 +57,7 @@ fn Watcher.watch(edit self, edit system: System, thrown: [Body] = []) {
   @model.check_tree(system.tree(), bodies)
 
   @check_motion(bodies, system.time() - @time, thrown, impacts)
-  @check_energy(bodies, is_fresh_start: not (thrown.is_empty() and impacts.is_empty()))
+  @check_energy(bodies, is_fresh_start: thrown.size + removed.size + impacts.size > 0)
   (@time, @bodies) = (system.time(), bodies)
 
   expect bodies.size == @alive.size and bodies.all(body => @alive.has(body.id))
@@ -151,8 +158,26 @@ fn one_step_later(system: System) -> System? {
   if later.advance(20.0, 1) is :out_of_steps { later } else { none }
 }
 
+// Asks to take out a body, whether or not that's allowed.
+fn Watcher.try_removal(edit self, edit system: System, id: Int) {
+  before = system.duplicate()
+  listed = system.bodies().first_where(body => body.id == id)
+  if listed is some(body) and id != @model.sun {
+    expect system.remove(id) == body.mass
+    @watch(edit system, removed: [body])
+  } else {
+    if listed is none {
+      expect system.remove(id) fails :not_listed
+    } else {
+      expect system.remove(id) fails :is_the_sun
+    }
+
+    expect system == before
+  }
+}
+
 // Returns the kinds of event that came up.
-fn watch_show(seed: Int, steps_per_throw: Int) -> Set<Happening> {
+fn watch_show(seed: Int, steps_per_throw: Int, has_removals: Bool = false) -> Set<Happening> {
   var rng = random.new(seed), system = sun_with([Launch { ..giant(), radius: 0.003 }])
   var watcher = Watcher {}
   watcher.watch(edit system, system.bodies())
@@ -173,15 +198,20 @@ fn watch_show(seed: Int, steps_per_throw: Int) -> Set<Happening> {
       watcher.watch(edit system)
     }
 
-    // The next throw comes between two steps.
+    // The next throw or removal comes between two steps.
     next_step_at = one_step_later(system)?.time() else system.time()
     run(edit system, (next_step_at - system.time()) * 0.99 * rng.float())
+    if has_removals and rng.chance(0.6) { watcher.try_removal(edit system, rng.between(0, id)) }
   }
 
   watcher.seen
 }
 
 test "the rules hold in a random show" (seed: u32) { _ = watch_show(seed, 150) }
+
+test "the rules hold in a random show where worlds are taken out" (seed: u32) {
+  _ = watch_show(seed, 150, has_removals: true)
+}
 
 test "the rules hold in a show where a moon was once counted twice" {
   _ = watch_show(3311021025, 150)

@@ -9,7 +9,10 @@ import /src/family { Family }
 import ./model { Model }
 import ./newton { distance_between, pull_of }
 
-type Move = add | place | swing | stretch | loosen | bind | merge | settle
+type Move = add | place | swing | stretch | loosen | bind | merge | settle | remove
+
+// With just these, a seed that once found a bug still makes the same moves.
+const first_moves: List<Move> = [:add, :place, :swing, :stretch, :loosen, :bind, :merge, :settle]
 
 type Shuffle {
   rng: random.Rng,
@@ -44,6 +47,7 @@ fn Shuffle.make(edit self, move: Move) {
       @family.settle()
       @model.settle()
     }
+    :remove => if @bodies[row].id != @model.sun { @model.remove(@bodies.remove(row).id) }
   }
 
   @compare([])
@@ -105,20 +109,26 @@ fn Shuffle.compare(edit self, impacts: [Event]) {
   @model.check_tree(@family.tree(), @bodies)
 }
 
-fn shuffle(seed: Int) {
+fn shuffle(seed: Int, moves: [Move]) {
   var state = Shuffle { rng: random.new(seed) }
   state.add()
   state.compare([])
-  for _ in 0..300 { state.make(state.rng.choice(Move.all) else never) }
+  for _ in 0..300 { state.make(state.rng.choice(moves) else never) }
 }
 
-test "the family agrees with the model, however the bodies are moved" (seed: u32) { shuffle(seed) }
+test "the family agrees with the model, however the bodies are moved" (seed: u32) {
+  shuffle(seed, first_moves)
+  shuffle(seed, Move.all)
+}
 
 test "the family agrees with the model in a thousand fixed shuffles" {
   set_time_limit(120s)
-  for seed in 0..1000 { shuffle(seed) }
+  for seed in 0..1000 {
+    shuffle(seed, first_moves)
+    shuffle(seed, Move.all)
+  }
 }
 
 test "a body that comes loose just after a new capture doesn't keep its old least distance" {
-  shuffle(2195321429)
+  shuffle(2195321429, first_moves)
 }
