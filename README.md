@@ -6,7 +6,7 @@ A library for a planetarium's C program. It steps a small planetary system under
     cc -O2 -iquote out hosts/c/dome.c out/libmoons.a -pthread -lm -o out/dome
     out/dome
 
-The demo throws five worlds into a solar system. All that it prints is in [hosts/c/dome.txt](hosts/c/dome.txt), which includes:
+The demo throws six worlds into a solar system, and takes out one that slows the show. All that it prints is in [hosts/c/dome.txt](hosts/c/dome.txt), which includes:
 
     A visitor throws Snowball near Saturn.
       day  737: Snowball is torn into a ring around Saturn
@@ -48,17 +48,18 @@ int main(void) {
 |-|-|
 | `new(G, sun)` | Starts a system. The units are yours, as long as G matches them and masses are whole numbers. |
 | `add(launch)` | Throws in a body, and returns its id. |
+| `remove(id)` | Takes a body out with its rings, and returns its mass. Its moons stay. The sun is refused. |
 | `settle()` | Takes the present tree as old news. Call it after adding the show's own planets. |
 | `advance(duration, step_limit)` | Moves time on. If the steps run out first, it says so, and the clock stops where they reached. |
 | `bodies()` | Lists each body's position, velocity, mass, size, rings and age, heaviest first. |
 | `tree()` | Lists, in the same rows, what each is bound to, what has captured it, and how much of a circuit it has made. |
 | `take_events()` | Hands over the mergers, breakups, captures, escapes and departures since the last call. |
-| `duplicate()` | Copies the system. The copy's future is exactly the original's, until the next throw. |
+| `duplicate()` | Copies the system. The copy's future is exactly the original's, until the next throw or removal. |
 | `time()`, `mass()` | Return the clock and the total mass. |
 
 A bad number is refused, and `moons_explain` says why. Free each list, text and system with its `moons_drop_…` function, and don't use a system from one thread while another changes it. out/moons.h documents every type, and [NOTES.md](NOTES.md) has the exact rules for each event.
 
-An orbit takes about 360 steps, and the fastest orbit sets the pace for all. On one core, a step took about 4 µs with 10 bodies, 30 µs with 30, and 340 µs with 100 (hosts/c/crowd.c).
+An orbit takes about 360 steps, and the fastest orbit sets the pace for all, so take out a world whose orbit is too tight. On one core, a step took about 4 µs with 10 bodies, 30 µs with 30, and 340 µs with 100 (hosts/c/crowd.c).
 
 ## What's proved
 - **Mass.** The listed bodies' masses always add up to exactly what was thrown in, through every merger and breakup. Each body outweighs its rings. Which body or ring gets the mass is only tested.

@@ -61,7 +61,7 @@ export fn System.new(gravity_constant: F64, sun: Launch) -> System fails Refusal
 
 // Throws in a body at the present time, and returns its id. If it's put inside another body, the
 // two merge at once.
-export fn System.add(edit self, launch: Launch) -> Id fails Refusal {
+export fn System.add(edit self, launch: Launch) -> Int fails Refusal {
   claim succeeds
     == (launch.is_within_limits()
       and old @total_mass + launch.mass < 1 << 63
@@ -87,7 +87,7 @@ export fn System.add(edit self, launch: Launch) -> Id fails Refusal {
 
 // Takes a body out at the present time, with its rings, and returns its mass. Its moons stay, and
 // those that it had captured are freed with no event. The sun, or what swallowed it, is refused.
-export fn System.remove(edit self, id: Int) -> Mass fails Refusal {
+export fn System.remove(edit self, id: Int) -> Int fails Refusal {
   claim succeeds == (id != old @family.sun and any body in old @bodies { body.id == id })
   claim if succeeds {
     any body in old @bodies { body.id == id and body.mass == result }

@@ -1,4 +1,5 @@
-// Times a crowded system, and checks that its mass and its tree come through.
+// Times a crowded system, and checks that its mass and its tree come through. Then it takes out
+// all but the sun.
 // Usage: crowd BODIES STEPS
 #undef NDEBUG
 #include "moons.h"
@@ -48,6 +49,12 @@ int main(int argc, char **argv) {
   assert(mass == 0);
   printf("%d bodies, %zu left at time %.1f: %.1f us a step\n", count, bodies.size,
          moons_System_time(system), 1e6 * seconds / steps);
+
+  for (size_t row = 1; row < bodies.size; row++) {
+    moons_IntOrRefusal removed = moons_System_remove(system, bodies.data[row].id);
+    assert(removed.kind == moons_IntOrRefusal_ok && removed.ok == bodies.data[row].mass);
+  }
+  assert(moons_System_mass(system) == bodies.data[0].mass);
 
   moons_drop_BranchList(&tree);
   moons_drop_BodyList(&bodies);

@@ -1,4 +1,4 @@
-// A small dome with no projector. Visitors throw five worlds into a solar system, and it prints what
+// A small dome with no projector. Visitors throw six worlds into a solar system, and it prints what
 // the presenter would say. Lengths are in AU, times in years, and masses in units of 1e18 kg.
 #include "moons.h"
 #include <inttypes.h>
@@ -37,6 +37,7 @@ static const World worlds[] = {
     {"Brick", 900, 400 * KM, moons_Makeup_solid, JUPITER, 2e7 * KM, -0.5, 0},
     {"Bully", 9000000, 7500 * KM, moons_Makeup_solid, EARTH, 3e6 * KM, -3, 0.6},
     {"Bullet", 2000, 500 * KM, moons_Makeup_solid, SUN, 3, 2, 2},
+    {"Gnat", 70, 170 * KM, moons_Makeup_solid, EARTH, 8000 * KM, 0, 1},
 };
 
 static const char *const phrases[] = {
@@ -72,8 +73,16 @@ static void throw_in(moons_System *system, const World *world) {
   if (added.kind == moons_IntOrRefusal_failed) give_up(added.failed);
 }
 
+// A refusal is harmless here. It means that the world is already gone, or has swallowed the sun.
+static void take_out(moons_System *system, int64_t id) {
+  moons_IntOrRefusal removed = moons_System_remove(system, id);
+  if (removed.kind == moons_IntOrRefusal_failed) return;
+  printf("%s slows the show, so it's taken out, with its mass of %" PRId64 ".\n", worlds[id].name,
+         removed.ok);
+}
+
 // One frame shows a day, or less if that would take too many steps.
-static void show_frame(moons_System *system) {
+static moons_Progress show_frame(moons_System *system) {
   moons_ProgressOrRefusal progress = moons_System_advance(system, DAY, STEPS_PER_FRAME);
   if (progress.kind == moons_ProgressOrRefusal_failed) give_up(progress.failed);
 
@@ -86,6 +95,7 @@ static void show_frame(moons_System *system) {
            phrases[event->what], worlds[event->other].name);
   }
   moons_drop_EventList(&events);
+  return progress.ok;
 }
 
 static void print_branch(moons_BodyList bodies, moons_BranchList tree, size_t row, int depth) {
@@ -126,7 +136,9 @@ int main(void) {
     printf("A visitor throws %s near %s.\n", worlds[id].name, worlds[worlds[id].near].name);
     throw_in(system, &worlds[id]);
     double until = moons_System_time(system) + 2;
-    while (moons_System_time(system) < until) show_frame(system);
+    while (moons_System_time(system) < until) {
+      if (show_frame(system) == moons_Progress_out_of_steps) take_out(system, (int64_t)id);
+    }
   }
 
   puts("The family tree:");

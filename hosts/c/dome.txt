@@ -10,6 +10,9 @@ A visitor throws Bully near Earth.
   day 2611: the Moon is captured by the Sun
 A visitor throws Bullet near the Sun.
   day 3198: Bullet says goodbye to the Sun
+A visitor throws Gnat near Earth.
+  day 3655: Gnat is captured by Earth
+Gnat slows the show, so it's taken out, with its mass of 70.
 The family tree:
   the Sun
     Jupiter

@@ -60,8 +60,24 @@ static void test_a_bad_throw_is_refused(void) {
   moons_drop_System(&system);
 }
 
+static void test_a_world_is_taken_out_once(void) {
+  moons_System system = new_system();
+  moons_IntOrRefusal removed = moons_System_remove(&system, add(&system, planet));
+  assert(removed.kind == moons_IntOrRefusal_ok && removed.ok == planet.mass);
+  assert(moons_System_mass(&system) == SUN_MASS);
+
+  for (int64_t id = -1; id <= 2; id++) {
+    removed = moons_System_remove(&system, id);
+    assert(removed.kind == moons_IntOrRefusal_failed);
+    assert(removed.failed == (id == 0 ? moons_Refusal_is_the_sun : moons_Refusal_not_listed));
+  }
+  assert(add(&system, planet) == 2);
+  moons_drop_System(&system);
+}
+
 int main(void) {
   test_a_duplicate_moves_on_its_own();
   test_a_bad_throw_is_refused();
+  test_a_world_is_taken_out_once();
   puts("The C tests passed.");
 }
