@@ -48,14 +48,35 @@ pub fn Model.remove(edit self, id: Int) {
 // Takes the bodies after a step, a throw or a removal, heaviest first, and returns what should be
 // announced after the impacts.
 pub fn Model.update(edit self, bodies: [Body], impacts: [Event], time: F64) -> List<Event> {
+  before = @entries
   for impact in impacts { @hand_over(impact.body, impact.other) }
+  for body in bodies { _ = @entries.get_or_insert(body.id, Entry {}) }
+  inherited = @entries
+
+  // For each body that has outgrown its captor, this has the body, that captor, and its captor.
+  var outgrown = List<(Int, Int, Int?)>()
   for row, body in bodies {
-    edit entry = @entries.get_or_insert(body.id, Entry {})
-    if not bodies[..row].any(heavier => heavier.id == entry.captor) { entry.captor = none }
+    captor = @entries[body.id].captor else continue
+    if bodies[..row].any(heavier => heavier.id == captor) { continue }
+    @entries[body.id].captor = none
+    if captor != body.id {
+      outgrown.push((body.id, captor, inherited[captor].captor))
+      continue
+    }
+
+    // It has gone on to swallow that captor.
+    swallowed = before[body.id].captor else never
+    var above = before[swallowed].captor
+    for impact in impacts {
+      if above == impact.body { above = impact.other }
+    }
+
+    outgrown.push((body.id, swallowed, above))
   }
 
   parents = present_parents(bodies)
   for row, body in bodies { @entries[body.id].follow(body, parents[row]) }
+  for body in bodies { @swap_places(body.id, inherited[body.id].captor, outgrown) }
 
   var events = List<Event>()
   for body in bodies {
@@ -95,6 +116,27 @@ fn Model.hand_over(edit self, gone: Int, heir: Int) {
     if entry.captor == gone {
       (entry.captor, entry.least_from_captor) = (heir, F64.infinity())
     }
+  }
+}
+
+// Goes up the tree from a body, and gives it to the first that one of the swaps says has captured
+// it.
+fn Model.swap_places(edit self, id: Int, captor: Int?, outgrown: [(Int, Int, Int?)]) {
+  entry = @entries[id]
+  if entry.captor == entry.parent and entry.circuit() == 1.0 { return }
+
+  var ancestor = entry.parent
+  while ancestor is some(host) {
+    for (grown, old_captor, above) in outgrown {
+      if (id == old_captor and host == grown)
+          or (captor == old_captor and host == grown and not @is_in_branch(id, old_captor))
+          or (id == grown and host == above) {
+        @entries[id].captor = host
+        return
+      }
+    }
+
+    ancestor = @entries[host].parent
   }
 }
 

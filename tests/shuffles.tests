@@ -9,7 +9,7 @@ import /src/family { Family }
 import ./model { Model }
 import ./newton { distance_between, pull_of }
 
-type Move = add | place | swing | stretch | loosen | bind | merge | settle | remove
+type Move = add | place | swing | stretch | loosen | bind | merge | settle | remove | outgrow
 
 // With just these, a seed that once found a bug still makes the same moves.
 const first_moves: List<Move> = [:add, :place, :swing, :stretch, :loosen, :bind, :merge, :settle]
@@ -42,7 +42,8 @@ fn Shuffle.make(edit self, move: Move) {
     :stretch => @bodies[row].position = host.position + offset.scale(0.3 + 2.2 * @rng.float())
     :loosen => @set_speed(row, host, 1.0 + @rng.float())
     :bind => @set_speed(row, host, @rng.float())
-    :merge => return @merge()
+    :merge => return @merge([])
+    :outgrow => return @outgrow(row, host)
     :settle => {
       @family.settle()
       @model.settle()
@@ -87,9 +88,24 @@ fn Shuffle.direction(edit self) -> Vec3<F64> {
   vec3(@rng.normal(), @rng.normal(), 0.2 * @rng.normal()).normalize_or_zero()
 }
 
-// Makes one merger, or several at the same moment.
-fn Shuffle.merge(edit self) {
+// Feeds a body a new one, which makes it about as heavy as its host. Any that come after it may be
+// fed at the same moment, so that several swap places at once.
+fn Shuffle.outgrow(edit self, first_row: Int, host: Body) {
   var impacts = List<Event>()
+  for row in first_row..@bodies.size {
+    if row > first_row and @rng.chance(0.7) { continue }
+    @bodies[row].mass = max(@bodies[row].mass + 1, host.mass + @rng.between(0, 2))
+    impacts.push(Event { time: 0.0, body: @next_id, what: :merged_into, other: @bodies[row].id })
+    @next_id += 1
+  }
+
+  @bodies.sort_by(body => (-body.mass, body.id))
+  @merge(impacts)
+}
+
+// Makes one merger, or several at the same moment. After earlier impacts, it may make none.
+fn Shuffle.merge(edit self, earlier: [Event]) {
+  var impacts = copy earlier
   while @bodies.size > 1 and (impacts.is_empty() or @rng.chance(0.3)) {
     row = @rng.between(1, @bodies.size - 1)
     victim = @bodies.remove(row)

@@ -1,6 +1,13 @@
+import math { tau }
+import random
+import vectors { vec3 }
 import /moons { System }
-import /src/body { Launch }
-import ./scenes { captor, drop_on, expect_timed_story, globe, light_sun_with, parent, run, story }
+import /src/body { Body, Launch }
+import ./scenes {
+  captor, drop_on, expect_timed_story, find, globe, gravity_constant, light_sun_with, parent, run,
+  story, sun_mass, sun_with,
+}
+import ./newton { lumped }
 
 // Expects these to be both the parents and the captors of bodies 0, 1 and so on.
 fn expect_captors(system: System, captors: [Int?]) {
@@ -50,4 +57,57 @@ test "twins that nothing has captured have no places to swap" {
     ("1 captured_by 2", 0.14),
     ("2 captured_by 0", 6.34),
   ])
+}
+
+// Returns a world that goes around this body in a circle, starting in any direction.
+fn circling(edit rng: random.Rng, center: Body, distance: F64, mass: Int, radius: F64) -> Launch {
+  angle = tau * rng.float()
+  speed = (gravity_constant * F64(center.mass + mass) / distance).sqrt()
+  Launch {
+    mass,
+    radius,
+    makeup: :solid,
+    position: center.position + vec3(angle.cos(), angle.sin(), 0.0).scale(distance),
+    velocity: center.velocity + vec3(-angle.sin(), angle.cos(), 0.0).scale(speed),
+  }
+}
+
+test "pebbles on either twin of a steady system bring no story but their own" (seed: u32) {
+  var rng = random.new(seed), system = sun_with([])
+  (mass, gap) = if rng.chance(0.5) { (sun_mass, 10.0) } else { (1_000_000, 0.01) }
+  first = if mass == sun_mass {
+    0
+  } else {
+    system.add(circling(edit rng, find(system, 0), 10.0, mass, gap / 500.0))
+  }
+
+  second =
+    system.add(circling(edit rng, find(system, first), gap, mass + rng.between(-2, 2), gap / 500.0))
+
+  // Each twin may have a satellite of its own, and up to three go around both.
+  for twin in [first, second] {
+    if rng.chance(0.5) {
+      _ = system.add(circling(edit rng, find(system, twin), 0.15 * gap, 1, gap / 500.0))
+    }
+  }
+
+  pair = lumped([find(system, first), find(system, second)])
+  for i in 0..rng.between(0, 3) {
+    _ = system.add(circling(edit rng, pair, F64(6 + 3 * i) * gap, 1, gap / 500.0))
+  }
+
+  system.settle()
+  period = tau * (gap.powi(3) / (gravity_constant * F64(pair.mass))).sqrt()
+  for _ in 0..4 {
+    twin = find(system, if rng.chance(0.5) { first } else { second })
+    (radii, what) = if rng.chance(0.5) { (0.5, "merged_into") } else { (2.5, "torn_into_ring_of") }
+
+    pebble = circling(edit rng, twin, radii * twin.radius, rng.between(1, 4), gap / 1e4)
+    id = system.add(Launch { ..pebble, makeup: :loose })
+    run(edit system, 1.5 * period * rng.float())
+    expect story(edit system) == ["{id} {what} {twin.id}"]
+
+    // Nor is there a story still to come.
+    expect system.tree().all(branch => branch.captor_row == branch.parent_row)
+  }
 }
