@@ -1,8 +1,10 @@
 # Notes
 
 ## Open questions
-SPEC.md is a brief, so these were decided without the owner.
-- **Does a planet of a double sun escape when the other sun becomes the heavier?** Here it does, and is captured by the other, a circuit later. If the suns are equal, one pebble can bring that about, though the planet's orbit doesn't change. It could pass to the other with no event instead.
+These were decided without the owner. Each needs three bodies of similar mass, or several impacts at one moment.
+- **Is an old captor handed over while it still goes around its own captor?** That comes up if the grown body outweighs both. Here it is, unless it has made a full circuit of that captor, which would then be announced again at once. So one that's handed over, and goes on to finish its circuit, is announced as captured by the same body as before. It could keep that captor in both cases.
+- **Does a body that outgrows its captor, and swallows it at the same moment, take its place?** Here it does, by the last rule for a swap.
+- **Who gets a body that two swaps at one moment would each hand over?** Here it goes to the nearer up the tree. Each swap goes by the captors from before any of them.
 
 ## Rules that must always hold
 1. No mass is ever lost or invented. Through every merger and breakup, the listed masses add up to exactly what was thrown in, less what was taken out.
@@ -31,7 +33,13 @@ SPEC.md is a brief, so these were decided without the owner.
 - The distances for a goodbye are from the root of the sun's tree, which is the sun unless it orbits something heavier. When that root changes, each least distance starts again.
 - A moon that left with its planet isn't announced if it later comes loose. One that only joined the planet afterward is. A body can leave again only if it has been bound into the system again.
 - Whatever swallows a body inherits its captives, and the sun's role if it was the sun, with no further event. A loose captive's least distance starts again, from its new captor.
-- A body that grows heavier than its captor is freed with no event.
+
+**Swaps**
+
+When the impacts of one moment leave a body heavier than its captor, the two swap places. The tree is worked out as usual, and any change of parent starts a circuit again. Then, with no event:
+- The old captor counts as captured by the grown body, if it's in the grown body's branch.
+- So does each other captive of the old captor that's inside the grown body's branch and outside the old captor's.
+- The grown body counts as captured by whatever had captured the old captor, if it's in that one's branch. Otherwise it's freed.
 
 **Mergers**
 - Bodies merge when they touch at the end of a step. A graze shallower than about 0.01% of their combined radii can be missed.

@@ -262,8 +262,8 @@ fn take_stock(
   }
 
   events = impacts.resolve(edit bodies, gravity_constant, time)
-  family.regroup(bodies, events)
-  events + family.observe(points_of(bodies, gravity_constant), time)
+  swaps = family.regroup(bodies, events)
+  events + family.observe(points_of(bodies, gravity_constant), swaps, time)
 }
 
 // Moves the bodies on by the part of a step that they trail the clock by.

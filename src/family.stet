@@ -35,6 +35,20 @@ spec fn Member.fits_row(self, row: Int) -> Bool {
   is_above(@parent, row) and is_above(@captor, row)
 }
 
+// A body that has just outgrown its captor. All three are rows.
+pub type Swap {
+  grown: Size,
+  // This is the grown body itself, if it went on to swallow that captor.
+  old_captor: Size,
+  // What had captured the old captor.
+  outer_captor: Size?,
+}
+
+// A swap only gives bodies to the grown one, and the grown one to its outer captor.
+pub spec fn Swap.may_give(self, row: Int, captor: Size) -> Bool {
+  if row == @grown { @outer_captor == captor } else { @grown == captor }
+}
+
 pub type Family {
   members: List<Member>,
   // The sun, or what swallowed it.
@@ -88,8 +102,9 @@ pub fn Family.settle(edit self) {
 
 // Gives the family the same rows as `bodies`, after some were added, lost or put in a new order. A
 // link is dropped if the body that it names is gone, or is no longer the heavier. But a body that
-// swallowed a captor in one of the `impacts` inherits its captives.
-pub fn Family.regroup(edit self, bodies: [Body], impacts: [Event]) {
+// swallowed a captor in one of the `impacts` inherits its captives. Returns the swaps that
+// `observe` has to make.
+pub fn Family.regroup(edit self, bodies: [Body], impacts: [Event]) -> List<Swap> {
   proved require count_with_id(bodies, heir_after(@sun, impacts)) > 0
   proved require every id: Id { count_with_id(bodies, id) <= 1 }
   claim @lists(bodies)
@@ -102,11 +117,34 @@ pub fn Family.regroup(edit self, bodies: [Body], impacts: [Event]) {
 
   if @members.size == bodies.size
       and every row in 0..bodies.size { @members[row].id == bodies[row].id } {
-    return
+    return []
   }
 
+  swaps = @members.filter_map(member => @swap_for(member.id, bodies, impacts))
   @members = List.filled_by(bodies.size, row => @regrouped(bodies[row].id, bodies[..row], impacts))
   @sun = heir_of(@sun, impacts)
+  swaps
+}
+
+// Returns the swap that's due if the impacts have left this body heavier than its captor.
+fn Family.swap_for(self, id: Id, bodies: [Body], impacts: [Event]) -> Swap? {
+  captor = try @captor_of(id)
+  heir = heir_of(captor, impacts)
+  grown = try row_of(id, bodies)
+  old_captor = try row_of(heir, bodies)
+  if old_captor < grown { return none }
+
+  outer = @captor_of(if heir == id { captor } else { heir })
+  Swap {
+    grown,
+    old_captor,
+    outer_captor: row_of(outer.map(each => heir_of(each, impacts)), bodies),
+  }
+}
+
+fn Family.captor_of(self, id: Id) -> Id? {
+  member = try @members.first_where(each => each.id == id)
+  @members[try member.captor].id
 }
 
 // Says that the family has this member's body, with the same circuit, around this parent.
@@ -155,7 +193,7 @@ fn row_of(id: Id?, bodies: [Body]) -> Size? {
 }
 
 // Brings the tree up to date with where the members are, and returns what there is to announce.
-pub fn Family.observe(edit self, points: [Point], time: F64) -> List<Event> {
+pub fn Family.observe(edit self, points: [Point], swaps: [Swap], time: F64) -> List<Event> {
   require points.size == @members.size
   claim @members.size == old @members.size
   claim every row in 0..@members.size { @members[row].id == (old @members)[row].id }
@@ -174,11 +212,13 @@ pub fn Family.observe(edit self, points: [Point], time: F64) -> List<Event> {
     }
   }
 
-  // Nor is one missed. A body that has completed a circuit of anything but its captor is announced.
+  // Nor is one missed. A body that has completed a circuit of anything but its captor is announced,
+  // unless a swap has just made that its captor.
   claim every row, member in @members {
     if member.parent is some(parent)
         and member.circuit.is_complete()
-        and (old @members)[row].captor != parent {
+        and (old @members)[row].captor != parent
+        and not swaps.any(swap => swap.may_give(row, parent)) {
       any event in result { event.what is :captured_by and @has_circled(row, event) }
     }
   }
@@ -193,6 +233,7 @@ pub fn Family.observe(edit self, points: [Point], time: F64) -> List<Event> {
   }
 
   @follow(points, time)
+  @swap_places(swaps)
   escapes = @announce_escapes(points, time)
   captures = @announce_captures(time)
   escapes + captures + @announce_departures(points, time)
@@ -273,6 +314,42 @@ fn Family.follow(edit self, points: [Point], time: F64) {
   }
 
   @history.record(proof_only(look))
+}
+
+// Hands out the captors that these swaps call for, with no announcement.
+fn Family.swap_places(edit self, swaps: [Swap]) {
+  claim @has_orbits_of(old self)
+  claim every row, member in @members {
+    member.captor == (old @members)[row].captor
+      or (member.captor is some(captor) and swaps.any(swap => swap.may_give(row, captor)))
+  }
+
+  if swaps.is_empty() { return }
+  for row in 0..@members.size {
+    // If this one were handed over, its captor would be announced again at once.
+    member = @members[row]
+    if member.captor == member.parent and member.circuit.is_complete() { continue }
+
+    former = swaps.first_where(swap => swap.grown == row)?.old_captor else member.captor
+    var nearest: Size? = none
+    for swap in swaps {
+      captor = @offer(swap, row, former) else continue
+      if captor < row and @descends_from(row, captor) { nearest = max(nearest else 0, captor) }
+    }
+
+    if nearest is not none { @members[row].captor = nearest }
+  }
+}
+
+// Returns the captor that a swap has for this row, if that's in its branch. `former` is the captor
+// that the row had before any swap.
+fn Family.offer(self, swap: Swap, row: Size, former: Size?) -> Size? {
+  require row < @members.size
+
+  if row == swap.grown { return swap.outer_captor }
+  if row == swap.old_captor { return swap.grown }
+  if former == swap.old_captor and not @descends_from(row, swap.old_captor) { return swap.grown }
+  none
 }
 
 // A body has escaped once it's outside its captor's branch of the tree, and has either got clear or

@@ -97,11 +97,12 @@ test "a body that swallows a planet inherits its moons, with no new capture" {
   expect story(edit system) == ["1 merged_into 3"] and captor(system, 2) == 3
 }
 
-test "a moon that outgrows its planet has to capture it" {
+test "a moon that outgrows its planet takes its place, with no new capture" {
   var system = sun_with([giant(), moon_of_giant(600_000, 0.01)])
   system.settle()
   _ = system.add(moon_of_giant(600_000, 0.01))
-  expect story(edit system) == ["3 merged_into 2"] and captor(system, 2) is none
+  expect story(edit system) == ["3 merged_into 2"]
+  expect captor(system, 1) == 2 and captor(system, 2) == 0
   run(edit system, 0.1)
-  expect story(edit system) == ["1 captured_by 2"]
+  expect story(edit system).is_empty()
 }

@@ -119,8 +119,8 @@ fn Shuffle.merge(edit self, earlier: [Event]) {
 
 fn Shuffle.compare(edit self, impacts: [Event]) {
   @bodies.sort_by(body => (-body.mass, body.id))
-  @family.regroup(@bodies, impacts)
-  events = @family.observe(@bodies.map(body => body.point(1e-9)), 0.0)
+  swaps = @family.regroup(@bodies, impacts)
+  events = @family.observe(@bodies.map(body => body.point(1e-9)), swaps, 0.0)
   expect events == @model.update(@bodies, impacts, 0.0)
   @model.check_tree(@family.tree(), @bodies)
 }
