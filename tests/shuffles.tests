@@ -1,6 +1,7 @@
 // Compares the family with the model while bodies are moved about by hand, with no gravity. That
 // reaches in a few moves what a show seldom does, such as a moon that comes loose and back twice.
 
+import math { tau }
 import random
 import vectors { Vec3, vec3 }
 import /src/body { Body }
@@ -20,6 +21,8 @@ type Shuffle {
   next_id: Int = 0,
   family: Family = Family(0),
   model: Model = Model {},
+  // The events of the latest move.
+  announced: List<Event> = [],
 }
 
 fn Shuffle.make(edit self, move: Move) {
@@ -43,7 +46,7 @@ fn Shuffle.make(edit self, move: Move) {
     :loosen => @set_speed(row, host, 1.0 + @rng.float())
     :bind => @set_speed(row, host, @rng.float())
     :merge => return @merge([])
-    :outgrow => return @outgrow(row, host)
+    :outgrow => return @outgrow(@bodies[row].id, host)
     :settle => {
       @family.settle()
       @model.settle()
@@ -88,14 +91,18 @@ fn Shuffle.direction(edit self) -> Vec3<F64> {
   vec3(@rng.normal(), @rng.normal(), 0.2 * @rng.normal()).normalize_or_zero()
 }
 
-// Feeds a body a new one, which makes it about as heavy as its host. Any that come after it may be
-// fed at the same moment, so that several swap places at once.
-fn Shuffle.outgrow(edit self, first_row: Int, host: Body) {
-  var impacts = List<Event>()
-  for row in first_row..@bodies.size {
-    if row > first_row and @rng.chance(0.7) { continue }
-    @bodies[row].mass = max(@bodies[row].mass + 1, host.mass + @rng.between(0, 2))
-    impacts.push(Event { time: 0.0, body: @next_id, what: :merged_into, other: @bodies[row].id })
+// Feeds a body a new one, which makes it about as heavy as its host, or as what has just swallowed
+// that. Others may be fed at the same moment, so that several swap places at once.
+fn Shuffle.outgrow(edit self, id: Int, host: Body) {
+  var impacts = List<Event>(), goal = host.mass
+  if @bodies.find(host) is some(row) and row > 0 and @rng.chance(0.3) {
+    goal = @swallow(row, edit impacts)
+  }
+
+  for edit body in @bodies {
+    if body.id != id and (body.mass >= host.mass or @rng.chance(0.7)) { continue }
+    body.mass = max(body.mass + 1, goal + @rng.between(0, 2))
+    impacts.push(Event { time: 0.0, body: @next_id, what: :merged_into, other: body.id })
     @next_id += 1
   }
 
@@ -107,21 +114,26 @@ fn Shuffle.outgrow(edit self, first_row: Int, host: Body) {
 fn Shuffle.merge(edit self, earlier: [Event]) {
   var impacts = copy earlier
   while @bodies.size > 1 and (impacts.is_empty() or @rng.chance(0.3)) {
-    row = @rng.between(1, @bodies.size - 1)
-    victim = @bodies.remove(row)
-    edit survivor = @bodies[@rng.below(row)]
-    survivor.mass += victim.mass
-    impacts.push(Event { time: 0.0, body: victim.id, what: :merged_into, other: survivor.id })
+    _ = @swallow(@rng.between(1, @bodies.size - 1), edit impacts)
   }
 
   @compare(impacts)
 }
 
+// Merges this row into an earlier one, and returns their mass.
+fn Shuffle.swallow(edit self, row: Int, edit impacts: List<Event>) -> Int {
+  victim = @bodies.remove(row)
+  edit survivor = @bodies[@rng.below(row)]
+  survivor.mass += victim.mass
+  impacts.push(Event { time: 0.0, body: victim.id, what: :merged_into, other: survivor.id })
+  survivor.mass
+}
+
 fn Shuffle.compare(edit self, impacts: [Event]) {
   @bodies.sort_by(body => (-body.mass, body.id))
   swaps = @family.regroup(@bodies, impacts)
-  events = @family.observe(@bodies.map(body => body.point(1e-9)), swaps, 0.0)
-  expect events == @model.update(@bodies, impacts, 0.0)
+  @announced = @family.observe(@bodies.map(body => body.point(1e-9)), swaps, 0.0)
+  expect @announced == @model.update(@bodies, impacts, 0.0)
   @model.check_tree(@family.tree(), @bodies)
 }
 
@@ -147,4 +159,31 @@ test "the family agrees with the model in a thousand fixed shuffles" {
 
 test "a body that comes loose just after a new capture doesn't keep its old least distance" {
   shuffle(2195321429, first_moves)
+}
+
+test "the family agrees with the model in shuffles that are mostly swaps" {
+  set_time_limit(120s)
+  for seed in 0..1000 { shuffle(seed, [:add, :add, :place, :settle, :outgrow]) }
+}
+
+test "a planet that has gone around the sun isn't captured by it again when its moon outgrows both" {
+  var state = Shuffle { rng: random.new(0) }
+  for _ in 0..3 { state.add() }
+  for quarter in 0..=5 {
+    angle = F64(quarter) * tau / 4.0
+    for row, edit body in state.bodies {
+      body.mass = 1000 - row
+      body.position = vec3(angle.cos(), angle.sin(), 0.0).scale([0.0, 1.0, 1.6][row])
+      body.velocity = vec3(0.0, 0.0, 0.0)
+    }
+
+    state.compare([])
+  }
+
+  expect state.family.tree().map(branch => branch.captor_row) == [none, 0, 1]
+  state.bodies[2].mass += 3
+  state.compare([Event { time: 0.0, body: 3, what: :merged_into, other: 2 }])
+  expect state.announced.is_empty()
+  expect state.family.tree().map(branch => branch.id) == [2, 0, 1]
+  expect state.family.tree().map(branch => branch.captor_row) == [none, none, 1]
 }

@@ -111,3 +111,34 @@ test "pebbles on either twin of a steady system bring no story but their own" (s
     expect system.tree().all(branch => branch.captor_row == branch.parent_row)
   }
 }
+
+test "a twin that outgrows the other and swallows it at the same moment takes its place" {
+  var system = twin_planets()
+  system.settle()
+
+  // The pebble only touches body 2, but swells it until it touches body 1.
+  _ = system.add(Launch { ..globe(1, 1.0195, 0.0, 0.0, 1.223), radius: 0.0101 })
+  expect captor(system, 2) == 0
+  run(edit system, 10.0)
+  expect story(edit system) == ["3 merged_into 2", "1 merged_into 2"]
+}
+
+test "a twin that outgrows the other while it's loose is just freed" {
+  var system = twin_planets()
+  system.settle()
+
+  // This knocks body 2 out of the sun's hold too.
+  _ = system.add(globe(100, 1.01, 0.0, 0.0, 9.0))
+  expect story(edit system) == ["3 merged_into 2"]
+  expect captor(system, 2) is none and captor(system, 1) == 0
+}
+
+test "a moon that outgrows both its planet and the sun captures the planet, and is freed" {
+  var system =
+    light_sun_with([globe(999_999, 1.0, 0.0, 0.0, 1.0), globe(999_998, 1.6, 0.0, 0.0, 1.5)])
+  system.settle()
+  expect_captors(system, [none, 0, 1])
+  drop_on(edit system, 2, 3)
+  expect story(edit system) == ["3 merged_into 2"] and parent(system, 1) == 0
+  expect List.filled_by(3, id => captor(system, id)) == [none, 2, none]
+}
