@@ -45,6 +45,15 @@ pub type System {
 
 spec fn System.look_count(self) -> Int { @family.history.looks().size }
 
+// Says that each body that was gone before still is.
+spec fn System.brings_back_none(self, before: System) -> Bool {
+  every id: Id {
+    if id <= before.last_id {
+      count_with_id(@bodies, id) <= count_with_id(before.bodies, id)
+    }
+  }
+}
+
 // How a call of `advance` ended.
 pub type Progress = arrived | out_of_steps
 
@@ -68,6 +77,7 @@ export fn System.add(edit self, launch: Launch) -> Int fails Refusal {
       and old @last_id + 1 < 1 << 63)
   claim if succeeds { @total_mass == old @total_mass + launch.mass }
   claim if succeeds { result == old @last_id + 1 and @last_id == result }
+  claim @brings_back_none(old self)
   claim if succeeds { @look_count() == (old self).look_count() + 1 }
   claim if fails { identical(self, old self) }
   claim terminates
@@ -99,6 +109,7 @@ export fn System.remove(edit self, id: Int) -> Int fails Refusal {
   }
 
   claim @last_id == old @last_id and identical(@now, old @now)
+  claim @brings_back_none(old self)
   claim if succeeds { @look_count() == (old self).look_count() + 1 }
   claim if fails { identical(self, old self) }
   claim terminates
@@ -130,6 +141,7 @@ export fn System.settle(edit self) {
 export fn System.advance(edit self, duration: F64, step_limit: Int) -> Progress fails Refusal {
   claim succeeds == (duration >= 0.0 and old @now + duration <= 1e30 and step_limit >= 1)
   claim @total_mass == old @total_mass and @last_id == old @last_id
+  claim @brings_back_none(old self)
   claim if succeeds { gravity.step.calls.size <= step_limit }
   claim if fails { identical(self, old self) }
   claim terminates
