@@ -1,5 +1,5 @@
 # Throw In Another Moon
-A library for a planetarium's C program. It steps a small planetary system under mutual gravity, with shorter steps for close passes. It merges bodies that collide, tears loose moons into rings, keeps a family tree of what orbits what, and reports captures and escapes for the presenter to narrate.
+A library for a planetarium's C program. It steps a small planetary system under mutual gravity, with shorter steps for close passes. It merges bodies that collide, tears loose moons into rings, keeps a family tree of what orbits what, and reports captures and escapes for the presenter to narrate. When twins swap places as the heavier, it keeps quiet.
 
 ## Build it and run the demo
     stet release moons.stet --lib c -o out
@@ -62,20 +62,22 @@ A bad number is refused, and `moons_explain` says why. Free each list, text and 
 An orbit takes about 360 steps, and the fastest orbit sets the pace for all, so take out a world whose orbit is too tight. On one core, a step took about 4 µs with 10 bodies, 30 µs with 30, and 340 µs with 100 (hosts/c/crowd.c).
 
 ## What's proved
-- **Mass.** The listed bodies' masses always add up to exactly what was thrown in, through every merger and breakup. Each body outweighs its rings. Which body or ring gets the mass is only tested.
+- **Mass.** The listed bodies' masses always add up to exactly what was thrown in, less what `remove` returned, through every merger and breakup. Each body outweighs its rings. Which body or ring gets the mass is only tested.
 - **No loops.** The tree has the same rows as the list of bodies, and each parent and captor is an earlier row. No two bodies share an id, and each throw gets a new one. That the rows are heaviest first is only tested.
-- **Captures.** Each capture that `take_events` hands over has a full circuit behind it. The tree gave that body that parent after every step and throw of an unbroken run, which ended at the event's time, and the circuit measured from their positions over that run was complete. The proof stops at two things, which are only tested: deciding from positions and velocities what a body is bound to, and the formula that adds up its turns.
-- **Refusals.** `new`, `add` and `advance` accept exactly the numbers that are within the limits in NOTES.md, with a duration of at least 0 and a step limit of at least 1. A refused call changes nothing. Which reason it gives is only tested.
-- **No hangs.** `add` and `advance` always end, and `advance` takes no more steps than its limit. It either moves the clock on by the whole duration, or takes all those steps and says so. How much time they cover isn't proved, and a very tight orbit can all but stop the show.
+- **Removals.** `remove` returns the body's listed mass, and that id is never listed again, nor is any other that's gone. The events that were waiting stay. That the other bodies stay as they were, and that its captives are freed quietly, is only tested.
+- **Captures.** Each capture that `take_events` hands over has a full circuit behind it. The tree gave that body that parent after every step, throw and removal of an unbroken run, which ended at the event's time, and the circuit measured from their positions over that run was complete. The proof stops at two things, which are only tested: deciding from positions and velocities what a body is bound to, and the formula that adds up its turns.
+- **Refusals.** `new`, `add` and `advance` accept exactly the numbers that are within the limits in NOTES.md, with a duration of at least 0 and a step limit of at least 1. `remove` accepts exactly the listed ids, apart from the one that the library holds to be the sun's. A refused call changes nothing. Which reason it gives, and which body has become the sun, are only tested.
+- **No hangs.** `add`, `remove` and `advance` always end, and `advance` takes no more steps than its limit. It either moves the clock on by the whole duration, or takes all those steps and says so. How much time they cover isn't proved, and a very tight orbit can all but stop the show until it's taken out.
 - **No crashes.** No call can panic, so no index, sum or missing body can abort the dome.
 
 Running out of memory still aborts it. So does passing an enum value that the header doesn't list, which is checked at run time.
 
 ## What's only tested
-All the physics is, and so are escapes, departures, that no event is missed, and that results don't depend on the frame rate.
+All the physics is, and so are escapes, departures, swaps of a body and its captor, that no event is missed, and that results don't depend on the frame rate.
 - **Orbits** are compared with Kepler's laws and the published end of Burrau's three-body problem.
 - **Staged scenes** cover each event and its time, collisions at any speed, and each ring's size and mass. They also check that the closest passes either merge or keep their energy to within 5%, and that a pebble near a planet merges only if it touches, however long the show has run.
-- **Random shows** are watched after every step for lost mass or momentum, drifting energy, overlaps and missed breakups. Each body's motion is compared with a second integrator (tests/newton.tests). Others are run at random frame rates, and have to match their look ahead exactly. Others start very late on the clock, and have to play as they do from time 0.
-- **A plain model** (tests/model.tests) works out the tree, the captures, the escapes and the departures from positions and velocities alone. The library has to agree with it at every step of the watched shows, and while bodies are moved about by hand.
+- **Twins.** Random double suns and double planets are fed pebbles, and only the pebbles' own impacts may be told.
+- **Random shows**, some with removals, are watched after every step for lost mass or momentum, drifting energy, overlaps and missed breakups. Each body's age is followed through its impacts, and its motion is compared with a second integrator (tests/newton.tests). Others are run at random frame rates, and have to match their look ahead exactly. Others start very late on the clock, and have to play as they do from time 0.
+- **A plain model** (tests/model.tests) works out the tree, the captures, the swaps, the escapes and the departures from positions and velocities alone. The library has to agree with it at every step of the watched shows, and while bodies are moved about by hand.
 - **Extreme throws** have to leave every number finite.
 - **The C callers** in hosts/c/ run as tests too.
