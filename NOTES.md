@@ -1,18 +1,19 @@
 # Notes
 
 ## Open questions
-These were decided without the owner. Each needs three bodies of similar mass, or several impacts at one moment.
-- **Is an old captor handed over while it still goes around its own captor?** That comes up if the grown body outweighs both. Here it is, unless it has made a full circuit of that captor, which would then be announced again at once. So one that's handed over, and goes on to finish its circuit, is announced as captured by the same body as before. It could keep that captor in both cases.
-- **Does a body that outgrows its captor, and swallows it at the same moment, take its place?** Here it does, by the last rule for a swap.
-- **Who gets a body that two swaps at one moment would each hand over?** Here it goes to the nearer up the tree. Each swap goes by the captors from before any of them.
+These were decided without the owner.
+- **Is a captor "above a world in the tree" once the world has come loose from it?** Here it isn't. A story has a goodbye only if the world's parents lead up to that body at that moment, which is just when the world leaves with it.
+- **What's the orbit of a world that's exactly at the center of mass of two suns?** Here its distances and its period are all 0.
 
 ## Rules that must always hold
 1. No mass is ever lost or invented. Through every merger and breakup, the listed masses add up to exactly what was thrown in, less what was taken out.
 2. The tree of orbits never contains a loop, and never names a body that's gone, however it went.
 3. A capture is announced only after a body has stayed bound to its new parent for a full circuit.
 4. Worlds never pass through each other, however fast they're thrown, and a close pass doesn't fling them off with energy from nowhere.
-5. What becomes of a world doesn't depend on the dome's frame rate, so a look ahead comes true.
+5. What becomes of a world doesn't depend on the dome's frame rate, so a look ahead or a forecast comes true exactly, if the dome only advances meanwhile.
 6. A wild throw can't crash or hang the show. A bad number is refused and changes nothing.
+7. Every world is accounted for. Each listed body's mass is exactly the thrown masses of itself and the worlds that it holds, and each ring's is exactly those of the worlds in it.
+8. Asking for a report or a forecast never changes the show.
 
 ## Other rules
 **Weight and parents**
@@ -40,6 +41,9 @@ When the impacts of one moment leave a body heavier than its captor, the two swa
 - The old captor counts as captured by the grown body, if it's in the grown body's branch.
 - So does each other captive of the old captor that's inside the grown body's branch and outside the old captor's.
 - The grown body counts as captured by whatever had captured the old captor, if it's in that one's branch. Otherwise it's freed.
+- A body that has made a full circuit of its captor, and is still bound to it, isn't handed over. One that's handed over sooner, and goes on to finish that circuit, is announced as captured by the same body as before.
+- A body that outgrows its captor and swallows it at the same moment takes its place, as a grown body does.
+- If two swaps at one moment would each hand over a body, it goes to the nearer up the tree. Each swap goes by the captors from before any of them.
 
 **Mergers**
 - Bodies merge when they touch at the end of a step. A graze shallower than about 0.01% of their combined radii can be missed.
@@ -61,6 +65,21 @@ When the impacts of one moment leave a body heavier than its captor, the two swa
 - Every other body stays, its moons too, with its present position and velocity. Impacts, the tree and events are then worked out as at a throw.
 - A removal is no event, and the body's captives are freed with no event. Events that the dome hasn't yet taken stay, even if they name the body.
 - The sun, or what swallowed it, is refused, even while it orbits something heavier. An id that isn't listed is refused for a different reason. A refusal changes nothing.
+
+**Reports**
+- Any id that was ever given out has a report, with the mass that it was thrown in with. Any other id is refused, for a reason of its own.
+- A listed body is still a world. Its parent and captor are the tree's. It has left if it had a goodbye, or shared its planet's, and hasn't been bound into the system since.
+- If it has a parent, its orbit is the one by which the tree found it bound, at that same moment: with its moons, around its parent with the nearer satellites, between the two centers of mass. The nearest distance may lie inside the parent.
+- Any other world is in the globe or a ring of its holder, which is the listed body that has its mass, or else was taken out, by itself or with its holder. A ring is named by the moon that it was made from.
+- The time at which a world stopped being listed never changes. It's rounded as an event's is, for a removal too.
+- All that a body held goes into the globe of what it merges into, or into the ring that it's torn into. A ring's worlds fall into the globe when their planet grows over the whole ring, but not over a part.
+- Worlds that are gone don't slow a step or a throw.
+
+**Forecasts**
+- A forecast gives what advancing by its duration and step limit would: whether it arrived, the time reached, the world's report then, and its story. It refuses an id that was never given out, and after that whatever advancing would.
+- While the world is listed, its story has each event that names it on either side, and the goodbye of any body above it in the tree. So the sun's has every goodbye.
+- After that, it has only the impacts that move the world to another holder, or out of its ring. Of several mergers at one moment, the one that moves it out is the first to leave the whole ring covered.
+- The events are in the order in which the dome would get them. Those from before the call are left out, even if the dome hasn't taken them.
 
 **Limits**
 - G and radii are from 1e-30 to 1e30. Distances from the origin and speeds at launch, and the clock, are at most 1e30. A mass is at least 1, and the total is under 2^63. Mass that was taken out doesn't count.
