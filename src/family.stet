@@ -5,8 +5,9 @@ import ./circuit { Circuit }
 import ./event { Event, heir_after }
 import ./getaway { Getaway }
 import ./gravity { Point, Vector }
-import ./hierarchy { find_parents, is_above }
+import ./hierarchy { Bonds, find_parents, is_above }
 import ./history { History, Look, ends_in_circuit, shows_circuit }
+import ./orbit { Ellipse, Orbit }
 
 // A body's place in the tree. Other bodies are named by their rows, which are the same in the tree
 // and in the list of bodies.
@@ -20,10 +21,23 @@ pub data Branch {
   circuit: F64,
 }
 
+// How a listed world stands, as of the latest step, throw or removal. Other bodies are named by
+// their ids.
+pub data Standing {
+  parent: Id?,
+  captor: Id?,
+  // It has had its goodbye, or shared its planet's, and hasn't been bound into the system since.
+  has_left: Bool,
+  // If it has a parent, this is its orbit with its moons, around that with its nearer satellites.
+  orbit: Ellipse?,
+}
+
 type Member {
   id: Id,
   parent: Size? = none,
   captor: Size? = none,
+  // The orbit by which it was found to be bound to its parent.
+  orbit: Orbit? = none,
   circuit: Circuit = Circuit.start(Vector.zero()),
   from_captor: Getaway = Getaway(),
   from_system: Getaway = Getaway(),
@@ -92,6 +106,17 @@ pub fn Family.tree(self) -> List<Branch> {
     captor_row: member.captor,
     circuit: member.circuit.fraction(),
   })
+}
+
+// Returns none if the body isn't a member.
+pub fn Family.standing(self, id: Id) -> Standing? {
+  member = try @members.first_where(each => each.id == id)
+  Standing {
+    parent: member.parent.map(row => @members[row].id),
+    captor: member.captor.map(row => @members[row].id),
+    has_left: member.has_left,
+    orbit: member.orbit?.ellipse(),
+  }
 }
 
 // Makes each member's parent its captor, with no announcement.
@@ -286,14 +311,14 @@ fn Family.follow(edit self, points: [Point], time: F64) {
   )
 
   spec before = @members
-  parents = find_parents(points)
+  Bonds { parents, orbits } = find_parents(points)
   @members = List.filled_by(points.size, row => {
     member = @members[row]
     parent = parents[row]
     offset = points[row].position - points[parent else row].position
     has_kept_parent = parent is not none and parent == member.parent
     circuit = if has_kept_parent { member.circuit.continued(offset) } else { Circuit.start(offset) }
-    Member { ..member, parent, circuit }
+    Member { ..member, parent, orbit: orbits[row], circuit }
   })
 
   spec look = look_of(@members, points.map(point => point.position), time)

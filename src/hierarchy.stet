@@ -9,18 +9,20 @@ pub spec fn is_above(link: Size?, row: Int) -> Bool {
   if link is some(above) { above < row }
 }
 
-// Returns each point's parent, which is the lightest of the heavier points that holds it.
+// Returns each point's parent, which is the lightest of the heavier points that holds it, and the
+// orbit by which it's held.
 //
 // A host holds a point that's within its reach and too slow to leave. The point is judged together
 // with its own moons, and the host with those that are nearer in. Otherwise the swing of a double
 // planet or a double sun would look like an escape, once in every turn. So the lightest host goes
 // first, and each works outward.
-pub fn find_parents(points: [Point]) -> List<Size?> {
-  claim result.size == points.size
-  claim every row in 0..result.size { is_above(result[row], row) }
+pub fn find_parents(points: [Point]) -> Bonds {
+  claim result.parents.size == points.size and result.orbits.size == points.size
+  claim every row in 0..points.size { is_above(result.parents[row], row) }
 
   reaches = reaches_squared(points)
   var parents: List<Size?> = List.filled(points.size, none)
+  var orbits: List<Orbit?> = List.filled(points.size, none)
 
   // Each point, joined with all the descendants that it's been found to have.
   var households = copy points
@@ -37,15 +39,19 @@ pub fn find_parents(points: [Point]) -> List<Size?> {
 
     nearby.sort_by(neighbor => neighbor.distance_squared)
     for Neighbor { row, .. } in nearby {
-      if Orbit(households[row], households[host]).is_bound() {
+      orbit = Orbit(households[row], households[host])
+      if orbit.is_bound() {
         parents[row] = host
+        orbits[row] = orbit
         households[host] = households[host].joined(households[row])
       }
     }
   }
 
-  parents
+  Bonds { parents, orbits }
 }
+
+pub data Bonds { parents: List<Size?>, orbits: List<Orbit?> }
 
 type Neighbor { row: Size, distance_squared: F64 }
 

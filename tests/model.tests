@@ -5,7 +5,7 @@ import math { tau }
 import vectors { Vec3, vec3 }
 import /src/body { Body }
 import /src/event { Event }
-import /src/family { Branch }
+import /src/family { Branch, Standing }
 import ./newton { distance_between, lumped, pull_of }
 
 // What's known of one body. It names the others by their ids.
@@ -109,6 +109,16 @@ pub fn Model.check_tree(self, tree: [Branch], bodies: [Body]) {
   }
 }
 
+pub fn Model.check_standing(self, id: Int, standing: Standing, bodies: [Body]) {
+  Entry { parent, captor, .. } = @entries[id]
+  expect standing.parent == parent and standing.captor == captor
+  expect standing.has_left == @gone.has(id)
+  expect (standing.orbit is none) == (parent is none)
+  if parent is some(host) and standing.orbit is some(orbit) {
+    newton.check_ellipse(orbit, @household(id, bodies), @core(find(bodies, host), id, bodies))
+  }
+}
+
 fn Model.hand_over(edit self, gone: Int, heir: Int) {
   _ = @entries.swap_remove(gone)
   if @sun == gone { @sun = heir }
@@ -158,8 +168,7 @@ fn present_parents(bodies: [Body]) -> List<Body?> {
 
 fn Model.parent_of(self, row: Int, bodies: [Body]) -> Body? {
   id = bodies[row].id
-  satellite = lumped(bodies.filter(body => @is_in_branch(body.id, id)))
-  others = bodies.filter(body => not @is_in_branch(body.id, id))
+  satellite = @household(id, bodies)
   for host_row, host in reverse bodies[..row] {
     distance = distance_between(satellite, host)
     is_within_hill_radius = bodies[..host_row].all(rival => {
@@ -167,16 +176,28 @@ fn Model.parent_of(self, row: Int, bodies: [Body]) -> Body? {
     })
 
     if not is_within_hill_radius { continue }
-    branches = others
-      .filter(moon => @entries[moon.id].parent == host.id)
-      .map(moon => lumped(others.filter(body => @is_in_branch(body.id, moon.id))))
-    core = lumped([host] + branches.filter(branch => distance_between(branch, host) < distance))
+    core = @core(host, id, bodies)
     pull = pull_of(core) + pull_of(satellite)
     escape_speed = (2.0 * pull / distance_between(satellite, core)).sqrt()
     if (satellite.velocity - core.velocity).length() < escape_speed { return host }
   }
 
   none
+}
+
+// Returns a body lumped with its moons.
+fn Model.household(self, id: Int, bodies: [Body]) -> Body {
+  lumped(bodies.filter(body => @is_in_branch(body.id, id)))
+}
+
+// Returns the host, lumped with those of its satellites that are nearer than this body.
+fn Model.core(self, host: Body, id: Int, bodies: [Body]) -> Body {
+  distance = distance_between(@household(id, bodies), host)
+  others = bodies.filter(body => not @is_in_branch(body.id, id))
+  branches = others
+    .filter(moon => @entries[moon.id].parent == host.id)
+    .map(moon => @household(moon.id, others))
+  lumped([host] + branches.filter(branch => distance_between(branch, host) < distance))
 }
 
 fn Model.is_in_branch(self, id: Int, ancestor: Int) -> Bool {

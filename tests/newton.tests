@@ -1,8 +1,10 @@
 // Newton's laws and the rules for impacts, written plainly and sharing no code with the library.
 
+import math { tau }
 import vectors { Vec3, vec3 }
 import /src/body { Body }
 import /src/event { Event }
+import /src/orbit { Ellipse }
 import ./scenes { gravity_constant }
 
 pub fn pull_of(body: Body) -> F64 { gravity_constant * F64(body.mass) }
@@ -82,6 +84,21 @@ pub fn lumped(bodies: [Body]) -> Body {
   }
 
   Body { ..bodies[0], mass, position, velocity }
+}
+
+// Expects the ellipse to have this pair's energy and angular momentum, and Kepler's period.
+pub fn check_ellipse(ellipse: Ellipse, satellite: Body, center: Body) {
+  Ellipse { nearest, farthest, period } = ellipse
+  pull = pull_of(satellite) + pull_of(center)
+  distance = distance_between(satellite, center)
+  velocity = satellite.velocity - center.velocity
+  energy = velocity.length_squared() / 2.0 - pull / distance
+  spin_squared = (satellite.position - center.position).cross(velocity).length_squared()
+  length = nearest + farthest
+  expect 0.0 <= nearest <= farthest
+  expect energy.is_near(-pull / length, 1e-7 * pull / distance)
+  expect spin_squared.is_near(2.0 * pull * nearest * farthest / length, 1e-7 * pull * distance)
+  expect period.is_near(tau * ((length / 2.0).powi(3) / pull).sqrt(), 1e-12 * period)
 }
 
 // Says that a loose moon is inside the Roche limit of a body that it will neither leave nor hit.

@@ -135,6 +135,9 @@ fn Shuffle.compare(edit self, impacts: [Event]) {
   @announced = @family.observe(@bodies.map(body => body.point(1e-9)), swaps, 0.0)
   expect @announced == @model.update(@bodies, impacts, 0.0)
   @model.check_tree(@family.tree(), @bodies)
+  for body in @bodies {
+    @model.check_standing(body.id, @family.standing(body.id) else panic("no member"), @bodies)
+  }
 }
 
 fn shuffle(seed: Int, moves: [Move]) {
