@@ -13,6 +13,7 @@ import ./src/gravity
 import ./src/history { earns_captures, ends_in_circuit }
 import ./src/impacts
 import ./src/instant { Instant }
+import ./src/ledger { Ledger, Report }
 
 // A sun and everything that has been thrown in with it.
 pub type System {
@@ -22,6 +23,7 @@ pub type System {
   // Heaviest first.
   bodies: List<Body>,
   family: Family,
+  ledger: Ledger,
   events: List<Event> = [],
   // The time that `bodies` has reached. Steps take their natural length whatever the caller's frame
   // rate, so this trails `now` by less than one step. It's only ahead if the steps ran out between
@@ -65,7 +67,13 @@ export fn System.new(gravity_constant: F64, sun: Launch) -> System fails Refusal
 
   if not smallest <= gravity_constant <= largest { fail :bad_gravity }
   first = Body(0, sun)
-  System { gravity_constant, total_mass: first.mass, bodies: [first], family: Family(first.id) }
+  System {
+    gravity_constant,
+    total_mass: first.mass,
+    bodies: [first],
+    family: Family(first.id),
+    ledger: Ledger(first),
+  }
 }
 
 // Throws in a body at the present time, and returns its id. If it's put inside another body, the
@@ -87,11 +95,14 @@ export fn System.add(edit self, launch: Launch) -> Int fails Refusal {
   total_mass = @total_mass.checked_add(newcomer.mass) else fail :too_much_mass
 
   catch_up(edit @bodies, edit @stepped_to, @gravity_constant, @now)
+  @ledger.note_throw(newcomer)
   @bodies.push(newcomer)
   @total_mass = total_mass
   @last_id = newcomer.id
   sort_heaviest_first(edit @bodies)
-  @events.append(take_stock(edit @bodies, edit @family, @gravity_constant, @stepped_to.reading))
+  @events.append(
+    take_stock(edit @bodies, edit @family, edit @ledger, @gravity_constant, @stepped_to.reading)
+  )
   newcomer.id
 }
 
@@ -123,7 +134,10 @@ export fn System.remove(edit self, id: Int) -> Int fails Refusal {
   catch_up(edit @bodies, edit @stepped_to, @gravity_constant, @now)
   mass = @bodies.remove(row).mass
   @total_mass -= mass
-  @events.append(take_stock(edit @bodies, edit @family, @gravity_constant, @stepped_to.reading))
+  @ledger.note_removal(id, @stepped_to.reading)
+  @events.append(
+    take_stock(edit @bodies, edit @family, edit @ledger, @gravity_constant, @stepped_to.reading)
+  )
   mass
 }
 
@@ -176,7 +190,9 @@ export fn System.advance(edit self, duration: F64, step_limit: Int) -> Progress 
 
     move(edit @bodies, @gravity_constant, length)
     @stepped_to = end
-    @events.append(take_stock(edit @bodies, edit @family, @gravity_constant, @stepped_to.reading))
+    @events.append(
+      take_stock(edit @bodies, edit @family, edit @ledger, @gravity_constant, @stepped_to.reading)
+    )
     steps_left -= 1
   }
 }
@@ -220,6 +236,16 @@ export fn System.tree(self) -> List<Branch> {
   @family.tree()
 }
 
+// Says what has become of the world that was given this id, however long ago.
+export fn System.report(self, id: Int) -> Report fails Refusal {
+  world = Id.of(id) else fail :never_given_out
+  thrown_mass = @ledger.thrown_mass(world) else fail :never_given_out
+  standing = @family.standing(world)
+    else return Report { thrown_mass, fate: @ledger.fate(world, @bodies) }
+
+  Report { thrown_mass, fate: :still_a_world(standing) }
+}
+
 export fn System.time(self) -> F64 { @now }
 
 // Returns the mass of all the bodies, which is all that was added less all that was taken out.
@@ -238,23 +264,25 @@ export fn System.duplicate(self) -> System {
 
 // Says in English what a refused call should have been given.
 export table explain(refusal: Refusal) -> Text {
-  :bad_gravity    => "the constant of gravity must be from 1e-30 to 1e30"
-  :bad_mass       => "a mass must be at least 1"
-  :bad_radius     => "a radius must be from 1e-30 to 1e30"
-  :bad_position   => "a position must be within 1e30 of the origin"
-  :bad_velocity   => "a speed must be at most 1e30"
-  :too_much_mass  => "the total mass must fit in 63 bits"
-  :bad_duration   => "a duration must be at least 0, and keep the clock within 1e30"
-  :bad_step_limit => "a step limit must be at least 1"
-  :not_listed     => "an id must be in the list of bodies"
-  :is_the_sun     => "the sun, or what swallowed it, must stay"
-  :out_of_ids     => "a new id must fit in 63 bits"
+  :bad_gravity     => "the constant of gravity must be from 1e-30 to 1e30"
+  :bad_mass        => "a mass must be at least 1"
+  :bad_radius      => "a radius must be from 1e-30 to 1e30"
+  :bad_position    => "a position must be within 1e30 of the origin"
+  :bad_velocity    => "a speed must be at most 1e30"
+  :too_much_mass   => "the total mass must fit in 63 bits"
+  :bad_duration    => "a duration must be at least 0, and keep the clock within 1e30"
+  :bad_step_limit  => "a step limit must be at least 1"
+  :not_listed      => "an id must be in the list of bodies"
+  :is_the_sun      => "the sun, or what swallowed it, must stay"
+  :out_of_ids      => "a new id must fit in 63 bits"
+  :never_given_out => "an id must be one that was given out"
 }
 
 // Works out what follows from where the bodies are.
 fn take_stock(
   edit bodies: List<Body>,
   edit family: Family,
+  edit ledger: Ledger,
   gravity_constant: F64,
   time: F64,
 ) -> List<Event> {
@@ -273,7 +301,7 @@ fn take_stock(
     if event.what is :captured_by { ends_in_circuit(family.history.looks(), event) }
   }
 
-  events = impacts.resolve(edit bodies, gravity_constant, time)
+  events = impacts.resolve(edit bodies, edit ledger, gravity_constant, time)
   swaps = family.regroup(bodies, events)
   events + family.observe(points_of(bodies, gravity_constant), swaps, time)
 }

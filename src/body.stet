@@ -27,6 +27,7 @@ pub type Refusal =
   | not_listed
   | is_the_sun
   | out_of_ids
+  | never_given_out
 
 // Within these limits, no formula in the library overflows a double or divides by zero.
 pub const smallest = 1e-30

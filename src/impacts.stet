@@ -2,11 +2,17 @@
 
 import ./body { Body, Id, Ring, all_outweigh_rings, count_with_id, mass_of, sort_heaviest_first }
 import ./event { Event, Happening, heir_after }
+import ./ledger { Ledger }
 import ./orbit { Orbit }
 
 // Resolves every impact, including those that an earlier one causes, and returns them in order. The
 // bodies come in heaviest first, and are left that way.
-pub fn resolve(edit bodies: List<Body>, gravity_constant: F64, time: F64) -> List<Event> {
+pub fn resolve(
+  edit bodies: List<Body>,
+  edit ledger: Ledger,
+  gravity_constant: F64,
+  time: F64,
+) -> List<Event> {
   proved require mass_of(bodies) <= Int.max_value(), all_outweigh_rings(bodies)
   claim mass_of(bodies) == mass_of(old bodies)
   claim all_outweigh_rings(bodies)
@@ -35,7 +41,9 @@ pub fn resolve(edit bodies: List<Body>, gravity_constant: F64, time: F64) -> Lis
       :merged_into
     }
 
-    events.push(Event { time, body: victim.id, what, other: survivor.id })
+    impact = Event { time, body: victim.id, what, other: survivor.id }
+    ledger.note_impact(impact)
+    events.push(impact)
     prove every id: Id {
       count_with_id(bodies, id) + (if id == victim.id { 1 } else { 0 }) == count_with_id(before, id)
     }

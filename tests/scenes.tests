@@ -4,7 +4,8 @@
 import vectors { vec3 }
 import /moons { System }
 import /src/body { Body, Launch }
-import /src/family { Branch }
+import /src/family { Branch, Standing }
+import /src/ledger { Fate, InGlobe, InRing, Report, TakenOut }
 
 pub const sun_mass = 1_000_000_000
 pub const gravity_constant = 1e-9
@@ -41,9 +42,9 @@ pub fn globe(mass: Int, x: F64, y: F64, vx: F64, vy: F64) -> Launch {
 }
 
 // Throws a globe of this mass at a body's own position and velocity, so that the two merge at once.
-pub fn drop_on(edit system: System, id: Int, mass: Int) {
+pub fn drop_on(edit system: System, id: Int, mass: Int, radius: F64 = 1e-4) {
   Body { position, velocity, .. } = find(system, id)
-  _ = system.add(Launch { ..globe(mass, 0.0, 0.0, 0.0, 0.0), position, velocity })
+  _ = system.add(Launch { ..globe(mass, 0.0, 0.0, 0.0, 0.0), radius, position, velocity })
 }
 
 pub fn run(edit system: System, duration: F64) {
@@ -86,4 +87,42 @@ pub fn giant() -> Launch { world(1_000_000, 1.0, 0.0, 0.0, 1.0) }
 // A moon of `giant` at that distance, with a multiple of the speed that would keep it on a circle.
 pub fn moon_of_giant(mass: Int, distance: F64, haste: F64 = 1.0) -> Launch {
   world(mass, 1.0 + distance, 0.0, 0.0, 1.0 + haste * (1e-3 / distance).sqrt())
+}
+
+// A planet of the light sun, with a thousandth of its mass.
+pub fn planet() -> Launch { Launch { ..world(1000, 1.0, 0.0, 0.0, 1.0), radius: 0.001 } }
+
+// A moon that `planet` tears apart within 0.0049.
+pub fn loose_moon(x: F64, vy: F64) -> Launch {
+  Launch { ..world(8, x, 0.0, 0.0, vy), radius: 0.0004, makeup: :loose }
+}
+
+pub fn standing(report: Report) -> Standing {
+  :still_a_world(found) = report.fate else panic("it's no longer a world")
+  found
+}
+
+pub fn expect_orbit(body: Standing, nearest: F64, farthest: F64, period: F64, tolerance: F64) {
+  orbit = body.orbit else panic("it has no orbit")
+  expect orbit.nearest.is_near(nearest, tolerance) and orbit.farthest.is_near(farthest, tolerance)
+  expect orbit.period.is_near(period, tolerance)
+}
+
+pub fn in_globe(holder: Int, since: F64) -> Fate {
+  :in_globe(InGlobe { holder, unlisted_since: since })
+}
+
+pub fn in_ring(holder: Int, ring: Int, since: F64) -> Fate {
+  :in_ring(InRing { holder, ring, unlisted_since: since })
+}
+
+pub fn taken_out(since: F64) -> Fate { :taken_out(TakenOut { unlisted_since: since }) }
+
+pub fn unlisted_since(report: Report) -> F64 {
+  match report.fate {
+    :still_a_world(_) => panic("it's still listed")
+    :in_globe(fate) => fate.unlisted_since
+    :in_ring(fate) => fate.unlisted_since
+    :taken_out(fate) => fate.unlisted_since
+  }
 }
