@@ -8,7 +8,8 @@ import /src/body { Body, Launch, Makeup }
 import /src/event { Event, Happening }
 import ./model { Model }
 import ./newton
-import ./scenes { giant, gravity_constant, run, sun_mass, sun_with }
+import ./scenes { giant, gravity_constant, run, standing, sun_mass, sun_with }
+import ./worlds { Worlds }
 
 // A body's unbroken stay with one parent, and the angle that it has covered in that time.
 data Stay { parent: Int, direction: Vec3<F64>, angle: F64 }
@@ -20,6 +21,7 @@ type Watcher {
   stays: Map<Int, Stay> = Map(),
   seen: Set<Happening> = Set(),
   model: Model = Model {},
+  worlds: Worlds = Worlds {},
   // The last look at the system.
   time: F64 = 0.0,
   bodies: List<Body> = [],
@@ -35,6 +37,7 @@ fn Watcher.watch(edit self, edit system: System, thrown: [Body] = [], removed: [
     @mass += body.mass
     @momentum += body.velocity.scale(F64(body.mass))
     @alive.add(body.id)
+    @worlds.throw(body)
   }
 
   for body in removed {
@@ -42,6 +45,7 @@ fn Watcher.watch(edit self, edit system: System, thrown: [Body] = [], removed: [
     @momentum -= body.velocity.scale(F64(body.mass))
     _ = @alive.swap_remove(body.id)
     @model.remove(body.id)
+    @worlds.remove(body.id, system.time())
   }
 
   bodies = system.bodies()
@@ -56,7 +60,19 @@ fn Watcher.watch(edit self, edit system: System, thrown: [Body] = [], removed: [
   // really bound at each step of a stay.
   @model.check_tree(system.tree(), bodies)
 
-  @check_motion(bodies, system.time() - @time, thrown, impacts)
+  duration = system.time() - @time
+  var expected = newton.moved(@bodies, duration) + thrown
+  for impact in impacts {
+    @worlds.apply_impact(impact, expected)
+    newton.apply_impact(edit expected, impact)
+  }
+
+  @worlds.check(system, bodies)
+  for body in bodies {
+    @model.check_standing(body.id, standing(system.report(body.id)), bodies)
+  }
+
+  @check_motion(bodies, expected, duration)
   @check_energy(bodies, is_fresh_start: thrown.size + removed.size + impacts.size > 0)
   (@time, @bodies) = (system.time(), bodies)
 
@@ -78,9 +94,7 @@ fn Watcher.watch(edit self, edit system: System, thrown: [Body] = [], removed: [
 
 // A pebble could be flung anywhere without showing in the total energy. So each body has to gain
 // just the speed that the others' pulls give it, in a step that has an impact too.
-fn Watcher.check_motion(self, bodies: [Body], duration: F64, thrown: [Body], impacts: [Event]) {
-  var expected = newton.moved(@bodies, duration) + thrown
-  for impact in impacts { newton.apply_impact(edit expected, impact) }
+fn Watcher.check_motion(self, bodies: [Body], expected: [Body], duration: F64) {
   for body in bodies {
     twin = expected.first_where(each => each.id == body.id) else panic("a body came from nowhere")
     tolerance = 1e-5 * newton.pulls_on(body, @bodies) * duration
@@ -152,6 +166,27 @@ fn random_throw(edit rng: random.Rng, system: System) -> Launch {
   }
 }
 
+// Aims a throw into one of the bodies or into a close orbit, so that rings are made, covered and
+// swallowed, often several at one moment.
+fn close_throw(edit rng: random.Rng, system: System) -> Launch {
+  bodies = system.bodies()
+  target = bodies[rng.between(min(1, bodies.size - 1), bodies.size - 1)]
+  is_hit = rng.chance(0.4)
+  heft = if rng.chance(0.25) { 1.0 + 3.0 * rng.float() } else { 0.001.pow(rng.float()) }
+  mass = (F64(target.mass) * heft).ceil().to_int() else panic("a mass is too large")
+  radius = target.radius * if is_hit { 3.0 * rng.float() + 0.1 } else { heft.cbrt() }
+  distance = (target.radius + radius) * (0.4 * rng.float() + if is_hit { 0.5 } else { 1.05 })
+  speed = (gravity_constant * F64(target.mass + mass) / distance).sqrt()
+  outward = scatter(edit rng, 1.0).normalize_or_zero()
+  Launch {
+    mass,
+    radius,
+    makeup: if rng.chance(0.7) { :loose } else { :solid },
+    position: target.position + outward.scale(distance),
+    velocity: target.velocity + vec3(-outward.y, outward.x, 0.0).scale(speed),
+  }
+}
+
 // Returns none once the show has died down, and what's left only coasts apart in very long steps.
 fn one_step_later(system: System) -> System? {
   var later = system.duplicate()
@@ -177,12 +212,17 @@ fn Watcher.try_removal(edit self, edit system: System, id: Int) {
 }
 
 // Returns the kinds of event that came up.
-fn watch_show(seed: Int, steps_per_throw: Int, has_removals: Bool = false) -> Set<Happening> {
+fn watch_show(
+  seed: Int,
+  steps_per_throw: Int,
+  has_removals: Bool = false,
+  is_pile_up: Bool = false,
+) -> Set<Happening> {
   var rng = random.new(seed), system = sun_with([Launch { ..giant(), radius: 0.003 }])
   var watcher = Watcher {}
   watcher.watch(edit system, system.bodies())
   for _ in 0..8 {
-    launch = random_throw(edit rng, system)
+    launch = if is_pile_up { close_throw(edit rng, system) } else { random_throw(edit rng, system) }
     Launch { mass, radius, makeup, position, velocity } = launch
     id = system.add(launch)
     watcher.watch(edit system, [Body { id, mass, radius, makeup, position, velocity }])
@@ -211,6 +251,10 @@ test "the rules hold in a random show" (seed: u32) { _ = watch_show(seed, 150) }
 
 test "the rules hold in a random show where worlds are taken out" (seed: u32) {
   _ = watch_show(seed, 150, has_removals: true)
+}
+
+test "the rules hold in a pile-up of rings and mergers" (seed: u32, has_removals: Bool) {
+  _ = watch_show(seed, 20, has_removals, is_pile_up: true)
 }
 
 test "the rules hold in a show where a moon was once counted twice" {
