@@ -7,13 +7,13 @@ import ./src/body {
   Body, Id, Launch, Mass, Refusal, all_outweigh_rings, count_with_id, largest, mass_of, smallest,
   sort_heaviest_first,
 }
-import ./src/event { Event }
+import ./src/event { Event, News }
 import ./src/family { Branch, Family }
 import ./src/gravity
 import ./src/history { earns_captures, ends_in_circuit }
 import ./src/impacts
 import ./src/instant { Instant }
-import ./src/ledger { Ledger, Report }
+import ./src/ledger { Fate, Ledger, Report }
 
 // A sun and everything that has been thrown in with it.
 pub type System {
@@ -58,6 +58,17 @@ spec fn System.brings_back_none(self, before: System) -> Bool {
 
 // How a call of `advance` ended.
 pub type Progress = arrived | out_of_steps
+
+// What advancing would lead to, for one world.
+pub data Forecast {
+  progress: Progress,
+  // The time that the clock would reach, and the world's report then.
+  time: F64,
+  report: Report,
+  // While the world is listed, this has each event that names it, and the goodbye of any body above
+  // it. After that, it has the impacts that move it to another holder, or out of its ring.
+  story: List<Event>,
+}
 
 // Starts a system at time 0 with just its sun, whose id is 0. `gravity_constant` is G in the
 // caller's units of length, mass and time.
@@ -167,11 +178,18 @@ export fn System.advance(edit self, duration: F64, step_limit: Int) -> Progress 
   // No step goes unseen, so a body can't come loose and back between two looks.
   claim @look_count() == (old self).look_count() + gravity.step.calls.size
 
+  @run(duration, step_limit).progress
+}
+
+type Run { progress: Progress, news: List<News> }
+
+// This is all of `advance`, so a forecast that calls it can't differ from the show.
+fn System.run(edit self, duration: F64, step_limit: Int) -> Run fails Refusal {
   target = @now + duration
   if not (duration >= 0.0 and target <= largest) { fail :bad_duration }
   if step_limit < 1 { fail :bad_step_limit }
 
-  var steps_left = step_limit
+  var steps_left = step_limit, news = List<News>()
   loop {
     invariant gravity.step.calls.size == step_limit - steps_left
     decreases steps_left
@@ -180,19 +198,19 @@ export fn System.advance(edit self, duration: F64, step_limit: Int) -> Progress 
     end = @stepped_to.after(length)
     if end.reading > target {
       @now = target
-      return :arrived
+      return Run { progress: :arrived, news }
     }
 
     if steps_left <= 0 {
       @now = max(@now, @stepped_to.reading_before(end))
-      return :out_of_steps
+      return Run { progress: :out_of_steps, news }
     }
 
     move(edit @bodies, @gravity_constant, length)
     @stepped_to = end
-    @events.append(
-      take_stock(edit @bodies, edit @family, edit @ledger, @gravity_constant, @stepped_to.reading)
-    )
+    events = take_stock(edit @bodies, edit @family, edit @ledger, @gravity_constant, end.reading)
+    for event in events { news.push(@family.news_of(event)) }
+    @events.append(events)
     steps_left -= 1
   }
 }
@@ -238,12 +256,33 @@ export fn System.tree(self) -> List<Branch> {
 
 // Says what has become of the world that was given this id, however long ago.
 export fn System.report(self, id: Int) -> Report fails Refusal {
-  world = Id.of(id) else fail :never_given_out
-  thrown_mass = @ledger.thrown_mass(world) else fail :never_given_out
-  standing = @family.standing(world)
-    else return Report { thrown_mass, fate: @ledger.fate(world, @bodies) }
+  world = @given_out(id)
+  fate: Fate = match @family.standing(world) {
+    some(standing) => :still_a_world(standing)
+    none => @ledger.fate(world, @bodies)
+  }
 
-  Report { thrown_mass, fate: :still_a_world(standing) }
+  Report { thrown_mass: @ledger.thrown_mass(world), fate }
+}
+
+// Says what `advance` would lead to for the world that was given this id, without moving the show
+// on. It comes true exactly, at any frame rate, if the dome only advances meanwhile.
+export fn System.forecast(self, id: Int, duration: F64, step_limit: Int) -> Forecast fails Refusal {
+  world = @given_out(id)
+  var future = copy self
+  Run { progress, news } = future.run(duration, step_limit)
+  story = news.filter(item => future.concerns(world, item)).map(item => item.event)
+  Forecast { progress, time: future.now, report: future.report(id), story }
+}
+
+fn System.given_out(self, id: Int) -> Id fails Refusal {
+  if not 0 <= id <= @last_id { fail :never_given_out }
+  id
+}
+
+fn System.concerns(self, id: Id, news: News) -> Bool {
+  News { event, shared_by } = news
+  event.body == id or event.other == id or shared_by.has(id) or @ledger.was_moved_by(id, event)
 }
 
 export fn System.time(self) -> F64 { @now }

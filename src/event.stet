@@ -18,6 +18,10 @@ pub type Happening =
 
 pub data Event { time: F64, body: Id, what: Happening, other: Id }
 
+// An event, with the bodies that share it though it doesn't name them. Those are the moons that
+// leave with a planet, which only the tree of that moment can tell.
+pub data News { event: Event, shared_by: List<Id> }
+
 // Returns the body that this one is part of after these impacts, which is itself if it came
 // through.
 pub spec fn heir_after(id: Id, impacts: [Event]) -> Id {

@@ -2,7 +2,7 @@
 
 import ./body { Body, Id, count_with_id }
 import ./circuit { Circuit }
-import ./event { Event, heir_after }
+import ./event { Event, News, heir_after }
 import ./getaway { Getaway }
 import ./gravity { Point, Vector }
 import ./hierarchy { Bonds, find_parents, is_above }
@@ -117,6 +117,19 @@ pub fn Family.standing(self, id: Id) -> Standing? {
     has_left: member.has_left,
     orbit: member.orbit?.ellipse(),
   }
+}
+
+// Call this before the tree changes again.
+pub fn Family.news_of(self, event: Event) -> News {
+  var shared_by = List<Id>()
+  if event.what is :left_system_of {
+    for row, member in @members {
+      root = @root_of(row)
+      if root != row and @members[root].id == event.body { shared_by.push(member.id) }
+    }
+  }
+
+  News { event, shared_by }
 }
 
 // Makes each member's parent its captor, with no announcement.

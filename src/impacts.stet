@@ -37,7 +37,10 @@ pub fn resolve(
       survivor.rings.push(rubble)
       :torn_into_ring_of
     } else {
-      swell(edit survivor, victim.radius)
+      for covered in swell(edit survivor, victim.radius) {
+        ledger.note_covering(covered.moon, victim.id)
+      }
+
       :merged_into
     }
 
@@ -154,14 +157,17 @@ fn ring_from(moon: Body, planet: Body, gravity_constant: F64) -> Ring? {
 }
 
 // Adds the volume of a ball to a body, which swallows as much of its rings as it grows over.
-fn swell(edit body: Body, ball_radius: F64) {
+// Returns the rings that it has swallowed whole.
+fn swell(edit body: Body, ball_radius: F64) -> List<Ring> {
   claim body.id == old body.id and body.mass == old body.mass
   claim body.rings.sum(ring => ring.mass) <= (old body.rings).sum(ring => ring.mass)
 
   radius = (body.radius.powi(3) + ball_radius.powi(3)).cbrt()
   body.radius = radius
+  covered = body.rings.filter(ring => ring.outer_radius <= radius)
   body.rings.retain(ring => ring.outer_radius > radius)
   for edit ring in body.rings { ring.inner_radius = max(ring.inner_radius, radius) }
+  covered
 }
 
 // Adds the victim's mass, with that of its rings, and keeps the pair's center of mass and its

@@ -38,7 +38,11 @@ type Entry {
   unlisted_since: F64 = 0.0,
 }
 
-pub type Ledger { entries: Map<Id, Entry> }
+pub type Ledger {
+  entries: Map<Id, Entry>,
+  // For each ring that a planet has grown over, this has the body whose merger did that.
+  covered_by: Map<Id, Id> = Map(),
+}
 
 pub fn Ledger.new(sun: Body) -> Ledger {
   var ledger = Ledger { entries: Map() }
@@ -56,9 +60,11 @@ pub fn Ledger.note_impact(edit self, impact: Event) {
   entry.unlisted_since = impact.time
 }
 
+pub fn Ledger.note_covering(edit self, ring: Id, victim: Id) { @covered_by[ring] = victim }
+
 pub fn Ledger.note_removal(edit self, id: Id, time: F64) { @entries[id].unlisted_since = time }
 
-pub fn Ledger.thrown_mass(self, id: Id) -> Mass? { @entries.get(id)?.thrown_mass }
+pub fn Ledger.thrown_mass(self, id: Id) -> Mass { @entries[id].thrown_mass }
 
 // Returns what became of a world that isn't one of the listed `bodies`.
 pub fn Ledger.fate(self, id: Id, bodies: [Body]) -> Fate {
@@ -75,5 +81,17 @@ pub fn Ledger.fate(self, id: Id, bodies: [Body]) -> Fate {
     :in_ring(InRing { holder, ring: carrier, unlisted_since })
   } else {
     :in_globe(InGlobe { holder, unlisted_since })
+  }
+}
+
+// Says that this event, which the ledger has seen, moved the world to another holder or out of its
+// ring. A body is only ever the victim of one impact, so its id tells which that is.
+pub fn Ledger.was_moved_by(self, id: Id, event: Event) -> Bool {
+  if event.what is not (:merged_into | :torn_into_ring_of) { return false }
+
+  var carrier = id
+  loop {
+    if carrier == event.body or @covered_by.get(carrier) == event.body { return true }
+    carrier = @entries[carrier].taken_in_by else return false
   }
 }

@@ -200,7 +200,7 @@ fn Model.core(self, host: Body, id: Int, bodies: [Body]) -> Body {
   lumped([host] + branches.filter(branch => distance_between(branch, host) < distance))
 }
 
-fn Model.is_in_branch(self, id: Int, ancestor: Int) -> Bool {
+pub fn Model.is_in_branch(self, id: Int, ancestor: Int) -> Bool {
   id == ancestor or (@entries[id].parent is some(parent) and @is_in_branch(parent, ancestor))
 }
 

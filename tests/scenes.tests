@@ -4,6 +4,7 @@
 import vectors { vec3 }
 import /moons { System }
 import /src/body { Body, Launch }
+import /src/event { Event }
 import /src/family { Branch, Standing }
 import /src/ledger { Fate, InGlobe, InRing, Report, TakenOut }
 
@@ -57,16 +58,21 @@ pub fn find(system: System, id: Int) -> Body {
   system.bodies().first_where(body => body.id == id) else panic("body {id} is gone")
 }
 
-// Takes the events, and words them as in "2 merged_into 1".
-pub fn story(edit system: System) -> List<Text> {
-  system.take_events().map(event => "{event.body} {event.what.name} {event.other}")
+// Words each event as in "2 merged_into 1".
+pub fn worded(events: [Event]) -> List<Text> {
+  events.map(event => "{event.body} {event.what.name} {event.other}")
 }
 
-// Takes the events, and expects this story, with each event within 0.02 of its time.
+pub fn story(edit system: System) -> List<Text> { worded(system.take_events()) }
+
+// Expects this story, with each event within 0.02 of its time.
+pub fn expect_timed(events: [Event], expected: [(Str, F64)]) {
+  expect worded(events) == expected.map(((line, _)) => "{line}")
+  for i, (_, time) in expected { expect events[i].time.is_near(time, 0.02) }
+}
+
 pub fn expect_timed_story(edit system: System, expected: [(Str, F64)]) {
-  times = system.duplicate().take_events().map(event => event.time)
-  expect story(edit system) == expected.map(((line, _)) => "{line}")
-  for i, (_, time) in expected { expect times[i].is_near(time, 0.02) }
+  expect_timed(system.take_events(), expected)
 }
 
 pub fn branch(system: System, id: Int) -> Branch {

@@ -67,6 +67,7 @@ fn Watcher.watch(edit self, edit system: System, thrown: [Body] = [], removed: [
     newton.apply_impact(edit expected, impact)
   }
 
+  for event in events[impacts.size..] { @worlds.tell(event, @model) }
   @worlds.check(system, bodies)
   for body in bodies {
     @model.check_standing(body.id, standing(system.report(body.id)), bodies)
@@ -193,6 +194,20 @@ fn one_step_later(system: System) -> System? {
   if later.advance(20.0, 1) is :out_of_steps { later } else { none }
 }
 
+// Takes up to this many steps, one to a frame, and expects every world's forecast to come true.
+fn Watcher.take_steps(edit self, edit system: System, limit: Int) {
+  start = system.duplicate()
+  @worlds.start_stories()
+  var steps = 0
+  while steps < limit {
+    system = one_step_later(system) else break
+    @watch(edit system)
+    steps += 1
+  }
+
+  if steps > 0 { @worlds.check_forecasts(start, steps, system) }
+}
+
 // Asks to take out a body, whether or not that's allowed.
 fn Watcher.try_removal(edit self, edit system: System, id: Int) {
   before = system.duplicate()
@@ -233,10 +248,7 @@ fn watch_show(
       watcher.model.settle()
     }
 
-    for _ in 0..steps_per_throw {
-      system = one_step_later(system) else break
-      watcher.watch(edit system)
-    }
+    watcher.take_steps(edit system, steps_per_throw)
 
     // The next throw or removal comes between two steps.
     next_step_at = one_step_later(system)?.time() else system.time()

@@ -1,9 +1,10 @@
 // Follows each world through the impacts and removals, one at a time, by the rules in NOTES.md. It
 // shares no code with the library, and works out for itself when a ring is covered.
 
-import /moons { System }
+import /moons { Forecast, Progress, System }
 import /src/body { Body }
 import /src/event { Event }
+import ./model { Model }
 import ./newton { pull_of }
 import ./scenes { in_globe, in_ring, taken_out }
 
@@ -13,6 +14,7 @@ data World {
   holder: Int?,
   ring: Int? = none,
   unlisted_since: F64? = none,
+  story: List<Event> = [],
 }
 
 pub data Worlds { all: Map<Int, World> = Map(), ring_edges: Map<Int, F64> = Map() }
@@ -37,12 +39,42 @@ pub fn Worlds.apply_impact(edit self, impact: Event, bodies: [Body]) {
 
   radius = (victim.radius.powi(3) + survivor.radius.powi(3)).cbrt()
   @all[victim.id].unlisted_since = impact.time
+  @all[survivor.id].story.push(impact)
   for _, edit world in @all {
     is_covered = is_merger and world.ring is some(ring) and @ring_edges[ring] <= radius
     if world.holder == victim.id or (world.holder == survivor.id and is_covered) {
       world.holder = survivor.id
       world.ring = if is_merger { none } else { victim.id }
+      world.story.push(impact)
     }
+  }
+}
+
+// Takes an event that isn't an impact, with the tree of that moment.
+pub fn Worlds.tell(edit self, event: Event, model: Model) {
+  for id, edit world in @all {
+    if world.holder != id { continue }
+    shares_goodbye = event.what is :left_system_of and model.is_in_branch(id, event.body)
+    if id == event.body or id == event.other or shares_goodbye { world.story.push(event) }
+  }
+}
+
+pub fn Worlds.start_stories(edit self) {
+  for _, edit world in @all { world.story = [] }
+}
+
+// Takes the system from when the stories were started, and what this many steps have made of it.
+pub fn Worlds.check_forecasts(self, start: System, steps: Int, end: System) {
+  // A lone body takes no steps, so it arrives at any time.
+  (progress, time) = if end.tree().size == 1 {
+    (Progress.arrived, 1e30)
+  } else {
+    (Progress.out_of_steps, end.time())
+  }
+
+  for id, world in @all {
+    expected = Forecast { progress, time, report: end.report(id), story: world.story }
+    expect start.forecast(id, 1e30, steps) == expected
   }
 }
 
