@@ -17,3 +17,6 @@ diff hosts/c/dome.txt dist/dome.txt
 
 compile crowd
 dist/crowd 300 1000
+
+compile long_day
+dist/long_day 100000

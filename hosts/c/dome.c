@@ -11,6 +11,8 @@
 #define KM (1 / 149597870.7)
 #define DAY (1 / 365.25)
 #define STEPS_PER_FRAME 2000
+#define STEPS_PER_FORECAST 100000
+#define YEARS_PER_VISITOR 2
 
 // A world is thrown from `distance` beyond the body `near`. Its speeds are relative to that body, in
 // multiples of the speed of a circular orbit there.
@@ -39,6 +41,8 @@ static const World worlds[] = {
     {"Bullet", 2000, 500 * KM, moons_Makeup_solid, SUN, 3, 2, 2},
     {"Gnat", 70, 170 * KM, moons_Makeup_solid, EARTH, 8000 * KM, 0, 1},
 };
+
+enum { WORLD_COUNT = sizeof worlds / sizeof *worlds };
 
 static const char *const phrases[] = {
     [moons_Happening_merged_into] = "crashes into",
@@ -81,6 +85,68 @@ static void take_out(moons_System *system, int64_t id) {
          removed.ok);
 }
 
+static void print_events(moons_EventList events, int depth) {
+  for (size_t i = 0; i < events.size; i++) {
+    const moons_Event *event = &events.data[i];
+    printf("%*sday %4.0f: %s %s %s\n", 2 * depth, "", event->time / DAY, worlds[event->body].name,
+           phrases[event->what], worlds[event->other].name);
+  }
+}
+
+static void print_standing(moons_Standing standing) {
+  if (standing.has_left) printf("has left the system, and ");
+  if (!standing.parent.is_some) {
+    puts("orbits nothing.");
+    return;
+  }
+
+  moons_Ellipse orbit = standing.orbit.value;
+  printf("goes around %s every %.1f days, at %.3g to %.3g million km.\n",
+         worlds[standing.parent.value].name, orbit.period / DAY, orbit.nearest / KM / 1e6,
+         orbit.farthest / KM / 1e6);
+}
+
+// Ends a sentence that began with a world's name.
+static void print_fate(moons_Fate fate) {
+  switch (fate.kind) {
+  case moons_Fate_still_a_world:
+    print_standing(fate.still_a_world);
+    break;
+  case moons_Fate_in_globe:
+    printf("was a world until day %.0f, and is part of %s.\n", fate.in_globe.unlisted_since / DAY,
+           worlds[fate.in_globe.holder].name);
+    break;
+  case moons_Fate_in_ring:
+    printf("was a world until day %.0f, and is in the ring that %s made around %s.\n",
+           fate.in_ring.unlisted_since / DAY, worlds[fate.in_ring.ring].name,
+           worlds[fate.in_ring.holder].name);
+    break;
+  case moons_Fate_taken_out:
+    printf("was a world until day %.0f, and has been taken out.\n",
+           fate.taken_out.unlisted_since / DAY);
+    break;
+  }
+}
+
+static void print_forecast(const moons_System *system, int64_t id) {
+  moons_ForecastOrRefusal told =
+      moons_System_forecast(system, id, YEARS_PER_VISITOR, STEPS_PER_FORECAST);
+  if (told.kind == moons_ForecastOrRefusal_failed) give_up(told.failed);
+  printf("  The forecast %s day %.0f:\n",
+         told.ok.progress == moons_Progress_arrived ? "up to" : "only reaches", told.ok.time / DAY);
+  print_events(told.ok.story, 2);
+  printf("    By then, %s ", worlds[id].name);
+  print_fate(told.ok.report.fate);
+  moons_drop_Forecast(&told.ok);
+}
+
+static void print_report(const moons_System *system, int64_t id) {
+  moons_ReportOrRefusal report = moons_System_report(system, id);
+  if (report.kind == moons_ReportOrRefusal_failed) give_up(report.failed);
+  printf("  %s, thrown in with mass %" PRId64 ", ", worlds[id].name, report.ok.thrown_mass);
+  print_fate(report.ok.fate);
+}
+
 // One frame shows a day, or less if that would take too many steps.
 static moons_Progress show_frame(moons_System *system) {
   moons_ProgressOrRefusal progress = moons_System_advance(system, DAY, STEPS_PER_FRAME);
@@ -89,11 +155,7 @@ static moons_Progress show_frame(moons_System *system) {
   // A real dome would draw moons_System_bodies(system) here.
 
   moons_EventList events = moons_System_take_events(system);
-  for (size_t i = 0; i < events.size; i++) {
-    const moons_Event *event = &events.data[i];
-    printf("  day %4.0f: %s %s %s\n", event->time / DAY, worlds[event->body].name,
-           phrases[event->what], worlds[event->other].name);
-  }
+  print_events(events, 1);
   moons_drop_EventList(&events);
   return progress.ok;
 }
@@ -132,17 +194,20 @@ int main(void) {
   for (int id = EARTH; id < FIRST_VISITOR; id++) throw_in(system, &worlds[id]);
   moons_System_settle(system);
 
-  for (size_t id = FIRST_VISITOR; id < sizeof worlds / sizeof *worlds; id++) {
+  for (int id = FIRST_VISITOR; id < WORLD_COUNT; id++) {
     printf("A visitor throws %s near %s.\n", worlds[id].name, worlds[worlds[id].near].name);
     throw_in(system, &worlds[id]);
-    double until = moons_System_time(system) + 2;
+    print_forecast(system, id);
+    double until = moons_System_time(system) + YEARS_PER_VISITOR;
     while (moons_System_time(system) < until) {
-      if (show_frame(system) == moons_Progress_out_of_steps) take_out(system, (int64_t)id);
+      if (show_frame(system) == moons_Progress_out_of_steps) take_out(system, id);
     }
   }
 
   puts("The family tree:");
   print_tree(system);
   printf("The total mass is %" PRId64 ".\n", moons_System_mass(system));
+  puts("What became of each visitor's world:");
+  for (int id = FIRST_VISITOR; id < WORLD_COUNT; id++) print_report(system, id);
   moons_drop_System(system);
 }

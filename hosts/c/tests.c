@@ -75,9 +75,27 @@ static void test_a_world_is_taken_out_once(void) {
   moons_drop_System(&system);
 }
 
+static void test_only_an_id_that_was_given_out_can_be_asked_about(void) {
+  moons_System system = new_system();
+  add(&system, planet);
+  for (int64_t id = -1; id <= 2; id++) {
+    bool is_given_out = id == 0 || id == 1;
+    moons_ReportOrRefusal report = moons_System_report(&system, id);
+    assert((report.kind == moons_ReportOrRefusal_ok) == is_given_out);
+    assert(is_given_out || report.failed == moons_Refusal_never_given_out);
+
+    moons_ForecastOrRefusal forecast = moons_System_forecast(&system, id, -1, 1);
+    assert(forecast.kind == moons_ForecastOrRefusal_failed);
+    assert(forecast.failed ==
+           (is_given_out ? moons_Refusal_bad_duration : moons_Refusal_never_given_out));
+  }
+  moons_drop_System(&system);
+}
+
 int main(void) {
   test_a_duplicate_moves_on_its_own();
   test_a_bad_throw_is_refused();
   test_a_world_is_taken_out_once();
+  test_only_an_id_that_was_given_out_can_be_asked_about();
   puts("The C tests passed.");
 }

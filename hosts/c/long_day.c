@@ -1,0 +1,63 @@
+// Times a day in which many worlds come and go, and checks that each is still accounted for.
+// Usage: long_day WORLDS
+#undef NDEBUG
+#include "moons.h"
+#include <assert.h>
+#include <stdio.h>
+#include <stdlib.h>
+#include <time.h>
+
+#define SUN_MASS 1000000
+
+// Returns the processor's seconds since the last call.
+static double lap(void) {
+  static clock_t last;
+  clock_t start = last;
+  last = clock();
+  return (double)(last - start) / CLOCKS_PER_SEC;
+}
+
+// Throws this world `count` times, and expects the sun to hold each in this way.
+static void spend_day(const char *name, int count, moons_Launch world, uint8_t fate) {
+  moons_Launch sun = {.mass = SUN_MASS, .radius = 0.005};
+  moons_SystemOrRefusal made = moons_System_new(1e-6, &sun);
+  assert(made.kind == moons_SystemOrRefusal_ok);
+  moons_System *system = &made.ok;
+  moons_Launch planet = {.mass = 3, .radius = 1e-4, .position = {1, 0, 0}, .velocity = {0, 1, 0}};
+  assert(moons_System_add(system, &planet).kind == moons_IntOrRefusal_ok);
+
+  lap();
+  for (int i = 0; i < count; i++) {
+    assert(moons_System_add(system, &world).kind == moons_IntOrRefusal_ok);
+  }
+  double throws = lap();
+
+  for (int id = 2; id < 2 + count; id++) {
+    moons_ReportOrRefusal report = moons_System_report(system, id);
+    assert(report.kind == moons_ReportOrRefusal_ok && report.ok.thrown_mass == 1);
+    assert(report.ok.fate.kind == fate && report.ok.fate.in_globe.holder == 0);
+  }
+  double reports = lap();
+
+  moons_ProgressOrRefusal progress = moons_System_advance(system, 1000, 1000000);
+  assert(progress.kind == moons_ProgressOrRefusal_ok && progress.ok == moons_Progress_arrived);
+  double steps = lap();
+
+  moons_ForecastOrRefusal forecast = moons_System_forecast(system, 2, 1, 1000000);
+  assert(forecast.kind == moons_ForecastOrRefusal_ok && forecast.ok.story.size == 0);
+  moons_drop_Forecast(&forecast.ok);
+  printf("%d %s: throws %.3f s, reports %.3f s, steps %.3f s, a forecast %.3f s\n", count, name,
+         throws, reports, steps, lap());
+  assert(throws + reports + steps < 3e-5 * count);
+
+  moons_BodyList bodies = moons_System_bodies(system);
+  assert(bodies.size == 2 && bodies.data[0].mass == SUN_MASS + count);
+  moons_drop_BodyList(&bodies);
+  moons_drop_System(system);
+}
+
+int main(int argc, char **argv) {
+  assert(argc == 2);
+  int count = atoi(argv[1]);
+  spend_day("mergers", count, (moons_Launch){.mass = 1, .radius = 1e-4}, moons_Fate_in_globe);
+}
