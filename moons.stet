@@ -233,6 +233,7 @@ export fn System.bodies(self) -> List<Body> {
 
   var bodies = copy @bodies
   move(edit bodies, @gravity_constant, @stepped_to.until(@now))
+  for edit body in bodies { body.trim_rings() }
   bodies
 }
 

@@ -63,6 +63,10 @@ pub data Body {
   rings: List<Ring> = [],
   // The time since it was thrown in.
   age: F64 = 0.0,
+  // The total mass of its rings, and the least of their outer radii. These spare a step or a throw
+  // from going through them all.
+  ring_mass: Int = 0,
+  least_outer_radius: F64 = F64.infinity(),
 }
 
 pub fn Body.new(id: Id, launch: Launch) -> Body fails Refusal {
@@ -89,12 +93,20 @@ pub fn Body.globe_mass(self) -> Mass {
   proved require @outweighs_rings()
   claim result == @mass - @rings.sum(ring => ring.mass)
 
-  var mass = @mass
-  for ring in @rings { mass -= ring.mass }
-  mass
+  @mass - @ring_mass
 }
 
-pub spec fn Body.outweighs_rings(self) -> Bool { @rings.sum(ring => ring.mass) < @mass }
+// Cuts away the part of each ring that the body has grown over. Nothing in the library reads an
+// inner radius, so this waits until the dome asks for the bodies.
+pub fn Body.trim_rings(edit self) {
+  claim @rings.sum(ring => ring.mass) == (old @rings).sum(ring => ring.mass)
+
+  for edit ring in @rings { ring.inner_radius = max(ring.inner_radius, @radius) }
+}
+
+pub spec fn Body.outweighs_rings(self) -> Bool {
+  @ring_mass == @rings.sum(ring => ring.mass) and @ring_mass < @mass
+}
 
 pub spec fn all_outweigh_rings(bodies: [Body]) -> Bool {
   every body in bodies { body.outweighs_rings() }

@@ -34,7 +34,7 @@ pub fn resolve(
     edit survivor = bodies[heavier]
     take_in(edit survivor, victim)
     what: Happening = if ring is some(rubble) {
-      survivor.rings.push(rubble)
+      add_ring(edit survivor, rubble)
       :torn_into_ring_of
     } else {
       for covered in swell(edit survivor, victim.radius) {
@@ -156,18 +156,33 @@ fn ring_from(moon: Body, planet: Body, gravity_constant: F64) -> Ring? {
   }
 }
 
-// Adds the volume of a ball to a body, which swallows as much of its rings as it grows over.
-// Returns the rings that it has swallowed whole.
+// Adds the volume of a ball to a body, and takes away and returns the rings that it then covers.
 fn swell(edit body: Body, ball_radius: F64) -> List<Ring> {
+  proved require body.outweighs_rings()
   claim body.id == old body.id and body.mass == old body.mass
   claim body.rings.sum(ring => ring.mass) <= (old body.rings).sum(ring => ring.mass)
+  claim body.outweighs_rings()
 
-  radius = (body.radius.powi(3) + ball_radius.powi(3)).cbrt()
-  body.radius = radius
-  covered = body.rings.filter(ring => ring.outer_radius <= radius)
-  body.rings.retain(ring => ring.outer_radius > radius)
-  for edit ring in body.rings { ring.inner_radius = max(ring.inner_radius, radius) }
+  body.radius = (body.radius.powi(3) + ball_radius.powi(3)).cbrt()
+  var covered = List<Ring>()
+  if body.radius < body.least_outer_radius { return covered }
+
+  rings = replace(edit body.rings, [])
+  (body.ring_mass, body.least_outer_radius) = (0, F64.infinity())
+  for ring in rings {
+    if ring.outer_radius > body.radius { add_ring(edit body, ring) } else { covered.push(ring) }
+  }
+
   covered
+}
+
+// The body's mass has to include the ring's already.
+fn add_ring(edit body: Body, ring: Ring) {
+  proved require body.ring_mass + ring.mass < body.mass
+
+  body.rings.push(ring)
+  body.ring_mass += ring.mass
+  body.least_outer_radius = min(body.least_outer_radius, ring.outer_radius)
 }
 
 // Adds the victim's mass, with that of its rings, and keeps the pair's center of mass and its

@@ -34,6 +34,8 @@ type Entry {
   thrown_mass: Mass,
   // What it merged into, or was torn into a ring of.
   taken_in_by: Id? = none,
+  // It was torn apart, and that body never grew over the ring.
+  is_ring: Bool = false,
   // This means nothing while it's listed.
   unlisted_since: F64 = 0.0,
 }
@@ -57,10 +59,14 @@ pub fn Ledger.note_throw(edit self, body: Body) {
 pub fn Ledger.note_impact(edit self, impact: Event) {
   edit entry = @entries[impact.body]
   entry.taken_in_by = impact.other
+  entry.is_ring = impact.what is :torn_into_ring_of
   entry.unlisted_since = impact.time
 }
 
-pub fn Ledger.note_covering(edit self, ring: Id, victim: Id) { @covered_by[ring] = victim }
+pub fn Ledger.note_covering(edit self, ring: Id, victim: Id) {
+  @entries[ring].is_ring = false
+  @covered_by[ring] = victim
+}
 
 pub fn Ledger.note_removal(edit self, id: Id, time: F64) { @entries[id].unlisted_since = time }
 
@@ -74,10 +80,9 @@ pub fn Ledger.fate(self, id: Id, bodies: [Body]) -> Fate {
   var holder = id, carrier = id
   while @entries[holder].taken_in_by is some(next) { (holder, carrier) = (next, holder) }
 
-  body = bodies.first_where(each => each.id == holder)
-    else return :taken_out(TakenOut { unlisted_since })
-
-  if body.rings.any(ring => ring.moon == carrier) {
+  if not bodies.any(body => body.id == holder) {
+    :taken_out(TakenOut { unlisted_since })
+  } else if @entries[carrier].is_ring {
     :in_ring(InRing { holder, ring: carrier, unlisted_since })
   } else {
     :in_globe(InGlobe { holder, unlisted_since })

@@ -83,6 +83,9 @@ fn Watcher.watch(edit self, edit system: System, thrown: [Body] = [], removed: [
   for row, body in bodies {
     momentum += body.velocity.scale(F64(body.mass))
     expect body.rings.sum(ring => ring.mass) < body.mass
+    expect body.ring_mass == body.rings.sum(ring => ring.mass)
+    outer_radii = body.rings.map(ring => ring.outer_radius)
+    expect body.least_outer_radius == (outer_radii.min() else F64.infinity())
     expect body.rings.all(ring => body.radius <= ring.inner_radius < ring.outer_radius)
     expect not bodies[..row].any(other => newton.is_due_to_tear(body, other))
     expect bodies[..row].all(other => {

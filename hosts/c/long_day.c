@@ -17,25 +17,38 @@ static double lap(void) {
   return (double)(last - start) / CLOCKS_PER_SEC;
 }
 
-// Throws this world `count` times, and expects the sun to hold each in this way.
-static void spend_day(const char *name, int count, moons_Launch world, uint8_t fate) {
+static const moons_Launch pebble = {.mass = 1, .radius = 1e-4};
+static const moons_Launch snowball = {
+    .mass = 1, .radius = 1e-4, .makeup = moons_Makeup_loose, .position.x = 0.02, .velocity.y = 7};
+
+// Drops `count` pebbles on the sun. With rings, every other one is a snowball that it tears apart.
+static void spend_day(int count, bool has_rings) {
   moons_Launch sun = {.mass = SUN_MASS, .radius = 0.005};
   moons_SystemOrRefusal made = moons_System_new(1e-6, &sun);
   assert(made.kind == moons_SystemOrRefusal_ok);
   moons_System *system = &made.ok;
   moons_Launch planet = {.mass = 3, .radius = 1e-4, .position = {1, 0, 0}, .velocity = {0, 1, 0}};
+
+  // If it's loose, each step has to weigh the sun's globe without its rings.
+  if (has_rings) planet.makeup = moons_Makeup_loose;
   assert(moons_System_add(system, &planet).kind == moons_IntOrRefusal_ok);
 
   lap();
-  for (int i = 0; i < count; i++) {
-    assert(moons_System_add(system, &world).kind == moons_IntOrRefusal_ok);
+  for (int id = 2; id < 2 + count; id++) {
+    const moons_Launch *world = has_rings && id % 2 ? &snowball : &pebble;
+    assert(moons_System_add(system, world).kind == moons_IntOrRefusal_ok);
   }
   double throws = lap();
 
   for (int id = 2; id < 2 + count; id++) {
     moons_ReportOrRefusal report = moons_System_report(system, id);
     assert(report.kind == moons_ReportOrRefusal_ok && report.ok.thrown_mass == 1);
-    assert(report.ok.fate.kind == fate && report.ok.fate.in_globe.holder == 0);
+    moons_Fate fate = report.ok.fate;
+    if (has_rings && id % 2) {
+      assert(fate.kind == moons_Fate_in_ring && fate.in_ring.holder == 0 && fate.in_ring.ring == id);
+    } else {
+      assert(fate.kind == moons_Fate_in_globe && fate.in_globe.holder == 0);
+    }
   }
   double reports = lap();
 
@@ -46,8 +59,10 @@ static void spend_day(const char *name, int count, moons_Launch world, uint8_t f
   moons_ForecastOrRefusal forecast = moons_System_forecast(system, 2, 1, 1000000);
   assert(forecast.kind == moons_ForecastOrRefusal_ok && forecast.ok.story.size == 0);
   moons_drop_Forecast(&forecast.ok);
-  printf("%d %s: throws %.3f s, reports %.3f s, steps %.3f s, a forecast %.3f s\n", count, name,
-         throws, reports, steps, lap());
+  printf("%d worlds%s: throws %.3f s, reports %.3f s, steps %.3f s, a forecast %.3f s\n", count,
+         has_rings ? ", half in rings" : "", throws, reports, steps, lap());
+
+  // This is 3 seconds for 100,000 worlds.
   assert(throws + reports + steps < 3e-5 * count);
 
   moons_BodyList bodies = moons_System_bodies(system);
@@ -59,5 +74,6 @@ static void spend_day(const char *name, int count, moons_Launch world, uint8_t f
 int main(int argc, char **argv) {
   assert(argc == 2);
   int count = atoi(argv[1]);
-  spend_day("mergers", count, (moons_Launch){.mass = 1, .radius = 1e-4}, moons_Fate_in_globe);
+  spend_day(count, false);
+  spend_day(count, true);
 }
