@@ -38,6 +38,8 @@ pub type System {
   claim every id: Id {
     count_with_id(@bodies, id) <= if id <= @last_id { 1 } else { 0 }
   }
+  // Every world is accounted for.
+  claim @ledger.size() == @last_id + 1 and @ledger.explains_all(@bodies)
   // Each capture that's waiting for the dome has a full circuit behind it.
   claim earns_captures(@family.history.looks(), @events)
   // The latest look is of the bodies and the tree as they are.
@@ -106,10 +108,12 @@ export fn System.add(edit self, launch: Launch) -> Int fails Refusal {
   total_mass = @total_mass.checked_add(newcomer.mass) else fail :too_much_mass
 
   catch_up(edit @bodies, edit @stepped_to, @gravity_constant, @now)
+  prove @ledger.explains_all(@bodies)
   @ledger.note_throw(newcomer)
   @bodies.push(newcomer)
   @total_mass = total_mass
   @last_id = newcomer.id
+  prove @ledger.explains_all(@bodies)
   sort_heaviest_first(edit @bodies)
   @events.append(
     take_stock(edit @bodies, edit @family, edit @ledger, @gravity_constant, @stepped_to.reading)
@@ -143,6 +147,7 @@ export fn System.remove(edit self, id: Int) -> Int fails Refusal {
   if id == @family.sun { fail :is_the_sun }
 
   catch_up(edit @bodies, edit @stepped_to, @gravity_constant, @now)
+  prove @ledger.explains_all(@bodies)
   mass = @bodies.remove(row).mass
   @total_mass -= mass
   @ledger.note_removal(id, @stepped_to.reading)
@@ -282,6 +287,8 @@ fn System.given_out(self, id: Int) -> Id fails Refusal {
 }
 
 fn System.concerns(self, id: Id, news: News) -> Bool {
+  proved require id <= @last_id
+
   News { event, shared_by } = news
   event.body == id or event.other == id or shared_by.has(id) or @ledger.was_moved_by(id, event)
 }
@@ -329,6 +336,8 @@ fn take_stock(
   proved require mass_of(bodies) <= Int.max_value(), all_outweigh_rings(bodies)
   proved require count_with_id(bodies, family.sun) > 0
   proved require every id: Id { count_with_id(bodies, id) <= 1 }
+  proved require ledger.explains_all(bodies)
+  claim ledger.explains_all(bodies) and ledger.size() == (old ledger).size()
   claim mass_of(bodies) == mass_of(old bodies)
   claim all_outweigh_rings(bodies)
   claim every id: Id { count_with_id(bodies, id) <= count_with_id(old bodies, id) }
@@ -359,6 +368,10 @@ fn points_of(bodies: [Body], gravity_constant: F64) -> List<gravity.Point> {
 fn move(edit bodies: [Body], gravity_constant: F64, duration: F64) {
   claim mass_of(bodies) == mass_of(old bodies)
   claim every row in 0..bodies.size { bodies[row].id == (old bodies)[row].id }
+  claim every row, body in old bodies {
+    bodies[row].mass == body.mass and identical(bodies[row].rings, body.rings)
+  }
+
   claim every id: Id { count_with_id(bodies, id) == count_with_id(old bodies, id) }
   claim if all_outweigh_rings(old bodies) { all_outweigh_rings(bodies) }
 

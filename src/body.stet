@@ -72,7 +72,10 @@ pub data Body {
 pub fn Body.new(id: Id, launch: Launch) -> Body fails Refusal {
   claim succeeds == launch.is_within_limits()
   claim if succeeds {
-    result.id == id and result.mass == launch.mass and result.outweighs_rings()
+    result.id == id
+      and result.mass == launch.mass
+      and result.outweighs_rings()
+      and result.rings.is_empty()
   }
 
   Launch { radius, makeup, position, velocity, .. } = launch

@@ -14,6 +14,8 @@ pub fn resolve(
   time: F64,
 ) -> List<Event> {
   proved require mass_of(bodies) <= Int.max_value(), all_outweigh_rings(bodies)
+  proved require ledger.explains_all(bodies), every id: Id { count_with_id(bodies, id) <= 1 }
+  claim ledger.explains_all(bodies) and ledger.size() == (old ledger).size()
   claim mass_of(bodies) == mass_of(old bodies)
   claim all_outweigh_rings(bodies)
   claim every event in result { event.what is :merged_into | :torn_into_ring_of }
@@ -24,6 +26,8 @@ pub fn resolve(
   loop {
     invariant mass_of(bodies) == mass_of(old bodies)
     invariant accounts_for(events, old bodies, bodies)
+    invariant ledger.explains_all(bodies) and ledger.size() == (old ledger).size()
+    invariant all_outweigh_rings(bodies)
     decreases bodies.size
 
     Impact { heavier, lighter, ring } =
@@ -31,31 +35,64 @@ pub fn resolve(
     spec before = bodies
     spec earlier = events
     victim = bodies.remove(lighter)
-    edit survivor = bodies[heavier]
-    take_in(edit survivor, victim)
-    what: Happening = if ring is some(rubble) {
-      add_ring(edit survivor, rubble)
-      :torn_into_ring_of
-    } else {
-      for covered in swell(edit survivor, victim.radius) {
-        ledger.note_covering(covered.moon, victim.id)
-      }
-
-      :merged_into
+    prove every body in bodies { body.id != victim.id }
+    prove every row, body in bodies { row == heavier or body.id != bodies[heavier].id } by {
+      ids_differ(bodies, row, heavier)
     }
 
-    impact = Event { time, body: victim.id, what, other: survivor.id }
-    ledger.note_impact(impact)
-    events.push(impact)
+    prove ledger.explains_all(bodies)
+    events.push(absorb(edit bodies[heavier], victim, ring, edit ledger, time))
     prove every id: Id {
       count_with_id(bodies, id) + (if id == victim.id { 1 } else { 0 }) == count_with_id(before, id)
     }
 
     prove count_with_id(bodies, before[heavier].id) > 0
     prove identical(events[..events.size - 1], earlier)
+    prove ledger.explains_all(bodies)
 
     sort_heaviest_first(edit bodies)
   }
+}
+
+// Makes the victim a ring of the survivor if there's one, and otherwise part of its globe.
+fn absorb(edit survivor: Body, victim: Body, ring: Ring?, edit ledger: Ledger, time: F64) -> Event {
+  proved require survivor.mass + victim.mass <= Int.max_value(), survivor.outweighs_rings()
+  proved require ledger.explains(survivor), ledger.explains(victim), survivor.id != victim.id
+  proved require if ring is some(rubble) { rubble.moon == victim.id and rubble.mass == victim.mass }
+  claim survivor.id == old survivor.id and survivor.mass == old survivor.mass + victim.mass
+  claim survivor.outweighs_rings()
+  claim ledger.explains(survivor) and ledger.size() == (old ledger).size()
+  claim every body: Body {
+    if body.id != victim.id and body.id != survivor.id and (old ledger).explains(body) {
+      ledger.explains(body)
+    }
+  }
+
+  claim result.body == victim.id and result.other == survivor.id
+  claim result.what is :merged_into | :torn_into_ring_of
+
+  take_in(edit survivor, victim)
+  what: Happening = if ring is some(rubble) {
+    add_ring(edit survivor, rubble)
+    :torn_into_ring_of
+  } else {
+    ledger.note_covering(swell(edit survivor, victim.radius), victim.id)
+    :merged_into
+  }
+
+  impact = Event { time, body: victim.id, what, other: survivor.id }
+  ledger.note_impact(impact)
+  impact
+}
+
+proof fn ids_differ(bodies: [Body], a: Int, b: Int) {
+  require 0 <= a < bodies.size, 0 <= b < bodies.size, count_with_id(bodies, bodies[b].id) <= 1
+  claim a == b or bodies[a].id != bodies[b].id
+
+  spec split = max(a, b)
+  spec id = bodies[b].id
+  prove count_with_id(bodies, id)
+    == count_with_id(bodies[..split], id) + count_with_id(bodies[split..], id)
 }
 
 // Says that the bodies that are gone are just the victims of these impacts, and that each is now
@@ -75,7 +112,7 @@ fn find_impact(bodies: [Body], gravity_constant: F64, time: F64) -> Impact? {
   proved require all_outweigh_rings(bodies)
   claim if result is some(impact) { impact.heavier < impact.lighter < bodies.size }
   claim if result is some(impact) and impact.ring is some(ring) {
-    ring.mass == bodies[impact.lighter].mass
+    ring.moon == bodies[impact.lighter].id and ring.mass == bodies[impact.lighter].mass
   }
 
   heaviest = try bodies.first()
@@ -162,6 +199,14 @@ fn swell(edit body: Body, ball_radius: F64) -> List<Ring> {
   claim body.id == old body.id and body.mass == old body.mass
   claim body.rings.sum(ring => ring.mass) <= (old body.rings).sum(ring => ring.mass)
   claim body.outweighs_rings()
+  claim every ring in body.rings + result {
+    any own in old body.rings { identical(own, ring) }
+  }
+
+  claim every moon: Id {
+    body.rings.count(ring => ring.moon == moon) + result.count(ring => ring.moon == moon)
+      == (old body.rings).count(ring => ring.moon == moon)
+  }
 
   body.radius = (body.radius.powi(3) + ball_radius.powi(3)).cbrt()
   var covered = List<Ring>()
