@@ -3,6 +3,8 @@
 // A panic would abort the dome, so there has to be a proof that none can happen.
 must not panic
 
+part laws
+
 import ./src/body {
   Body, Id, Launch, Mass, Refusal, all_outweigh_rings, count_with_id, largest, mass_of, smallest,
   sort_heaviest_first,
@@ -262,6 +264,25 @@ export fn System.tree(self) -> List<Branch> {
 
 // Says what has become of the world that was given this id, however long ago.
 export fn System.report(self, id: Int) -> Report fails Refusal {
+  claim if 0 <= id <= @last_id { succeeds } else { fails :never_given_out }
+  claim if succeeds { @bears_out(id, result) }
+  claim terminates
+
+  // A report never sends a visitor to a body or a ring that isn't there.
+  claim if succeeds {
+    (result.fate is :still_a_world(_)) == @bodies.any(body => body.id == id)
+  }
+
+  claim if succeeds and result.fate is :in_globe(found) {
+    @bodies.any(body => body.id == found.holder)
+  }
+
+  claim if succeeds and result.fate is :in_ring(found) {
+    any body in @bodies {
+      body.id == found.holder and body.rings.count(ring => ring.moon == found.ring) == 1
+    }
+  }
+
   world = @given_out(id)
   fate: Fate = match @family.standing(world) {
     some(standing) => :still_a_world(standing)
@@ -271,9 +292,27 @@ export fn System.report(self, id: Int) -> Report fails Refusal {
   Report { thrown_mass: @ledger.thrown_mass(world), fate }
 }
 
+// Says that the report has the world's thrown mass, and puts it just where the ledger does.
+spec fn System.bears_out(self, id: Int, report: Report) -> Bool {
+  place = @ledger.all_places().get(id) else return false
+  report.thrown_mass == place.mass and every body in @bodies {
+    (id == body.id or report.fate.is_held_by(body.id)) == (place.holder == body.id)
+      and every ring in body.rings {
+        report.fate.is_in_ring(body.id, ring.moon)
+          == (place.holder == body.id and place.carrier == ring.moon)
+      }
+  }
+}
+
 // Says what `advance` would lead to for the world that was given this id, without moving the show
 // on. It comes true exactly, at any frame rate, if the dome only advances meanwhile.
 export fn System.forecast(self, id: Int, duration: F64, step_limit: Int) -> Forecast fails Refusal {
+  claim succeeds
+    == (0 <= id <= @last_id and duration >= 0.0 and @now + duration <= 1e30 and step_limit >= 1)
+  claim (fails :never_given_out) == not 0 <= id <= @last_id
+  claim if succeeds { gravity.step.calls.size <= step_limit }
+  claim terminates
+
   world = @given_out(id)
   var future = copy self
   Run { progress, news } = future.run(duration, step_limit)

@@ -110,6 +110,8 @@ pub fn Family.tree(self) -> List<Branch> {
 
 // Returns none if the body isn't a member.
 pub fn Family.standing(self, id: Id) -> Standing? {
+  claim (result is not none) == any member in @members { member.id == id }
+
   member = try @members.first_where(each => each.id == id)
   Standing {
     parent: member.parent.map(row => @members[row].id),

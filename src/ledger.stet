@@ -30,6 +30,15 @@ pub data InRing {
 // It was taken out by itself, or later with its holder.
 pub data TakenOut { unlisted_since: F64 }
 
+pub spec fn Fate.is_held_by(self, holder: Id) -> Bool {
+  (self is :in_globe(globe) and globe.holder == holder)
+    or (self is :in_ring(ring) and ring.holder == holder)
+}
+
+pub spec fn Fate.is_in_ring(self, holder: Id, moon: Id) -> Bool {
+  self is :in_ring(place) and place.holder == holder and place.ring == moon
+}
+
 type Entry {
   thrown_mass: Mass,
   // What it merged into, or was torn into a ring of.
@@ -42,7 +51,7 @@ type Entry {
 
 // Where a world's trail ends. The carrier is the body that brought it into its holder, or else the
 // world itself.
-spec data Place { mass: Int, holder: Id, carrier: Id, links: Int }
+pub spec data Place { mass: Int, holder: Id, carrier: Id, links: Int }
 
 pub type Ledger {
   entries: Map<Id, Entry>,
@@ -80,6 +89,8 @@ spec fn ends_trail(places: [Place], entries: Map<Id, Entry>, id: Id) -> Bool {
 
 // Returns how many ids have been given out.
 pub spec fn Ledger.size(self) -> Int { @places.size }
+
+pub spec fn Ledger.all_places(self) -> [Place] { @places }
 
 // Says that the world is listed, or was taken out by itself.
 pub spec fn Ledger.is_whole(self, id: Id) -> Bool {
@@ -201,19 +212,39 @@ pub fn Ledger.note_removal(edit self, id: Id, time: F64) {
 
 pub fn Ledger.thrown_mass(self, id: Id) -> Mass {
   proved require id < @size()
+  claim result == @places[id].mass
 
   @entries[id].thrown_mass
 }
 
 // Returns what became of a world that isn't one of the listed `bodies`.
 pub fn Ledger.fate(self, id: Id, bodies: [Body]) -> Fate {
-  proved require id < @size()
+  proved require id < @size(), not (@is_whole(id) and bodies.any(body => body.id == id))
+  spec place = @places[id]
+  spec is_held = bodies.any(body => body.id == place.holder)
+  spec is_ring = @has_ring(place.holder, place.carrier)
+
+  claim match result {
+    :still_a_world(_) => false
+    :in_globe(found) => is_held and not is_ring and found.holder == place.holder
+    :in_ring(found) =>
+      is_held and is_ring and found.holder == place.holder and found.ring == place.carrier
+    :taken_out(_) => not is_held
+  }
+
   claim terminates
 
   unlisted_since = @entries[id].unlisted_since
   var holder = id, carrier = id
   while @entries[holder].taken_in_by is some(next) {
     invariant holder < @size() and carrier < @size()
+    invariant @places[holder].holder == place.holder
+    invariant if @is_whole(holder) {
+      carrier == place.carrier and (holder == id or @entries[carrier].taken_in_by == holder)
+    } else {
+      @places[holder].carrier == place.carrier
+    }
+
     decreases @places[holder].links
 
     (holder, carrier) = (next, holder)
