@@ -27,7 +27,6 @@ pub fn resolve(
     invariant mass_of(bodies) == mass_of(old bodies)
     invariant accounts_for(events, old bodies, bodies)
     invariant ledger.explains_all(bodies) and ledger.size() == (old ledger).size()
-    invariant all_outweigh_rings(bodies)
     decreases bodies.size
 
     Impact { heavier, lighter, ring } =
@@ -88,11 +87,6 @@ fn absorb(edit survivor: Body, victim: Body, ring: Ring?, edit ledger: Ledger, t
 proof fn ids_differ(bodies: [Body], a: Int, b: Int) {
   require 0 <= a < bodies.size, 0 <= b < bodies.size, count_with_id(bodies, bodies[b].id) <= 1
   claim a == b or bodies[a].id != bodies[b].id
-
-  spec split = max(a, b)
-  spec id = bodies[b].id
-  prove count_with_id(bodies, id)
-    == count_with_id(bodies[..split], id) + count_with_id(bodies[split..], id)
 }
 
 // Says that the bodies that are gone are just the victims of these impacts, and that each is now

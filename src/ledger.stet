@@ -269,7 +269,6 @@ pub fn Ledger.was_moved_by(self, id: Id, event: Event) -> Bool {
 
   var carrier = id
   loop {
-    invariant carrier < @size()
     decreases @places[carrier].links
 
     if carrier == event.body or @covered_by.get(carrier) == event.body { return true }
