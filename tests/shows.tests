@@ -286,7 +286,9 @@ test "the rules hold in long shows, which have every kind of event" {
 test "a look ahead comes true in a random show, whatever the frames and step limits" (seed: u32) {
   var rng = random.new(seed), system = sun_with([Launch { ..giant(), radius: 0.003 }])
   for throw in 0..6 {
-    _ = system.add(random_throw(edit rng, system))
+    id = system.add(random_throw(edit rng, system))
+    forecast = system.forecast(id, 0.5, 1_000_000)
+    waiting = system.duplicate().take_events().size
     var ahead = system.duplicate()
     run(edit ahead, 0.5)
 
@@ -298,6 +300,9 @@ test "a look ahead comes true in a random show, whatever the frames and step lim
     }
 
     expect system == ahead
+    expect forecast.time == system.time() and forecast.report == system.report(id)
+    events = system.duplicate().take_events()
+    expect forecast.story == events[waiting..].filter(event => forecast.story.has(event))
   }
 }
 
@@ -376,6 +381,10 @@ test "the wildest throws leave every number finite" (gravity: Extreme, throws: W
     for body in system.bodies() {
       expect body.position.is_finite() and body.velocity.is_finite() and body.radius.is_finite()
       expect body.rings.all(ring => ring.normal.is_finite() and ring.outer_radius.is_finite())
+      if standing(system.report(body.id)).orbit is some(orbit) {
+        expect 0.0 <= orbit.nearest <= orbit.farthest
+        expect orbit.farthest.is_finite() and orbit.period.is_finite()
+      }
     }
   }
 }
