@@ -1,16 +1,17 @@
 # Throw In Another Moon
-A library for a planetarium's C program. It steps a small planetary system under mutual gravity, with shorter steps for close passes. It merges bodies that collide, tears loose moons into rings, keeps a family tree of what orbits what, and reports captures and escapes for the presenter to narrate. When twins swap places as the heavier, it keeps quiet.
+A library for a planetarium's C program. It steps a small planetary system under mutual gravity, with shorter steps for close passes. It merges bodies that collide, tears loose moons into rings, keeps a family tree of what orbits what, and reports captures and escapes for the presenter to narrate. When twins swap places as the heavier, it keeps quiet. It can tell a visitor what became of their world, and what will.
 
 ## Build it and run the demo
     stet release moons.stet --lib c -o out
     cc -O2 -iquote out hosts/c/dome.c out/libmoons.a -pthread -lm -o out/dome
     out/dome
 
-The demo throws six worlds into a solar system, and takes out one that slows the show. All that it prints is in [hosts/c/dome.txt](hosts/c/dome.txt), which includes:
+The demo throws six worlds into a solar system, and takes out one that slows the show. It tells each visitor a forecast, and ends with their reports. All that it prints is in [hosts/c/dome.txt](hosts/c/dome.txt), which includes:
 
-    A visitor throws Snowball near Saturn.
-      day  737: Snowball is torn into a ring around Saturn
     A visitor throws Bully near Earth.
+      The forecast up to day 2923:
+        day 2561: Bully is captured by the Sun
+        By then, Bully goes around the Sun every 368.4 days, at 145 to 156 million km.
       day 2216: the Moon escapes from Earth
 
 ## Call it
@@ -26,20 +27,23 @@ int main(void) {
   if (made.kind != moons_SystemOrRefusal_ok) return 1;
 
   moons_Launch world = {.mass = 3, .radius = 1e-4, .position = {1, 0, 0}, .velocity = {0, 1, 0}};
-  if (moons_System_add(&made.ok, &world).kind != moons_IntOrRefusal_ok) return 1;
+  moons_IntOrRefusal id = moons_System_add(&made.ok, &world);
+  if (id.kind != moons_IntOrRefusal_ok) return 1;
 
-  moons_System future;
-  moons_System_duplicate(&made.ok, &future);
-  if (moons_System_advance(&future, 10, 100000).kind != moons_ProgressOrRefusal_ok) return 1;
+  moons_ForecastOrRefusal forecast = moons_System_forecast(&made.ok, id.ok, 10, 100000);
+  if (forecast.kind != moons_ForecastOrRefusal_ok) return 1;
 
-  moons_EventList events = moons_System_take_events(&future);
-  for (size_t i = 0; i < events.size; i++) {
-    if (events.data[i].what == moons_Happening_captured_by)
-      printf("captured at time %.1f\n", events.data[i].time);  // captured at time 6.3
+  moons_EventList story = forecast.ok.story;
+  for (size_t i = 0; i < story.size; i++) {
+    if (story.data[i].what == moons_Happening_captured_by)
+      printf("captured at time %.1f\n", story.data[i].time);  // captured at time 6.3
   }
 
-  moons_drop_EventList(&events);
-  moons_drop_System(&future);
+  moons_Fate fate = forecast.ok.report.fate;
+  if (fate.kind == moons_Fate_still_a_world && fate.still_a_world.orbit.is_some)
+    printf("its year is %.2f\n", fate.still_a_world.orbit.value.period);  // its year is 6.28
+
+  moons_drop_Forecast(&forecast.ok);
   moons_drop_System(&made.ok);
 }
 ```
@@ -54,30 +58,37 @@ int main(void) {
 | `bodies()` | Lists each body's position, velocity, mass, size, rings and age, heaviest first. |
 | `tree()` | Lists, in the same rows, what each is bound to, what has captured it, and how much of a circuit it has made. |
 | `take_events()` | Hands over the mergers, breakups, captures, escapes and departures since the last call. |
+| `report(id)` | Gives the mass that any world was thrown in with, and its fate: still a world, with its orbit; in a body's globe; in a ring; or taken out. |
+| `forecast(id, duration, step_limit)` | Gives what `advance` would lead to: whether it arrives, the time, the world's report then, and the events of its story. |
 | `duplicate()` | Copies the system. The copy's future is exactly the original's, until the next throw or removal. |
 | `time()`, `mass()` | Return the clock and the total mass. |
 
-A bad number is refused, and `moons_explain` says why. Free each list, text and system with its `moons_drop_…` function, and don't use a system from one thread while another changes it. out/moons.h documents every type, and [NOTES.md](NOTES.md) has the exact rules for each event.
+A bad number is refused, and `moons_explain` says why. Free each list, text, forecast and system with its `moons_drop_…` function, and don't use a system from one thread while another changes it. out/moons.h documents every type, and [NOTES.md](NOTES.md) has the exact rules for each event.
 
 An orbit takes about 360 steps, and the fastest orbit sets the pace for all, so take out a world whose orbit is too tight. On one core, a step took about 4 µs with 10 bodies, 30 µs with 30, and 340 µs with 100 (hosts/c/crowd.c).
 
+Worlds that are gone don't slow a step or a throw, even as rings. Throwing in 100,000, reporting on each and then advancing by 1,000 took about 0.1 s (hosts/c/long_day.c). Each is remembered for as long as the system lives, and `forecast` and `duplicate` copy those records, which then took under 10 ms.
+
 ## What's proved
-- **Mass.** The listed bodies' masses always add up to exactly what was thrown in, less what `remove` returned, through every merger and breakup. Each body outweighs its rings. Which body or ring gets the mass is only tested.
+- **Mass.** The listed bodies' masses always add up to exactly what was thrown in, less what `remove` returned, through every merger and breakup. Each body outweighs its rings.
+- **Every world is accounted for.** By the reports, each listed body's mass is exactly the thrown masses of itself and the worlds that it holds, and each ring's is exactly those of the worlds in it. A report says "still a world" for exactly the listed bodies, and any holder or ring that it names is listed. Which body or ring gets the mass, and that a report's thrown mass is the one from that world's own launch, are only tested.
+- **Forecasts.** One `advance` by the same duration and step limit gives exactly the forecast's progress, time and report. The story, and that it comes true at other frame rates, are only tested. The compiler checks that `report` and `forecast` can't change the system.
 - **No loops.** The tree has the same rows as the list of bodies, and each parent and captor is an earlier row. No two bodies share an id, and each throw gets a new one. That the rows are heaviest first is only tested.
 - **Removals.** `remove` returns the body's listed mass, and that id is never listed again, nor is any other that's gone. The events that were waiting stay. That the other bodies stay as they were, and that its captives are freed quietly, is only tested.
 - **Captures.** Each capture that `take_events` hands over has a full circuit behind it. The tree gave that body that parent after every step, throw and removal of an unbroken run, which ended at the event's time, and the circuit measured from their positions over that run was complete. The proof stops at two things, which are only tested: deciding from positions and velocities what a body is bound to, and the formula that adds up its turns.
-- **Refusals.** `new`, `add` and `advance` accept exactly the numbers that are within the limits in NOTES.md, with a duration of at least 0 and a step limit of at least 1. `remove` accepts exactly the listed ids, apart from the one that the library holds to be the sun's. A refused call changes nothing. Which reason it gives, and which body has become the sun, are only tested.
-- **No hangs.** `add`, `remove` and `advance` always end, and `advance` takes no more steps than its limit. It either moves the clock on by the whole duration, or takes all those steps and says so. How much time they cover isn't proved, and a very tight orbit can all but stop the show until it's taken out.
+- **Refusals.** `new`, `add` and `advance` accept exactly the numbers that are within the limits in NOTES.md, with a duration of at least 0 and a step limit of at least 1. `remove` accepts exactly the listed ids, apart from the one that the library holds to be the sun's. `report` accepts exactly the ids that were given out, and `forecast` those with the numbers that `advance` accepts. Both refuse any other id as never given out. A refused call changes nothing. The other reasons, and which body has become the sun, are only tested.
+- **No hangs.** `add`, `remove`, `advance`, `report` and `forecast` always end, and `advance` and `forecast` take no more steps than their limit. `advance` either moves the clock on by the whole duration, or takes all those steps and says so. How much time they cover isn't proved, and a very tight orbit can all but stop the show until it's taken out.
 - **No crashes.** No call can panic, so no index, sum or missing body can abort the dome.
 
 Running out of memory still aborts it. So does passing an enum value that the header doesn't list, which is checked at run time.
 
 ## What's only tested
-All the physics is, and so are escapes, departures, swaps of a body and its captor, that no event is missed, and that results don't depend on the frame rate.
+All the physics is, and so are escapes, departures, swaps of a body and its captor, a report's parent, captor, orbit and times, that no event is missed, and that results don't depend on the frame rate.
 - **Orbits** are compared with Kepler's laws and the published end of Burrau's three-body problem.
 - **Staged scenes** cover each event and its time, collisions at any speed, and each ring's size and mass. They also check that the closest passes either merge or keep their energy to within 5%, and that a pebble near a planet merges only if it touches, however long the show has run.
 - **Twins.** Random double suns and double planets are fed pebbles, and only the pebbles' own impacts may be told.
 - **Random shows**, some with removals, are watched after every step for lost mass or momentum, drifting energy, overlaps and missed breakups. Each body's age is followed through its impacts, and its motion is compared with a second integrator (tests/newton.tests). Others are run at random frame rates, and have to match their look ahead exactly. Others start very late on the clock, and have to play as they do from time 0.
 - **A plain model** (tests/model.tests) works out the tree, the captures, the swaps, the escapes and the departures from positions and velocities alone. The library has to agree with it at every step of the watched shows, and while bodies are moved about by hand.
+- **A second model** (tests/worlds.tests) follows each world through every impact and removal. Every world's report has to agree with the two models at every step of the watched shows, and its forecast with what then happens, story and all. Some of those shows are pile-ups of rings and mergers.
 - **Extreme throws** have to leave every number finite.
 - **The C callers** in hosts/c/ run as tests too.
