@@ -1,5 +1,6 @@
 // Times a day in which many worlds come and go, and checks that each is still accounted for.
 // Usage: long_day WORLDS
+// Past about 280,000, the sun has grown so much that the snowballs would hit it, and make no rings.
 #undef NDEBUG
 #include "moons.h"
 #include <assert.h>
