@@ -2,11 +2,12 @@
 
 ## Open questions
 These were decided without the owner.
-- **Is a captor "above a world in the tree" once the world has come loose from it?** Here it isn't. A story has a goodbye only if the world's parents lead up to that body at that moment, which is just when the world leaves with it.
-- **What's the orbit of a world that's exactly at the center of mass of two suns?** Here its distances and its period are all 0.
+- **Does a world that's moved keep the part of a circuit that it had made?** Here it doesn't, even if it keeps its parent, and nor do its moons. The jump itself can't count, or dragging a world around the sun would get it captured, against rule 3.
+- **Can a move be what doubles a loose body's distance?** Here it can't, since the least distance starts again. Otherwise a drag would bring escapes and goodbyes that one move to the same place wouldn't.
+- **Has a world still left, if it's fetched back but put down too fast to be bound?** Here it has, so it gets no second goodbye.
 
 ## Rules that must always hold
-1. No mass is ever lost or invented. Through every merger and breakup, the listed masses add up to exactly what was thrown in, less what was taken out.
+1. No mass is ever lost or invented. Through every merger, breakup and move, the listed masses add up to exactly what was thrown in, less what was taken out.
 2. The tree of orbits never contains a loop, and never names a body that's gone, however it went.
 3. A capture is announced only after a body has stayed bound to its new parent for a full circuit.
 4. Worlds never pass through each other, however fast they're thrown, and a close pass doesn't fling them off with energy from nowhere.
@@ -22,11 +23,11 @@ These were decided without the owner.
 - A body is judged together with its own moons, and a parent with its nearer satellites, so double planets and double suns keep a steady tree. Of two satellites at the same distance, the heavier counts as the nearer.
 - Parents depend only on where the bodies are and how they move, and not on earlier parents.
 - The tree shows a new parent at once, before the capture is announced. Each body also names its captor.
-- The tree and the events are worked out at the end of each step, at each throw and at each removal, and an event has that time. Positions are for the exact present, so they can be up to a step newer.
+- The tree and the events are worked out at the end of each step, and at each throw, removal and move, and an event has that time. Positions are for the exact present, so they can be up to a step newer.
 - Steps that are too short for a double to add to the clock still count. An event's time is rounded up to a double, and the clock is rounded down if the steps run out among such short ones.
 
 **Captures and escapes**
-- A full circuit is 360 degrees around the parent, in either direction. Turning back undoes it, and any change of parent, however brief, starts it again.
+- A full circuit is 360 degrees around the parent, in either direction. Turning back undoes it, and any change of parent, however brief, starts it again. So does any move of the body or its parent, however small.
 - A body that comes back to its captor without having escaped isn't announced again.
 - Only a captured body can escape. It has escaped when it's outside its captor's branch of the tree, and has either doubled its least distance since it came loose or completed a circuit of something else.
 - A body has left the system when it has no parent or captor, the sun doesn't orbit it, it has doubled its least distance since it came loose, and it's farther out than every captured body of the system. Its moons go with it unannounced. It's still listed, and still pulls.
@@ -66,10 +67,19 @@ When the impacts of one moment leave a body heavier than its captor, the two swa
 - A removal is no event, and the body's captives are freed with no event. Events that the dome hasn't yet taken stay, even if they name the body.
 - The sun, or what swallowed it, is refused, even while it orbits something heavier. An id that isn't listed is refused for a different reason. A refusal changes nothing.
 
+**Moving a body**
+- The dome can put any listed body but the sun down at a new position and velocity, at the present time, as often as it likes.
+- The body keeps its id, mass, size, makeup, rings and age, and the worlds that it holds. It keeps its captor and its captives until they escape.
+- Every other body keeps its present position and velocity, its moons too. Impacts, the tree and events are then worked out as at a throw. Only the place where it's put down counts, and not the way there.
+- A move is no event. Events that the dome hasn't yet taken stay.
+- Each least distance that's measured to or from the body starts again. That's its own from its captor and from the system, those of its captives, and everyone's from the system if it's the root of the sun's tree.
+- A move is refused for the first of these that applies: an id that isn't listed, the sun or what swallowed it, a position that a throw would refuse, and a velocity that a throw would refuse. A refusal changes nothing.
+
 **Reports**
 - Any id that was ever given out has a report, with the mass that it was thrown in with. Any other id is refused, for a reason of its own.
 - A listed body is still a world. Its parent and captor are the tree's. It has left if it had a goodbye, or shared its planet's, and hasn't been bound into the system since.
 - If it has a parent, its orbit is the one by which the tree found it bound, at that same moment: with its moons, around its parent with the nearer satellites, between the two centers of mass. The nearest distance may lie inside the parent.
+- A world that's exactly at the center of mass of two suns has an orbit whose distances and period are all 0.
 - Any other world is in the globe or a ring of its holder, which is the listed body that has its mass, or else was taken out, by itself or with its holder. A ring is named by the moon that it was made from.
 - The time at which a world stopped being listed never changes. It's rounded as an event's is, for a removal too.
 - All that a body held goes into the globe of what it merges into, or into the ring that it's torn into. A ring's worlds fall into the globe when their planet grows over the whole ring, but not over a part.
@@ -78,10 +88,11 @@ When the impacts of one moment leave a body heavier than its captor, the two swa
 **Forecasts**
 - A forecast gives what advancing by its duration and step limit would: whether it arrived, the time reached, the world's report then, and its story. It refuses an id that was never given out, and after that whatever advancing would.
 - While the world is listed, its story has each event that names it on either side, and the goodbye of any body above it in the tree. So the sun's has every goodbye.
+- "Above it" goes by parents at that moment, so a world that has come loose from its captor doesn't get that captor's goodbye.
 - After that, it has only the impacts that move the world to another holder, or out of its ring. Of several mergers at one moment, the one that moves it out is the first to leave the whole ring covered.
 - The events are in the order in which the dome would get them. Those from before the call are left out, even if the dome hasn't taken them.
 
 **Limits**
-- G and radii are from 1e-30 to 1e30. Distances from the origin and speeds at launch, and the clock, are at most 1e30. A mass is at least 1, and the total is under 2^63. Mass that was taken out doesn't count.
+- G and radii are from 1e-30 to 1e30. Distances from the origin and speeds at a throw or a move, and the clock, are at most 1e30. A mass is at least 1, and the total is under 2^63. Mass that was taken out doesn't count.
 - A throw is refused once every id below 2^63 has been used.
 - A makeup that's neither solid nor loose is the caller's bug. It aborts the dome, unless the call is inside `moons_TRY`.
