@@ -233,7 +233,14 @@ fn row_of(id: Id?, bodies: [Body]) -> Size? {
 }
 
 // Brings the tree up to date with where the members are, and returns what there is to announce.
-pub fn Family.observe(edit self, points: [Point], swaps: [Swap], time: F64) -> List<Event> {
+// If the dome has just `moved` a body, that jump doesn't count as going around or getting away.
+pub fn Family.observe(
+  edit self,
+  points: [Point],
+  swaps: [Swap],
+  time: F64,
+  moved: Id? = none,
+) -> List<Event> {
   require points.size == @members.size
   claim @members.size == old @members.size
   claim every row in 0..@members.size { @members[row].id == (old @members)[row].id }
@@ -272,7 +279,8 @@ pub fn Family.observe(edit self, points: [Point], swaps: [Swap], time: F64) -> L
     if event.what is :captured_by { ends_in_circuit(@history.looks(), event) }
   }
 
-  @follow(points, time)
+  if moved is some(id) { @restart_getaways(id) }
+  @follow(points, time, moved)
   @swap_places(swaps)
   escapes = @announce_escapes(points, time)
   captures = @announce_captures(time)
@@ -313,7 +321,20 @@ spec fn Family.has_orbits_of(self, before: Family) -> Bool {
     }
 }
 
-fn Family.follow(edit self, points: [Point], time: F64) {
+// Forgets each least distance that was measured to or from this body.
+fn Family.restart_getaways(edit self, id: Id) {
+  claim @has_orbits_of(old self)
+  claim every row, member in @members { member.captor == (old @members)[row].captor }
+
+  for row in 0..@members.size {
+    is_itself = @members[row].id == id
+    is_its_captive = @members[row].captor is some(captor) and @members[captor].id == id
+    if is_itself or is_its_captive { @members[row].from_captor = Getaway() }
+    if is_itself or @center == id { @members[row].from_system = Getaway() }
+  }
+}
+
+fn Family.follow(edit self, points: [Point], time: F64, moved: Id?) {
   require points.size == @members.size
   claim @members.size == old @members.size
   claim every row, member in @members {
@@ -332,7 +353,13 @@ fn Family.follow(edit self, points: [Point], time: F64) {
     parent = parents[row]
     offset = points[row].position - points[parent else row].position
     has_kept_parent = parent is not none and parent == member.parent
-    circuit = if has_kept_parent { member.circuit.continued(offset) } else { Circuit.start(offset) }
+    has_jumped = moved is some(id) and (member.id == id or @members[parent else row].id == id)
+    circuit = if has_kept_parent and not has_jumped {
+      member.circuit.continued(offset)
+    } else {
+      Circuit.start(offset)
+    }
+
     Member { ..member, parent, orbit: orbits[row], circuit }
   })
 

@@ -45,7 +45,16 @@ pub fn Model.remove(edit self, id: Int) {
   }
 }
 
-// Takes the bodies after a step, a throw or a removal, heaviest first, and returns what should be
+// Forgets all that was measured to or from a body that the dome has moved. Call `update` next.
+pub fn Model.put_down(edit self, moved: Int) {
+  for id, edit entry in @entries {
+    if moved == id or moved == entry.parent { entry.parent = none }
+    if moved == id or moved == entry.captor { entry.least_from_captor = F64.infinity() }
+    if moved == id or moved == @center { entry.least_from_center = F64.infinity() }
+  }
+}
+
+// Takes the bodies after a step, throw, removal or move, heaviest first, and returns what should be
 // announced after the impacts.
 pub fn Model.update(edit self, bodies: [Body], impacts: [Event], time: F64) -> List<Event> {
   before = @entries

@@ -4,13 +4,24 @@
 import math { tau }
 import random
 import vectors { Vec3, vec3 }
-import /src/body { Body }
+import /src/body { Body, Id }
 import /src/event { Event }
 import /src/family { Family }
 import ./model { Model }
 import ./newton { distance_between, pull_of }
 
-type Move = add | place | swing | stretch | loosen | bind | merge | settle | remove | outgrow
+type Move =
+  | add
+  | place
+  | swing
+  | stretch
+  | loosen
+  | bind
+  | merge
+  | settle
+  | remove
+  | outgrow
+  | put_down
 
 // With just these, a seed that once found a bug still makes the same moves.
 const first_moves: List<Move> = [:add, :place, :swing, :stretch, :loosen, :bind, :merge, :settle]
@@ -21,13 +32,15 @@ type Shuffle {
   next_id: Int = 0,
   family: Family = Family(0),
   model: Model = Model {},
+  // The body that has jumped since the last comparison. Any other is taken to have flown there.
+  jumped: Id? = none,
   // The events of the latest move.
   announced: List<Event> = [],
 }
 
 fn Shuffle.make(edit self, move: Move) {
   row = @rng.below(@bodies.size)
-  if row == 0 and move is not (:add | :settle) { return }
+  if row == 0 and move is not (:add | :settle | :put_down) { return }
 
   // Most moves are about the body's parent or its captor.
   entry = @model.entries[@bodies[row].id]
@@ -47,6 +60,7 @@ fn Shuffle.make(edit self, move: Move) {
     :bind => @set_speed(row, host, @rng.float())
     :merge => return @merge([])
     :outgrow => return @outgrow(@bodies[row].id, host)
+    :put_down => if @bodies[row].id != @model.sun { return @put_down(row) }
     :settle => {
       @family.settle()
       @model.settle()
@@ -78,6 +92,20 @@ fn Shuffle.add(edit self) {
 fn Shuffle.place(edit self, row: Int, host: Body) {
   @bodies[row].position = host.position + @direction().scale(0.001.pow(@rng.float()))
   @set_speed(row, host, 1.2 * @rng.float())
+}
+
+// Makes a body jump, either a little or to beside another. It may land among mergers.
+fn Shuffle.put_down(edit self, row: Int) {
+  other = @bodies[(row + @rng.between(1, @bodies.size - 1)) % @bodies.size]
+  if @rng.chance(0.5) {
+    @place(row, other)
+  } else {
+    @bodies[row].position += @direction().scale(2.0 * distance_between(@bodies[row], other))
+  }
+
+  @jumped = @bodies[row].id
+  @model.put_down(@bodies[row].id)
+  if @rng.chance(0.2) { @merge([]) } else { @compare([]) }
 }
 
 // The speed is a multiple of what it takes to escape from the host.
@@ -132,7 +160,7 @@ fn Shuffle.swallow(edit self, row: Int, edit impacts: List<Event>) -> Int {
 fn Shuffle.compare(edit self, impacts: [Event]) {
   @bodies.sort_by(body => (-body.mass, body.id))
   swaps = @family.regroup(@bodies, impacts)
-  @announced = @family.observe(@bodies.map(body => body.point(1e-9)), swaps, 0.0)
+  @announced = @family.observe(@bodies.map(body => body.point(1e-9)), swaps, 0.0, @jumped.take())
   expect @announced == @model.update(@bodies, impacts, 0.0)
   @model.check_tree(@family.tree(), @bodies)
   for body in @bodies {
@@ -167,6 +195,13 @@ test "a body that comes loose just after a new capture doesn't keep its old leas
 test "the family agrees with the model in shuffles that are mostly swaps" {
   set_time_limit(120s)
   for seed in 0..1000 { shuffle(seed, [:add, :add, :place, :settle, :outgrow]) }
+}
+
+test "the family agrees with the model in shuffles that are mostly jumps" {
+  set_time_limit(120s)
+  for seed in 0..300 {
+    shuffle(seed, [:add, :swing, :loosen, :outgrow, :put_down, :put_down])
+  }
 }
 
 test "a planet that has gone around the sun isn't captured by it again when its moon outgrows both" {
