@@ -6,12 +6,12 @@ must not panic
 part laws
 
 import ./src/body {
-  Body, Id, Launch, Mass, Refusal, all_outweigh_rings, count_with_id, largest, mass_of, smallest,
-  sort_heaviest_first,
+  Body, Id, Launch, Mass, Refusal, all_outweigh_rings, check_motion, count_with_id, largest,
+  mass_of, smallest, sort_heaviest_first,
 }
 import ./src/event { Event, News }
 import ./src/family { Branch, Family }
-import ./src/gravity
+import ./src/gravity { Vector }
 import ./src/history { earns_captures, ends_in_circuit }
 import ./src/impacts
 import ./src/instant { Instant }
@@ -145,8 +145,7 @@ export fn System.remove(edit self, id: Int) -> Int fails Refusal {
   // The events that were waiting for the dome still are.
   claim @events.size >= old @events.size and identical(@events[..old @events.size], old @events)
 
-  row = @bodies.find_where(body => body.id == id) else fail :not_listed
-  if id == @family.sun { fail :is_the_sun }
+  row = @row_to_pick_up(id)
 
   catch_up(edit @bodies, edit @stepped_to, @gravity_constant, @now)
   prove @ledger.explains_all(@bodies)
@@ -157,6 +156,36 @@ export fn System.remove(edit self, id: Int) -> Int fails Refusal {
     take_stock(edit @bodies, edit @family, edit @ledger, @gravity_constant, @stepped_to.reading)
   )
   mass
+}
+
+// Puts a body down at a new position and velocity, at the present time. It's the same world, with
+// its rings, its captor and its captives, but its moons stay where they are. The jump is no event,
+// and doesn't count toward a capture, an escape or a goodbye, so it can be made on every frame of
+// a drag. The sun, or what swallowed it, is refused.
+export fn System.put_down(edit self, id: Int, position: Vector, velocity: Vector) fails Refusal {
+  row = @row_to_pick_up(id)
+  check_motion(position, velocity)
+
+  catch_up(edit @bodies, edit @stepped_to, @gravity_constant, @now)
+  @bodies[row].position = position
+  @bodies[row].velocity = velocity
+  moved = @bodies[row].id
+  @events.append(
+    take_stock(
+      edit @bodies,
+      edit @family,
+      edit @ledger,
+      @gravity_constant,
+      @stepped_to.reading,
+      moved,
+    )
+  )
+}
+
+fn System.row_to_pick_up(self, id: Int) -> Size fails Refusal {
+  row = @bodies.find_where(body => body.id == id) else fail :not_listed
+  if id == @family.sun { fail :is_the_sun }
+  row
 }
 
 // Takes the present tree as old news: each body counts as captured by its parent, with no event.
@@ -364,13 +393,14 @@ export table explain(refusal: Refusal) -> Text {
   :never_given_out => "an id must be one that was given out"
 }
 
-// Works out what follows from where the bodies are.
+// Works out what follows from where the bodies are. The dome may just have `moved` one of them.
 fn take_stock(
   edit bodies: List<Body>,
   edit family: Family,
   edit ledger: Ledger,
   gravity_constant: F64,
   time: F64,
+  moved: Id? = none,
 ) -> List<Event> {
   proved require mass_of(bodies) <= Int.max_value(), all_outweigh_rings(bodies)
   proved require count_with_id(bodies, family.sun) > 0
@@ -391,7 +421,7 @@ fn take_stock(
 
   events = impacts.resolve(edit bodies, edit ledger, gravity_constant, time)
   swaps = family.regroup(bodies, events)
-  events + family.observe(points_of(bodies, gravity_constant), swaps, time)
+  events + family.observe(points_of(bodies, gravity_constant), swaps, time, moved)
 }
 
 // Moves the bodies on by the part of a step that they trail the clock by.

@@ -81,10 +81,14 @@ pub fn Body.new(id: Id, launch: Launch) -> Body fails Refusal {
   Launch { radius, makeup, position, velocity, .. } = launch
   mass = Mass.of(launch.mass) else fail :bad_mass
   if not smallest <= radius <= largest { fail :bad_radius }
-  if not position.length() <= largest { fail :bad_position }
-  if not velocity.length() <= largest { fail :bad_velocity }
+  check_motion(position, velocity)
 
   Body { id, mass, radius, makeup, position, velocity }
+}
+
+pub fn check_motion(position: Vector, velocity: Vector) fails Refusal {
+  if not position.length() <= largest { fail :bad_position }
+  if not velocity.length() <= largest { fail :bad_velocity }
 }
 
 pub fn Body.point(self, gravity: F64) -> Point {

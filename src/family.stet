@@ -21,8 +21,8 @@ pub data Branch {
   circuit: F64,
 }
 
-// How a listed world stands, as of the latest step, throw or removal. Other bodies are named by
-// their ids.
+// How a listed world stands, as of the latest step, throw, removal or move. Other bodies are named
+// by their ids.
 pub data Standing {
   parent: Id?,
   captor: Id?,
