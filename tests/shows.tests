@@ -25,14 +25,21 @@ type Watcher {
   // The last look at the system.
   time: F64 = 0.0,
   bodies: List<Body> = [],
-  // The energy just after the last throw, removal or impact, and the deepest that the potential has
-  // been since.
+  // The energy just after the last throw, removal, move or impact, and the deepest that the
+  // potential has been since.
   energy: F64 = 0.0,
   depth: F64 = 0.0,
 }
 
 // Call this after every step, and after every throw or removal with the bodies that came or went.
-fn Watcher.watch(edit self, edit system: System, thrown: [Body] = [], removed: [Body] = []) {
+// After a move, pass the body as it was picked up and as it was put down.
+fn Watcher.watch(
+  edit self,
+  edit system: System,
+  thrown: [Body] = [],
+  removed: [Body] = [],
+  moved: (Body, Body)? = none,
+) {
   for body in thrown {
     @mass += body.mass
     @momentum += body.velocity.scale(F64(body.mass))
@@ -46,6 +53,12 @@ fn Watcher.watch(edit self, edit system: System, thrown: [Body] = [], removed: [
     _ = @alive.swap_remove(body.id)
     @model.remove(body.id)
     @worlds.remove(body.id, system.time())
+  }
+
+  if moved is some((picked_up, put_down)) {
+    @momentum += (put_down.velocity - picked_up.velocity).scale(F64(picked_up.mass))
+    @model.put_down(picked_up.id)
+    @stays.retain((id, stay) => id != picked_up.id and stay.parent != picked_up.id)
   }
 
   bodies = system.bodies()
@@ -62,6 +75,10 @@ fn Watcher.watch(edit self, edit system: System, thrown: [Body] = [], removed: [
 
   duration = system.time() - @time
   var expected = newton.moved(@bodies, duration) + thrown
+  if moved is some((_, put_down)) {
+    expected = expected.map(body => if body.id == put_down.id { put_down } else { body })
+  }
+
   for impact in impacts {
     @worlds.apply_impact(impact, expected)
     newton.apply_impact(edit expected, impact)
@@ -74,7 +91,10 @@ fn Watcher.watch(edit self, edit system: System, thrown: [Body] = [], removed: [
   }
 
   @check_motion(bodies, expected, duration)
-  @check_energy(bodies, is_fresh_start: thrown.size + removed.size + impacts.size > 0)
+  @check_energy(
+    bodies,
+    is_fresh_start: thrown.size + removed.size + impacts.size > 0 or moved is not none,
+  )
   (@time, @bodies) = (system.time(), bodies)
 
   expect bodies.size == @alive.size and bodies.all(body => @alive.has(body.id))
@@ -229,18 +249,63 @@ fn Watcher.try_removal(edit self, edit system: System, id: Int) {
   }
 }
 
+// Asks to put a body down where this launch would start, whether or not that's allowed.
+fn Watcher.try_move(edit self, edit system: System, id: Int, goal: Launch) {
+  Launch { position, velocity, .. } = goal
+  before = system.duplicate()
+  listed = system.bodies().first_where(body => body.id == id)
+  if listed is some(body) and id != @model.sun {
+    system.put_down(id, position, velocity)
+    expect system.time() == before.time()
+    put_down = Body { ..body, position, velocity }
+    if system.tree().size == before.tree().size {
+      expect system.bodies()
+        == before.bodies().map(each => if each.id == id { put_down } else { each })
+    }
+
+    @watch(edit system, moved: (body, put_down))
+  } else {
+    if listed is none {
+      expect system.put_down(id, position, velocity) fails :not_listed
+    } else {
+      expect system.put_down(id, position, velocity) fails :is_the_sun
+    }
+
+    expect system == before
+  }
+}
+
+// Moves a body on each of a few frames, which each have some steps and a part of one.
+fn Watcher.drag(edit self, edit system: System, edit rng: random.Rng, id: Int, is_pile_up: Bool) {
+  for _ in 0..rng.between(1, 4) {
+    @try_move(edit system, id, aim(edit rng, system, is_pile_up))
+    @take_steps(edit system, rng.below(20))
+    run_part_of_step(edit system, edit rng)
+  }
+}
+
+fn aim(edit rng: random.Rng, system: System, is_pile_up: Bool) -> Launch {
+  if is_pile_up { close_throw(edit rng, system) } else { random_throw(edit rng, system) }
+}
+
+fn run_part_of_step(edit system: System, edit rng: random.Rng) {
+  next_step_at = one_step_later(system)?.time() else system.time()
+  run(edit system, (next_step_at - system.time()) * 0.99 * rng.float())
+}
+
 // Returns the kinds of event that came up.
 fn watch_show(
   seed: Int,
   steps_per_throw: Int,
   has_removals: Bool = false,
   is_pile_up: Bool = false,
+  has_moves: Bool = false,
 ) -> Set<Happening> {
   var rng = random.new(seed), system = sun_with([Launch { ..giant(), radius: 0.003 }])
   var watcher = Watcher {}
   watcher.watch(edit system, system.bodies())
   for _ in 0..8 {
-    launch = if is_pile_up { close_throw(edit rng, system) } else { random_throw(edit rng, system) }
+    launch = aim(edit rng, system, is_pile_up)
     Launch { mass, radius, makeup, position, velocity } = launch
     id = system.add(launch)
     watcher.watch(edit system, [Body { id, mass, radius, makeup, position, velocity }])
@@ -253,9 +318,12 @@ fn watch_show(
 
     watcher.take_steps(edit system, steps_per_throw)
 
-    // The next throw or removal comes between two steps.
-    next_step_at = one_step_later(system)?.time() else system.time()
-    run(edit system, (next_step_at - system.time()) * 0.99 * rng.float())
+    // The next throw, removal or move comes between two steps.
+    run_part_of_step(edit system, edit rng)
+    if has_moves {
+      watcher.drag(edit system, edit rng, rng.between(0, id), is_pile_up)
+    }
+
     if has_removals and rng.chance(0.6) { watcher.try_removal(edit system, rng.between(0, id)) }
   }
 
@@ -270,6 +338,14 @@ test "the rules hold in a random show where worlds are taken out" (seed: u32) {
 
 test "the rules hold in a pile-up of rings and mergers" (seed: u32, has_removals: Bool) {
   _ = watch_show(seed, 20, has_removals, is_pile_up: true)
+}
+
+test "the rules hold in a random show where worlds are moved" (seed: u32, has_removals: Bool) {
+  _ = watch_show(seed, 100, has_removals, has_moves: true)
+}
+
+test "the rules hold in a pile-up where worlds are moved" (seed: u32, has_removals: Bool) {
+  _ = watch_show(seed, 20, has_removals, is_pile_up: true, has_moves: true)
 }
 
 test "the rules hold in a show where a moon was once counted twice" {
@@ -362,29 +438,58 @@ data WildThrow {
 
 type WildThrows = List<WildThrow> where it.size <= 8
 
-test "the wildest throws leave every number finite" (gravity: Extreme, throws: WildThrows) {
+fn WildThrow.launch(self) -> Launch {
+  speed = @vx?.value else 0.0
+  Launch {
+    mass: @heft.mass,
+    radius: @radius.value,
+    makeup: @makeup,
+    position: vec3(@x?.value else 0.0, 0.0, 0.0),
+    velocity: if @is_sideways { vec3(0.0, speed, 0.0) } else { vec3(-speed, 0.0, 0.0) },
+  }
+}
+
+fn expect_finite_after(edit system: System, wait: F64) {
+  _ = system.advance(wait, 200)
+  expect system.tree().all(branch => 0.0 <= branch.circuit <= 1.0)
+  for body in system.bodies() {
+    expect body.position.is_finite() and body.velocity.is_finite() and body.radius.is_finite()
+    expect body.rings.all(ring => ring.normal.is_finite() and ring.outer_radius.is_finite())
+    if standing(system.report(body.id)).orbit is some(orbit) {
+      expect 0.0 <= orbit.nearest <= orbit.farthest
+      expect orbit.farthest.is_finite() and orbit.period.is_finite()
+    }
+  }
+}
+
+fn wild_show(gravity: Extreme, throws: WildThrows) -> System {
   origin = vec3(0.0, 0.0, 0.0)
   sun = Launch { mass: 1000, radius: 1e-30, makeup: :loose, position: origin, velocity: origin }
   var system = System(gravity.value, sun)
   for throw in throws {
-    speed = throw.vx?.value else 0.0
-    _ = system.add(Launch {
-      mass: throw.heft.mass,
-      radius: throw.radius.value,
-      makeup: throw.makeup,
-      position: vec3(throw.x?.value else 0.0, 0.0, 0.0),
-      velocity: if throw.is_sideways { vec3(0.0, speed, 0.0) } else { vec3(-speed, 0.0, 0.0) },
-    })
+    _ = system.add(throw.launch())
+    expect_finite_after(edit system, throw.wait.value / 10.0)
+  }
 
-    _ = system.advance(throw.wait.value / 10.0, 200)
-    expect system.tree().all(branch => 0.0 <= branch.circuit <= 1.0)
-    for body in system.bodies() {
-      expect body.position.is_finite() and body.velocity.is_finite() and body.radius.is_finite()
-      expect body.rings.all(ring => ring.normal.is_finite() and ring.outer_radius.is_finite())
-      if standing(system.report(body.id)).orbit is some(orbit) {
-        expect 0.0 <= orbit.nearest <= orbit.farthest
-        expect orbit.farthest.is_finite() and orbit.period.is_finite()
-      }
-    }
+  system
+}
+
+test "the wildest throws leave every number finite" (gravity: Extreme, throws: WildThrows) {
+  _ = wild_show(gravity, throws)
+}
+
+test "the wildest moves leave every number finite" (
+  gravity: Extreme,
+  throws: WildThrows,
+  moves: WildThrows,
+) {
+  var system = wild_show(gravity, throws)
+  for turn, move in moves {
+    Launch { position, velocity, .. } = move.launch()
+    tree = system.tree()
+    system.put_down(tree[turn % tree.size].id, position, velocity) catch :is_the_sun { continue }
+
+    // These waits are shorter, to keep the clock within its limit.
+    expect_finite_after(edit system, move.wait.value / 100.0)
   }
 }
