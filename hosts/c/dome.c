@@ -1,5 +1,6 @@
-// A small dome with no projector. Visitors throw six worlds into a solar system, and it prints what
-// the presenter would say. Lengths are in AU, times in years, and masses in units of 1e18 kg.
+// A small dome with no projector. Visitors throw six worlds into a solar system, and one takes a
+// second go. It prints what the presenter would say. Lengths are in AU, times in years, and masses
+// in units of 1e18 kg.
 #include "moons.h"
 #include <inttypes.h>
 #include <math.h>
@@ -26,7 +27,7 @@ typedef struct {
 } World;
 
 // Ids are given out in order, so each is an index into `worlds`.
-enum { SUN, EARTH, MOON, JUPITER, SATURN, FIRST_VISITOR };
+enum { SUN, EARTH, MOON, JUPITER, SATURN, FIRST_VISITOR, BULLET = FIRST_VISITOR + 4 };
 
 static const World worlds[] = {
     {"the Sun", SUN_MASS, 695700 * KM, moons_Makeup_solid, SUN, 0, 0, 0},
@@ -58,7 +59,7 @@ static void give_up(moons_Refusal refusal) {
   exit(1);
 }
 
-static void throw_in(moons_System *system, const World *world) {
+static moons_Launch aim(const moons_System *system, const World *world) {
   moons_Launch launch = {.mass = world->mass, .radius = world->radius, .makeup = world->makeup};
   moons_BodyList bodies = moons_System_bodies(system);
   for (size_t row = 0; row < bodies.size; row++) {
@@ -72,9 +73,22 @@ static void throw_in(moons_System *system, const World *world) {
     launch.velocity.y += world->sideways * speed;
   }
   moons_drop_BodyList(&bodies);
+  return launch;
+}
 
+static void throw_in(moons_System *system, const World *world) {
+  moons_Launch launch = aim(system, world);
   moons_IntOrRefusal added = moons_System_add(system, &launch);
   if (added.kind == moons_IntOrRefusal_failed) give_up(added.failed);
+}
+
+// Picks a world up, wherever it has got to, and puts it down in a circular orbit of the sun.
+static void put_in_orbit(moons_System *system, int64_t id, double distance) {
+  World again = {.mass = worlds[id].mass, .near = SUN, .distance = distance, .sideways = 1};
+  moons_Launch launch = aim(system, &again);
+  moons_NothingOrRefusal moved =
+      moons_System_put_down(system, id, &launch.position, &launch.velocity);
+  if (moved.kind == moons_NothingOrRefusal_failed) give_up(moved.failed);
 }
 
 // A refusal is harmless here. It means that the world is already gone, or has swallowed the sun.
@@ -160,6 +174,14 @@ static moons_Progress show_frame(moons_System *system) {
   return progress.ok;
 }
 
+static void show_turn(moons_System *system, int64_t id) {
+  print_forecast(system, id);
+  double until = moons_System_time(system) + YEARS_PER_VISITOR;
+  while (moons_System_time(system) < until) {
+    if (show_frame(system) == moons_Progress_out_of_steps) take_out(system, id);
+  }
+}
+
 static void print_branch(moons_BodyList bodies, moons_BranchList tree, size_t row, int depth) {
   const moons_Body *body = &bodies.data[row];
   printf("%*s%s", 2 * depth, "", worlds[body->id].name);
@@ -197,12 +219,13 @@ int main(void) {
   for (int id = FIRST_VISITOR; id < WORLD_COUNT; id++) {
     printf("A visitor throws %s near %s.\n", worlds[id].name, worlds[worlds[id].near].name);
     throw_in(system, &worlds[id]);
-    print_forecast(system, id);
-    double until = moons_System_time(system) + YEARS_PER_VISITOR;
-    while (moons_System_time(system) < until) {
-      if (show_frame(system) == moons_Progress_out_of_steps) take_out(system, id);
-    }
+    show_turn(system, id);
   }
+
+  printf("A visitor takes a second go, and puts %s down where Mars would be.\n",
+         worlds[BULLET].name);
+  put_in_orbit(system, BULLET, 1.52);
+  show_turn(system, BULLET);
 
   puts("The family tree:");
   print_tree(system);

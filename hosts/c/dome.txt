@@ -31,6 +31,11 @@ A visitor throws Gnat near Earth.
     By then, Gnat goes around Earth every 0.1 days, at 0.008 to 0.008 million km.
   day 3655: Gnat is captured by Earth
 Gnat slows the show, so it's taken out, with its mass of 70.
+A visitor takes a second go, and puts Bullet down where Mars would be.
+  The forecast up to day 5117:
+    day 5071: Bullet is captured by the Sun
+    By then, Bullet goes around the Sun every 684.4 days, at 227 to 227 million km.
+  day 5071: Bullet is captured by the Sun
 The family tree:
   the Sun
     Jupiter
@@ -39,12 +44,12 @@ The family tree:
     Bully
     Earth
     the Moon
-  Bullet
+    Bullet
 The total mass is 1990951398400.
 What became of each visitor's world:
-  Marble, thrown in with mass 50000, goes around Jupiter every 55.6 days, at 3.4 to 5 million km.
+  Marble, thrown in with mass 50000, goes around Jupiter every 55.6 days, at 3.43 to 4.97 million km.
   Snowball, thrown in with mass 40, was a world until day 737, and is in the ring that Snowball made around Saturn.
   Brick, thrown in with mass 900, was a world until day 1532, and is part of Jupiter.
-  Bully, thrown in with mass 9000000, goes around the Sun every 368.4 days, at 145 to 156 million km.
-  Bullet, thrown in with mass 2000, has left the system, and orbits nothing.
+  Bully, thrown in with mass 9000000, goes around the Sun every 368.5 days, at 145 to 156 million km.
+  Bullet, thrown in with mass 2000, goes around the Sun every 684.4 days, at 227 to 227 million km.
   Gnat, thrown in with mass 70, was a world until day 3655, and has been taken out.

@@ -1,4 +1,5 @@
-// Times a day in which many worlds come and go, and checks that each is still accounted for.
+// Times a day in which many worlds come and go, and checks that each is still accounted for. Then
+// it times a long drag of a planet that has as many rings.
 // Usage: long_day WORLDS
 // Past about 280,000, the sun has grown so much that the snowballs would hit it, and make no rings.
 #undef NDEBUG
@@ -72,9 +73,43 @@ static void spend_day(int count, bool has_rings) {
   moons_drop_System(system);
 }
 
+// Gives a planet `count` rings, and then moves it on as many frames.
+static void drag_ringed_planet(int count) {
+  moons_Launch sun = {.mass = 1000 * SUN_MASS, .radius = 0.005};
+  moons_SystemOrRefusal made = moons_System_new(1e-6, &sun);
+  assert(made.kind == moons_SystemOrRefusal_ok);
+  moons_System *system = &made.ok;
+  moons_Launch planet = {.mass = SUN_MASS, .radius = 0.005, .position.z = 100};
+  assert(moons_System_add(system, &planet).kind == moons_IntOrRefusal_ok);
+  for (int i = 0; i < count; i++) {
+    // They come from both sides, so the planet stays put.
+    moons_Launch moon = snowball;
+    moon.position.z = planet.position.z;
+    if (i % 2) moon.position.x *= -1, moon.velocity.y *= -1;
+    assert(moons_System_add(system, &moon).kind == moons_IntOrRefusal_ok);
+  }
+
+  lap();
+  for (int frame = 0; frame < count; frame++) {
+    planet.position.x += 0.001;
+    moons_NothingOrRefusal moved =
+        moons_System_put_down(system, 1, &planet.position, &planet.velocity);
+    assert(moved.kind == moons_NothingOrRefusal_ok);
+  }
+  double moves = lap();
+  printf("%d moves of a planet with as many rings: %.3f s\n", count, moves);
+  assert(moves < 3e-5 * count);
+
+  moons_BodyList bodies = moons_System_bodies(system);
+  assert(bodies.size == 2 && bodies.data[1].rings.size == (size_t)count);
+  moons_drop_BodyList(&bodies);
+  moons_drop_System(system);
+}
+
 int main(int argc, char **argv) {
   assert(argc == 2);
   int count = atoi(argv[1]);
   spend_day(count, false);
   spend_day(count, true);
+  drag_ringed_planet(count);
 }

@@ -75,6 +75,25 @@ static void test_a_world_is_taken_out_once(void) {
   moons_drop_System(&system);
 }
 
+static void test_a_world_is_put_down_where_the_dome_says(void) {
+  moons_System system = new_system();
+  int64_t id = add(&system, planet);
+  run(&system, 1);
+  moons_Vec3F64 position = {1, 2, 3}, velocity = {0.1, 0.2, 0.3}, wild = {0, 0, NAN};
+  moons_NothingOrRefusal moved = moons_System_put_down(&system, id, &position, &velocity);
+  assert(moved.kind == moons_NothingOrRefusal_ok);
+
+  moved = moons_System_put_down(&system, id, &planet.position, &wild);
+  assert(moved.kind == moons_NothingOrRefusal_failed && moved.failed == moons_Refusal_bad_velocity);
+
+  moons_BodyList bodies = moons_System_bodies(&system);
+  assert(bodies.size == 2 && bodies.data[1].id == id);
+  assert(memcmp(&bodies.data[1].position, &position, sizeof position) == 0);
+  assert(memcmp(&bodies.data[1].velocity, &velocity, sizeof velocity) == 0);
+  moons_drop_BodyList(&bodies);
+  moons_drop_System(&system);
+}
+
 static void test_only_an_id_that_was_given_out_can_be_asked_about(void) {
   moons_System system = new_system();
   add(&system, planet);
@@ -96,6 +115,7 @@ int main(void) {
   test_a_duplicate_moves_on_its_own();
   test_a_bad_throw_is_refused();
   test_a_world_is_taken_out_once();
+  test_a_world_is_put_down_where_the_dome_says();
   test_only_an_id_that_was_given_out_can_be_asked_about();
   puts("The C tests passed.");
 }
