@@ -46,7 +46,10 @@ pub type System {
   claim earns_captures(@family.history.looks(), @events)
   // The latest look is of the bodies and the tree as they are.
   claim if @family.history.looks().last() is some(look) {
-    identical(look, @family.look_at(@bodies.map(body => body.position), @stepped_to.reading))
+    identical(
+      look,
+      @family.look_at(@bodies.map(body => body.position), @stepped_to.reading, look.moved),
+    )
   }
 
 spec fn System.look_count(self) -> Int { @family.history.looks().size }
@@ -163,12 +166,44 @@ export fn System.remove(edit self, id: Int) -> Int fails Refusal {
 // and doesn't count toward a capture, an escape or a goodbye, so it can be made on every frame of
 // a drag. The sun, or what swallowed it, is refused.
 export fn System.put_down(edit self, id: Int, position: Vector, velocity: Vector) fails Refusal {
+  claim if not (old @bodies).any(body => body.id == id) {
+    fails :not_listed
+  } else if id == old @family.sun {
+    fails :is_the_sun
+  } else if not position.length() <= 1e30 {
+    fails :bad_position
+  } else if not velocity.length() <= 1e30 {
+    fails :bad_velocity
+  } else {
+    succeeds
+  }
+
+  claim @total_mass == old @total_mass and @last_id == old @last_id and identical(@now, old @now)
+  claim @brings_back_none(old self)
+  claim if fails { identical(self, old self) }
+  claim terminates
+
+  // The history shows the jump, so no circuit of this body or around it can span that.
+  claim if succeeds { @look_count() == (old self).look_count() + 1 }
+  claim if succeeds {
+    @family.history.looks().last() is some(look) and look.moved == id
+  }
+
+  // The events that were waiting for the dome still are.
+  claim @events.size >= old @events.size and identical(@events[..old @events.size], old @events)
+
+  // However the dome drags a body, no move gets it captured, or has it capture another.
+  claim every event in @events[old @events.size..] {
+    if event.what is :captured_by { event.body != id and event.other != id }
+  }
+
   row = @row_to_pick_up(id)
   check_motion(position, velocity)
 
   catch_up(edit @bodies, edit @stepped_to, @gravity_constant, @now)
   @bodies[row].position = position
   @bodies[row].velocity = velocity
+  prove @ledger.explains_all(@bodies)
   moved = @bodies[row].id
   @events.append(
     take_stock(
@@ -413,10 +448,14 @@ fn take_stock(
   claim family.lists(bodies)
   claim identical(
     family.history.looks(),
-    (old family).history.looks() + [family.look_at(bodies.map(body => body.position), time)],
+    (old family).history.looks() + [family.look_at(bodies.map(body => body.position), time, moved)],
   )
   claim every event in result {
     if event.what is :captured_by { ends_in_circuit(family.history.looks(), event) }
+  }
+
+  claim every event in result {
+    if event.what is :captured_by { moved != event.body and moved != event.other }
   }
 
   events = impacts.resolve(edit bodies, edit ledger, gravity_constant, time)

@@ -250,6 +250,11 @@ pub fn Family.observe(
     if member.parent != (old @members)[row].parent { member.circuit.fraction() == 0.0 }
   }
 
+  // No jump is a part of a circuit, so none brings a capture of the body that jumped, or by it.
+  claim every event in result {
+    if event.what is :captured_by { moved != event.body and moved != event.other }
+  }
+
   // A capture is announced only for a body that has kept its parent and completed that circuit.
   claim every event in result {
     if event.what is :captured_by {
@@ -273,7 +278,7 @@ pub fn Family.observe(
   // The history gains this look, and shows the whole circuit behind each capture.
   claim identical(
     @history.looks(),
-    (old self).history.looks() + [@look_at(points.map(point => point.position), time)],
+    (old self).history.looks() + [@look_at(points.map(point => point.position), time, moved)],
   )
   claim every event in result {
     if event.what is :captured_by { ends_in_circuit(@history.looks(), event) }
@@ -288,16 +293,17 @@ pub fn Family.observe(
 }
 
 // Returns the present tree as a look, with its members at these positions.
-pub spec fn Family.look_at(self, positions: [Vector], time: F64) -> Look {
-  look_of(@members, positions, time)
+pub spec fn Family.look_at(self, positions: [Vector], time: F64, moved: Id?) -> Look {
+  look_of(@members, positions, time, moved)
 }
 
-spec fn look_of(members: [Member], positions: [Vector], time: F64) -> Look {
+spec fn look_of(members: [Member], positions: [Vector], time: F64, moved: Id?) -> Look {
   Look {
     time,
     ids: members.map(member => member.id),
     positions,
     parents: members.map(member => member.parent),
+    moved,
   }
 }
 
@@ -341,9 +347,15 @@ fn Family.follow(edit self, points: [Point], time: F64, moved: Id?) {
     member.parent == (old @members)[row].parent or member.circuit.fraction() == 0.0
   }
 
+  claim every member in @members {
+    if member.parent is some(row) and (moved == member.id or moved == @members[row].id) {
+      not member.circuit.is_complete()
+    }
+  }
+
   claim identical(
     @history.looks(),
-    (old self).history.looks() + [@look_at(points.map(point => point.position), time)],
+    (old self).history.looks() + [@look_at(points.map(point => point.position), time, moved)],
   )
 
   spec before = @members
@@ -363,7 +375,7 @@ fn Family.follow(edit self, points: [Point], time: F64, moved: Id?) {
     Member { ..member, parent, orbit: orbits[row], circuit }
   })
 
-  spec look = look_of(@members, points.map(point => point.position), time)
+  spec look = look_of(@members, points.map(point => point.position), time, moved)
   prove every row, member in @members {
     if member.parent is some(parent) {
       shows_circuit(@history.looks() + [look], member.id, @members[parent].id, member.circuit)

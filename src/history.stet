@@ -5,8 +5,9 @@ import ./circuit { Circuit }
 import ./event { Event }
 import ./gravity { Vector }
 
-// What the dome could have seen just after a step, a throw or a removal, with a row for each body.
-pub spec data Look { time: F64, ids: [Id], positions: [Vector], parents: [Size?] }
+// What the dome could have seen just after a step, a throw, a removal or a move, with a row for
+// each body. After a move, it names the body that was `moved`.
+pub spec data Look { time: F64, ids: [Id], positions: [Vector], parents: [Size?], moved: Id? }
 
 pub type History { seen: ProofOnly<List<Look>> }
 
@@ -49,14 +50,18 @@ pub spec fn shows_circuit(looks: [Look], body: Id, parent: Id, circuit: Circuit)
   }
 }
 
-// Returns how far the body went around the parent, or none unless it had that parent at every look.
+// Returns how far the body went around the parent, or none unless it had that parent at every look,
+// and neither was moved after the first.
 pub spec fn circuit_over(looks: [Look], body: Id, parent: Id) -> Circuit? {
   look = try looks.last()
   offset = try look.offset(body, parent)
   if looks.size == 1 { return Circuit.start(offset) }
+  if look.has_jump(body, parent) { return none }
   earlier = try circuit_over(looks[..looks.size - 1], body, parent)
   earlier.continued(offset)
 }
+
+pub spec fn Look.has_jump(self, body: Id, parent: Id) -> Bool { @moved == body or @moved == parent }
 
 // Returns where the body was from the parent, or none if that wasn't its parent.
 pub spec fn Look.offset(self, body: Id, parent: Id) -> Vector? {
@@ -66,7 +71,8 @@ pub spec fn Look.offset(self, body: Id, parent: Id) -> Vector? {
   (try @positions.get(row)) - (try @positions.get(parent_row))
 }
 
-// A look at which the body has this parent both starts a circuit and continues any that it had.
+// A look at which the body has this parent starts a circuit. Unless one of the two has jumped, it
+// also continues any that the body had.
 pub proof fn look_extends_circuit(
   looks: [Look],
   look: Look,
@@ -79,6 +85,7 @@ pub proof fn look_extends_circuit(
   }
 
   claim if look.offset(body, parent) is some(offset)
+      and not look.has_jump(body, parent)
       and shows_circuit(looks, body, parent, circuit) {
     shows_circuit(looks + [look], body, parent, circuit.continued(offset))
   }
