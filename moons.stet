@@ -54,6 +54,13 @@ pub type System {
 
 spec fn System.look_count(self) -> Int { @family.history.looks().size }
 
+// Returns the bodies at the present time.
+spec fn System.caught_up(self) -> List<Body> {
+  var bodies = copy @bodies
+  move(edit bodies, @gravity_constant, @stepped_to.until(@now))
+  bodies
+}
+
 // Says that each body that was gone before still is.
 spec fn System.brings_back_none(self, before: System) -> Bool {
   every id: Id {
@@ -182,6 +189,16 @@ export fn System.put_down(edit self, id: Int, position: Vector, velocity: Vector
   claim @brings_back_none(old self)
   claim if fails { identical(self, old self) }
   claim terminates
+
+  // Unless there's an impact, all that differs from the present is that body's place and velocity.
+  claim if succeeds and @bodies.size == old @bodies.size {
+    every row, body in (old self).caught_up() {
+      identical(
+        @bodies[row],
+        if body.id == id { Body { ..body, position, velocity } } else { body },
+      )
+    }
+  }
 
   // The history shows the jump, so no circuit of this body or around it can span that.
   claim if succeeds { @look_count() == (old self).look_count() + 1 }
@@ -445,6 +462,7 @@ fn take_stock(
   claim mass_of(bodies) == mass_of(old bodies)
   claim all_outweigh_rings(bodies)
   claim every id: Id { count_with_id(bodies, id) <= count_with_id(old bodies, id) }
+  claim bodies.size < old bodies.size or identical(bodies, old bodies)
   claim family.lists(bodies)
   claim identical(
     family.history.looks(),

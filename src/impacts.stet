@@ -20,6 +20,7 @@ pub fn resolve(
   claim all_outweigh_rings(bodies)
   claim every event in result { event.what is :merged_into | :torn_into_ring_of }
   claim accounts_for(result, old bodies, bodies)
+  claim bodies.size < old bodies.size or identical(bodies, old bodies)
   claim terminates
 
   var events = List<Event>()
@@ -27,6 +28,7 @@ pub fn resolve(
     invariant mass_of(bodies) == mass_of(old bodies)
     invariant accounts_for(events, old bodies, bodies)
     invariant ledger.explains_all(bodies) and ledger.size() == (old ledger).size()
+    invariant bodies.size < old bodies.size or identical(bodies, old bodies)
     decreases bodies.size
 
     Impact { heavier, lighter, ring } =
