@@ -1,12 +1,12 @@
 # Throw In Another Moon
-A library for a planetarium's C program. It steps a small planetary system under mutual gravity, with shorter steps for close passes. It merges bodies that collide, tears loose moons into rings, keeps a family tree of what orbits what, and reports captures and escapes for the presenter to narrate. When twins swap places as the heavier, it keeps quiet. It can tell a visitor what became of their world, and what will.
+A library for a planetarium's C program. It steps a small planetary system under mutual gravity, with shorter steps for close passes. It merges bodies that collide, tears loose moons into rings, keeps a family tree of what orbits what, and reports captures and escapes for the presenter to narrate. When twins swap places as the heavier, it keeps quiet. It can tell a visitor what became of their world, and what will, and it lets them pick the world up for another go.
 
 ## Build it and run the demo
     stet release moons.stet --lib c -o out
     cc -O2 -iquote out hosts/c/dome.c out/libmoons.a -pthread -lm -o out/dome
     out/dome
 
-The demo throws six worlds into a solar system, and takes out one that slows the show. It tells each visitor a forecast, and ends with their reports. All that it prints is in [hosts/c/dome.txt](hosts/c/dome.txt), which includes:
+The demo throws six worlds into a solar system, takes out one that slows the show, and fetches back one that has left. It tells each visitor a forecast, and ends with their reports. All that it prints is in [hosts/c/dome.txt](hosts/c/dome.txt), which includes:
 
     A visitor throws Bully near Earth.
       The forecast up to day 2923:
@@ -53,6 +53,7 @@ int main(void) {
 | `new(G, sun)` | Starts a system. The units are yours, as long as G matches them and masses are whole numbers. |
 | `add(launch)` | Throws in a body, and returns its id. |
 | `remove(id)` | Takes a body out with its rings, and returns its mass. Its moons stay. The sun is refused. |
+| `put_down(id, position, velocity)` | Moves a body there, as the same world. Its rings come along, and its moons stay. Call it once, or on every frame of a drag. The sun is refused. |
 | `settle()` | Takes the present tree as old news. Call it after adding the show's own planets. |
 | `advance(duration, step_limit)` | Moves time on. If the steps run out first, it says so, and the clock stops where they reached. |
 | `bodies()` | Lists each body's position, velocity, mass, size, rings and age, heaviest first. |
@@ -60,24 +61,27 @@ int main(void) {
 | `take_events()` | Hands over the mergers, breakups, captures, escapes and departures since the last call. |
 | `report(id)` | Gives the mass that any world was thrown in with, and its fate: still a world, with its orbit; in a body's globe; in a ring; or taken out. |
 | `forecast(id, duration, step_limit)` | Gives what `advance` would lead to: whether it arrives, the time, the world's report then, and the events of its story. |
-| `duplicate()` | Copies the system. The copy's future is exactly the original's, until the next throw or removal. |
+| `duplicate()` | Copies the system. The copy's future is exactly the original's, until the next throw, removal or move. |
 | `time()`, `mass()` | Return the clock and the total mass. |
 
 A bad number is refused, and `moons_explain` says why. Free each list, text, forecast and system with its `moons_drop_…` function, and don't use a system from one thread while another changes it. out/moons.h documents every type, and [NOTES.md](NOTES.md) has the exact rules for each event.
+
+A move doesn't count toward a capture, an escape or a goodbye: each circuit and least distance that involves the body starts again. It takes about as long as a step, however many rings the body has.
 
 An orbit takes about 360 steps, and the fastest orbit sets the pace for all, so take out a world whose orbit is too tight. On one core, a step took about 4 µs with 10 bodies, 30 µs with 30, and 340 µs with 100 (hosts/c/crowd.c).
 
 Worlds that are gone don't slow a step or a throw, even as rings. Throwing in 100,000, reporting on each and then advancing by 1,000 took about 0.1 s (hosts/c/long_day.c). Each is remembered for as long as the system lives, and `forecast` and `duplicate` copy those records, which then took under 10 ms.
 
 ## What's proved
-- **Mass.** The listed bodies' masses always add up to exactly what was thrown in, less what `remove` returned, through every merger and breakup. Each body outweighs its rings.
+- **Mass.** The listed bodies' masses always add up to exactly what was thrown in, less what `remove` returned, through every merger, breakup and move. Each body outweighs its rings.
 - **Every world is accounted for.** By the reports, each listed body's mass is exactly the thrown masses of itself and the worlds that it holds, and each ring's is exactly those of the worlds in it. A report says "still a world" for exactly the listed bodies, and any holder or ring that it names is listed. Which body or ring gets the mass, and that a report's thrown mass is the one from that world's own launch, are only tested.
 - **Forecasts.** One `advance` by the same duration and step limit gives exactly the forecast's progress, time and report. The story, and that it comes true at other frame rates, are only tested. The compiler checks that `report` and `forecast` can't change the system.
 - **No loops.** The tree has the same rows as the list of bodies, and each parent and captor is an earlier row. No two bodies share an id, and each throw gets a new one. That the rows are heaviest first is only tested.
 - **Removals.** `remove` returns the body's listed mass, and that id is never listed again, nor is any other that's gone. The events that were waiting stay. That the other bodies stay as they were, and that its captives are freed quietly, is only tested.
-- **Captures.** Each capture that `take_events` hands over has a full circuit behind it. The tree gave that body that parent after every step, throw and removal of an unbroken run, which ended at the event's time, and the circuit measured from their positions over that run was complete. The proof stops at two things, which are only tested: deciding from positions and velocities what a body is bound to, and the formula that adds up its turns.
-- **Refusals.** `new`, `add` and `advance` accept exactly the numbers that are within the limits in NOTES.md, with a duration of at least 0 and a step limit of at least 1. `remove` accepts exactly the listed ids, apart from the one that the library holds to be the sun's. `report` accepts exactly the ids that were given out, and `forecast` those with the numbers that `advance` accepts. Both refuse any other id as never given out. A refused call changes nothing. The other reasons, and which body has become the sun, are only tested.
-- **No hangs.** `add`, `remove`, `advance`, `report` and `forecast` always end, and `advance` and `forecast` take no more steps than their limit. `advance` either moves the clock on by the whole duration, or takes all those steps and says so. How much time they cover isn't proved, and a very tight orbit can all but stop the show until it's taken out.
+- **Moves.** `put_down` keeps the total mass, the clock and the waiting events, uses no id, and brings back no body that's gone. Unless there's an impact, the bodies are left as they were at the present time, but for that one's position and velocity, which are the ones given. No move announces a capture of that body, or by it. That it keeps its captor and its captives, and that least distances start again, are only tested.
+- **Captures.** Each capture that `take_events` hands over has a full circuit behind it. The tree gave that body that parent after every step, throw, removal and move of an unbroken run, which ended at the event's time, and the circuit measured from their positions over that run was complete. Neither of the two was moved after the run began. The proof stops at two things, which are only tested: deciding from positions and velocities what a body is bound to, and the formula that adds up its turns.
+- **Refusals.** `new`, `add` and `advance` accept exactly the numbers that are within the limits in NOTES.md, with a duration of at least 0 and a step limit of at least 1. `remove` accepts exactly the listed ids, apart from the one that the library holds to be the sun's. `put_down` accepts those ids with a position and a velocity that are within the limits, and gives its four reasons in the order that NOTES.md has. `report` accepts exactly the ids that were given out, and `forecast` those with the numbers that `advance` accepts. Both refuse any other id as never given out. A refused call changes nothing. The other reasons, and which body has become the sun, are only tested.
+- **No hangs.** `add`, `remove`, `put_down`, `advance`, `report` and `forecast` always end, and `advance` and `forecast` take no more steps than their limit. `advance` either moves the clock on by the whole duration, or takes all those steps and says so. How much time they cover isn't proved, and a very tight orbit can all but stop the show until it's taken out.
 - **No crashes.** No call can panic, so no index, sum or missing body can abort the dome.
 
 Running out of memory still aborts it. So does passing an enum value that the header doesn't list, which is checked at run time.
@@ -86,9 +90,10 @@ Running out of memory still aborts it. So does passing an enum value that the he
 All the physics is, and so are escapes, departures, swaps of a body and its captor, a report's parent, captor, orbit and times, that no event is missed, and that results don't depend on the frame rate.
 - **Orbits** are compared with Kepler's laws and the published end of Burrau's three-body problem.
 - **Staged scenes** cover each event and its time, collisions at any speed, and each ring's size and mass. They also check that the closest passes either merge or keep their energy to within 5%, and that a pebble near a planet merges only if it touches, however long the show has run.
+- **Drags** around the sun or a moon have to earn no capture, and a drag outward has to leave just what one move would.
 - **Twins.** Random double suns and double planets are fed pebbles, and only the pebbles' own impacts may be told.
-- **Random shows**, some with removals, are watched after every step for lost mass or momentum, drifting energy, overlaps and missed breakups. Each body's age is followed through its impacts, and its motion is compared with a second integrator (tests/newton.tests). Others are run at random frame rates, and have to match their look ahead exactly. Others start very late on the clock, and have to play as they do from time 0.
+- **Random shows**, some with removals and moves, are watched after every step for lost mass or momentum, drifting energy, overlaps and missed breakups. Each body's age is followed through its impacts, and its motion is compared with a second integrator (tests/newton.tests). Others are run at random frame rates, and have to match their look ahead exactly. Others start very late on the clock, and have to play as they do from time 0.
 - **A plain model** (tests/model.tests) works out the tree, the captures, the swaps, the escapes and the departures from positions and velocities alone. The library has to agree with it at every step of the watched shows, and while bodies are moved about by hand.
 - **A second model** (tests/worlds.tests) follows each world through every impact and removal. Every world's report has to agree with the two models at every step of the watched shows, and its forecast with what then happens, story and all. Some of those shows are pile-ups of rings and mergers.
-- **Extreme throws** have to leave every number finite.
+- **Extreme throws and moves** have to leave every number finite.
 - **The C callers** in hosts/c/ run as tests too.
