@@ -73,14 +73,22 @@ An orbit takes about 360 steps, and the fastest orbit sets the pace for all, so 
 Worlds that are gone don't slow a step or a throw, even as rings. Throwing in 100,000, reporting on each and then advancing by 1,000 took about 0.1 s (hosts/c/long_day.c). Each is remembered for as long as the system lives, and `forecast` and `duplicate` copy those records, which then took under 10 ms.
 
 ## What's proved
+These rules are proved of the library's own record of the bodies and the clock. `bodies()` is proved to hand over the right ids and the right total mass. The rest of what it lists, such as each body's own mass, rings and position, is only tested, and so is `time()`.
+
 - **Mass.** The listed bodies' masses always add up to exactly what was thrown in, less what `remove` returned, through every merger, breakup and move. Each body outweighs its rings.
-- **Every world is accounted for.** By the reports, each listed body's mass is exactly the thrown masses of itself and the worlds that it holds, and each ring's is exactly those of the worlds in it. A report says "still a world" for exactly the listed bodies, and any holder or ring that it names is listed. Which body or ring gets the mass, and that a report's thrown mass is the one from that world's own launch, are only tested.
+- **Every world is accounted for.** Each listed body weighs exactly its own thrown mass, plus those of the worlds that the reports put in it. Each ring weighs exactly what the worlds in it did. A report says "still a world" for exactly the listed bodies, and any holder or ring that it names is listed. Two things are only tested: that the mass goes to the right body or ring, and that a report's thrown mass is the one from that world's own launch.
 - **Forecasts.** One `advance` by the same duration and step limit gives exactly the forecast's progress, time and report. The story, and that it comes true at other frame rates, are only tested. The compiler checks that `report` and `forecast` can't change the system.
 - **No loops.** The tree has the same rows as the list of bodies, and each parent and captor is an earlier row. No two bodies share an id, and each throw gets a new one. That the rows are heaviest first is only tested.
-- **Removals.** `remove` returns the body's listed mass, and that id is never listed again, nor is any other that's gone. The events that were waiting stay. That the other bodies stay as they were, and that its captives are freed quietly, is only tested.
-- **Moves.** `put_down` keeps the total mass, the clock and the waiting events, uses no id, and brings back no body that's gone. Unless there's an impact, the bodies are left as they were at the present time, but for that one's position and velocity, which are the ones given. No move announces a capture of that body, or by it. That it keeps its captor and its captives, and that least distances start again, are only tested.
-- **Captures.** Each capture that `take_events` hands over has a full circuit behind it. The tree gave that body that parent after every step, throw, removal and move of an unbroken run, which ended at the event's time, and the circuit measured from their positions over that run was complete. Neither of the two was moved after the run began. The proof stops at two things, which are only tested: deciding from positions and velocities what a body is bound to, and the formula that adds up its turns.
-- **Refusals.** `new`, `add` and `advance` accept exactly the numbers that are within the limits in NOTES.md, with a duration of at least 0 and a step limit of at least 1. `remove` accepts exactly the listed ids, apart from the one that the library holds to be the sun's. `put_down` accepts those ids with a position and a velocity that are within the limits, and gives its four reasons in the order that NOTES.md has. `report` accepts exactly the ids that were given out, and `forecast` those with the numbers that `advance` accepts. Both refuse any other id as never given out. A refused call changes nothing. The other reasons, and which body has become the sun, are only tested.
+- **Removals.** `remove` returns the body's mass, and keeps the waiting events. A body that's gone, however it went, is never listed again. That the other bodies stay as they were, and that its captives are freed quietly, is only tested.
+- **Moves.** `put_down` keeps the total mass, the clock and the waiting events, and uses no id. Unless there's an impact, the body gets the given position and velocity, and nothing else about any body changes. No move announces a capture of that body, or by it. That it keeps its captor and its captives, and that least distances start again, are only tested.
+- **Captures.** A capture is announced only when the body has completed a circuit of its parent. The tree gave it that parent after every step, throw, removal and move of that circuit, right up to the event's time, and neither of the two was moved on the way. Two things are only tested: deciding what a body is bound to, and measuring the circuit, which includes that a complete one is 360 degrees.
+- **Refusals.** A refused call changes nothing, and each call accepts exactly what's listed here. Which body has become the sun, and any reason for a refusal that isn't given here, are only tested.
+  - `new` and `add`: numbers within the limits in NOTES.md.
+  - `advance`: a duration of at least 0 that keeps the clock within its limit, and a step limit of at least 1.
+  - `remove`: any listed id but the sun's.
+  - `put_down`: the same ids, with a position and a velocity within the limits. It gives its four reasons in the order that NOTES.md has.
+  - `report`: any id that was given out. Any other is refused as never given out.
+  - `forecast`: ids as for `report`, and numbers as for `advance`.
 - **No hangs.** `add`, `remove`, `put_down`, `advance`, `report` and `forecast` always end, and `advance` and `forecast` take no more steps than their limit. `advance` either moves the clock on by the whole duration, or takes all those steps and says so. How much time they cover isn't proved, and a very tight orbit can all but stop the show until it's taken out.
 - **No crashes.** No call can panic, so no index, sum or missing body can abort the dome.
 
