@@ -26,3 +26,25 @@ All of it went through the C interface of a release build.
 - **Edges.** Sixty throws at one point, twelve worlds that hit the sun together, a total mass of 2^63 - 1, and hits at speeds up to 1e30.
 - **Threads and memory.** Four threads forecast, reported on and copied one system, and agreed. Valgrind found no leak and no race.
 - **The claims.** All of them still held in a scratch copy where `bodies` gave wrong positions and ring names, `time` gave double the clock, and half a turn counted as a circuit. README.md now names those gaps.
+
+## 2027-01-09, a second look at the same code
+One small bug, in which body gets a ring. No lost mass or panic was found. The units are as above, and so is the code, so the first review's bug and questions still stand.
+
+### Bugs
+**1. A loose moon of a planet can become a ring of the sun.**
+- **Input.** Add mass 1,000 with radius 0.005 at (1, 0) with velocity (0, 1). Add a loose moon of mass 1 and radius 0.005 at (1.02, 0) with velocity (0, 1.224). That's a circular orbit of the planet, inside the Roche limits of both the planet (0.12) and the sun (1.22).
+- **Right answer.** 2 is torn into a ring of 1, from 0.015 to 0.025, as it is when the same pair is in orbit at 1.5. NOTES.md lets either body tear it, and doesn't say which gets the ring. But SPEC.md breaks up "loose moons that stray too near a planet", the planet's tide there is over 100 times the sun's, and the rubble is held by the planet. A solid moon that's thrown the same way has parent 1, and is still in that orbit at time 50.
+- **What it did.** 2 is torn into a ring of 0, from 1.015 to 1.225, and the planet gets nothing. Putting the moon down there does the same. It takes a moon that's drawn large, or a planet near the sun: the ticket's loose moon, of mass 8 and radius 0.0004, goes to the sun from a planet at 0.04, and to the planet at 0.052.
+
+### For the owner to decide
+1. **Should three equal suns keep quiet, as twins do?** Add two more suns, of mass 1,000,000 and radius 0.005, at (0.95, 0) with velocity (0, -0.504) and at (1.05, 0) with velocity (0, 3.968). Add mass 1 at (6.667, 0) with velocity (0, 1.862). Settle, and drop mass 1 on body 2. No orbit changes, yet 0 is captured by 2 at 3.63, and the planet escapes from 0 and is captured by 2 at 52.7. A pebble on either other sun tells only its own crash. This follows NOTES.md, where a body only swaps with its own captor, but these are the false stories that swaps were added to stop.
+2. **Should a breakup make the body that gets the ring jump?** It goes at once to the pair's center of mass, and whatever orbits it stays behind. NOTES.md doesn't mention this. Add mass 3 at (0.1, 0) with velocity (0, 3.162), and then a loose world of mass 100,000 and radius 0.25 at (1.1, 0) with velocity (0, 1). The sun gets the ring, jumps to (0.1, 0), and swallows the planet at time 0. A planet can lose an inner moon to such a jump too.
+3. **Should worlds that have left go on slowing the show?** They stay listed, as NOTES.md says, so they pile up over a day, and the step limit doesn't show it. One year of a lone planet took 0.0002 s. It took 0.07 s after 100 worlds had left, 0.6 s after 300, and 6 s after 1,000. The dome can take each out after its goodbye, but README.md doesn't suggest that, and its "Worlds that are gone don't slow a step" could be read as covering them.
+4. **Should a bad makeup inside `moons_TRY` cost the whole show?** NOTES.md offers `moons_TRY` as the way to survive one. With a heap, the dome survives but the system doesn't: the next call gives `moons_HEAP_LOST`. With NULL for the heap, the show ran on.
+
+### What was tried
+All of it went through the C interface of a release build.
+- **Other units.** 2,500 random shows in three dimensions, with moves, removals and settling, were each played six more ways: mirrored, or with lengths scaled by 2^-84 to 2^90, times by 2^-90 to 2^90 and masses by up to 2^39. All 17,000 events came in the same order, at exactly the scaled times, and the positions, rings and orbits matched.
+- **Captures, measured from outside.** In 12,000 shows among real planets, most with added stars, each of 22,000 captures came after at least 360 degrees of travel around an unchanged parent. In 35 the orbit was so disturbed that this came to under 355 degrees about its average axis. A world was also bounced along the axis of two suns.
+- **Long runs.** Orbits with eccentricities from 0 to 0.99 kept their distances and periods to five digits over 100,000 turns. Memory stayed at 2 MB through those, and through a drag of 10 million frames.
+- **The dome's own settings.** One show gave the same bits with other rounding modes, flush to zero, floating-point traps, and a thread with a 96 KB stack. The header compiles as C99 and as C++.
