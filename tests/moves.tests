@@ -179,14 +179,39 @@ test "a world that's on its way in hasn't left just because the star that the su
   expect parent(system, 0) == 1 and parent(system, 2) is none and story(edit system).is_empty()
 }
 
-test "a world that has left gets a second goodbye only if it was put down bound" {
-  (was_bound, expected) = each((true, "1 left_system_of 0"), (false, ""))
+test "a world that has left gets a second goodbye, whether or not it was put down bound first" {
   var system = after_a_goodbye()
-  if was_bound { put(edit system, 1, 1.0, 0.0, 0.0, 1.0) }
+  if each(true, false) { put(edit system, 1, 1.0, 0.0, 0.0, 1.0) }
   put(edit system, 1, 1.0, 0.0, 0.0, 2.0)
-  expect standing(system.report(1)).has_left == not was_bound
+  expect not standing(system.report(1)).has_left
   run(edit system, 2.0)
-  expect story(edit system).join(",") == expected
+  expect story(edit system) == ["1 left_system_of 0"]
+}
+
+test "a world that's flung too fast again hasn't left while it passes the sun" {
+  var system = after_a_goodbye()
+  put(edit system, 1, 3.0, 0.5, -2.0, 0.0)
+  run(edit system, 1.3)
+  expect find(system, 1).position.length().is_near(0.42, 0.005)
+  expect not standing(system.report(1)).has_left
+
+  forecast = system.forecast(1, 5.0, 1_000_000)
+  expect_timed(forecast.story, [("1 left_system_of 0", 3.64)])
+  run(edit system, 5.0)
+  expect system.take_events() == forecast.story and system.report(1) == forecast.report
+}
+
+test "the moon of a planet that's fetched back has still left" {
+  var system = light_sun_with([globe(1000, 1.0, 0.0, 0.0, 2.0), globe(1, 1.01, 0.0, 0.0, 2.316)])
+  system.settle()
+  run(edit system, 2.0)
+  expect story(edit system) == ["1 left_system_of 0"]
+  expect standing(system.report(1)).has_left and standing(system.report(2)).has_left
+
+  put(edit system, 1, 1.0, 0.0, 0.0, 2.0)
+  expect not standing(system.report(1)).has_left and standing(system.report(2)).has_left
+  run(edit system, 4.0)
+  expect_timed_story(edit system, [("1 left_system_of 0", 3.03)])
 }
 
 test "a moon that's put down on a world and outgrows its planet takes its place quietly" {
