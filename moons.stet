@@ -214,6 +214,11 @@ export fn System.put_down(edit self, id: Int, position: Vector, velocity: Vector
     if event.what is :captured_by { event.body != id and event.other != id }
   }
 
+  // No goodbye from before the move counts for the body.
+  claim if succeeds and @family.has_left(id) {
+    any event in @events[old @events.size..] { event.what is :left_system_of }
+  }
+
   row = @row_to_pick_up(id)
   check_motion(position, velocity)
 
@@ -348,6 +353,10 @@ export fn System.report(self, id: Int) -> Report fails Refusal {
   claim if 0 <= id <= @last_id { succeeds } else { fails :never_given_out }
   claim if succeeds { @bears_out(id, result) }
   claim terminates
+
+  claim if succeeds and result.fate is :still_a_world(found) {
+    found.has_left == @family.has_left(id)
+  }
 
   // A report never sends a visitor to a body or a ring that isn't there.
   claim if succeeds {

@@ -92,6 +92,10 @@ pub spec fn Family.lists(self, bodies: [Body]) -> Bool {
     and every row in 0..bodies.size { @members[row].id == bodies[row].id }
 }
 
+pub spec fn Family.has_left(self, id: Int) -> Bool {
+  any member in @members { member.id == id and member.has_left }
+}
+
 pub fn Family.tree(self) -> List<Branch> {
   claim result.size == @members.size
   claim every row, member in @members {

@@ -26,7 +26,7 @@ pub data Model {
   sun: Int = 0,
   center: Int = 0,
   // Those that were announced as leaving, or were moons of one at that moment, and haven't been in
-  // the sun's tree since.
+  // the sun's tree or been moved since.
   gone: Set<Int> = Set(),
 }
 
@@ -45,8 +45,10 @@ pub fn Model.remove(edit self, id: Int) {
   }
 }
 
-// Forgets all that was measured to or from a body that the dome has moved. Call `update` next.
+// Forgets the goodbye of a body that the dome has moved, and all that was measured to or from it.
+// Call `update` next.
 pub fn Model.put_down(edit self, moved: Int) {
+  _ = @gone.swap_remove(moved)
   for id, edit entry in @entries {
     if moved == id or moved == entry.parent { entry.parent = none }
     if moved == id or moved == entry.captor { entry.least_from_captor = F64.infinity() }

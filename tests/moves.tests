@@ -1,4 +1,5 @@
 import math { tau }
+import random
 import vectors { vec3 }
 import /moons { System }
 import /src/body { Body, Launch }
@@ -199,6 +200,30 @@ test "a world that's flung too fast again hasn't left while it passes the sun" {
   expect_timed(forecast.story, [("1 left_system_of 0", 3.64)])
   run(edit system, 5.0)
   expect system.take_events() == forecast.story and system.report(1) == forecast.report
+}
+
+test "a world that's fetched back has the future of a new throw, wherever it's put down" (
+  seed: u32,
+) {
+  var rng = random.new(seed)
+  var system = light_sun_with([globe(3, 1.0, 0.0, 0.0, 2.0), globe(1000, -1.0, 0.0, 0.0, -2.0)])
+  run(edit system, 2.0)
+  expect story(edit system).sorted() == ["1 left_system_of 0", "2 left_system_of 0"]
+
+  // It lands near the sun, or near a planet that has left too, and may or may not be bound there.
+  (host, size) = if rng.chance(0.5) { (find(system, 0), 1.0) } else { (find(system, 2), 0.05) }
+  position = host.position + vec3(rng.normal(), rng.normal(), 0.5).scale(size)
+  velocity = host.velocity + vec3(rng.normal(), rng.normal(), 0.0).scale(2.0 * size)
+  var other = system.duplicate()
+  _ = other.remove(1)
+  twin = other.add(Launch { ..globe(3, 0.0, 0.0, 0.0, 0.0), position, velocity })
+  system.put_down(1, position, velocity)
+  for duration in [0.0, 0.5, 10.0] {
+    (moved, thrown) = (system.forecast(1, duration, 5000), other.forecast(twin, duration, 5000))
+    expect moved.report == thrown.report
+    expect moved.story.map(event => (event.time, event.what, event.other))
+      == thrown.story.map(event => (event.time, event.what, event.other))
+  }
 }
 
 test "the moon of a planet that's fetched back has still left" {
