@@ -4,7 +4,6 @@
 These were decided without the owner.
 - **Does a world that's moved keep the part of a circuit that it had made?** Here it doesn't, even if it keeps its parent, and nor do its moons. The jump itself can't count, or dragging a world around the sun would get it captured, against rule 3.
 - **Can a move be what doubles a loose body's distance?** Here it can't, since the least distance starts again. Otherwise a drag would bring escapes and goodbyes that one move to the same place wouldn't.
-- **Has a world still left, if it's fetched back but put down too fast to be bound?** Here it has, so it gets no second goodbye.
 
 ## Rules that must always hold
 1. No mass is ever lost or invented. Through every merger, breakup and move, the listed masses add up to exactly what was thrown in, less what was taken out.
@@ -15,6 +14,7 @@ These were decided without the owner.
 6. A wild throw can't crash or hang the show. A bad number is refused and changes nothing.
 7. Every world is accounted for. Each listed body's mass is exactly the thrown masses of itself and the worlds that it holds, and each ring's is exactly those of the worlds in it.
 8. Asking for a report or a forecast never changes the show.
+9. No goodbye from before a move counts for the moved body.
 
 ## Other rules
 **Weight and parents**
@@ -33,7 +33,7 @@ These were decided without the owner.
 - A body has left the system when it has no parent or captor, the sun doesn't orbit it, it has doubled its least distance since it came loose, and it's farther out than every captured body of the system. Its moons go with it unannounced. It's still listed, and still pulls.
 - A goodbye waits only for captured worlds. So a world can get its goodbye, and then hit a distant planet that's still on its first circuit.
 - The distances for a goodbye are from the root of the sun's tree, which is the sun unless it orbits something heavier. When that root changes, each least distance starts again.
-- A moon that left with its planet isn't announced if it later comes loose. One that only joined the planet afterward is. A body can leave again only if it has been bound into the system again.
+- A moon that left with its planet isn't announced if it later comes loose. One that only joined the planet afterward is. A body can leave again only if it has been moved, or bound into the system again.
 - Whatever swallows a body inherits its captives, and the sun's role if it was the sun, with no further event. A loose captive's least distance starts again, from its new captor.
 
 **Swaps**
@@ -71,13 +71,14 @@ When the impacts of one moment leave a body heavier than its captor, the two swa
 - The dome can put any listed body but the sun down at a new position and velocity, at the present time, as often as it likes.
 - The body keeps its id, mass, size, makeup, rings and age, and the worlds that it holds. It keeps its captor and its captives until they escape.
 - Every other body keeps its present position and velocity, its moons too. Impacts, the tree and events are then worked out as at a throw. Only the place where it's put down counts, and not the way there.
+- A body that had left no longer has, wherever it's put down, and can leave as a new throw would. That doesn't extend to its moons.
 - A move is no event. Events that the dome hasn't yet taken stay.
 - Each least distance that's measured to or from the body starts again. That's its own from its captor and from the system, those of its captives, and everyone's from the system if it's the root of the sun's tree.
 - A move is refused for the first of these that applies: an id that isn't listed, the sun or what swallowed it, a position that a throw would refuse, and a velocity that a throw would refuse. A refusal changes nothing.
 
 **Reports**
 - Any id that was ever given out has a report, with the mass that it was thrown in with. Any other id is refused, for a reason of its own.
-- A listed body is still a world. Its parent and captor are the tree's. It has left if it had a goodbye, or shared its planet's, and hasn't been bound into the system since.
+- A listed body is still a world. Its parent and captor are the tree's. It has left if it had a goodbye, or shared its planet's, and hasn't been moved or bound into the system since.
 - If it has a parent, its orbit is the one by which the tree found it bound, at that same moment: with its moons, around its parent with the nearer satellites, between the two centers of mass. The nearest distance may lie inside the parent.
 - A world that's exactly at the center of mass of two suns has an orbit whose distances and period are all 0.
 - Any other world is in the globe or a ring of its holder, which is the listed body that has its mass, or else was taken out, by itself or with its holder. A ring is named by the moon that it was made from.

@@ -171,7 +171,7 @@ export fn System.remove(edit self, id: Int) -> Int fails Refusal {
 // Puts a body down at a new position and velocity, at the present time. It's the same world, with
 // its rings, its captor and its captives, but its moons stay where they are. The jump is no event,
 // and doesn't count toward a capture, an escape or a goodbye, so it can be made on every frame of
-// a drag. The sun, or what swallowed it, is refused.
+// a drag. If it had left the system, it no longer has. The sun, or what swallowed it, is refused.
 export fn System.put_down(edit self, id: Int, position: Vector, velocity: Vector) fails Refusal {
   claim if not (old @bodies).any(body => body.id == id) {
     fails :not_listed
@@ -483,6 +483,10 @@ fn take_stock(
 
   claim every event in result {
     if event.what is :captured_by { moved != event.body and moved != event.other }
+  }
+
+  claim if moved is some(id) and family.has_left(id) {
+    any event in result { event.what is :left_system_of }
   }
 
   events = impacts.resolve(edit bodies, edit ledger, gravity_constant, time)

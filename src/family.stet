@@ -26,7 +26,8 @@ pub data Branch {
 pub data Standing {
   parent: Id?,
   captor: Id?,
-  // It has had its goodbye, or shared its planet's, and hasn't been bound into the system since.
+  // It has had its goodbye, or shared its planet's, and hasn't been moved or bound into the system
+  // since.
   has_left: Bool,
   // If it has a parent, this is its orbit with its moons, around that with its nearer satellites.
   orbit: Ellipse?,
@@ -41,7 +42,7 @@ type Member {
   circuit: Circuit = Circuit.start(Vector.zero()),
   from_captor: Getaway = Getaway(),
   from_system: Getaway = Getaway(),
-  // It has had its goodbye, or shared its planet's, and hasn't been back in the system since.
+  // It has had its goodbye, or shared its planet's, and hasn't been moved or in the system since.
   has_left: Bool = false,
 }
 
@@ -237,7 +238,8 @@ fn row_of(id: Id?, bodies: [Body]) -> Size? {
 }
 
 // Brings the tree up to date with where the members are, and returns what there is to announce.
-// If the dome has just `moved` a body, that jump doesn't count as going around or getting away.
+// If the dome has just `moved` a body, that jump doesn't count as going around or getting away, and
+// the body is free to leave again.
 pub fn Family.observe(
   edit self,
   points: [Point],
@@ -279,6 +281,11 @@ pub fn Family.observe(
     }
   }
 
+  // It takes a new goodbye for a body that has jumped to have left.
+  claim if moved is some(id) and @has_left(id) {
+    any event in result { event.what is :left_system_of }
+  }
+
   // The history gains this look, and shows the whole circuit behind each capture.
   claim identical(
     @history.looks(),
@@ -293,6 +300,7 @@ pub fn Family.observe(
   @swap_places(swaps)
   escapes = @announce_escapes(points, time)
   captures = @announce_captures(time)
+  prove if moved is some(id) { not @has_left(id) }
   escapes + captures + @announce_departures(points, time)
 }
 
@@ -331,14 +339,16 @@ spec fn Family.has_orbits_of(self, before: Family) -> Bool {
     }
 }
 
-// Forgets each least distance that was measured to or from this body.
+// Forgets this body's goodbye, and each least distance that was measured to or from it.
 fn Family.restart_getaways(edit self, id: Id) {
   claim @has_orbits_of(old self)
   claim every row, member in @members { member.captor == (old @members)[row].captor }
+  claim not @has_left(id)
 
   for row in 0..@members.size {
     is_itself = @members[row].id == id
     is_its_captive = @members[row].captor is some(captor) and @members[captor].id == id
+    if is_itself { @members[row].has_left = false }
     if is_itself or is_its_captive { @members[row].from_captor = Getaway() }
     if is_itself or @center == id { @members[row].from_system = Getaway() }
   }
@@ -511,6 +521,9 @@ fn Family.announce_departures(edit self, points: [Point], time: F64) -> List<Eve
   require points.size == @members.size
   claim @has_orbits_of(old self)
   claim every event in result { event.what is :left_system_of }
+  claim every row, member in @members {
+    if member.has_left { (old @members)[row].has_left or result.size > 0 }
+  }
 
   sun = @members.find_where(member => member.id == @sun) else never
   center = @root_of(sun)
