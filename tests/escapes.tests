@@ -1,7 +1,10 @@
 import vectors { vec3 }
 import /moons { System }
 import /src/body { Body, Launch }
-import ./scenes { captor, find, giant, moon_of_giant, parent, run, story, sun_with, world }
+import ./scenes {
+  captor, expect_timed_story, find, giant, globe, light_sun_with, moon_of_giant, parent, run,
+  standing, story, sun_with, worded, world,
+}
 
 // Changes a body's velocity, by hitting it with a pebble of mass 1.
 fn kick(edit system: System, id: Int, vx: F64, vy: F64) {
@@ -180,4 +183,52 @@ test "a world that's on its way in hasn't left just because the sun now orbits a
   expect parent(system, 0) == 2 and story(edit system).is_empty()
   run(edit system, 200.0)
   expect story(edit system) == ["1 left_system_of 0"]
+}
+
+// Body 2 has no parent while it passes a planet with a tenth of the sun's mass.
+fn past_a_heavy_planet() -> System {
+  heavy = Launch { ..globe(100_000, 1.0, 0.0, 0.0, 1.0), radius: 0.001 }
+  light_sun_with([heavy, globe(1, 0.2, -0.2, 2.38, 1.17)])
+}
+
+test "a world that's loose for a moment near a heavy planet neither escapes nor leaves" {
+  var system = past_a_heavy_planet()
+  system.settle()
+  run(edit system, 0.5)
+  loose = standing(system.report(2))
+  expect loose.parent is none and loose.captor == 0 and not loose.has_left
+
+  run(edit system, 0.1)
+  orbit = standing(system.report(2)).orbit else panic("it has no orbit")
+  expect parent(system, 2) == 0
+  expect orbit.nearest.is_near(0.2, 0.01) and orbit.farthest.is_near(0.99, 0.01)
+  run(edit system, 2.4)
+  expect story(edit system).is_empty()
+}
+
+test "a world that's loose for a moment before it's captured doesn't leave" {
+  var system = past_a_heavy_planet()
+  run(edit system, 3.0)
+  expect_timed_story(edit system, [("2 captured_by 0", 2.63)])
+}
+
+// Body 2 set out at about this speed, and has fallen past a giant planet and around the sun.
+fn after_long_comet(speed: F64) -> System {
+  var system =
+    light_sun_with([globe(1000, 0.0, -5.0, 0.447, 0.0), globe(1, 20.0, 0.0, -speed, 0.07)])
+  system.settle()
+  run(edit system, 100.0)
+  system
+}
+
+test "a long comet doesn't escape as it rounds the sun" {
+  var system = after_long_comet(0.307)
+  expect story(edit system).is_empty() and parent(system, 2) == 0 and captor(system, 2) == 0
+}
+
+test "a long comet that's a little faster does get away" {
+  var system = after_long_comet(0.308)
+  events = system.take_events()
+  expect worded(events) == ["2 escaped_from 0", "2 left_system_of 0"]
+  expect events[0].time.is_near(47.3, 0.05) and events[1].time.is_near(51.7, 0.05)
 }
