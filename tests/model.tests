@@ -197,7 +197,7 @@ fn Model.parent_of(self, row: Int, bodies: [Body]) -> Body? {
 }
 
 // Returns a body lumped with its moons.
-fn Model.household(self, id: Int, bodies: [Body]) -> Body {
+pub fn Model.household(self, id: Int, bodies: [Body]) -> Body {
   lumped(bodies.filter(body => @is_in_branch(body.id, id)))
 }
 
@@ -233,6 +233,9 @@ fn Entry.follow(edit self, body: Body, parent: Body?) {
 fn Model.note_escape(edit self, body: Body, bodies: [Body]) -> Int? {
   captor = try @entries[body.id].captor
   is_loose = not @is_in_branch(body.id, captor)
+  is_still_held = captor == @root_of(@sun)
+    and @entries[body.id].parent is none
+    and not @is_too_fast(body.id, bodies)
   distance = distance_between(body, find(bodies, captor))
   edit entry = @entries[body.id]
   entry.least_from_captor = if is_loose {
@@ -241,11 +244,27 @@ fn Model.note_escape(edit self, body: Body, bodies: [Body]) -> Int? {
     F64.infinity()
   }
 
+  if is_still_held { return none }
   if is_loose and (distance > 2.0 * entry.least_from_captor or entry.circuit() == 1.0) {
     return entry.captor.take()
   }
 
   none
+}
+
+// Says that a body with no parent is too fast, with its moons, for the sun's whole tree to hold.
+fn Model.is_too_fast(self, id: Int, bodies: [Body]) -> Bool {
+  tree = @suns_tree(bodies)
+  (leaver, whole) = (@household(id, bodies), lumped(tree))
+  var depth = 0.0
+  for body in tree { depth += pull_of(body) / distance_between(body, leaver) }
+  escape_speed = (2.0 * depth * (1.0 + F64(leaver.mass) / F64(whole.mass))).sqrt()
+  (leaver.velocity - whole.velocity).length() >= escape_speed
+}
+
+// Its root comes first.
+pub fn Model.suns_tree(self, bodies: [Body]) -> List<Body> {
+  bodies.filter(body => @root_of(body.id) == @root_of(@sun))
 }
 
 // Returns the parent that has just captured it.
@@ -274,7 +293,8 @@ fn Model.note_departures(edit self, bodies: [Body]) -> List<Int> {
     entry.least_from_center = min(entry.least_from_center, distance)
     if entry.captor is none
         and distance > 2.0 * entry.least_from_center
-        and captives.all(captive => distance > distance_between(captive, center)) {
+        and captives.all(captive => distance > distance_between(captive, center))
+        and @is_too_fast(body.id, bodies) {
       departed.push(body.id)
     }
   }

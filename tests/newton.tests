@@ -29,6 +29,19 @@ pub fn energy(bodies: [Body]) -> F64 {
   total
 }
 
+// Returns the energy with which a body and all the rest would still be parting, infinitely far
+// apart. It's negative if they can't get that far.
+pub fn energy_to_spare(body: Body, rest: [Body]) -> F64 {
+  sides = [body, lumped(rest)]
+  var total = 0.0
+  for side in sides {
+    total += pull_of(side) * (side.velocity - lumped(sides).velocity).length_squared() / 2.0
+  }
+
+  for other in rest { total += potential_energy([body, other]) }
+  total
+}
+
 // Returns the sum of the sizes of all the pulls on a body, for each unit of its mass.
 pub fn pulls_on(body: Body, bodies: [Body]) -> F64 {
   var total = 0.0

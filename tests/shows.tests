@@ -73,6 +73,8 @@ fn Watcher.watch(
   // really bound at each step of a stay.
   @model.check_tree(system.tree(), bodies)
 
+  for event in events { @check_farewell(event, bodies) }
+
   duration = system.time() - @time
   var expected = newton.moved(@bodies, duration) + thrown
   if moved is some((_, put_down)) {
@@ -170,6 +172,17 @@ fn Watcher.check_event(edit self, event: Event) {
   }
 }
 
+// A world that's said to be leaving the system has to have the energy to get all the way out.
+fn Watcher.check_farewell(self, event: Event, bodies: [Body]) {
+  rest = @model.suns_tree(bodies)
+  is_farewell =
+    event.what is :left_system_of or (event.what is :escaped_from and event.other == rest[0].id)
+  if is_farewell and not @stays.has(event.body) {
+    leaver = @model.household(event.body, bodies)
+    expect newton.energy_to_spare(leaver, rest) >= 0.0
+  }
+}
+
 fn scatter(edit rng: random.Rng, size: F64) -> Vec3<F64> {
   vec3(rng.normal(), rng.normal(), 0.2 * rng.normal()).scale(size)
 }
@@ -229,6 +242,13 @@ fn Watcher.take_steps(edit self, edit system: System, limit: Int) {
   }
 
   if steps > 0 { @worlds.check_forecasts(start, steps, system) }
+}
+
+fn Watcher.throw(edit self, edit system: System, launch: Launch) -> Int {
+  Launch { mass, radius, makeup, position, velocity } = launch
+  id = system.add(launch)
+  @watch(edit system, [Body { id, mass, radius, makeup, position, velocity }])
+  id
 }
 
 // Asks to take out a body, whether or not that's allowed.
@@ -305,10 +325,7 @@ fn watch_show(
   var watcher = Watcher {}
   watcher.watch(edit system, system.bodies())
   for _ in 0..8 {
-    launch = aim(edit rng, system, is_pile_up)
-    Launch { mass, radius, makeup, position, velocity } = launch
-    id = system.add(launch)
-    watcher.watch(edit system, [Body { id, mass, radius, makeup, position, velocity }])
+    id = watcher.throw(edit system, aim(edit rng, system, is_pile_up))
 
     // Few throws are both captured and lost again, so this is what makes escapes common.
     if rng.chance(0.3) {
@@ -346,6 +363,33 @@ test "the rules hold in a random show where worlds are moved" (seed: u32, has_re
 
 test "the rules hold in a pile-up where worlds are moved" (seed: u32, has_removals: Bool) {
   _ = watch_show(seed, 20, has_removals, is_pile_up: true, has_moves: true)
+}
+
+test "the rules hold for worlds that pass a heavy planet at about escape speed" (seed: u32) {
+  var rng = random.new(seed), watcher = Watcher {}
+  var system =
+    sun_with([Launch { ..giant(), mass: rng.between(1, 300) * sun_mass / 1000, radius: 0.003 }])
+  watcher.watch(edit system, system.bodies())
+  for _ in 0..3 {
+    position = scatter(edit rng, 0.4)
+    speed = (0.95 + 0.15 * rng.float()) * (2.0 / position.length()).sqrt()
+    velocity = scatter(edit rng, 1.0).normalize_or_zero().scale(speed)
+    mass = 10.pow(rng.between(0, 8))
+    _ = watcher.throw(edit system, Launch {
+      mass,
+      radius: 0.003,
+      makeup: :solid,
+      position,
+      velocity,
+    })
+  }
+
+  if rng.chance(0.5) {
+    system.settle()
+    watcher.model.settle()
+  }
+
+  watcher.take_steps(edit system, 600)
 }
 
 test "the rules hold in a show where a moon was once counted twice" {
