@@ -15,6 +15,7 @@ These were decided without the owner.
 7. Every world is accounted for. Each listed body's mass is exactly the thrown masses of itself and the worlds that it holds, and each ring's is exactly those of the worlds in it.
 8. Asking for a report or a forecast never changes the show.
 9. No goodbye from before a move counts for the moved body.
+10. A world with no parent gets no farewell from the system while the system as a whole holds it.
 
 ## Other rules
 **Weight and parents**
@@ -31,6 +32,7 @@ These were decided without the owner.
 - A body that comes back to its captor without having escaped isn't announced again.
 - Only a captured body can escape. It has escaped when it's outside its captor's branch of the tree, and has either doubled its least distance since it came loose or completed a circuit of something else.
 - A body has left the system when it has no parent or captor, the sun doesn't orbit it, it has doubled its least distance since it came loose, and it's farther out than every captured body of the system. Its moons go with it unannounced. It's still listed, and still pulls.
+- Besides that, a body with no parent only escapes from the root of the sun's tree, or gets a goodbye, while it's too fast for that whole tree to hold. Take the body with its moons, as mass m at their center of mass. Let M be the tree's mass, and S the sum, over the tree's bodies, of mass divided by distance from that center. It's too fast if its speed relative to the tree's center of mass is at least the square root of 2GS(1 + m/M).
 - A goodbye waits only for captured worlds. So a world can get its goodbye, and then hit a distant planet that's still on its first circuit.
 - The distances for a goodbye are from the root of the sun's tree, which is the sun unless it orbits something heavier. When that root changes, each least distance starts again.
 - A moon that left with its planet isn't announced if it later comes loose. One that only joined the planet afterward is. A body can leave again only if it has been moved, or bound into the system again.

@@ -66,6 +66,8 @@ int main(void) {
 
 A bad number is refused, and `moons_explain` says why. Free each list, text, forecast and system with its `moons_drop_…` function, and don't use a system from one thread while another changes it. out/moons.h documents every type, and [NOTES.md](NOTES.md) has the exact rules for each event.
 
+A world with no parent gets no farewell from the system while the system as a whole holds it. No rule can always be right about that, so a world can still come back unannounced, and even get a second goodbye.
+
 A move doesn't count toward a capture, an escape or a goodbye: each circuit and least distance that involves the body starts again. It takes about as long as a step, however many rings the body has.
 
 An orbit takes about 360 steps, and the fastest orbit sets the pace for all, so take out a world whose orbit is too tight. On one core, a step took about 4 µs with 10 bodies, 30 µs with 30, and 340 µs with 100 (hosts/c/crowd.c).

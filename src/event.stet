@@ -12,8 +12,8 @@ pub type Happening =
   | captured_by
   // The body has got away from the other, which had captured it.
   | escaped_from
-  // The body is on its way out, with any moons, and has passed all that the system has captured.
-  // The other is the sun, or what swallowed it.
+  // The body is on its way out, with any moons. It has passed all that the system has captured, and
+  // is too fast for the system to hold. The other is the sun, or what swallowed it.
   | left_system_of
 
 pub data Event { time: F64, body: Id, what: Happening, other: Id }

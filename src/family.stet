@@ -446,7 +446,8 @@ fn Family.offer(self, swap: Swap, row: Size, former: Size?) -> Size? {
 }
 
 // A body has escaped once it's outside its captor's branch of the tree, and has either got clear or
-// gone all the way around something else.
+// gone all the way around something else. With no parent, it only escapes from the system's root if
+// it outruns the whole system.
 fn Family.announce_escapes(edit self, points: [Point], time: F64) -> List<Event> {
   require points.size == @members.size
   claim @has_orbits_of(old self)
@@ -465,16 +466,14 @@ fn Family.announce_escapes(edit self, points: [Point], time: F64) -> List<Event>
 
     distance = (points[row].position - points[captor].position).length()
     is_clear = @members[row].from_captor.is_clear_at(distance)
-    if is_clear or @members[row].circuit.is_complete() {
-      events.push(Event {
-        time,
-        body: @members[row].id,
-        what: :escaped_from,
-        other: @members[captor].id,
-      })
-
-      @members[row].captor = none
+    Member { id, parent, circuit, .. } = @members[row]
+    if not (is_clear or circuit.is_complete()) { continue }
+    if parent is none and captor == @system_root() and not @outruns(row, captor, points) {
+      continue
     }
+
+    events.push(Event { time, body: id, what: :escaped_from, other: @members[captor].id })
+    @members[row].captor = none
   }
 
   events
@@ -515,8 +514,8 @@ fn Family.announce_captures(edit self, time: F64) -> List<Event> {
   events
 }
 
-// The system is the tree that the sun is in. The root of any other tree has left once it has got
-// clear, and is farther out than all that the system has captured.
+// The root of any tree but the system has left once it has got clear, is farther out than all that
+// the system has captured, and outruns it.
 fn Family.announce_departures(edit self, points: [Point], time: F64) -> List<Event> {
   require points.size == @members.size
   claim @has_orbits_of(old self)
@@ -525,8 +524,7 @@ fn Family.announce_departures(edit self, points: [Point], time: F64) -> List<Eve
     if member.has_left { (old @members)[row].has_left or result.size > 0 }
   }
 
-  sun = @members.find_where(member => member.id == @sun) else never
-  center = @root_of(sun)
+  center = @system_root()
   if @members[center].id != @center {
     @center = @members[center].id
     for row in 0..@members.size { @members[row].from_system = Getaway() }
@@ -550,13 +548,52 @@ fn Family.announce_departures(edit self, points: [Point], time: F64) -> List<Eve
 
     is_clear = @members[row].from_system.is_clear_at(distances[row])
     Member { id, captor, has_left, .. } = @members[row]
-    if is_clear and distances[row] > rim and captor is none and not has_left {
+    if is_clear
+        and distances[row] > rim
+        and captor is none
+        and not has_left
+        and @outruns(row, center, points) {
       events.push(Event { time, body: id, what: :left_system_of, other: @sun })
       @members[row].has_left = true
     }
   }
 
   events
+}
+
+// Says that the tree with this root is too fast for the whole of another tree to hold. A body can
+// be too fast for each host in turn, and so have no parent, while together they still hold it.
+fn Family.outruns(self, root: Size, other_root: Size, points: [Point]) -> Bool {
+  require points.size == @members.size, root < points.size, other_root < points.size
+
+  (leaver, other) = (@lump(root, points), @lump(other_root, points))
+  var potential = 0.0
+  for row, point in points {
+    if @root_of(row) == other_root {
+      potential += point.pull / (point.position - leaver.position).length()
+    }
+  }
+
+  speed_squared = (leaver.velocity - other.velocity).length_squared()
+  speed_squared >= 2.0 * potential * (1.0 + leaver.pull / other.pull)
+}
+
+// Returns one point that stands for the tree with this root.
+fn Family.lump(self, root: Size, points: [Point]) -> Point {
+  require points.size == @members.size, root < points.size
+
+  var whole = points[root]
+  for row in root + 1..points.size {
+    if @root_of(row) == root { whole = whole.joined(points[row]) }
+  }
+
+  whole
+}
+
+// The system is the tree that the sun is in.
+fn Family.system_root(self) -> Size {
+  sun = @members.find_where(member => member.id == @sun) else never
+  @root_of(sun)
 }
 
 fn Family.root_of(self, row: Size) -> Size {

@@ -230,5 +230,8 @@ test "a long comet that's a little faster does get away" {
   var system = after_long_comet(0.308)
   events = system.take_events()
   expect worded(events) == ["2 escaped_from 0", "2 left_system_of 0"]
-  expect events[0].time.is_near(47.3, 0.05) and events[1].time.is_near(51.7, 0.05)
+  expect events[0].time.is_near(47.3, 0.05)
+
+  // Out there, a step takes 0.16.
+  expect 51.7 <= events[1].time <= 51.7 + 0.16
 }
