@@ -1,7 +1,7 @@
 import vectors { vec3 }
 import /moons { System }
 import /src/body { Launch }
-import ./scenes { find, run, story, world }
+import ./scenes { expect_timed_story, find, globe, light_sun_with, run, story, world }
 
 // The planet's radius and pull are 1, and its moons are as dense as it is, so Roche's limit is
 // 2.44.
@@ -165,4 +165,39 @@ test "a moon that weighs as much as its planet, with its rings, stays whole" {
   expect impacts(edit system) == ["2 torn_into_ring_of 1"]
   run(edit system, 300.0)
   expect impacts(edit system).join(",") == expected
+}
+
+fn wide_planet() -> Launch { Launch { ..globe(1000, 1.0, 0.0, 0.0, 1.0), radius: 0.005 } }
+
+// Roche's limit for this moon is 0.12 from `wide_planet`, and 1.22 from the light sun.
+fn wide_moon(x: F64, vy: F64) -> Launch {
+  Launch { ..globe(1, x, 0.0, 0.0, vy), radius: 0.005, makeup: :loose }
+}
+
+fn expect_ring(system: System, id: Int, inner_radius: F64, outer_radius: F64) {
+  [ring] = find(system, id).rings else panic("expected one ring")
+  expect ring.inner_radius.is_near(inner_radius, 5e-4)
+  expect ring.outer_radius.is_near(outer_radius, 5e-4)
+}
+
+test "a planet's loose moon is its ring, even inside the sun's Roche limit" {
+  var system = light_sun_with([wide_planet()])
+  goal = wide_moon(1.02, 1.224)
+  is_thrown = each(true, false)
+  _ = system.add(if is_thrown { goal } else { wide_moon(3.0, 0.577) })
+  if not is_thrown { system.put_down(2, goal.position, goal.velocity) }
+  expect story(edit system) == ["2 torn_into_ring_of 1"]
+  expect_ring(system, 1, 0.015, 0.025)
+}
+
+test "the sun doesn't tear a loose moon that's falling into its planet" {
+  var system = light_sun_with([wide_planet(), wide_moon(1.02, 1.0)])
+  run(edit system, 1.0)
+  expect_timed_story(edit system, [("2 merged_into 1", 0.08)])
+}
+
+test "the sun tears a loose world that's far enough from the planet" {
+  var system = light_sun_with([wide_planet(), wide_moon(1.2, 0.913)])
+  expect story(edit system) == ["2 torn_into_ring_of 0"]
+  expect_ring(system, 0, 1.195, 1.205)
 }
