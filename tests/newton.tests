@@ -114,9 +114,26 @@ pub fn check_ellipse(ellipse: Ellipse, satellite: Body, center: Body) {
   expect period.is_near(tau * ((length / 2.0).powi(3) / pull).sqrt(), 1e-12 * period)
 }
 
+// Returns the body that's due to tear this one apart.
+pub fn tearer(moon: Body, bodies: [Body]) -> Int? {
+  planet = try by_tide(moon, bodies).first()
+  if is_due_to_tear(moon, planet) { planet.id } else { none }
+}
+
+// Returns the bodies that have more mass than the moon, with the strongest tide first.
+fn by_tide(moon: Body, bodies: [Body]) -> List<Body> {
+  bodies
+    .filter(body => body.mass > moon.mass)
+    .sorted_by(body => (-tide(moon, body), -body.mass, body.id))
+}
+
+fn tide(moon: Body, planet: Body) -> F64 {
+  globe_mass(planet) / distance_between(moon, planet).powi(3)
+}
+
 // Says that a loose moon is inside the Roche limit of a body that it will neither leave nor hit.
-pub fn is_due_to_tear(moon: Body, planet: Body) -> Bool {
-  if moon.makeup is :solid or planet.mass <= moon.mass { return false }
+fn is_due_to_tear(moon: Body, planet: Body) -> Bool {
+  if moon.makeup is :solid { return false }
 
   distance = distance_between(moon, planet)
   limit = 2.44 * planet.radius * (density(planet) / density(moon)).cbrt()
@@ -129,13 +146,14 @@ pub fn is_due_to_tear(moon: Body, planet: Body) -> Bool {
   distance < limit and energy < 0.0 and closest > moon.radius + planet.radius
 }
 
-fn density(body: Body) -> F64 {
-  F64(body.mass - body.rings.sum(ring => ring.mass)) / body.radius.powi(3)
-}
+fn globe_mass(body: Body) -> F64 { F64(body.mass - body.rings.sum(ring => ring.mass)) }
+
+fn density(body: Body) -> F64 { globe_mass(body) / body.radius.powi(3) }
 
 // Carries out a merger or a breakup that the library has announced, and expects that it was due.
 pub fn apply_impact(edit bodies: List<Body>, event: Event) {
   victim = bodies.remove(bodies.find_where(body => body.id == event.body) else panic("no victim"))
+  rivals = by_tide(victim, bodies)
   edit survivor = bodies.first_where(body => body.id == event.other) else panic("no survivor")
   expect (-survivor.mass, survivor.id) < (-victim.mass, victim.id)
 
@@ -147,6 +165,7 @@ pub fn apply_impact(edit bodies: List<Body>, event: Event) {
     speed = (victim.velocity - survivor.velocity).length()
     expect victim.makeup is :loose and distance > victim.radius + survivor.radius
     expect speed * speed / 2.0 < (pull_of(victim) + pull_of(survivor)) / distance
+    expect tide(victim, rivals[0]) < 1.000001 * tide(victim, survivor)
   }
 
   survivor = lumped([survivor, victim])

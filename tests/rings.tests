@@ -201,3 +201,43 @@ test "the sun tears a loose world that's far enough from the planet" {
   expect story(edit system) == ["2 torn_into_ring_of 0"]
   expect_ring(system, 0, 1.195, 1.205)
 }
+
+// Body 0 is at rest at the origin, and body 1 at (3, 0), with a globe of an eighth of its mass. So
+// their tides are equal at (2, 0).
+fn rivals() -> System {
+  var system = System(1e-6, world(8_000_000, 0.0, 0.0, 0.0, 0.0))
+  _ = system.add(world(1_000_000, 3.0, 0.0, 0.0, 0.0))
+  system
+}
+
+// Either of the `rivals` alone would tear this.
+fn between_rivals(x: F64) -> Launch {
+  Launch { ..world(1, x, 0.0, 0.0, 1.0), radius: 0.01, makeup: :loose }
+}
+
+test "of two equal tides, the heavier body's tears the moon" {
+  (x, expected) = each((2.0, "2 torn_into_ring_of 0"), (2.000001, "2 torn_into_ring_of 1"))
+  var system = rivals()
+  _ = system.add(between_rivals(x))
+  expect impacts(edit system) == [expected]
+}
+
+test "a planet's rings don't add to its tide" {
+  var system = rivals()
+  for side in [1.0, -1.0] {
+    ring = world(100_000, 3.0 + 0.001 * side, 0.0, 0.0, 30.0 * side)
+    _ = system.add(Launch { ..ring, radius: 3e-4, makeup: :loose })
+  }
+
+  _ = system.add(between_rivals(1.99))
+  expect impacts(edit system)
+    == ["2 torn_into_ring_of 1", "3 torn_into_ring_of 1", "4 torn_into_ring_of 0"]
+}
+
+test "only a neighbor with more mass keeps a planet from tearing a moon" {
+  // The neighbor has the stronger tide, but passes too fast to tear the moon itself.
+  (mass, expected) = each((1, "2 torn_into_ring_of 0"), (2, ""))
+  var system = planet_with(world(mass, 2.015, 0.0, 0.0, -0.7))
+  _ = system.add(moon(2.0, 2.0))
+  expect impacts(edit system).join(",") == expected
+}

@@ -8,7 +8,7 @@ import /src/body { Body, Launch, Makeup }
 import /src/event { Event, Happening }
 import ./model { Model }
 import ./newton
-import ./scenes { giant, gravity_constant, run, standing, sun_mass, sun_with }
+import ./scenes { giant, gravity_constant, run, standing, sun_mass, sun_with, world }
 import ./worlds { Worlds }
 
 // A body's unbroken stay with one parent, and the angle that it has covered in that time.
@@ -109,7 +109,7 @@ fn Watcher.watch(
     outer_radii = body.rings.map(ring => ring.outer_radius)
     expect body.least_outer_radius == (outer_radii.min() else F64.infinity())
     expect body.rings.all(ring => body.radius <= ring.inner_radius < ring.outer_radius)
-    expect not bodies[..row].any(other => newton.is_due_to_tear(body, other))
+    expect newton.tearer(body, bodies) is none
     expect bodies[..row].all(other => {
       (other.position - body.position).length() > other.radius + body.radius
     })
@@ -390,6 +390,18 @@ test "the rules hold for worlds that pass a heavy planet at about escape speed" 
   }
 
   watcher.take_steps(edit system, 600)
+}
+
+test "the rules hold for loose moons that are inside several Roche limits at once" (seed: u32) {
+  var rng = random.new(seed), watcher = Watcher {}
+  var system = sun_with([giant(), world(100_000, 1.04, 0.0, 0.0, 1.16)])
+  watcher.watch(edit system, system.bodies())
+  for _ in 0..8 {
+    // Roche's limits for this are 2.4 from the sun, 0.24 from the planet and 0.11 from its moon.
+    launch = Launch { ..random_throw(edit rng, system), mass: 1, radius: 0.001, makeup: :loose }
+    _ = watcher.throw(edit system, launch)
+    watcher.take_steps(edit system, 50)
+  }
 }
 
 test "the rules hold in a show where a moon was once counted twice" {
