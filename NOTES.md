@@ -57,7 +57,8 @@ When the impacts of one moment leave a body heavier than its captor, the two swa
 - The heavier keeps its id, its age and its makeup, and gets the mass, momentum and volume of both. The lighter's rings fall into it, as does any part of its own that it grows over.
 
 **Rings**
-- A loose body is torn apart inside the fluid Roche limit of any body with more mass, including the sun, if it's bound to that body and isn't going to hit it. One that only flies past isn't torn apart.
+- Of the bodies with more mass than a loose one, including the sun, only the one with the strongest tide may tear it. A tide is the globe's mass over the cube of the distance. A tie goes to the heavier.
+- The loose body is torn apart inside that one's fluid Roche limit, if it's bound to it and isn't going to hit it. One that only flies past isn't torn apart.
 - A ring is a band that its planet carries, and it pulls as part of that planet.
 - The ring lies in the plane of the moon's orbit. It runs from the moon's closest approach out to the circular orbit of the same angular momentum, or to Roche's limit if that's nearer, with the moon's radius added on each side.
 - Roche's limit is worked out from the masses of the two globes, without their rings. A torn moon's own rings become part of the ring that it makes.

@@ -129,13 +129,26 @@ fn find_impact(bodies: [Body], gravity_constant: F64, time: F64) -> Impact? {
     }
 
     if moon.makeup is :solid { continue }
-    for heavier in 0..lighter {
-      ring = ring_from(moon, bodies[heavier], gravity_constant) else continue
-      return Impact { heavier, lighter, ring }
-    }
+    heavier = strongest_tide(moon, bodies[..lighter]) else continue
+    ring = ring_from(moon, bodies[heavier], gravity_constant) else continue
+    return Impact { heavier, lighter, ring }
   }
 
   none
+}
+
+// Returns the row of the only body that may tear this moon. Of equal tides, it takes the first.
+fn strongest_tide(moon: Body, heavier: [Body]) -> Size? {
+  proved require all_outweigh_rings(heavier)
+  claim if result is some(row) { row < heavier.size and heavier[row].mass > moon.mass }
+
+  var strongest: Size? = none, highest = 0.0
+  for row, planet in heavier {
+    tide = F64(planet.globe_mass()) / (planet.position - moon.position).length().powi(3)
+    if planet.mass > moon.mass and tide > highest { (strongest, highest) = (row, tide) }
+  }
+
+  strongest
 }
 
 // A position is only trusted to this fraction of its distance from the origin.
@@ -173,7 +186,7 @@ fn ring_from(moon: Body, planet: Body, gravity_constant: F64) -> Ring? {
   // This is Roche's limit for a fluid moon, cubed, since a cube root for each pair would be slow.
   limit_cubed = (2.44 * moon.radius).powi(3) * F64(planet.globe_mass()) / F64(moon.globe_mass())
   distance = (moon.position - planet.position).length()
-  if distance.powi(3) >= limit_cubed or planet.mass <= moon.mass { return none }
+  if distance.powi(3) >= limit_cubed { return none }
 
   // Rubble only makes a ring if it neither flies away nor hits the planet.
   orbit = Orbit(moon.point(gravity_constant), planet.point(gravity_constant))
