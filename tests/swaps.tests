@@ -142,3 +142,19 @@ test "a moon that outgrows both its planet and the sun captures the planet, and 
   expect story(edit system) == ["3 merged_into 2"] and parent(system, 1) == 0
   expect List.filled_by(3, id => captor(system, id)) == [none, 2, none]
 }
+
+test "a pebble on any of three equal suns brings no story but its own" {
+  var system = light_sun_with([
+    Launch { ..globe(1_000_000, 0.95, 0.0, 0.0, -0.504), radius: 0.005 },
+    Launch { ..globe(1_000_000, 1.05, 0.0, 0.0, 3.968), radius: 0.005 },
+    globe(1, 6.667, 0.0, 0.0, 1.862),
+  ])
+
+  system.settle()
+  sun = each(0..3)
+  drop_on(edit system, sun, 1)
+  captors: List<List<Int?>> = [[none, 0, 1, 0], [1, none, 1, 1], [2, 2, none, 2]]
+  expect_captors(system, captors[sun])
+  run(edit system, 60.0)
+  expect story(edit system) == ["4 merged_into {sun}"]
+}
