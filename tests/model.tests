@@ -64,25 +64,30 @@ pub fn Model.update(edit self, bodies: [Body], impacts: [Event], time: F64) -> L
   for body in bodies { _ = @entries.get_or_insert(body.id, Entry {}) }
   inherited = @entries
 
-  // For each body that has outgrown its captor, this has the body, that captor, and its captor.
+  // For each captor that a body has outgrown, this has the body, that captor, and what had captured
+  // the topmost of them.
   var outgrown = List<(Int, Int, Int?)>()
   for row, body in bodies {
-    captor = @entries[body.id].captor else continue
-    if bodies[..row].any(heavier => heavier.id == captor) { continue }
-    @entries[body.id].captor = none
-    if captor != body.id {
-      outgrown.push((body.id, captor, inherited[captor].captor))
-      continue
+    var old_captors = List<Int>(), above: Int? = none, link = before.get(body.id)?.captor
+    while link is some(captor) {
+      var heir = captor
+      for impact in impacts {
+        if heir == impact.body { heir = impact.other }
+      }
+
+      if bodies[..row].any(heavier => heavier.id == heir) {
+        above = heir
+        break
+      }
+
+      // If it was swallowed by one of those below it, then that one has taken its place.
+      old_captor = if heir == body.id or old_captors.has(heir) { captor } else { heir }
+      old_captors.push(old_captor)
+      link = before.get(old_captor)?.captor
     }
 
-    // It has gone on to swallow that captor.
-    swallowed = before[body.id].captor else never
-    var above = before[swallowed].captor
-    for impact in impacts {
-      if above == impact.body { above = impact.other }
-    }
-
-    outgrown.push((body.id, swallowed, above))
+    if not old_captors.is_empty() { @entries[body.id].captor = none }
+    for old_captor in old_captors { outgrown.push((body.id, old_captor, above)) }
   }
 
   parents = present_parents(bodies)

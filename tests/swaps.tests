@@ -158,3 +158,62 @@ test "a pebble on any of three equal suns brings no story but its own" {
   run(edit system, 60.0)
   expect story(edit system) == ["4 merged_into {sun}"]
 }
+
+// Adds this many equal suns in nested pairs, which have the given center of mass and fit in about
+// this gap. Any sun or pair may have a planet.
+fn nest(edit rng: random.Rng, edit launches: List<Launch>, center: Body, suns: Int, gap: F64) {
+  Body { position, velocity, radius, .. } = center
+  if rng.chance(0.3) {
+    launches.push(
+      circling(edit rng, Body { ..center, mass: suns * sun_mass }, 5.0 * gap, 1, radius)
+    )
+  }
+
+  if suns == 1 {
+    launches.push(Launch { mass: sun_mass, radius, makeup: :solid, position, velocity })
+    return
+  }
+
+  // This is the orbit of one side around the other, which they share out by their masses.
+  first = rng.between(1, suns - 1)
+  apart = circling(
+    edit rng,
+    Body { ..center, mass: first * sun_mass },
+    gap,
+    (suns - first) * sun_mass,
+    radius,
+  )
+  for (count, lever) in [(first, first - suns), (suns - first, first)] {
+    share = F64(lever) / F64(suns)
+    side = Body {
+      ..center,
+      position: position.mix(apart.position, share),
+      velocity: velocity.mix(apart.velocity, share),
+    }
+
+    nest(edit rng, edit launches, side, count, gap / 40.0)
+  }
+}
+
+test "pebbles on equal suns in nested pairs bring no story but their own" (seed: u32) {
+  var rng = random.new(seed), launches = List<Launch>()
+  nest(edit rng, edit launches, find(sun_with([]), 0), rng.between(3, 6), 1e6)
+
+  // The order of the throws decides which sun counts as the heavier.
+  rng.shuffle(edit launches)
+  launches.sort_by(launch => -launch.mass)
+  var system = System(gravity_constant, launches[0])
+  for launch in launches[1..] { _ = system.add(launch) }
+  system.settle()
+  expect system.tree().count(branch => branch.captor_row is none) == 1
+
+  for pebble in launches.size..launches.size + 6 {
+    sun = rng.below(launches.count(launch => launch.mass == sun_mass))
+    drop_on(edit system, sun, rng.between(1, 2))
+    _ = system.advance(1e20, rng.between(1, 600))
+    expect story(edit system) == ["{pebble} merged_into {sun}"]
+
+    // Nor is there a story still to come.
+    expect system.tree().all(branch => branch.captor_row == branch.parent_row)
+  }
+}
