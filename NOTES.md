@@ -16,6 +16,7 @@ These were decided without the owner.
 8. Asking for a report or a forecast never changes the show.
 9. No goodbye from before a move counts for the moved body.
 10. A world with no parent gets no farewell from the system while the system as a whole holds it.
+11. Among settled equal suns in nested pairs, a pebble on any one brings no event but its own crash.
 
 ## Other rules
 **Weight and parents**
@@ -40,12 +41,12 @@ These were decided without the owner.
 
 **Swaps**
 
-When the impacts of one moment leave a body heavier than its captor, the two swap places. The tree is worked out as usual, and any change of parent starts a circuit again. Then, with no event:
-- The old captor counts as captured by the grown body, if it's in the grown body's branch.
-- So does each other captive of the old captor that's inside the grown body's branch and outside the old captor's.
-- The grown body counts as captured by whatever had captured the old captor, if it's in that one's branch. Otherwise it's freed.
+When the impacts of one moment leave a body heavier than its captor, the two swap places. It may have outgrown that one's captor too, and so on up, and each of those is an old captor. The tree is worked out as usual, and any change of parent starts a circuit again. Then, with no event:
+- Each old captor counts as captured by the grown body, if it's in the grown body's branch.
+- So does each other captive of an old captor that's inside the grown body's branch and outside that old captor's.
+- The grown body counts as captured by whatever had captured the topmost old captor, if it's in that one's branch. Otherwise it's freed.
 - A body that has made a full circuit of its captor, and is still bound to it, isn't handed over. One that's handed over sooner, and goes on to finish that circuit, is announced as captured by the same body as before.
-- A body that outgrows its captor and swallows it at the same moment takes its place, as a grown body does.
+- A body that outgrows its captor and swallows it at the same moment takes its place, as a grown body does. So the chain of old captors goes on past one that was swallowed from below. If any other body swallowed it, the chain goes on from that body.
 - If two swaps at one moment would each hand over a body, it goes to the nearer up the tree. Each swap goes by the captors from before any of them.
 
 **Mergers**

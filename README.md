@@ -1,5 +1,5 @@
 # Throw In Another Moon
-A library for a planetarium's C program. It steps a small planetary system under mutual gravity, with shorter steps for close passes. It merges bodies that collide, tears loose moons into rings, keeps a family tree of what orbits what, and reports captures and escapes for the presenter to narrate. When twins swap places as the heavier, it keeps quiet. It can tell a visitor what became of their world, and what will, and it lets them pick the world up for another go.
+A library for a planetarium's C program. It steps a small planetary system under mutual gravity, with shorter steps for close passes. It merges bodies that collide, tears loose moons into rings, keeps a family tree of what orbits what, and reports captures and escapes for the presenter to narrate. When twins or nested suns swap places as the heaviest, it keeps quiet. It can tell a visitor what became of their world, and what will, and it lets them pick the world up for another go.
 
 ## Build it and run the demo
     stet release moons.stet --lib c -o out

@@ -50,12 +50,12 @@ spec fn Member.fits_row(self, row: Int) -> Bool {
   is_above(@parent, row) and is_above(@captor, row)
 }
 
-// A body that has just outgrown its captor. All three are rows.
+// A body that has just outgrown its captor, and maybe that one's, and so on up. All are rows.
 pub type Swap {
   grown: Size,
-  // This is the grown body itself, if it went on to swallow that captor.
-  old_captor: Size,
-  // What had captured the old captor.
+  // Its own comes first. One that was swallowed is given as its heir, which may be the grown body.
+  old_captors: List<Size>,
+  // What had captured the topmost of them.
   outer_captor: Size?,
 }
 
@@ -173,23 +173,34 @@ pub fn Family.regroup(edit self, bodies: [Body], impacts: [Event]) -> List<Swap>
 
 // Returns the swap that's due if the impacts have left this body heavier than its captor.
 fn Family.swap_for(self, id: Id, bodies: [Body], impacts: [Event]) -> Swap? {
-  captor = try @captor_of(id)
-  heir = heir_of(captor, impacts)
   grown = try row_of(id, bodies)
-  old_captor = try row_of(heir, bodies)
-  if old_captor < grown { return none }
+  var swap = Swap { grown, old_captors: [], outer_captor: none }, link = @captor_of(id)
+  spec var unseen = List.filled(bodies.size, true)
+  while link is some(captor) {
+    // Each turn either reaches a new body, or goes up the old tree.
+    invariant unseen.size == bodies.size
+    invariant every row, is_unseen in unseen { is_unseen or swap.old_captors.has(row) }
+    decreases (unseen.count(is_unseen => is_unseen), if link is some(row) { row + 1 } else { 0 })
 
-  outer = @captor_of(if heir == id { captor } else { heir })
-  Swap {
-    grown,
-    old_captor,
-    outer_captor: row_of(outer.map(each => heir_of(each, impacts)), bodies),
+    heir = row_of(heir_of(@members[captor].id, impacts), bodies) else break
+    if heir < grown {
+      swap.outer_captor = heir
+      break
+    }
+
+    // A body that swallowed a captor from below takes that one's place in the chain.
+    is_from_below = heir == grown or swap.old_captors.has(heir)
+    link = if is_from_below { @members[captor].captor } else { @captor_of(bodies[heir].id) }
+    swap.old_captors.push(heir)
+    spec unseen[heir] = false
   }
+
+  if swap.old_captors.is_empty() { none } else { swap }
 }
 
-fn Family.captor_of(self, id: Id) -> Id? {
+fn Family.captor_of(self, id: Id) -> Size? {
   member = try @members.first_where(each => each.id == id)
-  @members[try member.captor].id
+  member.captor
 }
 
 // Says that the family has this member's body, with the same circuit, around this parent.
@@ -423,7 +434,8 @@ fn Family.swap_places(edit self, swaps: [Swap]) {
     member = @members[row]
     if member.captor == member.parent and member.circuit.is_complete() { continue }
 
-    former = swaps.first_where(swap => swap.grown == row)?.old_captor else member.captor
+    own_swap = swaps.first_where(swap => swap.grown == row)
+    former = if own_swap is some(swap) { swap.old_captors.first() } else { member.captor }
     var nearest: Size? = none
     for swap in swaps {
       captor = @offer(swap, row, former) else continue
@@ -440,8 +452,9 @@ fn Family.offer(self, swap: Swap, row: Size, former: Size?) -> Size? {
   require row < @members.size
 
   if row == swap.grown { return swap.outer_captor }
-  if row == swap.old_captor { return swap.grown }
-  if former == swap.old_captor and not @descends_from(row, swap.old_captor) { return swap.grown }
+  if swap.old_captors.has(row) { return swap.grown }
+  captor = try former
+  if swap.old_captors.has(captor) and not @descends_from(row, captor) { return swap.grown }
   none
 }
 

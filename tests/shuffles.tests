@@ -223,5 +223,5 @@ test "a planet that has gone around the sun isn't captured by it again when its 
   state.compare([Event { time: 0.0, body: 3, what: :merged_into, other: 2 }])
   expect state.announced.is_empty()
   expect state.family.tree().map(branch => branch.id) == [2, 0, 1]
-  expect state.family.tree().map(branch => branch.captor_row) == [none, none, 1]
+  expect state.family.tree().map(branch => branch.captor_row) == [none, 0, 1]
 }

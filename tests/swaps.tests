@@ -133,14 +133,14 @@ test "a twin that outgrows the other while it's loose is just freed" {
   expect captor(system, 2) is none and captor(system, 1) == 0
 }
 
-test "a moon that outgrows both its planet and the sun captures the planet, and is freed" {
+test "a moon that outgrows both its planet and the sun captures both, and is freed" {
   var system =
     light_sun_with([globe(999_999, 1.0, 0.0, 0.0, 1.0), globe(999_998, 1.6, 0.0, 0.0, 1.5)])
   system.settle()
   expect_captors(system, [none, 0, 1])
   drop_on(edit system, 2, 3)
   expect story(edit system) == ["3 merged_into 2"] and parent(system, 1) == 0
-  expect List.filled_by(3, id => captor(system, id)) == [none, 2, none]
+  expect List.filled_by(3, id => captor(system, id)) == [2, 2, none]
 }
 
 test "a pebble on any of three equal suns brings no story but its own" {
