@@ -20,3 +20,6 @@ dist/crowd 300 1000
 
 compile long_day
 dist/long_day 100000
+
+compile old_rings
+dist/old_rings 50000 100000
