@@ -1,7 +1,10 @@
+import random
 import vectors { vec3 }
 import /moons { System }
-import /src/body { Launch }
-import ./scenes { expect_timed_story, find, globe, light_sun_with, run, story, world }
+import /src/body { Launch, Ring }
+import ./scenes {
+  drop_on, expect_timed_story, find, globe, in_globe, in_ring, light_sun_with, run, story, world,
+}
 
 // The planet's radius and pull are 1, and its moons are as dense as it is, so Roche's limit is
 // 2.44.
@@ -82,6 +85,36 @@ test "a planet that grows swallows the rings that it reaches" {
   expect planet.rings.map(ring => ring.moon) == [2, 3]
   expect planet.rings[0].inner_radius == planet.radius
   expect planet.mass == planet_mass + 13 and planet.globe_mass() == planet_mass + 11
+}
+
+test "a planet that keeps growing lists just the rings that it hasn't covered, oldest first" (
+  seed: u32,
+) {
+  var rng = random.new(seed), system = lone_planet(), made = List<Ring>()
+  for _ in 0..60 {
+    radius = find(system, 0).radius
+    if rng.chance(0.7) {
+      id = system.add(
+        circling(system, 0, radius * (1.1 + 0.5 * rng.float()), rng.between(1, 9), 0.02 * radius)
+      )
+      made.push(find(system, 0).rings.last() else panic("it wasn't torn"))
+      expect made.last()?.moon == id
+    } else {
+      drop_on(edit system, 0, 1, radius * (0.1 + rng.float()))
+    }
+
+    planet = find(system, 0)
+    left = made.filter(ring => ring.outer_radius > planet.radius)
+    expect planet.rings
+      == left.map(ring => Ring { ..ring, inner_radius: max(ring.inner_radius, planet.radius) })
+    expect planet.ring_mass == left.sum(ring => ring.mass)
+    expect planet.least_outer_radius
+      == (left.map(ring => ring.outer_radius).min() else F64.infinity())
+    for ring in made {
+      fate = if left.has(ring) { in_ring(0, ring.moon, 0.0) } else { in_globe(0, 0.0) }
+      expect system.report(ring.moon).fate == fate
+    }
+  }
 }
 
 test "a ringed planet that's swallowed takes its rings with it" {
