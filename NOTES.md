@@ -60,7 +60,7 @@ When the impacts of one moment leave a body heavier than its captor, the two swa
 **Rings**
 - Of the bodies with more mass than a loose one, including the sun, only the one with the strongest tide may tear it. A tide is the globe's mass over the cube of the distance. A tie goes to the heavier.
 - The loose body is torn apart inside that one's fluid Roche limit, if it's bound to it and isn't going to hit it. One that only flies past isn't torn apart.
-- A ring is a band that its planet carries, and it pulls as part of that planet.
+- A ring is a band that its planet carries, and it pulls as part of that planet. A planet's rings are listed oldest first.
 - The ring lies in the plane of the moon's orbit. It runs from the moon's closest approach out to the circular orbit of the same angular momentum, or to Roche's limit if that's nearer, with the moon's radius added on each side.
 - Roche's limit is worked out from the masses of the two globes, without their rings. A torn moon's own rings become part of the ring that it makes.
 - A body's mass includes its rings. Other bodies pass through a ring freely.
@@ -88,7 +88,7 @@ When the impacts of one moment leave a body heavier than its captor, the two swa
 - Any other world is in the globe or a ring of its holder, which is the listed body that has its mass, or else was taken out, by itself or with its holder. A ring is named by the moon that it was made from.
 - The time at which a world stopped being listed never changes. It's rounded as an event's is, for a removal too.
 - All that a body held goes into the globe of what it merges into, or into the ring that it's torn into. A ring's worlds fall into the globe when their planet grows over the whole ring, but not over a part.
-- Worlds that are gone don't slow a step or a throw.
+- Worlds that are gone don't slow a step or a throw, even one that makes a planet grow over its rings. On average, that only pays for the rings that it covers.
 
 **Forecasts**
 - A forecast gives what advancing by its duration and step limit would: whether it arrived, the time reached, the world's report then, and its story. It refuses an id that was never given out, and after that whatever advancing would.

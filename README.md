@@ -72,7 +72,7 @@ A move doesn't count toward a capture, an escape or a goodbye: each circuit and 
 
 An orbit takes about 360 steps, and the fastest orbit sets the pace for all, so take out a world whose orbit is too tight. On one core, a step took about 4 µs with 10 bodies, 30 µs with 30, and 340 µs with 100 (hosts/c/crowd.c).
 
-Worlds that are gone don't slow a step or a throw, even as rings. Throwing in 100,000, reporting on each and then advancing by 1,000 took about 0.1 s (hosts/c/long_day.c). Each is remembered for as long as the system lives, and `forecast` and `duplicate` copy those records, which then took under 10 ms.
+Worlds that are gone don't slow a step or a throw, even as rings. Throwing in 100,000, reporting on each and then advancing by 1,000 took about 0.1 s (hosts/c/long_day.c). 100,000 pebbles that made the sun grow into 50,000 rings took 0.05 s, against 0.04 s with no rings (hosts/c/old_rings.c). Each world is remembered for as long as the system lives, and `forecast` and `duplicate` copy those records, which then took under 10 ms.
 
 ## What's proved
 These rules are proved of the library's own record of the bodies and the clock. `bodies()` is proved to hand over the right ids and the right total mass. The rest of what it lists, such as each body's own mass, rings and position, is only tested, and so is `time()`.

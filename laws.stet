@@ -17,11 +17,12 @@ pub proof fn every_world_is_accounted_for(system: System, reports: [Report], row
   })
 
   claim every ring in body.rings {
-    ring.mass == reports.sum(report => if report.fate.is_in_ring(body.id, ring.moon) {
-      report.thrown_mass
-    } else {
-      0
-    })
+    ring.is_empty()
+      or ring.mass == reports.sum(report => if report.fate.is_in_ring(body.id, ring.moon) {
+        report.thrown_mass
+      } else {
+        0
+      })
   }
 
   prove every id, report in reports { system.bears_out(id, report) }

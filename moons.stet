@@ -6,8 +6,8 @@ must not panic
 part laws
 
 import ./src/body {
-  Body, Id, Launch, Mass, Refusal, all_outweigh_rings, check_motion, count_with_id, largest,
-  mass_of, smallest, sort_heaviest_first,
+  Body, Id, Launch, Mass, Refusal, all_outweigh_rings, check_motion, count_made_from, count_with_id,
+  largest, mass_of, smallest, sort_heaviest_first,
 }
 import ./src/event { Event, News }
 import ./src/family { Branch, Family }
@@ -321,6 +321,10 @@ export fn System.take_events(edit self) -> List<Event> {
 export fn System.bodies(self) -> List<Body> {
   claim mass_of(result) == @total_mass
   claim all_outweigh_rings(result)
+  claim every body in result {
+    every ring in body.rings { ring.mass >= 1 }
+  }
+
   claim result.size == @bodies.size
   claim every row in 0..result.size { result[row].id == @bodies[row].id }
 
@@ -369,8 +373,12 @@ export fn System.report(self, id: Int) -> Report fails Refusal {
 
   claim if succeeds and result.fate is :in_ring(found) {
     any body in @bodies {
-      body.id == found.holder and body.rings.count(ring => ring.moon == found.ring) == 1
+      body.id == found.holder and count_made_from(body.rings, found.ring) == 1
     }
+  }
+
+  prove every body in @bodies {
+    every ring in body.rings { ring.is_empty() or @ledger.has_ring(body.id, ring.moon) }
   }
 
   world = @given_out(id)
@@ -388,8 +396,9 @@ spec fn System.bears_out(self, id: Int, report: Report) -> Bool {
   report.thrown_mass == place.mass and every body in @bodies {
     (id == body.id or report.fate.is_held_by(body.id)) == (place.holder == body.id)
       and every ring in body.rings {
-        report.fate.is_in_ring(body.id, ring.moon)
-          == (place.holder == body.id and place.carrier == ring.moon)
+        ring.is_empty()
+          or report.fate.is_in_ring(body.id, ring.moon)
+            == (place.holder == body.id and place.carrier == ring.moon)
       }
   }
 }

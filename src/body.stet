@@ -45,11 +45,24 @@ pub spec fn Launch.is_within_limits(self) -> Bool {
 pub data Ring {
   // The moon that it was made from.
   moon: Id,
-  mass: Mass,
+  // This is at least 1 in every ring that the dome is given.
+  mass: Int where it >= 0,
   inner_radius: F64,
   outer_radius: F64,
   // A unit vector square to the ring. Seen from its tip, the rubble goes counterclockwise.
   normal: Vector,
+}
+
+// A ring that its planet grows over is emptied into the globe, and only later dropped from the
+// list. Closing the gap each time would mean moving all the newer rings.
+pub fn Ring.is_empty(self) -> Bool { @mass == 0 }
+
+pub spec fn count_made_from(rings: [Ring], moon: Id) -> Int {
+  claim every ring in rings {
+    if ring.moon == moon and not ring.is_empty() { result > 0 }
+  }
+
+  rings.count(ring => ring.moon == moon and not ring.is_empty())
 }
 
 pub data Body {
@@ -63,8 +76,8 @@ pub data Body {
   rings: List<Ring> = [],
   // The time since it was thrown in.
   age: F64 = 0.0,
-  // The total mass of its rings, and the least of their outer radii. These spare a step or a throw
-  // from going through them all.
+  // The total mass of its rings, which spares a step or a throw from going through them all, and
+  // the least of their outer radii.
   ring_mass: Int = 0,
   least_outer_radius: F64 = F64.infinity(),
 }
@@ -103,11 +116,13 @@ pub fn Body.globe_mass(self) -> Mass {
   @mass - @ring_mass
 }
 
-// Cuts away the part of each ring that the body has grown over. Nothing in the library reads an
-// inner radius, so this waits until the dome asks for the bodies.
+// Cuts away each ring, or part of one, that the body has grown over. Nothing in the library reads
+// an inner radius, so this can wait until the dome asks for the bodies.
 pub fn Body.trim_rings(edit self) {
   claim @rings.sum(ring => ring.mass) == (old @rings).sum(ring => ring.mass)
+  claim every ring in @rings { ring.mass >= 1 }
 
+  @rings.retain(ring => not ring.is_empty())
   for edit ring in @rings { ring.inner_radius = max(ring.inner_radius, @radius) }
 }
 

@@ -1,6 +1,9 @@
 // Merges the bodies that touch, and tears loose moons into rings.
 
-import ./body { Body, Id, Ring, all_outweigh_rings, count_with_id, mass_of, sort_heaviest_first }
+import ./body {
+  Body, Id, Ring, all_outweigh_rings, count_made_from, count_with_id, mass_of, sort_heaviest_first,
+}
+import ./edges { Edges }
 import ./event { Event, Happening, heir_after }
 import ./ledger { Ledger }
 import ./orbit { Orbit }
@@ -72,17 +75,26 @@ fn absorb(edit survivor: Body, victim: Body, ring: Ring?, edit ledger: Ledger, t
   claim result.body == victim.id and result.other == survivor.id
   claim result.what is :merged_into | :torn_into_ring_of
 
+  prove ledger.explains_rings(survivor.id, survivor.rings)
+  prove every own in survivor.rings { own.is_empty() or ledger.has_ring(survivor.id, own.moon) }
   take_in(edit survivor, victim)
+  var edges = ledger.take_edges(survivor.id)
   what: Happening = if ring is some(rubble) {
-    add_ring(edit survivor, rubble)
+    add_ring(edit survivor, edit edges, rubble)
     :torn_into_ring_of
   } else {
-    ledger.note_covering(swell(edit survivor, victim.radius), victim.id)
+    covered = swell(edit survivor, edit edges, victim.radius)
+    prove every own in covered { ledger.has_ring(survivor.id, own.moon) }
+    ledger.note_covering(covered, victim.id)
+    prove ledger.explains_rings(survivor.id, survivor.rings)
+    prove every own in survivor.rings { own.is_empty() or own.moon != victim.id }
     :merged_into
   }
 
   impact = Event { time, body: victim.id, what, other: survivor.id }
   ledger.note_impact(impact)
+  prove ledger.explains_rings(survivor.id, survivor.rings)
+  ledger.put_edges(survivor.id, edges)
   impact
 }
 
@@ -203,40 +215,51 @@ fn ring_from(moon: Body, planet: Body, gravity_constant: F64) -> Ring? {
 }
 
 // Adds the volume of a ball to a body, and takes away and returns the rings that it then covers.
-fn swell(edit body: Body, ball_radius: F64) -> List<Ring> {
-  proved require body.outweighs_rings()
+fn swell(edit body: Body, edit edges: Edges, ball_radius: F64) -> List<Ring> {
+  proved require body.outweighs_rings(), edges.lists(body.rings)
   claim body.id == old body.id and body.mass == old body.mass
   claim body.rings.sum(ring => ring.mass) <= (old body.rings).sum(ring => ring.mass)
-  claim body.outweighs_rings()
+  claim body.outweighs_rings() and edges.lists(body.rings)
+  claim every ring in result { not ring.is_empty() }
   claim every ring in body.rings + result {
-    any own in old body.rings { identical(own, ring) }
+    ring.is_empty() or any own in old body.rings { identical(own, ring) }
   }
 
   claim every moon: Id {
-    body.rings.count(ring => ring.moon == moon) + result.count(ring => ring.moon == moon)
-      == (old body.rings).count(ring => ring.moon == moon)
+    count_made_from(body.rings, moon) + count_made_from(result, moon)
+      == count_made_from(old body.rings, moon)
   }
 
   body.radius = (body.radius.powi(3) + ball_radius.powi(3)).cbrt()
   var covered = List<Ring>()
-  if body.radius < body.least_outer_radius { return covered }
+  while edges.take_within(body.radius) is some(slot) {
+    decreases edges.size()
 
-  rings = replace(edit body.rings, [])
-  (body.ring_mass, body.least_outer_radius) = (0, F64.infinity())
-  for ring in rings {
-    if ring.outer_radius > body.radius { add_ring(edit body, ring) } else { covered.push(ring) }
+    covered.push(body.rings[slot])
+    body.ring_mass -= replace(edit body.rings[slot].mass, 0)
+  }
+
+  body.least_outer_radius = edges.least()
+
+  // Waiting until an eighth are empty keeps this work in proportion to the rings that were covered.
+  if body.rings.size - edges.size() > body.rings.size / 8 {
+    body.rings.retain(ring => not ring.is_empty())
+    edges = Edges.of(body.rings)
   }
 
   covered
 }
 
 // The body's mass has to include the ring's already.
-fn add_ring(edit body: Body, ring: Ring) {
+fn add_ring(edit body: Body, edit edges: Edges, ring: Ring) {
   proved require body.ring_mass + ring.mass < body.mass
+  proved require edges.lists(body.rings), not ring.is_empty()
+  claim edges.lists(body.rings)
 
+  edges.add(ring, body.rings.size)
   body.rings.push(ring)
   body.ring_mass += ring.mass
-  body.least_outer_radius = min(body.least_outer_radius, ring.outer_radius)
+  body.least_outer_radius = edges.least()
 }
 
 // Adds the victim's mass, with that of its rings, and keeps the pair's center of mass and its
