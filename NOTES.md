@@ -2,8 +2,8 @@
 
 ## Open questions
 These were decided without the owner.
-- **Does a world that's moved keep the part of a circuit that it had made?** Here it doesn't, even if it keeps its parent, and nor do its moons. The jump itself can't count, or dragging a world around the sun would get it captured, against rule 3.
-- **Can a move be what doubles a loose body's distance?** Here it can't, since the least distance starts again. Otherwise a drag would bring escapes and goodbyes that one move to the same place wouldn't.
+- **Does a moon that left with its planet, and is flung again by itself, have to escape from that planet before its next goodbye?** Here it does, since a moved body keeps its captor. So its goodbye can come much later than a new throw's would.
+- **Whose captor comes next in a swap, if an old captor was swallowed at the same moment?** Here it's the swallowed one's, if the grown body or a lower old captor swallowed it. Otherwise it's the swallower's.
 
 ## Rules that must always hold
 1. No mass is ever lost or invented. Through every merger, breakup and move, the listed masses add up to exactly what was thrown in, less what was taken out.
@@ -34,7 +34,8 @@ These were decided without the owner.
 - Only a captured body can escape. It has escaped when it's outside its captor's branch of the tree, and has either doubled its least distance since it came loose or completed a circuit of something else.
 - A body has left the system when it has no parent or captor, the sun doesn't orbit it, it has doubled its least distance since it came loose, and it's farther out than every captured body of the system. Its moons go with it unannounced. It's still listed, and still pulls.
 - Besides that, a body with no parent only escapes from the root of the sun's tree, or gets a goodbye, while it's too fast for that whole tree to hold. Take the body with its moons, as mass m at their center of mass. Let M be the tree's mass, and S the sum, over the tree's bodies, of mass divided by distance from that center. It's too fast if its speed relative to the tree's center of mass is at least the square root of 2GS(1 + m/M).
-- A goodbye waits only for captured worlds. So a world can get its goodbye, and then hit a distant planet that's still on its first circuit.
+- A goodbye waits only for captured worlds. So a world can get its goodbye, and then hit a distant planet that's still on its first circuit. But it waits for all of them, so one distant planet holds up every goodbye.
+- Worlds that have left slow every step until they're taken out.
 - The distances for a goodbye are from the root of the sun's tree, which is the sun unless it orbits something heavier. When that root changes, each least distance starts again.
 - A moon that left with its planet isn't announced if it later comes loose. One that only joined the planet afterward is. A body can leave again only if it has been moved, or bound into the system again.
 - Whatever swallows a body inherits its captives, and the sun's role if it was the sun, with no further event. A loose captive's least distance starts again, from its new captor.
@@ -46,7 +47,7 @@ When the impacts of one moment leave a body heavier than its captor, the two swa
 - So does each other captive of an old captor that's inside the grown body's branch and outside that old captor's.
 - The grown body counts as captured by whatever had captured the topmost old captor, if it's in that one's branch. Otherwise it's freed.
 - A body that has made a full circuit of its captor, and is still bound to it, isn't handed over. One that's handed over sooner, and goes on to finish that circuit, is announced as captured by the same body as before.
-- A body that outgrows its captor and swallows it at the same moment takes its place, as a grown body does. So the chain of old captors goes on past one that was swallowed from below. If any other body swallowed it, the chain goes on from that body.
+- A body that outgrows its captor and swallows it at the same moment takes its place, as a grown body does.
 - If two swaps at one moment would each hand over a body, it goes to the nearer up the tree. Each swap goes by the captors from before any of them.
 
 **Mergers**
@@ -63,6 +64,7 @@ When the impacts of one moment leave a body heavier than its captor, the two swa
 - A ring is a band that its planet carries, and it pulls as part of that planet. A planet's rings are listed oldest first.
 - The ring lies in the plane of the moon's orbit. It runs from the moon's closest approach out to the circular orbit of the same angular momentum, or to Roche's limit if that's nearer, with the moon's radius added on each side.
 - Roche's limit is worked out from the masses of the two globes, without their rings. A torn moon's own rings become part of the ring that it makes.
+- A breakup moves the ring's owner to the pair's center of mass, even onto another body. Whatever orbits it stays behind.
 - A body's mass includes its rings. Other bodies pass through a ring freely.
 
 **Taking a body out**
@@ -77,12 +79,14 @@ When the impacts of one moment leave a body heavier than its captor, the two swa
 - Every other body keeps its present position and velocity, its moons too. Impacts, the tree and events are then worked out as at a throw. Only the place where it's put down counts, and not the way there.
 - A body that had left no longer has, wherever it's put down, and can leave as a new throw would. That doesn't extend to its moons.
 - A move is no event. Events that the dome hasn't yet taken stay.
-- Each least distance that's measured to or from the body starts again. That's its own from its captor and from the system, those of its captives, and everyone's from the system if it's the root of the sun's tree.
+- The body loses the part of a circuit that it had made, even if it keeps its parent, and so do its moons.
+- Each least distance that's measured to or from the body starts again. That's its own from its captor and from the system, those of its captives, and everyone's from the system if it's the root of the sun's tree. So a move is never what doubles a loose body's distance.
+- The body's age still counts toward where a double can no longer follow it. So an old world that's put down beside another, far out and at just about escape speed, can merge with it where a new throw would get away.
 - A move is refused for the first of these that applies: an id that isn't listed, the sun or what swallowed it, a position that a throw would refuse, and a velocity that a throw would refuse. A refusal changes nothing.
 
 **Reports**
 - Any id that was ever given out has a report, with the mass that it was thrown in with. Any other id is refused, for a reason of its own.
-- A listed body is still a world. Its parent and captor are the tree's. It has left if it had a goodbye, or shared its planet's, and hasn't been moved or bound into the system since.
+- A listed body is still a world. Its parent and captor are the tree's. It has left if it had a goodbye, or shared its planet's, and hasn't been moved or bound into the system since. So a new moon of a planet that has left hasn't left itself.
 - If it has a parent, its orbit is the one by which the tree found it bound, at that same moment: with its moons, around its parent with the nearer satellites, between the two centers of mass. The nearest distance may lie inside the parent.
 - A world that's exactly at the center of mass of two suns has an orbit whose distances and period are all 0.
 - Any other world is in the globe or a ring of its holder, which is the listed body that has its mass, or else was taken out, by itself or with its holder. A ring is named by the moon that it was made from.
@@ -100,4 +104,4 @@ When the impacts of one moment leave a body heavier than its captor, the two swa
 **Limits**
 - G and radii are from 1e-30 to 1e30. Distances from the origin and speeds at a throw or a move, and the clock, are at most 1e30. A mass is at least 1, and the total is under 2^63. Mass that was taken out doesn't count.
 - A throw is refused once every id below 2^63 has been used.
-- A makeup that's neither solid nor loose is the caller's bug. It aborts the dome, unless the call is inside `moons_TRY`.
+- A makeup that's neither solid nor loose is the caller's bug. It aborts the dome, unless the call is inside `moons_TRY`. A bad makeup that's caught on a heap still loses the system.

@@ -68,11 +68,16 @@ A bad number is refused, and `moons_explain` says why. Free each list, text, for
 
 A world with no parent gets no farewell from the system while the system as a whole holds it. No rule can always be right about that, so a world can still come back unannounced, and even get a second goodbye.
 
-A move doesn't count toward a capture, an escape or a goodbye: each circuit and least distance that involves the body starts again. It takes about as long as a step, however many rings the body has.
+A move doesn't count toward a capture, an escape or a goodbye: each circuit and least distance that involves the body starts again. A body that had left no longer has, and can leave again. A move takes about as long as a step, however many rings the body has.
 
 An orbit takes about 360 steps, and the fastest orbit sets the pace for all, so take out a world whose orbit is too tight. On one core, a step took about 4 µs with 10 bodies, 30 µs with 30, and 340 µs with 100 (hosts/c/crowd.c).
 
 Worlds that are gone don't slow a step or a throw, even as rings. Throwing in 100,000, reporting on each and then advancing by 1,000 took about 0.1 s (hosts/c/long_day.c). 100,000 pebbles that made the sun grow into 50,000 rings took 0.05 s, against 0.04 s with no rings (hosts/c/old_rings.c). Each world is remembered for as long as the system lives, and `forecast` and `duplicate` copy those records, which then took under 10 ms.
+
+## What could surprise you
+- **Worlds that have left slow every step until they're taken out.** They're still listed, and still pull. Call `remove` on each, and on its moons, once nobody wants it back.
+- **A breakup moves the ring's owner to the pair's center of mass, even onto another body.** The two then merge. Whatever orbits the owner stays behind.
+- **A bad makeup that's caught on a heap still loses the system.** `moons_TRY` saves the dome, but the next call with that heap gives `moons_HEAP_LOST`. So only ever pass solid or loose.
 
 ## What's proved
 These rules are proved of the library's own record of the bodies and the clock. `bodies()` is proved to hand over the right ids and the right total mass. The rest of what it lists, such as each body's own mass, rings and position, is only tested, and so is `time()`.
@@ -82,7 +87,7 @@ These rules are proved of the library's own record of the bodies and the clock. 
 - **Forecasts.** One `advance` by the same duration and step limit gives exactly the forecast's progress, time and report. The story, and that it comes true at other frame rates, are only tested. The compiler checks that `report` and `forecast` can't change the system.
 - **No loops.** The tree has the same rows as the list of bodies, and each parent and captor is an earlier row. No two bodies share an id, and each throw gets a new one. That the rows are heaviest first is only tested.
 - **Removals.** `remove` returns the body's mass, and keeps the waiting events. A body that's gone, however it went, is never listed again. That the other bodies stay as they were, and that its captives are freed quietly, is only tested.
-- **Moves.** `put_down` keeps the total mass, the clock and the waiting events, and uses no id. Unless there's an impact, the body gets the given position and velocity, and nothing else about any body changes. No move announces a capture of that body, or by it. That it keeps its captor and its captives, and that least distances start again, are only tested.
+- **Moves.** `put_down` keeps the total mass, the clock and the waiting events, and uses no id. Unless there's an impact, the body gets the given position and velocity, and nothing else about any body changes. No move announces a capture of that body, or by it. Just after it, the body's report can only say that it has left if that very call announced a goodbye. That it keeps its captor and its captives, that least distances start again, that it can leave again, and that its moons keep their goodbyes, are only tested.
 - **Captures.** A capture is announced only when the body has completed a circuit of its parent. The tree gave it that parent after every step, throw, removal and move of that circuit, right up to the event's time, and neither of the two was moved on the way. Two things are only tested: deciding what a body is bound to, and measuring the circuit, which includes that a complete one is 360 degrees.
 - **Refusals.** A refused call changes nothing, and each call accepts exactly what's listed here. Which body has become the sun, and any reason for a refusal that isn't given here, are only tested.
   - `new` and `add`: numbers within the limits in NOTES.md.
@@ -101,9 +106,10 @@ All the physics is, and so are escapes, departures, swaps of a body and its capt
 - **Orbits** are compared with Kepler's laws and the published end of Burrau's three-body problem.
 - **Staged scenes** cover each event and its time, collisions at any speed, and each ring's size and mass. They also check that the closest passes either merge or keep their energy to within 5%, and that a pebble near a planet merges only if it touches, however long the show has run.
 - **Drags** around the sun or a moon have to earn no capture, and a drag outward has to leave just what one move would.
-- **Twins.** Random double suns and double planets are fed pebbles, and only the pebbles' own impacts may be told.
-- **Random shows**, some with removals and moves, are watched after every step for lost mass or momentum, drifting energy, overlaps and missed breakups. Each body's age is followed through its impacts, and its motion is compared with a second integrator (tests/newton.tests). Others are run at random frame rates, and have to match their look ahead exactly. Others start very late on the clock, and have to play as they do from time 0.
+- **Twins and nested suns.** Random double suns, double planets and up to six equal suns in nested pairs are fed pebbles, and only the pebbles' own impacts may be told.
+- **Second goes.** A world that's fetched back to a random place has to have the same report and story as a new throw.
+- **Random shows**, some with removals and moves, are watched after every step for lost mass or momentum, drifting energy, overlaps, missed breakups, rings that don't go to the strongest tide, and farewells to worlds that lack the energy to get away. Each body's age is followed through its impacts, and its motion is compared with a second integrator (tests/newton.tests). Others are run at random frame rates, and have to match their look ahead exactly. Others start very late on the clock, and have to play as they do from time 0.
 - **A plain model** (tests/model.tests) works out the tree, the captures, the swaps, the escapes and the departures from positions and velocities alone. The library has to agree with it at every step of the watched shows, and while bodies are moved about by hand.
 - **A second model** (tests/worlds.tests) follows each world through every impact and removal. Every world's report has to agree with the two models at every step of the watched shows, and its forecast with what then happens, story and all. Some of those shows are pile-ups of rings and mergers.
 - **Extreme throws and moves** have to leave every number finite.
-- **The C callers** in hosts/c/ run as tests too.
+- **The C callers** in hosts/c/ run as tests too, and check that old worlds and rings don't slow the show.

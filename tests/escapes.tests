@@ -136,7 +136,7 @@ test "a world that's held for a moment by a planet that has left still gets its 
 
   Body { position, velocity, .. } = find(system, 1)
   _ = system.add(world(1, position.x + 0.1, position.y, velocity.x, velocity.y))
-  expect parent(system, 2) == 1
+  expect parent(system, 2) == 1 and not standing(system.report(2)).has_left
   kick(edit system, 2, 0.0, 1.0)
   run(edit system, 20.0)
   expect story(edit system) == ["2 left_system_of 0"]
