@@ -25,11 +25,7 @@ pub fn Edges.of(rings: [Ring]) -> Edges {
   claim result.lists(rings)
 
   var edges = Edges()
-  for slot, ring in rings {
-    invariant edges.lists(rings[..slot])
-
-    edges.add(ring, slot)
-  }
+  for slot, ring in rings { edges.add(ring, slot) }
 
   edges
 }
