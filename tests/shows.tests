@@ -77,6 +77,7 @@ fn Watcher.watch(
 
   duration = system.time() - @time
   var expected = newton.moved(@bodies, duration) + thrown
+  expected.retain(body => not removed.any(gone => gone.id == body.id))
   if moved is some((_, put_down)) {
     expected = expected.map(body => if body.id == put_down.id { put_down } else { body })
   }
@@ -406,6 +407,10 @@ test "the rules hold for loose moons that are inside several Roche limits at onc
 
 test "the rules hold in a show where a moon was once counted twice" {
   _ = watch_show(3311021025, 150)
+}
+
+test "the rules hold in a pile-up where the strongest tide is taken out, and the next tears a moon" {
+  _ = watch_show(2262945483, 20, has_removals: true, is_pile_up: true)
 }
 
 test "the rules hold in long shows, which have every kind of event" {
