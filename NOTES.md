@@ -1,10 +1,5 @@
 # Notes
 
-## Open questions
-These were decided without the owner.
-- **Does a moon that left with its planet, and is flung again by itself, have to escape from that planet before its next goodbye?** Here it does, since a moved body keeps its captor. So its goodbye can come much later than a new throw's would.
-- **Whose captor comes next in a swap, if an old captor was swallowed at the same moment?** Here it's the swallowed one's, if the grown body or a lower old captor swallowed it. Otherwise it's the swallower's.
-
 ## Rules that must always hold
 1. No mass is ever lost or invented. Through every merger, breakup and move, the listed masses add up to exactly what was thrown in, less what was taken out.
 2. The tree of orbits never contains a loop, and never names a body that's gone, however it went.
@@ -48,6 +43,7 @@ When the impacts of one moment leave a body heavier than its captor, the two swa
 - The grown body counts as captured by whatever had captured the topmost old captor, if it's in that one's branch. Otherwise it's freed.
 - A body that has made a full circuit of its captor, and is still bound to it, isn't handed over. One that's handed over sooner, and goes on to finish that circuit, is announced as captured by the same body as before.
 - A body that outgrows its captor and swallows it at the same moment takes its place, as a grown body does.
+- If an old captor was swallowed at the same moment by the grown body or by a lower old captor, the chain goes on from the swallowed one's captor. If anything else swallowed it, the chain goes on from the swallower's.
 - If two swaps at one moment would each hand over a body, it goes to the nearer up the tree. Each swap goes by the captors from before any of them.
 
 **Mergers**
@@ -77,7 +73,7 @@ When the impacts of one moment leave a body heavier than its captor, the two swa
 - The dome can put any listed body but the sun down at a new position and velocity, at the present time, as often as it likes.
 - The body keeps its id, mass, size, makeup, rings and age, and the worlds that it holds. It keeps its captor and its captives until they escape.
 - Every other body keeps its present position and velocity, its moons too. Impacts, the tree and events are then worked out as at a throw. Only the place where it's put down counts, and not the way there.
-- A body that had left no longer has, wherever it's put down, and can leave as a new throw would. That doesn't extend to its moons.
+- A body that had left no longer has, wherever it's put down, though its moons still have. If it has no captor, it can leave as a new throw would. If it has one, it has to escape from that first, so a moon that left with its planet and is flung again by itself can get its goodbye much later than a new throw.
 - A move is no event. Events that the dome hasn't yet taken stay.
 - The body loses the part of a circuit that it had made, even if it keeps its parent, and so do its moons.
 - Each least distance that's measured to or from the body starts again. That's its own from its captor and from the system, those of its captives, and everyone's from the system if it's the root of the sun's tree. So a move is never what doubles a loose body's distance.
