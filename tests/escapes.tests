@@ -235,3 +235,26 @@ test "a long comet that's a little faster does get away" {
   // Out there, a step takes 0.16.
   expect 51.7 <= events[1].time <= 51.7 + 0.16
 }
+
+test "one distant planet holds up a goodbye" {
+  var system = light_sun_with([globe(3, 1.0, 0.0, 0.0, 1.0)])
+  system.settle()
+  system.put_down(1, vec3(1000.0, 0.0, 0.0), vec3(0.0, 0.0316, 0.0))
+  _ = system.add(globe(3, 1.0, 0.0, 0.0, 2.0))
+  run(edit system, 800.0)
+  events = system.take_events()
+  expect worded(events) == ["2 left_system_of 0"] and events[0].time.is_near(720.6, 0.05)
+}
+
+test "a new moon of a planet that has left hasn't left itself" {
+  var system = light_sun_with([globe(1000, 1.0, 0.0, 0.0, 2.0)])
+  run(edit system, 5.0)
+  expect_timed_story(edit system, [("1 left_system_of 0", 1.03)])
+
+  Body { position, velocity, .. } = find(system, 1)
+  _ = system.add(globe(1, position.x + 0.01, position.y, velocity.x, velocity.y + 0.316))
+  run(edit system, 5.0)
+  expect_timed_story(edit system, [("2 captured_by 1", 5.2)])
+  moon = standing(system.report(2))
+  expect standing(system.report(1)).has_left and moon.parent == 1 and not moon.has_left
+}

@@ -1,5 +1,5 @@
 import /moons { Forecast, System }
-import /src/body { Launch }
+import /src/body { Body, Launch }
 import ./scenes {
   drop_on, expect_timed, find, globe, in_globe, in_ring, light_sun_with, loose_moon, parent, planet,
   run, standing, story, worded, world,
@@ -122,4 +122,18 @@ test "a forecast refuses an id that was never given out, and then what advancing
   expect system.forecast(each(2, -1), each(1.0, -1.0), each(1, 0)) fails :never_given_out
   expect system.forecast(1, each(-1.0, F64.nan(), 2e30), each(1, 0)) fails :bad_duration
   expect system.forecast(1, 1.0, 0) fails :bad_step_limit
+}
+
+test "a passenger in a ring has the merger that covers the ring in its story" {
+  var system = light_sun_with([planet(), loose_moon(1.02, 1.115)])
+  drop_on(edit system, 2, 1)
+  run(edit system, 1.0)
+  expect system.report(3).fate == in_ring(1, 2, since: 0.0)
+
+  Body { position, velocity, .. } = find(system, 1)
+  falling = world(1, position.x + 0.02, position.y, velocity.x, velocity.y)
+  _ = system.add(Launch { ..falling, radius: 0.008 })
+  told = forecast(system, 3, 1.0)
+  expect worded(told.story) == ["4 merged_into 1"] and told.story[0].time.is_near(1.084, 5e-4)
+  expect told.report.fate == in_globe(1, since: 0.0)
 }

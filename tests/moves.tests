@@ -5,7 +5,7 @@ import /moons { System }
 import /src/body { Body, Launch }
 import ./scenes {
   branch, captor, expect_orbit, expect_timed, expect_timed_story, find, globe, in_globe, in_ring,
-  light_sun_with, loose_moon, parent, planet, run, standing, story, worded,
+  light_sun_with, loose_moon, parent, planet, run, standing, story, worded, world,
 }
 
 fn put(edit system: System, id: Int, x: F64, y: F64, vx: F64, vy: F64) {
@@ -247,4 +247,33 @@ test "a moon that's put down on a world and outgrows its planet takes its place 
   put(edit system, 3, 1.01, 0.0, 0.0, 1.4)
   expect story(edit system) == ["3 merged_into 2"]
   expect captor(system, 1) == 2 and captor(system, 2) == 0
+}
+
+test "a moon that left with its planet, and is flung again by itself, has to escape from it first" {
+  var system = light_sun_with([globe(1000, 1.0, 0.0, 0.0, 2.0), globe(1, 1.01, 0.0, 0.0, 2.316)])
+  system.settle()
+  run(edit system, 20.0)
+  expect story(edit system) == ["1 left_system_of 0"]
+  expect standing(system.report(1)).has_left and standing(system.report(2)).has_left
+
+  put(edit system, 2, 1.0, 0.0, 0.0, -2.0)
+  moon = standing(system.report(2))
+  expect moon.parent is none and moon.captor == 1 and not moon.has_left
+  run(edit system, 40.0)
+  expect_timed_story(edit system, [("2 escaped_from 1", 31.13), ("2 left_system_of 0", 31.13)])
+}
+
+test "the younger speck's age decides whether one that's put down beside it merges" {
+  (first, second) = (world(1, -500.0, 0.0, 0.0, -0.0447), world(2, 500.0, 0.0, 0.0, 0.0447))
+  (are_both_old, expected) = each((true, "1 merged_into 2"), (false, ""))
+  var system = light_sun_with(if are_both_old { [first, second] } else { [first] })
+  run(edit system, 1000.0)
+  if not are_both_old { _ = system.add(second) }
+
+  // This is just the speed of escape.
+  Body { position, velocity, .. } = find(system, 2)
+  put(edit system, 1, position.x + 4e-6, position.y, velocity.x + 1.5.sqrt(), velocity.y)
+  expect story(edit system).join(",") == expected
+  run(edit system, 1.0)
+  expect story(edit system).is_empty()
 }

@@ -1,9 +1,10 @@
 import random
 import vectors { vec3 }
 import /moons { System }
-import /src/body { Launch, Ring }
+import /src/body { Body, Launch, Ring }
 import ./scenes {
-  drop_on, expect_timed_story, find, globe, in_globe, in_ring, light_sun_with, run, story, world,
+  drop_on, expect_timed_story, find, globe, in_globe, in_ring, light_sun_with, planet, run, story,
+  world,
 }
 
 // The planet's radius and pull are 1, and its moons are as dense as it is, so Roche's limit is
@@ -280,4 +281,31 @@ test "a breakup moves the ring's owner to the center of mass, even onto another 
   var system = light_sun_with([globe(3, 0.1, 0.0, 0.0, 3.162), rubble])
   expect story(edit system) == ["2 torn_into_ring_of 0", "1 merged_into 0"]
   expect find(system, 0).position.x.is_near(0.1, 1e-12)
+}
+
+test "a ring that's covered among many stays in the globe, until the planet itself is torn" {
+  var system = light_sun_with([Launch { ..planet(), makeup: :loose }])
+  for i in 0..16 {
+    distance = 0.002 + 0.0002 * F64(i)
+    Body { position, velocity, .. } = find(system, 1)
+    rubble = world(1, position.x + distance, 0.0, 0.0, velocity.y + (0.001 / distance).sqrt())
+    _ = system.add(Launch { ..rubble, radius: 0.0003, makeup: :loose })
+  }
+
+  expect find(system, 1).rings.map(ring => ring.moon) == List.filled_by(16, i => i + 2)
+  drop_on(edit system, 1, 1, radius: 0.0023)
+  left = find(system, 1).rings
+  expect left.map(ring => ring.moon) == List.filled_by(15, i => i + 3)
+  expect system.report(2).fate == in_globe(1, since: 0.0)
+
+  system.put_down(1, vec3(2.0, 0.0, 0.0), vec3(0.0, 0.707, 0.0))
+  expect find(system, 1).rings == left and system.report(2).fate == in_globe(1, since: 0.0)
+
+  _ = system.take_events()
+  _ = system.add(Launch { ..globe(100_000, 2.02, 0.0, 0.0, 2.957), radius: 0.005 })
+  expect story(edit system) == ["1 torn_into_ring_of 19"]
+  [ring] = find(system, 19).rings else panic("expected one ring")
+  expect ring.mass == 1017
+  expect ring.inner_radius.is_near(0.0176, 5e-5) and ring.outer_radius.is_near(0.0224, 5e-5)
+  for id in 1..=18 { expect system.report(id).fate == in_ring(19, 1, since: 0.0) }
 }
