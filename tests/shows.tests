@@ -314,14 +314,13 @@ fn run_part_of_step(edit system: System, edit rng: random.Rng) {
   run(edit system, (next_step_at - system.time()) * 0.99 * rng.float())
 }
 
-// Returns the kinds of event that came up.
 fn watch_show(
   seed: Int,
   steps_per_throw: Int,
   has_removals: Bool = false,
   is_pile_up: Bool = false,
   has_moves: Bool = false,
-) -> Set<Happening> {
+) -> Watcher {
   var rng = random.new(seed), system = sun_with([Launch { ..giant(), radius: 0.003 }])
   var watcher = Watcher {}
   watcher.watch(edit system, system.bodies())
@@ -345,7 +344,7 @@ fn watch_show(
     if has_removals and rng.chance(0.6) { watcher.try_removal(edit system, rng.between(0, id)) }
   }
 
-  watcher.seen
+  watcher
 }
 
 test "the rules hold in a random show" (seed: u32) { _ = watch_show(seed, 150) }
@@ -405,18 +404,24 @@ test "the rules hold for loose moons that are inside several Roche limits at onc
   }
 }
 
+// A seed that once found a bug has to go on playing the same show, so this pins how that ends.
+fn expect_ending(watcher: Watcher, time: F64, mass: Int) {
+  expect watcher.time.is_near(time, 1e-5) and watcher.mass == mass
+}
+
 test "the rules hold in a show where a moon was once counted twice" {
-  _ = watch_show(3311021025, 150)
+  expect_ending(watch_show(3311021025, 150), 8.36173, 1_006_252_427)
 }
 
 test "the rules hold in a pile-up where the strongest tide is taken out, and the next tears a moon" {
-  _ = watch_show(2262945483, 20, has_removals: true, is_pile_up: true)
+  watcher = watch_show(2262945483, 20, has_removals: true, is_pile_up: true)
+  expect_ending(watcher, 1.07045, 1_001_023_382)
 }
 
 test "the rules hold in long shows, which have every kind of event" {
   set_time_limit(120s)
   var seen = Set<Happening>()
-  for seed in 0..40 { seen.add_all(watch_show(seed, 1000)) }
+  for seed in 0..40 { seen.add_all(watch_show(seed, 1000).seen) }
   expect seen == Set.of(Happening.all)
 }
 

@@ -168,11 +168,12 @@ fn Shuffle.compare(edit self, impacts: [Event]) {
   }
 }
 
-fn shuffle(seed: Int, moves: [Move]) {
+fn shuffle(seed: Int, moves: [Move]) -> ignorable Shuffle {
   var state = Shuffle { rng: random.new(seed) }
   state.add()
   state.compare([])
   for _ in 0..300 { state.make(state.rng.choice(moves) else never) }
+  state
 }
 
 test "the family agrees with the model, however the bodies are moved" (seed: u32) {
@@ -189,7 +190,9 @@ test "the family agrees with the model in a thousand fixed shuffles" {
 }
 
 test "a body that comes loose just after a new capture doesn't keep its old least distance" {
-  shuffle(2195321429, first_moves)
+  // This pins the ending, since the seed has to go on playing the shuffle that found the bug.
+  expect shuffle(2195321429, first_moves).bodies.map(body => (body.id, body.mass))
+    == [(0, 1_817_161_546), (28, 512_448_753), (34, 1_545_263)]
 }
 
 test "the family agrees with the model in shuffles that are mostly swaps" {
