@@ -6,8 +6,8 @@ must not panic
 part laws
 
 import ./src/body {
-  Body, Id, Launch, Mass, Refusal, all_outweigh_rings, check_motion, count_made_from, count_with_id,
-  largest, mass_of, smallest, sort_heaviest_first,
+  Body, BodyState, Id, Launch, Mass, Refusal, all_outweigh_rings, check_motion, count_made_from,
+  count_with_id, largest, mass_of, smallest, sort_heaviest_first,
 }
 import ./src/event { Event, News }
 import ./src/family { Branch, Family }
@@ -23,7 +23,7 @@ pub type System {
   total_mass: Mass,
   last_id: Id = 0,
   // Heaviest first.
-  bodies: List<Body>,
+  bodies: List<BodyState>,
   family: Family,
   ledger: Ledger,
   events: List<Event> = [],
@@ -55,7 +55,7 @@ pub type System {
 spec fn System.look_count(self) -> Int { @family.history.looks().size }
 
 // Returns the bodies at the present time.
-spec fn System.caught_up(self) -> List<Body> {
+spec fn System.caught_up(self) -> List<BodyState> {
   var bodies = copy @bodies
   move(edit bodies, @gravity_constant, @stepped_to.until(@now))
   bodies
@@ -91,7 +91,7 @@ export fn System.new(gravity_constant: F64, sun: Launch) -> System fails Refusal
   claim if succeeds { result.total_mass == sun.mass }
 
   if not smallest <= gravity_constant <= largest { fail :bad_gravity }
-  first = Body(0, sun)
+  first = BodyState(0, sun)
   System {
     gravity_constant,
     total_mass: first.mass,
@@ -116,7 +116,7 @@ export fn System.add(edit self, launch: Launch) -> Int fails Refusal {
   claim terminates
 
   id = @last_id.checked_add(1) else fail :out_of_ids
-  newcomer = Body(id, launch)
+  newcomer = BodyState(id, launch)
   total_mass = @total_mass.checked_add(newcomer.mass) else fail :too_much_mass
 
   catch_up(edit @bodies, edit @stepped_to, @gravity_constant, @now)
@@ -195,7 +195,7 @@ export fn System.put_down(edit self, id: Int, position: Vector, velocity: Vector
     every row, body in (old self).caught_up() {
       identical(
         @bodies[row],
-        if body.id == id { Body { ..body, position, velocity } } else { body },
+        if body.id == id { BodyState { ..body, position, velocity } } else { body },
       )
     }
   }
@@ -319,8 +319,11 @@ export fn System.take_events(edit self) -> List<Event> {
 
 // Returns every body as it is now, heaviest first.
 export fn System.bodies(self) -> List<Body> {
-  claim mass_of(result) == @total_mass
-  claim all_outweigh_rings(result)
+  claim result.sum(body => body.mass) == @total_mass
+  claim every body in result {
+    body.ring_mass == body.rings.sum(ring => ring.mass) and body.ring_mass < body.mass
+  }
+
   claim every body in result {
     every ring in body.rings { ring.mass >= 1 }
   }
@@ -328,10 +331,10 @@ export fn System.bodies(self) -> List<Body> {
   claim result.size == @bodies.size
   claim every row in 0..result.size { result[row].id == @bodies[row].id }
 
-  var bodies = copy @bodies
-  move(edit bodies, @gravity_constant, @stepped_to.until(@now))
-  for edit body in bodies { body.trim_rings() }
-  bodies
+  lag = @stepped_to.until(@now)
+  var points = points_of(@bodies, @gravity_constant)
+  gravity.step(edit points, lag)
+  List.filled_by(@bodies.size, row => @bodies[row].seen_after(lag, points[row]))
 }
 
 // Returns the family tree, with a row for each row of `bodies`.
@@ -465,7 +468,7 @@ export table explain(refusal: Refusal) -> Text {
 
 // Works out what follows from where the bodies are. The dome may just have `moved` one of them.
 fn take_stock(
-  edit bodies: List<Body>,
+  edit bodies: List<BodyState>,
   edit family: Family,
   edit ledger: Ledger,
   gravity_constant: F64,
@@ -504,16 +507,16 @@ fn take_stock(
 }
 
 // Moves the bodies on by the part of a step that they trail the clock by.
-fn catch_up(edit bodies: [Body], edit stepped_to: Instant, gravity_constant: F64, now: F64) {
+fn catch_up(edit bodies: [BodyState], edit stepped_to: Instant, gravity_constant: F64, now: F64) {
   move(edit bodies, gravity_constant, stepped_to.until(now))
   if now >= stepped_to.reading { stepped_to = Instant(now) }
 }
 
-fn points_of(bodies: [Body], gravity_constant: F64) -> List<gravity.Point> {
+fn points_of(bodies: [BodyState], gravity_constant: F64) -> List<gravity.Point> {
   bodies.map(body => body.point(gravity_constant))
 }
 
-fn move(edit bodies: [Body], gravity_constant: F64, duration: F64) {
+fn move(edit bodies: [BodyState], gravity_constant: F64, duration: F64) {
   claim mass_of(bodies) == mass_of(old bodies)
   claim every row in 0..bodies.size { bodies[row].id == (old bodies)[row].id }
   claim every row, body in old bodies {

@@ -65,6 +65,7 @@ pub spec fn count_made_from(rings: [Ring], moon: Id) -> Int {
   rings.count(ring => ring.moon == moon and not ring.is_empty())
 }
 
+// A body as the dome sees it.
 pub data Body {
   id: Id,
   // This includes the mass of its rings.
@@ -73,16 +74,31 @@ pub data Body {
   makeup: Makeup,
   position: Vector,
   velocity: Vector,
+  // Oldest first.
   rings: List<Ring> = [],
   // The time since it was thrown in.
   age: F64 = 0.0,
-  // The total mass of its rings, which spares a step or a throw from going through them all, and
-  // the least of their outer radii.
+  // The total mass of its rings.
   ring_mass: Int = 0,
+  // The least of its rings' outer radii, or infinity if it has none.
   least_outer_radius: F64 = F64.infinity(),
 }
 
-pub fn Body.new(id: Id, launch: Launch) -> Body fails Refusal {
+// What the library keeps of a listed body. The dome only ever gets a `Body` that's made from it.
+pub data BodyState {
+  id: Id,
+  // This includes the mass of its rings.
+  mass: Mass,
+  radius: F64,
+  makeup: Makeup,
+  position: Vector,
+  velocity: Vector,
+  rings: List<Ring> = [],
+  age: F64 = 0.0,
+  ring_mass: Int = 0,
+}
+
+pub fn BodyState.new(id: Id, launch: Launch) -> BodyState fails Refusal {
   claim succeeds == launch.is_within_limits()
   claim if succeeds {
     result.id == id
@@ -96,7 +112,7 @@ pub fn Body.new(id: Id, launch: Launch) -> Body fails Refusal {
   if not smallest <= radius <= largest { fail :bad_radius }
   check_motion(position, velocity)
 
-  Body { id, mass, radius, makeup, position, velocity }
+  BodyState { id, mass, radius, makeup, position, velocity }
 }
 
 pub fn check_motion(position: Vector, velocity: Vector) fails Refusal {
@@ -104,42 +120,61 @@ pub fn check_motion(position: Vector, velocity: Vector) fails Refusal {
   if not velocity.length() <= largest { fail :bad_velocity }
 }
 
-pub fn Body.point(self, gravity: F64) -> Point {
+pub fn BodyState.point(self, gravity: F64) -> Point {
   Point { pull: gravity * F64(@mass), radius: @radius, position: @position, velocity: @velocity }
 }
 
 // Returns the body's mass without its rings.
-pub fn Body.globe_mass(self) -> Mass {
+pub fn BodyState.globe_mass(self) -> Mass {
   proved require @outweighs_rings()
   claim result == @mass - @rings.sum(ring => ring.mass)
 
   @mass - @ring_mass
 }
 
-// Cuts away each ring, or part of one, that the body has grown over. Nothing in the library reads
-// an inner radius, so this can wait until the dome asks for the bodies.
-pub fn Body.trim_rings(edit self) {
-  claim @rings.sum(ring => ring.mass) == (old @rings).sum(ring => ring.mass)
-  claim every ring in @rings { ring.mass >= 1 }
+// Returns the body as the dome sees it after this much more time, which has taken it to `point`.
+// Each ring, or part of one, that it has grown over is cut away. Nothing in the library reads an
+// inner radius, so that can wait until now.
+pub fn BodyState.seen_after(self, duration: F64, point: Point) -> Body {
+  claim result.rings.sum(ring => ring.mass) == @rings.sum(ring => ring.mass)
+  claim every ring in result.rings { ring.mass >= 1 }
 
-  @rings.retain(ring => not ring.is_empty())
-  for edit ring in @rings { ring.inner_radius = max(ring.inner_radius, @radius) }
+  var rings = @rings.filter(ring => not ring.is_empty()), least_outer_radius = F64.infinity()
+  for edit ring in rings {
+    ring.inner_radius = max(ring.inner_radius, @radius)
+    least_outer_radius = min(least_outer_radius, ring.outer_radius)
+  }
+
+  Body {
+    id: @id,
+    mass: @mass,
+    radius: @radius,
+    makeup: @makeup,
+    position: point.position,
+    velocity: point.velocity,
+    rings,
+    age: @age + duration,
+    ring_mass: @ring_mass,
+    least_outer_radius,
+  }
 }
 
-pub spec fn Body.outweighs_rings(self) -> Bool {
+pub spec fn BodyState.outweighs_rings(self) -> Bool {
   @ring_mass == @rings.sum(ring => ring.mass) and @ring_mass < @mass
 }
 
-pub spec fn all_outweigh_rings(bodies: [Body]) -> Bool {
+pub spec fn all_outweigh_rings(bodies: [BodyState]) -> Bool {
   every body in bodies { body.outweighs_rings() }
 }
 
-pub spec fn mass_of(bodies: [Body]) -> Int { bodies.sum(body => body.mass) }
+pub spec fn mass_of(bodies: [BodyState]) -> Int { bodies.sum(body => body.mass) }
 
-pub spec fn count_with_id(bodies: [Body], id: Id) -> Int { bodies.count(body => body.id == id) }
+pub spec fn count_with_id(bodies: [BodyState], id: Id) -> Int {
+  bodies.count(body => body.id == id)
+}
 
 // Of two equal masses, the older body counts as the heavier.
-pub fn sort_heaviest_first(edit bodies: List<Body>) {
+pub fn sort_heaviest_first(edit bodies: List<BodyState>) {
   claim mass_of(bodies) == mass_of(old bodies)
   claim every id: Id { count_with_id(bodies, id) == count_with_id(old bodies, id) }
   claim if all_outweigh_rings(old bodies) { all_outweigh_rings(bodies) }

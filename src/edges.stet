@@ -50,7 +50,7 @@ pub fn Edges.take_within(edit self, radius: F64) -> Size? {
   @heap.pop(is_inside)?.slot
 }
 
-pub fn Edges.least(self) -> F64 { @heap.peek()?.radius else F64.infinity() }
+fn Edges.least(self) -> F64 { @heap.peek()?.radius else F64.infinity() }
 
 pub fn Edges.size(self) -> Size { @heap.size }
 

@@ -1,6 +1,6 @@
 // Keeps the family tree of what orbits what, from one step to the next, and announces its changes.
 
-import ./body { Body, Id, count_with_id }
+import ./body { BodyState, Id, count_with_id }
 import ./circuit { Circuit }
 import ./event { Event, News, heir_after }
 import ./getaway { Getaway }
@@ -88,7 +88,7 @@ pub type Family {
 pub fn Family.new(sun: Id) -> Family { Family { members: [Member { id: sun }], sun, center: sun } }
 
 // Says that the family has exactly these bodies, in the same rows.
-pub spec fn Family.lists(self, bodies: [Body]) -> Bool {
+pub spec fn Family.lists(self, bodies: [BodyState]) -> Bool {
   @members.size == bodies.size
     and every row in 0..bodies.size { @members[row].id == bodies[row].id }
 }
@@ -149,7 +149,7 @@ pub fn Family.settle(edit self) {
 // link is dropped if the body that it names is gone, or is no longer the heavier. But a body that
 // swallowed a captor in one of the `impacts` inherits its captives. Returns the swaps that
 // `observe` has to make.
-pub fn Family.regroup(edit self, bodies: [Body], impacts: [Event]) -> List<Swap> {
+pub fn Family.regroup(edit self, bodies: [BodyState], impacts: [Event]) -> List<Swap> {
   proved require count_with_id(bodies, heir_after(@sun, impacts)) > 0
   proved require every id: Id { count_with_id(bodies, id) <= 1 }
   claim @lists(bodies)
@@ -172,7 +172,7 @@ pub fn Family.regroup(edit self, bodies: [Body], impacts: [Event]) -> List<Swap>
 }
 
 // Returns the swap that's due if the impacts have left this body heavier than its captor.
-fn Family.swap_for(self, id: Id, bodies: [Body], impacts: [Event]) -> Swap? {
+fn Family.swap_for(self, id: Id, bodies: [BodyState], impacts: [Event]) -> Swap? {
   grown = try row_of(id, bodies)
   var swap = Swap { grown, old_captors: [], outer_captor: none }, link = @captor_of(id)
   spec var unseen = List.filled(bodies.size, true)
@@ -213,7 +213,7 @@ spec fn Family.has_circuit(self, member: Member, parent: Id) -> Bool {
   }
 }
 
-fn Family.regrouped(self, id: Id, heavier: [Body], impacts: [Event]) -> Member {
+fn Family.regrouped(self, id: Id, heavier: [BodyState], impacts: [Event]) -> Member {
   claim result.id == id and result.fits_row(heavier.size)
   claim if result.parent is some(row) { @has_circuit(result, heavier[row].id) }
   claim if result.parent is some(row) {
@@ -243,7 +243,7 @@ fn heir_of(id: Id, impacts: [Event]) -> Id {
   heir
 }
 
-fn row_of(id: Id?, bodies: [Body]) -> Size? {
+fn row_of(id: Id?, bodies: [BodyState]) -> Size? {
   wanted = try id
   bodies.find_where(body => body.id == wanted)
 }

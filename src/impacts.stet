@@ -1,7 +1,8 @@
 // Merges the bodies that touch, and tears loose moons into rings.
 
 import ./body {
-  Body, Id, Ring, all_outweigh_rings, count_made_from, count_with_id, mass_of, sort_heaviest_first,
+  BodyState, Id, Ring, all_outweigh_rings, count_made_from, count_with_id, mass_of,
+  sort_heaviest_first,
 }
 import ./edges { Edges }
 import ./event { Event, Happening, heir_after }
@@ -11,7 +12,7 @@ import ./orbit { Orbit }
 // Resolves every impact, including those that an earlier one causes, and returns them in order. The
 // bodies come in heaviest first, and are left that way.
 pub fn resolve(
-  edit bodies: List<Body>,
+  edit bodies: List<BodyState>,
   edit ledger: Ledger,
   gravity_constant: F64,
   time: F64,
@@ -59,14 +60,20 @@ pub fn resolve(
 }
 
 // Makes the victim a ring of the survivor if there's one, and otherwise part of its globe.
-fn absorb(edit survivor: Body, victim: Body, ring: Ring?, edit ledger: Ledger, time: F64) -> Event {
+fn absorb(
+  edit survivor: BodyState,
+  victim: BodyState,
+  ring: Ring?,
+  edit ledger: Ledger,
+  time: F64,
+) -> Event {
   proved require survivor.mass + victim.mass <= Int.max_value(), survivor.outweighs_rings()
   proved require ledger.explains(survivor), ledger.explains(victim), survivor.id != victim.id
   proved require if ring is some(rubble) { rubble.moon == victim.id and rubble.mass == victim.mass }
   claim survivor.id == old survivor.id and survivor.mass == old survivor.mass + victim.mass
   claim survivor.outweighs_rings()
   claim ledger.explains(survivor) and ledger.size() == (old ledger).size()
-  claim every body: Body {
+  claim every body: BodyState {
     if body.id != victim.id and body.id != survivor.id and (old ledger).explains(body) {
       ledger.explains(body)
     }
@@ -98,14 +105,14 @@ fn absorb(edit survivor: Body, victim: Body, ring: Ring?, edit ledger: Ledger, t
   impact
 }
 
-proof fn ids_differ(bodies: [Body], a: Int, b: Int) {
+proof fn ids_differ(bodies: [BodyState], a: Int, b: Int) {
   require 0 <= a < bodies.size, 0 <= b < bodies.size, count_with_id(bodies, bodies[b].id) <= 1
   claim a == b or bodies[a].id != bodies[b].id
 }
 
 // Says that the bodies that are gone are just the victims of these impacts, and that each is now
 // part of a body that's left.
-spec fn accounts_for(impacts: [Event], before: [Body], after: [Body]) -> Bool {
+spec fn accounts_for(impacts: [Event], before: [BodyState], after: [BodyState]) -> Bool {
   every id: Id {
     count_with_id(after, id) + impacts.count(impact => impact.body == id)
         == count_with_id(before, id)
@@ -116,7 +123,7 @@ spec fn accounts_for(impacts: [Event], before: [Body], after: [Body]) -> Bool {
 // The places of two bodies in the list, and the ring that the lighter makes if it doesn't merge.
 type Impact { heavier: Size, lighter: Size, ring: Ring? }
 
-fn find_impact(bodies: [Body], gravity_constant: F64, time: F64) -> Impact? {
+fn find_impact(bodies: [BodyState], gravity_constant: F64, time: F64) -> Impact? {
   proved require all_outweigh_rings(bodies)
   claim if result is some(impact) { impact.heavier < impact.lighter < bodies.size }
   claim if result is some(impact) and impact.ring is some(ring) {
@@ -150,7 +157,7 @@ fn find_impact(bodies: [Body], gravity_constant: F64, time: F64) -> Impact? {
 }
 
 // Returns the row of the only body that may tear this moon. Of equal tides, it takes the first.
-fn strongest_tide(moon: Body, heavier: [Body]) -> Size? {
+fn strongest_tide(moon: BodyState, heavier: [BodyState]) -> Size? {
   proved require all_outweigh_rings(heavier)
   claim if result is some(row) { row < heavier.size and heavier[row].mass > moon.mass }
 
@@ -174,7 +181,7 @@ const deepest_measurable = 1e-6
 
 // Says that a speck is too close to another for doubles to follow. If they didn't merge, they would
 // either hang there and stop the clock, or be flung apart by rounding errors.
-fn is_too_close(speck: Body, other: Body, gravity_constant: F64) -> Bool {
+fn is_too_close(speck: BodyState, other: BodyState, gravity_constant: F64) -> Bool {
   (a, b) = (speck.point(gravity_constant), other.point(gravity_constant))
   distance = (a.position - b.position).length()
   fall = longest_fall(a.pull + b.pull, min(speck.age, other.age))
@@ -191,7 +198,7 @@ fn is_too_close(speck: Body, other: Body, gravity_constant: F64) -> Bool {
 fn longest_fall(pull: F64, time: F64) -> F64 { (pull * time * time).cbrt() }
 
 // Returns the ring that the planet's tides make of a loose moon, or none if they leave it whole.
-fn ring_from(moon: Body, planet: Body, gravity_constant: F64) -> Ring? {
+fn ring_from(moon: BodyState, planet: BodyState, gravity_constant: F64) -> Ring? {
   proved require moon.outweighs_rings(), planet.outweighs_rings()
   claim if result is some(ring) { ring.moon == moon.id and ring.mass == moon.mass }
 
@@ -215,7 +222,7 @@ fn ring_from(moon: Body, planet: Body, gravity_constant: F64) -> Ring? {
 }
 
 // Adds the volume of a ball to a body, and takes away and returns the rings that it then covers.
-fn swell(edit body: Body, edit edges: Edges, ball_radius: F64) -> List<Ring> {
+fn swell(edit body: BodyState, edit edges: Edges, ball_radius: F64) -> List<Ring> {
   proved require body.outweighs_rings(), edges.lists(body.rings)
   claim body.id == old body.id and body.mass == old body.mass
   claim body.rings.sum(ring => ring.mass) <= (old body.rings).sum(ring => ring.mass)
@@ -239,8 +246,6 @@ fn swell(edit body: Body, edit edges: Edges, ball_radius: F64) -> List<Ring> {
     body.ring_mass -= replace(edit body.rings[slot].mass, 0)
   }
 
-  body.least_outer_radius = edges.least()
-
   // Waiting until an eighth are empty keeps this work in proportion to the rings that were covered.
   if body.rings.size - edges.size() > body.rings.size / 8 {
     body.rings.retain(ring => not ring.is_empty())
@@ -251,7 +256,7 @@ fn swell(edit body: Body, edit edges: Edges, ball_radius: F64) -> List<Ring> {
 }
 
 // The body's mass has to include the ring's already.
-fn add_ring(edit body: Body, edit edges: Edges, ring: Ring) {
+fn add_ring(edit body: BodyState, edit edges: Edges, ring: Ring) {
   proved require body.ring_mass + ring.mass < body.mass
   proved require edges.lists(body.rings), not ring.is_empty()
   claim edges.lists(body.rings)
@@ -259,12 +264,11 @@ fn add_ring(edit body: Body, edit edges: Edges, ring: Ring) {
   edges.add(ring, body.rings.size)
   body.rings.push(ring)
   body.ring_mass += ring.mass
-  body.least_outer_radius = edges.least()
 }
 
 // Adds the victim's mass, with that of its rings, and keeps the pair's center of mass and its
 // momentum.
-fn take_in(edit survivor: Body, victim: Body) {
+fn take_in(edit survivor: BodyState, victim: BodyState) {
   proved require survivor.mass + victim.mass <= Int.max_value()
 
   survivor.mass += victim.mass

@@ -4,7 +4,7 @@
 // many worlds its victim held. A body only goes into one that's at least as heavy, which doubles
 // its mass, so the trail from a world to its holder has fewer than 63 links.
 
-import ./body { Body, Id, Mass, Ring, count_made_from }
+import ./body { BodyState, Id, Mass, Ring, count_made_from }
 import ./edges { Edges }
 import ./event { Event }
 import ./family { Standing }
@@ -118,7 +118,7 @@ pub spec fn Ledger.edges_of(self, id: Id) -> Edges { @edges.get(id) else Edges()
 
 // Says that the body's mass, its rings and their masses are just those of its worlds, and that each
 // ring has its edge.
-pub spec fn Ledger.explains(self, body: Body) -> Bool {
+pub spec fn Ledger.explains(self, body: BodyState) -> Bool {
   opaque
 
   @is_whole(body.id)
@@ -136,11 +136,11 @@ pub spec fn Ledger.explains_rings(self, planet: Id, rings: [Ring]) -> Bool {
     }
 }
 
-pub spec fn Ledger.explains_all(self, bodies: [Body]) -> Bool {
+pub spec fn Ledger.explains_all(self, bodies: [BodyState]) -> Bool {
   every body in bodies { @explains(body) }
 }
 
-pub fn Ledger.new(sun: Body) -> Ledger {
+pub fn Ledger.new(sun: BodyState) -> Ledger {
   proved require sun.id == 0, sun.rings.is_empty()
   claim result.size() == 1 and result.explains(sun)
 
@@ -149,10 +149,10 @@ pub fn Ledger.new(sun: Body) -> Ledger {
   ledger
 }
 
-pub fn Ledger.note_throw(edit self, body: Body) {
+pub fn Ledger.note_throw(edit self, body: BodyState) {
   proved require body.id == @size(), body.rings.is_empty()
   claim @size() == body.id + 1 and @explains(body)
-  claim every other: Body {
+  claim every other: BodyState {
     if (old self).explains(other) { @explains(other) }
   }
 
@@ -167,7 +167,7 @@ pub fn Ledger.note_impact(edit self, impact: Event) {
 
   proved require @is_whole(impact.body), @is_whole(impact.other), impact.body != impact.other
   claim @size() == (old self).size() and @is_whole(survivor)
-  claim every body: Body {
+  claim every body: BodyState {
     if body.id != victim and body.id != survivor and (old self).explains(body) { @explains(body) }
   }
 
@@ -219,7 +219,7 @@ pub fn Ledger.note_covering(edit self, rings: [Ring], victim: Id) {
 pub fn Ledger.take_edges(edit self, id: Id) -> Edges {
   claim identical(result, (old self).edges_of(id))
   claim identical(@entries, old @entries) and identical(@places, old @places)
-  claim every body: Body {
+  claim every body: BodyState {
     if body.id != id and (old self).explains(body) { @explains(body) }
   }
 
@@ -230,7 +230,7 @@ pub fn Ledger.put_edges(edit self, id: Id, take edges: Edges) {
   proved require id < @size()
   claim identical(@edges_of(id), edges)
   claim identical(@entries, old @entries) and identical(@places, old @places)
-  claim every body: Body {
+  claim every body: BodyState {
     if body.id != id and (old self).explains(body) { @explains(body) }
   }
 
@@ -240,7 +240,7 @@ pub fn Ledger.put_edges(edit self, id: Id, take edges: Edges) {
 pub fn Ledger.note_removal(edit self, id: Id, time: F64) {
   proved require @is_whole(id)
   claim @size() == (old self).size()
-  claim every body: Body {
+  claim every body: BodyState {
     if body.id != id and (old self).explains(body) { @explains(body) }
   }
 
@@ -256,7 +256,7 @@ pub fn Ledger.thrown_mass(self, id: Id) -> Mass {
 }
 
 // Returns what became of a world that isn't one of the listed `bodies`.
-pub fn Ledger.fate(self, id: Id, bodies: [Body]) -> Fate {
+pub fn Ledger.fate(self, id: Id, bodies: [BodyState]) -> Fate {
   proved require id < @size(), not (@is_whole(id) and bodies.any(body => body.id == id))
   spec place = @places[id]
   spec is_held = bodies.any(body => body.id == place.holder)

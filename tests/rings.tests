@@ -71,7 +71,7 @@ test "a ring has its moon's mass, and lies in the plane of its orbit" {
   run(edit system, 50.0)
   planet = find(system, 0)
   [ring] = planet.rings else panic("expected one ring")
-  expect ring.moon == 1 and ring.mass == 1 and planet.globe_mass() == planet_mass
+  expect ring.moon == 1 and ring.mass == 1 and planet.mass - planet.ring_mass == planet_mass
   expect ring.inner_radius.is_near(1.49, 1e-4) and ring.outer_radius.is_near(2.41, 1e-4)
   expect (ring.normal - vec3(0.0, -1.0, 0.0)).length() < 1e-9
   expect (planet.velocity.z * F64(planet.mass)).is_near(flat.velocity.y, 1e-9)
@@ -85,7 +85,7 @@ test "a planet that grows swallows the rings that it reaches" {
   planet = find(system, 0)
   expect planet.rings.map(ring => ring.moon) == [2, 3]
   expect planet.rings[0].inner_radius == planet.radius
-  expect planet.mass == planet_mass + 13 and planet.globe_mass() == planet_mass + 11
+  expect planet.mass == planet_mass + 13 and planet.mass - planet.ring_mass == planet_mass + 11
 }
 
 test "a planet that keeps growing lists just the rings that it hasn't covered, oldest first" (
@@ -122,7 +122,7 @@ test "a ringed planet that's swallowed takes its rings with it" {
   var system = planet_with(moon(2.0, 2.0))
   _ = system.add(world(2 * planet_mass, 0.5, 0.0, 0.0, 0.0))
   expect impacts(edit system) == ["1 torn_into_ring_of 0", "0 merged_into 2"]
-  expect find(system, 2).globe_mass() == 3 * planet_mass + 1
+  expect find(system, 2).mass == 3 * planet_mass + 1 and find(system, 2).ring_mass == 0
 }
 
 test "a ring reaches no farther than Roche's limit, plus its moon's radius" {
@@ -180,7 +180,7 @@ test "a torn moon's own rings become part of the ring that it makes" {
   _ = system.add(circling(system, 0, 1.5, planet_mass, 1.0))
   planet = find(system, 2)
   expect planet.rings.map(ring => (ring.moon, ring.mass)) == [(0, 1700)]
-  expect planet.mass == planet_mass + 1700 and planet.globe_mass() == planet_mass
+  expect planet.mass == planet_mass + 1700 and planet.mass - planet.ring_mass == planet_mass
 }
 
 test "a body that only outweighs a moon with its rings can still tear it" {

@@ -4,7 +4,7 @@
 import math { tau }
 import random
 import vectors { Vec3, vec3 }
-import /src/body { Body, Id }
+import /src/body { Body, BodyState, Id }
 import /src/event { Event }
 import /src/family { Family }
 import ./model { Model }
@@ -159,8 +159,13 @@ fn Shuffle.swallow(edit self, row: Int, edit impacts: List<Event>) -> Int {
 
 fn Shuffle.compare(edit self, impacts: [Event]) {
   @bodies.sort_by(body => (-body.mass, body.id))
-  swaps = @family.regroup(@bodies, impacts)
-  @announced = @family.observe(@bodies.map(body => body.point(1e-9)), swaps, 0.0, @jumped.take())
+  states = @bodies.map(body => {
+    Body { id, mass, radius, makeup, position, velocity, .. } = body
+    BodyState { id, mass, radius, makeup, position, velocity }
+  })
+
+  swaps = @family.regroup(states, impacts)
+  @announced = @family.observe(states.map(state => state.point(1e-9)), swaps, 0.0, @jumped.take())
   expect @announced == @model.update(@bodies, impacts, 0.0)
   @model.check_tree(@family.tree(), @bodies)
   for body in @bodies {
