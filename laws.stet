@@ -16,13 +16,12 @@ pub proof fn every_world_is_accounted_for(system: System, reports: [Report], row
     0
   })
 
-  claim every ring in body.rings {
-    ring.is_empty()
-      or ring.mass == reports.sum(report => if report.fate.is_in_ring(body.id, ring.moon) {
-        report.thrown_mass
-      } else {
-        0
-      })
+  claim every ring in body.rings.all() {
+    ring.mass == reports.sum(report => if report.fate.is_in_ring(body.id, ring.moon) {
+      report.thrown_mass
+    } else {
+      0
+    })
   }
 
   prove every id, report in reports { system.bears_out(id, report) }

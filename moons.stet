@@ -6,8 +6,8 @@ must not panic
 part laws
 
 import ./src/body {
-  Body, BodyState, Id, Launch, Mass, Refusal, all_outweigh_rings, check_motion, count_made_from,
-  count_with_id, largest, mass_of, smallest, sort_heaviest_first,
+  Body, BodyState, Id, Launch, Mass, Refusal, all_outweigh_rings, check_motion, count_with_id,
+  largest, mass_of, smallest, sort_heaviest_first,
 }
 import ./src/event { Event, News }
 import ./src/family { Branch, Family }
@@ -16,6 +16,7 @@ import ./src/history { earns_captures, ends_in_circuit }
 import ./src/impacts
 import ./src/instant { Instant }
 import ./src/ledger { Fate, Ledger, Report }
+import ./src/rings { count_made_from }
 
 // A sun and everything that has been thrown in with it.
 pub type System {
@@ -324,10 +325,6 @@ export fn System.bodies(self) -> List<Body> {
     body.ring_mass == body.rings.sum(ring => ring.mass) and body.ring_mass < body.mass
   }
 
-  claim every body in result {
-    every ring in body.rings { ring.mass >= 1 }
-  }
-
   claim result.size == @bodies.size
   claim every row in 0..result.size { result[row].id == @bodies[row].id }
 
@@ -376,12 +373,12 @@ export fn System.report(self, id: Int) -> Report fails Refusal {
 
   claim if succeeds and result.fate is :in_ring(found) {
     any body in @bodies {
-      body.id == found.holder and count_made_from(body.rings, found.ring) == 1
+      body.id == found.holder and count_made_from(body.rings.all(), found.ring) == 1
     }
   }
 
   prove every body in @bodies {
-    every ring in body.rings { ring.is_empty() or @ledger.has_ring(body.id, ring.moon) }
+    every ring in body.rings.all() { @ledger.has_ring(body.id, ring.moon) }
   }
 
   world = @given_out(id)
@@ -398,10 +395,9 @@ spec fn System.bears_out(self, id: Int, report: Report) -> Bool {
   place = @ledger.all_places().get(id) else return false
   report.thrown_mass == place.mass and every body in @bodies {
     (id == body.id or report.fate.is_held_by(body.id)) == (place.holder == body.id)
-      and every ring in body.rings {
-        ring.is_empty()
-          or report.fate.is_in_ring(body.id, ring.moon)
-            == (place.holder == body.id and place.carrier == ring.moon)
+      and every ring in body.rings.all() {
+        report.fate.is_in_ring(body.id, ring.moon)
+          == (place.holder == body.id and place.carrier == ring.moon)
       }
   }
 }

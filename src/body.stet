@@ -1,6 +1,7 @@
 // What a body is, and which ones the library accepts.
 
 import ./gravity { Point, Vector }
+import ./rings { Ring, Rings }
 
 // A body's number. The sun's is 0, each new body gets the next, and none is used twice.
 pub type Id = Int where it >= 0
@@ -41,30 +42,6 @@ pub spec fn Launch.is_within_limits(self) -> Bool {
     and @velocity.length() <= 1e30
 }
 
-// What's left of a moon: a flat band around its planet.
-pub data Ring {
-  // The moon that it was made from.
-  moon: Id,
-  // This is at least 1 in every ring that the dome is given.
-  mass: Int where it >= 0,
-  inner_radius: F64,
-  outer_radius: F64,
-  // A unit vector square to the ring. Seen from its tip, the rubble goes counterclockwise.
-  normal: Vector,
-}
-
-// A ring that its planet grows over is emptied into the globe, and only later dropped from the
-// list. Closing the gap each time would mean moving all the newer rings.
-pub fn Ring.is_empty(self) -> Bool { @mass == 0 }
-
-pub spec fn count_made_from(rings: [Ring], moon: Id) -> Int {
-  claim every ring in rings {
-    if ring.moon == moon and not ring.is_empty() { result > 0 }
-  }
-
-  rings.count(ring => ring.moon == moon and not ring.is_empty())
-}
-
 // A body as the dome sees it.
 pub data Body {
   id: Id,
@@ -93,9 +70,8 @@ pub data BodyState {
   makeup: Makeup,
   position: Vector,
   velocity: Vector,
-  rings: List<Ring> = [],
+  rings: Rings = Rings(),
   age: F64 = 0.0,
-  ring_mass: Int = 0,
 }
 
 pub fn BodyState.new(id: Id, launch: Launch) -> BodyState fails Refusal {
@@ -104,7 +80,7 @@ pub fn BodyState.new(id: Id, launch: Launch) -> BodyState fails Refusal {
     result.id == id
       and result.mass == launch.mass
       and result.outweighs_rings()
-      and result.rings.is_empty()
+      and result.rings.all().is_empty()
   }
 
   Launch { radius, makeup, position, velocity, .. } = launch
@@ -127,24 +103,13 @@ pub fn BodyState.point(self, gravity: F64) -> Point {
 // Returns the body's mass without its rings.
 pub fn BodyState.globe_mass(self) -> Mass {
   proved require @outweighs_rings()
-  claim result == @mass - @rings.sum(ring => ring.mass)
+  claim result == @mass - @rings.all().sum(ring => ring.mass)
 
-  @mass - @ring_mass
+  @mass - @rings.mass
 }
 
 // Returns the body as the dome sees it after this much more time, which has taken it to `point`.
-// Each ring, or part of one, that it has grown over is cut away. Nothing in the library reads an
-// inner radius, so that can wait until now.
 pub fn BodyState.seen_after(self, duration: F64, point: Point) -> Body {
-  claim result.rings.sum(ring => ring.mass) == @rings.sum(ring => ring.mass)
-  claim every ring in result.rings { ring.mass >= 1 }
-
-  var rings = @rings.filter(ring => not ring.is_empty()), least_outer_radius = F64.infinity()
-  for edit ring in rings {
-    ring.inner_radius = max(ring.inner_radius, @radius)
-    least_outer_radius = min(least_outer_radius, ring.outer_radius)
-  }
-
   Body {
     id: @id,
     mass: @mass,
@@ -152,16 +117,14 @@ pub fn BodyState.seen_after(self, duration: F64, point: Point) -> Body {
     makeup: @makeup,
     position: point.position,
     velocity: point.velocity,
-    rings,
+    rings: @rings.seen_around(@radius),
     age: @age + duration,
-    ring_mass: @ring_mass,
-    least_outer_radius,
+    ring_mass: @rings.mass,
+    least_outer_radius: @rings.least_outer_radius(),
   }
 }
 
-pub spec fn BodyState.outweighs_rings(self) -> Bool {
-  @ring_mass == @rings.sum(ring => ring.mass) and @ring_mass < @mass
-}
+pub spec fn BodyState.outweighs_rings(self) -> Bool { @rings.mass < @mass }
 
 pub spec fn all_outweigh_rings(bodies: [BodyState]) -> Bool {
   every body in bodies { body.outweighs_rings() }

@@ -1,13 +1,10 @@
 // Merges the bodies that touch, and tears loose moons into rings.
 
-import ./body {
-  BodyState, Id, Ring, all_outweigh_rings, count_made_from, count_with_id, mass_of,
-  sort_heaviest_first,
-}
-import ./edges { Edges }
+import ./body { BodyState, Id, all_outweigh_rings, count_with_id, mass_of, sort_heaviest_first }
 import ./event { Event, Happening, heir_after }
 import ./ledger { Ledger }
 import ./orbit { Orbit }
+import ./rings { Ring }
 
 // Resolves every impact, including those that an earlier one causes, and returns them in order. The
 // bodies come in heaviest first, and are left that way.
@@ -82,26 +79,25 @@ fn absorb(
   claim result.body == victim.id and result.other == survivor.id
   claim result.what is :merged_into | :torn_into_ring_of
 
-  prove ledger.explains_rings(survivor.id, survivor.rings)
-  prove every own in survivor.rings { own.is_empty() or ledger.has_ring(survivor.id, own.moon) }
+  prove ledger.explains_rings(survivor.id, survivor.rings.all())
+  prove every own in survivor.rings.all() { ledger.has_ring(survivor.id, own.moon) }
   take_in(edit survivor, victim)
-  var edges = ledger.take_edges(survivor.id)
   what: Happening = if ring is some(rubble) {
-    add_ring(edit survivor, edit edges, rubble)
+    survivor.rings.add(rubble)
     :torn_into_ring_of
   } else {
-    covered = swell(edit survivor, edit edges, victim.radius)
+    survivor.radius = (survivor.radius.powi(3) + victim.radius.powi(3)).cbrt()
+    covered = survivor.rings.take_covered(survivor.radius)
     prove every own in covered { ledger.has_ring(survivor.id, own.moon) }
     ledger.note_covering(covered, victim.id)
-    prove ledger.explains_rings(survivor.id, survivor.rings)
-    prove every own in survivor.rings { own.is_empty() or own.moon != victim.id }
+    prove ledger.explains_rings(survivor.id, survivor.rings.all())
+    prove every own in survivor.rings.all() { own.moon != victim.id }
     :merged_into
   }
 
   impact = Event { time, body: victim.id, what, other: survivor.id }
   ledger.note_impact(impact)
-  prove ledger.explains_rings(survivor.id, survivor.rings)
-  ledger.put_edges(survivor.id, edges)
+  prove ledger.explains_rings(survivor.id, survivor.rings.all())
   impact
 }
 
@@ -219,51 +215,6 @@ fn ring_from(moon: BodyState, planet: BodyState, gravity_constant: F64) -> Ring?
     outer_radius: min(orbit.circular_radius(), limit_cubed.cbrt()) + moon.radius,
     normal: orbit.spin().scale(1.0 / orbit.spin().length()),
   }
-}
-
-// Adds the volume of a ball to a body, and takes away and returns the rings that it then covers.
-fn swell(edit body: BodyState, edit edges: Edges, ball_radius: F64) -> List<Ring> {
-  proved require body.outweighs_rings(), edges.lists(body.rings)
-  claim body.id == old body.id and body.mass == old body.mass
-  claim body.rings.sum(ring => ring.mass) <= (old body.rings).sum(ring => ring.mass)
-  claim body.outweighs_rings() and edges.lists(body.rings)
-  claim every ring in result { not ring.is_empty() }
-  claim every ring in body.rings + result {
-    ring.is_empty() or any own in old body.rings { identical(own, ring) }
-  }
-
-  claim every moon: Id {
-    count_made_from(body.rings, moon) + count_made_from(result, moon)
-      == count_made_from(old body.rings, moon)
-  }
-
-  body.radius = (body.radius.powi(3) + ball_radius.powi(3)).cbrt()
-  var covered = List<Ring>()
-  while edges.take_within(body.radius) is some(slot) {
-    decreases edges.size()
-
-    covered.push(body.rings[slot])
-    body.ring_mass -= replace(edit body.rings[slot].mass, 0)
-  }
-
-  // Waiting until an eighth are empty keeps this work in proportion to the rings that were covered.
-  if body.rings.size - edges.size() > body.rings.size / 8 {
-    body.rings.retain(ring => not ring.is_empty())
-    edges = Edges.of(body.rings)
-  }
-
-  covered
-}
-
-// The body's mass has to include the ring's already.
-fn add_ring(edit body: BodyState, edit edges: Edges, ring: Ring) {
-  proved require body.ring_mass + ring.mass < body.mass
-  proved require edges.lists(body.rings), not ring.is_empty()
-  claim edges.lists(body.rings)
-
-  edges.add(ring, body.rings.size)
-  body.rings.push(ring)
-  body.ring_mass += ring.mass
 }
 
 // Adds the victim's mass, with that of its rings, and keeps the pair's center of mass and its

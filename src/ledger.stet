@@ -4,10 +4,10 @@
 // many worlds its victim held. A body only goes into one that's at least as heavy, which doubles
 // its mass, so the trail from a world to its holder has fewer than 63 links.
 
-import ./body { BodyState, Id, Mass, Ring, count_made_from }
-import ./edges { Edges }
+import ./body { BodyState, Id, Mass }
 import ./event { Event }
 import ./family { Standing }
+import ./rings { Ring, count_made_from }
 
 // What has become of a world.
 pub data Report { thrown_mass: Mass, fate: Fate }
@@ -58,21 +58,17 @@ pub type Ledger {
   entries: Map<Id, Entry>,
   // For each ring that a planet has grown over, this has the body whose merger did that.
   covered_by: Map<Id, Id> = Map(),
-  // For each listed body that has taken in another, this has the edges of its rings.
-  edges: Map<Id, Edges> = Map(),
   // One for each id.
   places: ProofOnly<List<Place>> = proof_only([]),
 }
   claim every id: Id { @entries.has(id) == (id < @places.size) }
   claim every id: Id { id >= @places.size or ends_trail(@places, @entries, id) }
-  claim every id: Id { id < @places.size or not @edges.has(id) }
   claim every place in @places {
     @places.get(place.holder)?.holder == place.holder
       and @places.get(place.carrier)?.holder == place.holder
   }
 
-// The places hold nothing at run time, and the edges only repeat the bodies' rings. This lets a
-// test compare two systems.
+// The places hold nothing at run time. This lets a test compare two systems.
 pub Ledger is Equal {
   fn equals(self, other: Ledger) -> Bool {
     @entries == other.entries and @covered_by == other.covered_by
@@ -114,26 +110,19 @@ pub spec fn Ledger.mass_carried(self, holder: Id, carrier: Id) -> Int {
   carried(@places, holder, carrier)
 }
 
-pub spec fn Ledger.edges_of(self, id: Id) -> Edges { @edges.get(id) else Edges() }
-
-// Says that the body's mass, its rings and their masses are just those of its worlds, and that each
-// ring has its edge.
+// Says that the body's mass, its rings and their masses are just those of its worlds.
 pub spec fn Ledger.explains(self, body: BodyState) -> Bool {
   opaque
 
   @is_whole(body.id)
     and @mass_held(body.id) == body.mass
-    and @explains_rings(body.id, body.rings)
-    and @edges_of(body.id).lists(body.rings)
+    and @explains_rings(body.id, body.rings.all())
 }
 
 pub spec fn Ledger.explains_rings(self, planet: Id, rings: [Ring]) -> Bool {
-  (every ring in rings {
-    ring.is_empty() or @mass_carried(planet, ring.moon) == ring.mass
-  })
-    and every moon: Id {
-      count_made_from(rings, moon) == if @has_ring(planet, moon) { 1 } else { 0 }
-    }
+  (every ring in rings { @mass_carried(planet, ring.moon) == ring.mass }) and every moon: Id {
+    count_made_from(rings, moon) == if @has_ring(planet, moon) { 1 } else { 0 }
+  }
 }
 
 pub spec fn Ledger.explains_all(self, bodies: [BodyState]) -> Bool {
@@ -141,7 +130,7 @@ pub spec fn Ledger.explains_all(self, bodies: [BodyState]) -> Bool {
 }
 
 pub fn Ledger.new(sun: BodyState) -> Ledger {
-  proved require sun.id == 0, sun.rings.is_empty()
+  proved require sun.id == 0, sun.rings.all().is_empty()
   claim result.size() == 1 and result.explains(sun)
 
   var ledger = Ledger { entries: Map() }
@@ -150,7 +139,7 @@ pub fn Ledger.new(sun: BodyState) -> Ledger {
 }
 
 pub fn Ledger.note_throw(edit self, body: BodyState) {
-  proved require body.id == @size(), body.rings.is_empty()
+  proved require body.id == @size(), body.rings.all().is_empty()
   claim @size() == body.id + 1 and @explains(body)
   claim every other: BodyState {
     if (old self).explains(other) { @explains(other) }
@@ -194,12 +183,11 @@ pub fn Ledger.note_impact(edit self, impact: Event) {
   entry.taken_in_by = impact.other
   entry.is_ring = impact.what is :torn_into_ring_of
   entry.unlisted_since = impact.time
-  _ = @edges.swap_remove(impact.body)
   @places = proof_only(moved(@places, victim, survivor))
 }
 
 pub fn Ledger.note_covering(edit self, rings: [Ring], victim: Id) {
-  proved require every ring in rings { ring.moon < @size() and not ring.is_empty() }
+  proved require every ring in rings { ring.moon < @size() }
   claim identical(@places, old @places)
   claim every id: Id { @is_whole(id) == (old self).is_whole(id) }
   claim every planet: Id {
@@ -215,37 +203,14 @@ pub fn Ledger.note_covering(edit self, rings: [Ring], victim: Id) {
   }
 }
 
-// Hands over a body's edges while its rings are changed. Give them back with `put_edges`.
-pub fn Ledger.take_edges(edit self, id: Id) -> Edges {
-  claim identical(result, (old self).edges_of(id))
-  claim identical(@entries, old @entries) and identical(@places, old @places)
-  claim every body: BodyState {
-    if body.id != id and (old self).explains(body) { @explains(body) }
-  }
-
-  @edges.swap_remove(id) else Edges()
-}
-
-pub fn Ledger.put_edges(edit self, id: Id, take edges: Edges) {
-  proved require id < @size()
-  claim identical(@edges_of(id), edges)
-  claim identical(@entries, old @entries) and identical(@places, old @places)
-  claim every body: BodyState {
-    if body.id != id and (old self).explains(body) { @explains(body) }
-  }
-
-  @edges[id] = edges
-}
-
 pub fn Ledger.note_removal(edit self, id: Id, time: F64) {
   proved require @is_whole(id)
   claim @size() == (old self).size()
   claim every body: BodyState {
-    if body.id != id and (old self).explains(body) { @explains(body) }
+    if (old self).explains(body) { @explains(body) }
   }
 
   @entries[id].unlisted_since = time
-  _ = @edges.swap_remove(id)
 }
 
 pub fn Ledger.thrown_mass(self, id: Id) -> Mass {

@@ -1,7 +1,8 @@
 import random
 import vectors { vec3 }
 import /moons { System }
-import /src/body { Body, Launch, Ring }
+import /src/body { Body, Launch }
+import /src/rings { Ring }
 import ./scenes {
   drop_on, expect_timed_story, find, globe, in_globe, in_ring, light_sun_with, planet, run, story,
   world,
