@@ -4,10 +4,10 @@ part of moons
 
 // Given the report for each id, every body and every ring weighs just what its worlds did.
 pub proof fn every_world_is_accounted_for(system: System, reports: [Report], row: Size) {
-  require reports.size == system.last_id + 1, row < system.bodies.size
+  require reports.size == system.last_id + 1, row < system.sky.bodies.size
   require every id, report in reports { system.report(id) returns told and identical(told, report) }
 
-  spec body = system.bodies[row]
+  spec body = system.sky.bodies[row]
   spec ids = range_list(0, reports.size)
 
   claim body.mass == ids.sum(id => if id == body.id or reports[id].fate.is_held_by(body.id) {
@@ -25,7 +25,7 @@ pub proof fn every_world_is_accounted_for(system: System, reports: [Report], row
   }
 
   prove every id, report in reports { system.bears_out(id, report) }
-  prove system.ledger.explains(body)
+  prove system.sky.ledger.explains(body)
 }
 
 // Advancing by a forecast's duration and step limit leads to just its progress, time and report.

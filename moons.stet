@@ -12,53 +12,49 @@ import ./src/body {
 import ./src/event { Event, News }
 import ./src/family { Branch, Family }
 import ./src/gravity { Vector }
-import ./src/history { earns_captures, ends_in_circuit }
-import ./src/impacts
-import ./src/instant { Instant }
+import ./src/history { earns_captures }
 import ./src/ledger { Fate, Ledger, Report }
 import ./src/rings { count_made_from }
+import ./src/sky { Sky, step_bodies }
 
 // A sun and everything that has been thrown in with it.
 pub type System {
-  gravity_constant: F64,
+  sky: Sky,
   total_mass: Mass,
   last_id: Id = 0,
-  // Heaviest first.
-  bodies: List<BodyState>,
-  family: Family,
-  ledger: Ledger,
-  events: List<Event> = [],
-  // The time that `bodies` has reached. Steps take their natural length whatever the caller's frame
-  // rate, so this trails `now` by less than one step. It's only ahead if the steps ran out between
-  // two times that `now` can show.
-  stepped_to: Instant = Instant(0.0),
+  // Steps take their natural length whatever the caller's frame rate, so the sky trails this by
+  // less than one step. It's only ahead if the steps ran out between two times that this can show.
   now: F64 = 0.0,
 }
-  claim mass_of(@bodies) == @total_mass
-  claim all_outweigh_rings(@bodies)
-  claim @family.lists(@bodies)
+  claim mass_of(@sky.bodies) == @total_mass
+  claim all_outweigh_rings(@sky.bodies)
+  claim @sky.family.lists(@sky.bodies)
   // No two bodies share an id, and the next one is new.
   claim every id: Id {
-    count_with_id(@bodies, id) <= if id <= @last_id { 1 } else { 0 }
+    count_with_id(@sky.bodies, id) <= if id <= @last_id { 1 } else { 0 }
   }
   // Every world is accounted for.
-  claim @ledger.size() == @last_id + 1 and @ledger.explains_all(@bodies)
+  claim @sky.ledger.size() == @last_id + 1 and @sky.ledger.explains_all(@sky.bodies)
   // Each capture that's waiting for the dome has a full circuit behind it.
-  claim earns_captures(@family.history.looks(), @events)
+  claim earns_captures(@sky.family.history.looks(), @sky.events)
   // The latest look is of the bodies and the tree as they are.
-  claim if @family.history.looks().last() is some(look) {
+  claim if @sky.family.history.looks().last() is some(look) {
     identical(
       look,
-      @family.look_at(@bodies.map(body => body.position), @stepped_to.reading, look.moved),
+      @sky.family.look_at(
+        @sky.bodies.map(body => body.position),
+        @sky.stepped_to.reading,
+        look.moved,
+      ),
     )
   }
 
-spec fn System.look_count(self) -> Int { @family.history.looks().size }
+spec fn System.look_count(self) -> Int { @sky.family.history.looks().size }
 
 // Returns the bodies at the present time.
 spec fn System.caught_up(self) -> List<BodyState> {
-  var bodies = copy @bodies
-  move(edit bodies, @gravity_constant, @stepped_to.until(@now))
+  var bodies = copy @sky.bodies
+  step_bodies(edit bodies, @sky.gravity_constant, @sky.stepped_to.until(@now))
   bodies
 }
 
@@ -66,7 +62,7 @@ spec fn System.caught_up(self) -> List<BodyState> {
 spec fn System.brings_back_none(self, before: System) -> Bool {
   every id: Id {
     if id <= before.last_id {
-      count_with_id(@bodies, id) <= count_with_id(before.bodies, id)
+      count_with_id(@sky.bodies, id) <= count_with_id(before.sky.bodies, id)
     }
   }
 }
@@ -93,13 +89,8 @@ export fn System.new(gravity_constant: F64, sun: Launch) -> System fails Refusal
 
   if not smallest <= gravity_constant <= largest { fail :bad_gravity }
   first = BodyState(0, sun)
-  System {
-    gravity_constant,
-    total_mass: first.mass,
-    bodies: [first],
-    family: Family(first.id),
-    ledger: Ledger(first),
-  }
+  sky = Sky { gravity_constant, bodies: [first], family: Family(first.id), ledger: Ledger(first) }
+  System { sky, total_mass: first.mass }
 }
 
 // Throws in a body at the present time, and returns its id. If it's put inside another body, the
@@ -120,31 +111,29 @@ export fn System.add(edit self, launch: Launch) -> Int fails Refusal {
   newcomer = BodyState(id, launch)
   total_mass = @total_mass.checked_add(newcomer.mass) else fail :too_much_mass
 
-  catch_up(edit @bodies, edit @stepped_to, @gravity_constant, @now)
-  prove @ledger.explains_all(@bodies)
-  @ledger.note_throw(newcomer)
-  @bodies.push(newcomer)
+  @sky.catch_up(@now)
+  prove @sky.ledger.explains_all(@sky.bodies)
+  @sky.ledger.note_throw(newcomer)
+  @sky.bodies.push(newcomer)
   @total_mass = total_mass
   @last_id = newcomer.id
-  prove @ledger.explains_all(@bodies)
-  sort_heaviest_first(edit @bodies)
-  @events.append(
-    take_stock(edit @bodies, edit @family, edit @ledger, @gravity_constant, @stepped_to.reading)
-  )
+  prove @sky.ledger.explains_all(@sky.bodies)
+  sort_heaviest_first(edit @sky.bodies)
+  @sky.take_stock()
   newcomer.id
 }
 
 // Takes a body out at the present time, with its rings, and returns its mass. Its moons stay, and
 // those that it had captured are freed with no event. The sun, or what swallowed it, is refused.
 export fn System.remove(edit self, id: Int) -> Int fails Refusal {
-  claim succeeds == (id != old @family.sun and any body in old @bodies { body.id == id })
+  claim succeeds == (id != old @sky.family.sun and any body in old @sky.bodies { body.id == id })
   claim if succeeds {
-    any body in old @bodies { body.id == id and body.mass == result }
+    any body in old @sky.bodies { body.id == id and body.mass == result }
   }
 
   claim if succeeds { @total_mass == old @total_mass - result }
   claim if succeeds {
-    every body in @bodies { body.id != id }
+    every body in @sky.bodies { body.id != id }
   }
 
   claim @last_id == old @last_id and identical(@now, old @now)
@@ -154,18 +143,17 @@ export fn System.remove(edit self, id: Int) -> Int fails Refusal {
   claim terminates
 
   // The events that were waiting for the dome still are.
-  claim @events.size >= old @events.size and identical(@events[..old @events.size], old @events)
+  claim @sky.events.size >= old @sky.events.size
+    and identical(@sky.events[..old @sky.events.size], old @sky.events)
 
   row = @row_to_pick_up(id)
 
-  catch_up(edit @bodies, edit @stepped_to, @gravity_constant, @now)
-  prove @ledger.explains_all(@bodies)
-  mass = @bodies.remove(row).mass
+  @sky.catch_up(@now)
+  prove @sky.ledger.explains_all(@sky.bodies)
+  mass = @sky.bodies.remove(row).mass
   @total_mass -= mass
-  @ledger.note_removal(id, @stepped_to.reading)
-  @events.append(
-    take_stock(edit @bodies, edit @family, edit @ledger, @gravity_constant, @stepped_to.reading)
-  )
+  @sky.ledger.note_removal(id, @sky.stepped_to.reading)
+  @sky.take_stock()
   mass
 }
 
@@ -174,9 +162,9 @@ export fn System.remove(edit self, id: Int) -> Int fails Refusal {
 // and doesn't count toward a capture, an escape or a goodbye, so it can be made on every frame of
 // a drag. If it had left the system, it no longer has. The sun, or what swallowed it, is refused.
 export fn System.put_down(edit self, id: Int, position: Vector, velocity: Vector) fails Refusal {
-  claim if not (old @bodies).any(body => body.id == id) {
+  claim if not (old @sky.bodies).any(body => body.id == id) {
     fails :not_listed
-  } else if id == old @family.sun {
+  } else if id == old @sky.family.sun {
     fails :is_the_sun
   } else if not position.length() <= 1e30 {
     fails :bad_position
@@ -192,10 +180,10 @@ export fn System.put_down(edit self, id: Int, position: Vector, velocity: Vector
   claim terminates
 
   // Unless there's an impact, all that differs from the present is that body's place and velocity.
-  claim if succeeds and @bodies.size == old @bodies.size {
+  claim if succeeds and @sky.bodies.size == old @sky.bodies.size {
     every row, body in (old self).caught_up() {
       identical(
-        @bodies[row],
+        @sky.bodies[row],
         if body.id == id { BodyState { ..body, position, velocity } } else { body },
       )
     }
@@ -204,45 +192,36 @@ export fn System.put_down(edit self, id: Int, position: Vector, velocity: Vector
   // The history shows the jump, so no circuit of this body or around it can span that.
   claim if succeeds { @look_count() == (old self).look_count() + 1 }
   claim if succeeds {
-    @family.history.looks().last() is some(look) and look.moved == id
+    @sky.family.history.looks().last() is some(look) and look.moved == id
   }
 
   // The events that were waiting for the dome still are.
-  claim @events.size >= old @events.size and identical(@events[..old @events.size], old @events)
+  claim @sky.events.size >= old @sky.events.size
+    and identical(@sky.events[..old @sky.events.size], old @sky.events)
 
   // However the dome drags a body, no move gets it captured, or has it capture another.
-  claim every event in @events[old @events.size..] {
+  claim every event in @sky.events[old @sky.events.size..] {
     if event.what is :captured_by { event.body != id and event.other != id }
   }
 
   // No goodbye from before the move counts for the body.
-  claim if succeeds and @family.has_left(id) {
-    any event in @events[old @events.size..] { event.what is :left_system_of }
+  claim if succeeds and @sky.family.has_left(id) {
+    any event in @sky.events[old @sky.events.size..] { event.what is :left_system_of }
   }
 
   row = @row_to_pick_up(id)
   check_motion(position, velocity)
 
-  catch_up(edit @bodies, edit @stepped_to, @gravity_constant, @now)
-  @bodies[row].position = position
-  @bodies[row].velocity = velocity
-  prove @ledger.explains_all(@bodies)
-  moved = @bodies[row].id
-  @events.append(
-    take_stock(
-      edit @bodies,
-      edit @family,
-      edit @ledger,
-      @gravity_constant,
-      @stepped_to.reading,
-      moved,
-    )
-  )
+  @sky.catch_up(@now)
+  @sky.bodies[row].position = position
+  @sky.bodies[row].velocity = velocity
+  prove @sky.ledger.explains_all(@sky.bodies)
+  @sky.take_stock(moved: @sky.bodies[row].id)
 }
 
 fn System.row_to_pick_up(self, id: Int) -> Size fails Refusal {
-  row = @bodies.find_where(body => body.id == id) else fail :not_listed
-  if id == @family.sun { fail :is_the_sun }
+  row = @sky.bodies.find_where(body => body.id == id) else fail :not_listed
+  if id == @sky.family.sun { fail :is_the_sun }
   row
 }
 
@@ -250,9 +229,9 @@ fn System.row_to_pick_up(self, id: Int) -> Size fails Refusal {
 // Call it once the show's own planets and moons are in, or each will be announced after its first
 // circuit.
 export fn System.settle(edit self) {
-  claim identical(self, System { ..old self, family: @family })
+  claim identical(self, System { ..old self, sky: Sky { ..old @sky, family: @sky.family } })
 
-  @family.settle()
+  @sky.family.settle()
 }
 
 // Moves time on by `duration`. If that needs more than `step_limit` steps, the clock stops where
@@ -288,34 +267,34 @@ fn System.run(edit self, duration: F64, step_limit: Int) -> Run fails Refusal {
     invariant gravity.step.calls.size == step_limit - steps_left
     decreases steps_left
 
-    length = gravity.step_length(points_of(@bodies, @gravity_constant))
-    end = @stepped_to.after(length)
+    length = gravity.step_length(@sky.points())
+    end = @sky.stepped_to.after(length)
     if end.reading > target {
       @now = target
       return Run { progress: :arrived, news }
     }
 
     if steps_left <= 0 {
-      @now = max(@now, @stepped_to.reading_before(end))
+      @now = max(@now, @sky.stepped_to.reading_before(end))
       return Run { progress: :out_of_steps, news }
     }
 
-    move(edit @bodies, @gravity_constant, length)
-    @stepped_to = end
-    events = take_stock(edit @bodies, edit @family, edit @ledger, @gravity_constant, end.reading)
-    for event in events { news.push(@family.news_of(event)) }
-    @events.append(events)
+    step_bodies(edit @sky.bodies, @sky.gravity_constant, length)
+    @sky.stepped_to = end
+    earlier = @sky.events.size
+    @sky.take_stock()
+    for event in @sky.events[earlier..] { news.push(@sky.family.news_of(event)) }
     steps_left -= 1
   }
 }
 
 // Returns what has happened since the last call, oldest first.
 export fn System.take_events(edit self) -> List<Event> {
-  claim identical(result, old @events)
-  claim earns_captures(@family.history.looks(), result)
-  claim identical(self, System { ..old self, events: [] })
+  claim identical(result, old @sky.events)
+  claim earns_captures(@sky.family.history.looks(), result)
+  claim identical(self, System { ..old self, sky: Sky { ..old @sky, events: [] } })
 
-  replace(edit @events, [])
+  replace(edit @sky.events, [])
 }
 
 // Returns every body as it is now, heaviest first.
@@ -325,20 +304,20 @@ export fn System.bodies(self) -> List<Body> {
     body.ring_mass == body.rings.sum(ring => ring.mass) and body.ring_mass < body.mass
   }
 
-  claim result.size == @bodies.size
-  claim every row in 0..result.size { result[row].id == @bodies[row].id }
+  claim result.size == @sky.bodies.size
+  claim every row in 0..result.size { result[row].id == @sky.bodies[row].id }
 
-  lag = @stepped_to.until(@now)
-  var points = points_of(@bodies, @gravity_constant)
+  lag = @sky.stepped_to.until(@now)
+  var points = @sky.points()
   gravity.step(edit points, lag)
-  List.filled_by(@bodies.size, row => @bodies[row].seen_after(lag, points[row]))
+  List.filled_by(@sky.bodies.size, row => @sky.bodies[row].seen_after(lag, points[row]))
 }
 
 // Returns the family tree, with a row for each row of `bodies`.
 export fn System.tree(self) -> List<Branch> {
-  claim identical(result, @family.tree())
-  claim result.size == @bodies.size
-  claim every row in 0..result.size { result[row].id == @bodies[row].id }
+  claim identical(result, @sky.family.tree())
+  claim result.size == @sky.bodies.size
+  claim every row in 0..result.size { result[row].id == @sky.bodies[row].id }
 
   // Each link leads to an earlier row, so following them can never come back around.
   claim every row, branch in result {
@@ -349,7 +328,7 @@ export fn System.tree(self) -> List<Branch> {
     if branch.captor_row is some(captor) { captor < row }
   }
 
-  @family.tree()
+  @sky.family.tree()
 }
 
 // Says what has become of the world that was given this id, however long ago.
@@ -359,41 +338,41 @@ export fn System.report(self, id: Int) -> Report fails Refusal {
   claim terminates
 
   claim if succeeds and result.fate is :still_a_world(found) {
-    found.has_left == @family.has_left(id)
+    found.has_left == @sky.family.has_left(id)
   }
 
   // A report never sends a visitor to a body or a ring that isn't there.
   claim if succeeds {
-    (result.fate is :still_a_world(_)) == @bodies.any(body => body.id == id)
+    (result.fate is :still_a_world(_)) == @sky.bodies.any(body => body.id == id)
   }
 
   claim if succeeds and result.fate is :in_globe(found) {
-    @bodies.any(body => body.id == found.holder)
+    @sky.bodies.any(body => body.id == found.holder)
   }
 
   claim if succeeds and result.fate is :in_ring(found) {
-    any body in @bodies {
+    any body in @sky.bodies {
       body.id == found.holder and count_made_from(body.rings.all(), found.ring) == 1
     }
   }
 
-  prove every body in @bodies {
-    every ring in body.rings.all() { @ledger.has_ring(body.id, ring.moon) }
+  prove every body in @sky.bodies {
+    every ring in body.rings.all() { @sky.ledger.has_ring(body.id, ring.moon) }
   }
 
   world = @given_out(id)
-  fate: Fate = match @family.standing(world) {
+  fate: Fate = match @sky.family.standing(world) {
     some(standing) => :still_a_world(standing)
-    none => @ledger.fate(world, @bodies)
+    none => @sky.ledger.fate(world, @sky.bodies)
   }
 
-  Report { thrown_mass: @ledger.thrown_mass(world), fate }
+  Report { thrown_mass: @sky.ledger.thrown_mass(world), fate }
 }
 
 // Says that the report has the world's thrown mass, and puts it just where the ledger does.
 spec fn System.bears_out(self, id: Int, report: Report) -> Bool {
-  place = @ledger.all_places().get(id) else return false
-  report.thrown_mass == place.mass and every body in @bodies {
+  place = @sky.ledger.all_places().get(id) else return false
+  report.thrown_mass == place.mass and every body in @sky.bodies {
     (id == body.id or report.fate.is_held_by(body.id)) == (place.holder == body.id)
       and every ring in body.rings.all() {
         report.fate.is_in_ring(body.id, ring.moon)
@@ -427,14 +406,14 @@ fn System.concerns(self, id: Id, news: News) -> Bool {
   proved require id <= @last_id
 
   News { event, shared_by } = news
-  event.body == id or event.other == id or shared_by.has(id) or @ledger.was_moved_by(id, event)
+  event.body == id or event.other == id or shared_by.has(id) or @sky.ledger.was_moved_by(id, event)
 }
 
 export fn System.time(self) -> F64 { @now }
 
 // Returns the mass of all the bodies, which is all that was added less all that was taken out.
 export fn System.mass(self) -> Int {
-  claim result == mass_of(@bodies)
+  claim result == mass_of(@sky.bodies)
 
   @total_mass
 }
@@ -460,73 +439,4 @@ export table explain(refusal: Refusal) -> Text {
   :is_the_sun      => "the sun, or what swallowed it, must stay"
   :out_of_ids      => "a new id must fit in 63 bits"
   :never_given_out => "an id must be one that was given out"
-}
-
-// Works out what follows from where the bodies are. The dome may just have `moved` one of them.
-fn take_stock(
-  edit bodies: List<BodyState>,
-  edit family: Family,
-  edit ledger: Ledger,
-  gravity_constant: F64,
-  time: F64,
-  moved: Id? = none,
-) -> List<Event> {
-  proved require mass_of(bodies) <= Int.max_value(), all_outweigh_rings(bodies)
-  proved require count_with_id(bodies, family.sun) > 0
-  proved require every id: Id { count_with_id(bodies, id) <= 1 }
-  proved require ledger.explains_all(bodies)
-  claim ledger.explains_all(bodies) and ledger.size() == (old ledger).size()
-  claim mass_of(bodies) == mass_of(old bodies)
-  claim all_outweigh_rings(bodies)
-  claim every id: Id { count_with_id(bodies, id) <= count_with_id(old bodies, id) }
-  claim bodies.size < old bodies.size or identical(bodies, old bodies)
-  claim family.lists(bodies)
-  claim identical(
-    family.history.looks(),
-    (old family).history.looks() + [family.look_at(bodies.map(body => body.position), time, moved)],
-  )
-  claim every event in result {
-    if event.what is :captured_by { ends_in_circuit(family.history.looks(), event) }
-  }
-
-  claim every event in result {
-    if event.what is :captured_by { moved != event.body and moved != event.other }
-  }
-
-  claim if moved is some(id) and family.has_left(id) {
-    any event in result { event.what is :left_system_of }
-  }
-
-  events = impacts.resolve(edit bodies, edit ledger, gravity_constant, time)
-  swaps = family.regroup(bodies, events)
-  events + family.observe(points_of(bodies, gravity_constant), swaps, time, moved)
-}
-
-// Moves the bodies on by the part of a step that they trail the clock by.
-fn catch_up(edit bodies: [BodyState], edit stepped_to: Instant, gravity_constant: F64, now: F64) {
-  move(edit bodies, gravity_constant, stepped_to.until(now))
-  if now >= stepped_to.reading { stepped_to = Instant(now) }
-}
-
-fn points_of(bodies: [BodyState], gravity_constant: F64) -> List<gravity.Point> {
-  bodies.map(body => body.point(gravity_constant))
-}
-
-fn move(edit bodies: [BodyState], gravity_constant: F64, duration: F64) {
-  claim mass_of(bodies) == mass_of(old bodies)
-  claim every row in 0..bodies.size { bodies[row].id == (old bodies)[row].id }
-  claim every row, body in old bodies {
-    bodies[row].mass == body.mass and identical(bodies[row].rings, body.rings)
-  }
-
-  claim every id: Id { count_with_id(bodies, id) == count_with_id(old bodies, id) }
-  claim if all_outweigh_rings(old bodies) { all_outweigh_rings(bodies) }
-
-  var points = points_of(bodies, gravity_constant)
-  gravity.step(edit points, duration)
-  for i, edit body in bodies {
-    body.position = points[i].position
-    body.velocity = points[i].velocity
-    body.age += duration
-  }
 }
