@@ -1,8 +1,11 @@
 // Has a body that outgrows its captor swap places with it, so that twins bring no false story.
+// `regroup` finds the swaps, while it still has the captors from before the impacts. `observe`
+// makes them, once it has the new tree.
 
 part of family
 
-// A body that has just outgrown its captor, and maybe that one's, and so on up. All are rows.
+// A body that has just outgrown its captor, and maybe that one's, and so on up. All are rows from
+// after the impacts.
 pub type Swap {
   grown: Size,
   // Its own comes first. One that was swallowed is given as its heir, which may be the grown body.
@@ -16,36 +19,47 @@ pub spec fn Swap.may_give(self, row: Int, captor: Size) -> Bool {
   if row == @grown { @outer_captor == captor } else { @grown == captor }
 }
 
-// Returns the swap that's due if the impacts have left this body heavier than its captor.
+// Returns the swap that's due if the impacts have left this body heavier than its captor. The
+// family is still as it was before them, so it's only asked about ids. Every row here is one of
+// `bodies`.
 fn Family.swap_for(self, id: Id, bodies: [BodyState], impacts: [Event]) -> Swap? {
   grown = try row_of(id, bodies)
   var swap = Swap { grown, old_captors: [], outer_captor: none }, link = @captor_of(id)
   spec var unseen = List.filled(bodies.size, true)
-  while link is some(captor) {
-    // Each turn either reaches a new body, or goes up the old tree.
+  while link is some(captor_id) {
+    // Each turn either reaches a new body, or goes up the tree from before the impacts.
     invariant unseen.size == bodies.size
     invariant every row, is_unseen in unseen { is_unseen or swap.old_captors.has(row) }
-    decreases (unseen.count(is_unseen => is_unseen), if link is some(row) { row + 1 } else { 0 })
+    decreases (unseen.count(is_unseen => is_unseen), @rank_of(link))
 
-    heir = row_of(heir_of(@members[captor].id, impacts), bodies) else break
-    if heir < grown {
-      swap.outer_captor = heir
+    heir_id = heir_of(captor_id, impacts)
+    heir_row = row_of(heir_id, bodies) else break
+    if heir_row < grown {
+      swap.outer_captor = heir_row
       break
     }
 
     // A body that swallowed a captor from below takes that one's place in the chain.
-    is_from_below = heir == grown or swap.old_captors.has(heir)
-    link = if is_from_below { @members[captor].captor } else { @captor_of(bodies[heir].id) }
-    swap.old_captors.push(heir)
-    spec unseen[heir] = false
+    is_from_below = heir_row == grown or swap.old_captors.has(heir_row)
+    link = @captor_of(if is_from_below { captor_id } else { heir_id })
+    swap.old_captors.push(heir_row)
+    spec unseen[heir_row] = false
   }
 
   if swap.old_captors.is_empty() { none } else { swap }
 }
 
-fn Family.captor_of(self, id: Id) -> Size? {
-  member = try @members.first_where(each => each.id == id)
-  member.captor
+fn Family.captor_of(self, id: Id) -> Id? {
+  claim @rank_of(result) < @rank_of(id)
+
+  row = try @members.find_where(member => member.id == id)
+  @members[try @members[row].captor].id
+}
+
+// Returns a number that's less for a captor than for its captive, and least for no body at all.
+spec fn Family.rank_of(self, id: Id?) -> Int {
+  wanted = id else return 0
+  1 + (@members.find_where(member => member.id == wanted) else 0)
 }
 
 // Hands out the captors that these swaps call for, with no announcement.
