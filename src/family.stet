@@ -175,13 +175,21 @@ pub fn Family.observe(
     if event.what is :captured_by { ends_in_circuit(@history.looks(), event) }
   }
 
-  if moved is some(id) { @restart_getaways(id) }
+  if moved is some(id) {
+    @restart_getaways(id)
+    @forget_goodbye(id)
+  }
+
   @follow(points, time, moved)
   @swap_places(swaps)
   escapes = @announce_escapes(points, time)
   captures = @announce_captures(time)
+  center = @recenter()
   prove if moved is some(id) { not @has_left(id) }
-  escapes + captures + @announce_departures(points, time)
+  goodbyes = @announce_goodbyes(center, points, time)
+  @note_who_has_left(center, goodbyes)
+  prove if moved is some(id) and @has_left(id) { goodbyes.size > 0 }
+  escapes + captures + goodbyes
 }
 
 // Returns the present tree as a look, with its members at these positions.
@@ -210,16 +218,14 @@ spec fn Family.has_orbits_of(self, before: Family) -> Bool {
     }
 }
 
-// Forgets this body's goodbye, and each least distance that was measured to or from it.
+// Forgets each least distance that was measured to or from it.
 fn Family.restart_getaways(edit self, id: Id) {
   claim @has_orbits_of(old self)
   claim every row, member in @members { member.captor == (old @members)[row].captor }
-  claim not @has_left(id)
 
   for row in 0..@members.size {
     is_itself = @members[row].id == id
     is_its_captive = @members[row].captor is some(captor) and @members[captor].id == id
-    if is_itself { @members[row].has_left = false }
     if is_itself or is_its_captive { @members[row].from_captor = Getaway() }
     if is_itself or @center == id { @members[row].from_system = Getaway() }
   }
