@@ -141,10 +141,11 @@ pub fn Family.observe(
     if event.what is :captured_by { moved != event.body and moved != event.other }
   }
 
-  // A capture is announced only for a body that has kept its parent and completed that circuit.
+  // A capture is announced only after a full circuit. The history shows the body's way around, and
+  // the tree shows that it has kept its parent and completed that circuit.
   claim every event in result {
     if event.what is :captured_by {
-      any row in 0..@members.size {
+      ends_in_circuit(@history.looks(), event) and any row in 0..@members.size {
         @members[row].parent == (old @members)[row].parent and @has_circled(row, event)
       }
     }
@@ -166,14 +167,11 @@ pub fn Family.observe(
     any event in result { event.what is :left_system_of }
   }
 
-  // The history gains this look, and shows the whole circuit behind each capture.
+  // The history gains this look.
   claim identical(
     @history.looks(),
     (old self).history.looks() + [@look_at(points.map(point => point.position), time, moved)],
   )
-  claim every event in result {
-    if event.what is :captured_by { ends_in_circuit(@history.looks(), event) }
-  }
 
   if moved is some(id) {
     @restart_getaways(id)
@@ -181,14 +179,46 @@ pub fn Family.observe(
   }
 
   @follow(points, time, moved)
+  prove every row, member in @members { member.captor == (old @members)[row].captor }
+  prove every row, member in @members {
+    member.parent == (old @members)[row].parent or not member.circuit.is_complete()
+  }
+
   @swap_places(swaps)
   escapes = @announce_escapes(points, time)
+  prove every row, member in @members {
+    if member.captor is some(captor) {
+      (old @members)[row].captor == captor or swaps.any(swap => swap.may_give(row, captor))
+    }
+  }
+
   captures = @announce_captures(time)
-  center = @recenter()
+  prove every row, member in @members {
+    if member.parent is some(parent)
+        and member.circuit.is_complete()
+        and (old @members)[row].captor != parent
+        and not swaps.any(swap => swap.may_give(row, parent)) {
+      any event in captures { event.what is :captured_by and @has_circled(row, event) }
+    }
+  }
+
   prove if moved is some(id) { not @has_left(id) }
-  goodbyes = @announce_goodbyes(center, points, time)
-  @note_who_has_left(center, goodbyes)
-  prove if moved is some(id) and @has_left(id) { goodbyes.size > 0 }
+  goodbyes = @update_goodbyes(points, time)
+  prove every row, member in @members {
+    member.parent == (old @members)[row].parent or not member.circuit.is_complete()
+  }
+
+  prove every event in captures {
+    any row in 0..@members.size {
+      @members[row].parent == (old @members)[row].parent and @has_circled(row, event)
+    }
+  }
+
+  prove every event in captures { ends_in_circuit(@history.looks(), event) }
+  prove if moved is some(id) and @has_left(id) {
+    goodbyes.size > 0 and goodbyes[0].what is :left_system_of
+  }
+
   escapes + captures + goodbyes
 }
 

@@ -16,6 +16,21 @@ fn Family.forget_goodbye(edit self, id: Id) {
   }
 }
 
+// Brings who has left up to date with the tree, and returns the new goodbyes.
+fn Family.update_goodbyes(edit self, points: [Point], time: F64) -> List<Event> {
+  require points.size == @members.size
+  claim @has_orbits_of(old self)
+  claim every event in result { event.what is :left_system_of }
+  claim every row, member in @members {
+    if member.has_left { (old @members)[row].has_left or result.size > 0 }
+  }
+
+  center = @recenter()
+  goodbyes = @announce_goodbyes(center, points, time)
+  @note_who_has_left(center, goodbyes)
+  goodbyes
+}
+
 // Makes the system's root the center, and returns its row. If that's a new center, each least
 // distance from the system starts again.
 fn Family.recenter(edit self) -> Size {
