@@ -77,7 +77,7 @@ pub data Forecast {
   time: F64,
   report: Report,
   // While the world is listed, this has each event that names it, and the goodbye of any body above
-  // it. After that, it has the impacts that move it to another holder, or out of its ring.
+  // it. After that, it has the impacts that give it another holder, or end its ring.
   story: List<Event>,
 }
 
@@ -158,7 +158,7 @@ export fn System.remove(edit self, id: Int) -> Int fails Refusal {
 }
 
 // Puts a body down at a new position and velocity, at the present time. It's the same world, with
-// its rings, its captor and its captives, but its moons stay where they are. The jump is no event,
+// its rings, its captor and its captives, but its moons stay where they are. The move is no event,
 // and doesn't count toward a capture, an escape or a goodbye, so it can be made on every frame of
 // a drag. If it had left the system, it no longer has. The sun, or what swallowed it, is refused.
 export fn System.put_down(edit self, id: Int, position: Vector, velocity: Vector) fails Refusal {
@@ -189,7 +189,7 @@ export fn System.put_down(edit self, id: Int, position: Vector, velocity: Vector
     }
   }
 
-  // The history shows the jump, so no circuit of this body or around it can span that.
+  // The history shows the move, so no circuit of this body or around it can span that.
   claim if succeeds { @look_count() == (old self).look_count() + 1 }
   claim if succeeds {
     @sky.family.history.looks().last() is some(look) and look.moved == id
@@ -234,7 +234,7 @@ export fn System.settle(edit self) {
   @sky.family.settle()
 }
 
-// Moves time on by `duration`. If that needs more than `step_limit` steps, the clock stops where
+// Runs the show for `duration`. If that needs more than `step_limit` steps, the clock stops where
 // they reach, so a frame's work is bounded and a tight orbit only slows the show down.
 export fn System.advance(edit self, duration: F64, step_limit: Int) -> Progress fails Refusal {
   claim succeeds == (duration >= 0.0 and old @now + duration <= 1e30 and step_limit >= 1)
@@ -381,8 +381,8 @@ spec fn System.bears_out(self, id: Int, report: Report) -> Bool {
   }
 }
 
-// Says what `advance` would lead to for the world that was given this id, without moving the show
-// on. It comes true exactly, at any frame rate, if the dome only advances meanwhile.
+// Says what `advance` would lead to for the world that was given this id, without advancing the
+// show. It comes true exactly, at any frame rate, if the dome only advances meanwhile.
 export fn System.forecast(self, id: Int, duration: F64, step_limit: Int) -> Forecast fails Refusal {
   claim succeeds
     == (0 <= id <= @last_id and duration >= 0.0 and @now + duration <= 1e30 and step_limit >= 1)
@@ -406,7 +406,10 @@ fn System.concerns(self, id: Id, news: News) -> Bool {
   proved require id <= @last_id
 
   News { event, shared_by } = news
-  event.body == id or event.other == id or shared_by.has(id) or @sky.ledger.was_moved_by(id, event)
+  event.body == id
+    or event.other == id
+    or shared_by.has(id)
+    or @sky.ledger.fate_was_changed_by(id, event)
 }
 
 export fn System.time(self) -> F64 { @now }

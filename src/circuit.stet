@@ -17,7 +17,7 @@ pub fn Circuit.start(offset: Vector) -> Circuit {
   Circuit { offset, turned: Vector.zero() }
 }
 
-// Returns the circuit after the body has moved to `offset`, by less than half a turn. One that's
+// Returns the circuit after the body has gone on to `offset`, by less than half a turn. One that's
 // complete stays so.
 pub fn Circuit.continued(self, offset: Vector) -> Circuit {
   if @is_complete() { return self }

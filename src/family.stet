@@ -118,7 +118,7 @@ pub fn Family.settle(edit self) {
 }
 
 // Brings the tree up to date with where the members are, and returns what there is to announce.
-// If the dome has just `moved` a body, that jump doesn't count as going around or getting away, and
+// If the dome has just `moved` a body, that doesn't count as going around or getting away, and
 // the body is free to leave again.
 pub fn Family.observe(
   edit self,
@@ -136,7 +136,7 @@ pub fn Family.observe(
     if member.parent != (old @members)[row].parent { member.circuit.fraction() == 0.0 }
   }
 
-  // No jump is a part of a circuit, so none brings a capture of the body that jumped, or by it.
+  // No move is a part of a circuit, so none brings a capture of the moved body, or by it.
   claim every event in result {
     if event.what is :captured_by { moved != event.body and moved != event.other }
   }
@@ -162,7 +162,7 @@ pub fn Family.observe(
     }
   }
 
-  // It takes a new goodbye for a body that has jumped to have left.
+  // It takes a new goodbye for a moved body to have left.
   claim if moved is some(id) and @has_left(id) {
     any event in result { event.what is :left_system_of }
   }
@@ -286,8 +286,8 @@ fn Family.follow(edit self, points: [Point], time: F64, moved: Id?) {
     parent = parents[row]
     offset = points[row].position - points[parent else row].position
     has_kept_parent = parent is not none and parent == member.parent
-    has_jumped = moved is some(id) and (member.id == id or @members[parent else row].id == id)
-    circuit = if has_kept_parent and not has_jumped {
+    is_either_moved = moved is some(id) and (member.id == id or @members[parent else row].id == id)
+    circuit = if has_kept_parent and not is_either_moved {
       member.circuit.continued(offset)
     } else {
       Circuit.start(offset)

@@ -1,4 +1,4 @@
-// Moves point masses under their mutual gravity, and says how long a step may be.
+// Steps point masses under their mutual gravity, and says how long a step may be.
 
 import vectors { Vec3 }
 
@@ -62,7 +62,7 @@ const chi = -0.06626458266981849
 const drift_weights = [xi, chi, 1.0 - 2.0 * (chi + xi), chi, xi]
 const kick_weights = [0.5 - lambda, lambda, lambda, 0.5 - lambda]
 
-// Moves the points on by `duration`, which should be at most their `step_length`.
+// Steps the points by `duration`, which should be at most their `step_length`.
 pub fn step(edit points: [Point], duration: F64) {
   for stage in 0..4 {
     drift(edit points, drift_weights[stage] * duration)

@@ -56,12 +56,12 @@ pub spec fn circuit_over(looks: [Look], body: Id, parent: Id) -> Circuit? {
   look = try looks.last()
   offset = try look.offset(body, parent)
   if looks.size == 1 { return Circuit.start(offset) }
-  if look.has_jump(body, parent) { return none }
+  if look.has_move(body, parent) { return none }
   earlier = try circuit_over(looks[..looks.size - 1], body, parent)
   earlier.continued(offset)
 }
 
-pub spec fn Look.has_jump(self, body: Id, parent: Id) -> Bool { @moved == body or @moved == parent }
+pub spec fn Look.has_move(self, body: Id, parent: Id) -> Bool { @moved == body or @moved == parent }
 
 // Returns where the body was from the parent, or none if that wasn't its parent.
 pub spec fn Look.offset(self, body: Id, parent: Id) -> Vector? {
@@ -71,7 +71,7 @@ pub spec fn Look.offset(self, body: Id, parent: Id) -> Vector? {
   (try @positions.get(row)) - (try @positions.get(parent_row))
 }
 
-// A look at which the body has this parent starts a circuit. Unless one of the two has jumped, it
+// A look at which the body has this parent starts a circuit. Unless one of the two was moved, it
 // also continues any that the body had.
 pub proof fn look_extends_circuit(
   looks: [Look],
@@ -85,7 +85,7 @@ pub proof fn look_extends_circuit(
   }
 
   claim if look.offset(body, parent) is some(offset)
-      and not look.has_jump(body, parent)
+      and not look.has_move(body, parent)
       and shows_circuit(looks, body, parent, circuit) {
     shows_circuit(looks + [look], body, parent, circuit.continued(offset))
   }

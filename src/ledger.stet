@@ -183,7 +183,7 @@ pub fn Ledger.note_impact(edit self, impact: Event) {
   entry.taken_in_by = impact.other
   entry.is_ring = impact.what is :torn_into_ring_of
   entry.unlisted_since = impact.time
-  @places = proof_only(moved(@places, victim, survivor))
+  @places = proof_only(after_impact(@places, victim, survivor))
 }
 
 pub fn Ledger.note_covering(edit self, rings: [Ring], victim: Id) {
@@ -262,9 +262,9 @@ pub fn Ledger.fate(self, id: Id, bodies: [BodyState]) -> Fate {
   }
 }
 
-// Says that this event, which the ledger has seen, moved the world to another holder or out of its
+// Says that this event, which the ledger has seen, gave the world another holder or ended its
 // ring. A body is only ever the victim of one impact, so its id tells which that is.
-pub fn Ledger.was_moved_by(self, id: Id, event: Event) -> Bool {
+pub fn Ledger.fate_was_changed_by(self, id: Id, event: Event) -> Bool {
   proved require id < @size()
   claim terminates
 
@@ -291,7 +291,7 @@ spec fn carried(places: [Place], holder: Id, carrier: Id) -> Int {
   })
 }
 
-spec fn moved(places: [Place], victim: Id, survivor: Id) -> [Place] {
+spec fn after_impact(places: [Place], victim: Id, survivor: Id) -> [Place] {
   places.map(place => if place.holder == victim {
     Place { ..place, holder: survivor, carrier: victim, links: place.links + 1 }
   } else {
@@ -299,24 +299,24 @@ spec fn moved(places: [Place], victim: Id, survivor: Id) -> [Place] {
   })
 }
 
-proof fn moving_adds_to_holder(places: [Place], victim: Id, survivor: Id, holder: Id) {
-  about held(moved(places, victim, survivor), holder)
+proof fn impact_adds_to_holder(places: [Place], victim: Id, survivor: Id, holder: Id) {
+  about held(after_impact(places, victim, survivor), holder)
   claim if holder != victim {
-    held(moved(places, victim, survivor), holder)
+    held(after_impact(places, victim, survivor), holder)
       == held(places, holder) + if holder == survivor { held(places, victim) } else { 0 }
   }
 }
 
-proof fn moving_adds_to_carrier(
+proof fn impact_adds_to_carrier(
   places: [Place],
   victim: Id,
   survivor: Id,
   holder: Id,
   carrier: Id,
 ) {
-  about carried(moved(places, victim, survivor), holder, carrier)
+  about carried(after_impact(places, victim, survivor), holder, carrier)
   claim if holder != victim {
-    carried(moved(places, victim, survivor), holder, carrier)
+    carried(after_impact(places, victim, survivor), holder, carrier)
       == carried(places, holder, carrier)
         + if holder == survivor and carrier == victim { held(places, victim) } else { 0 }
   }

@@ -107,7 +107,7 @@ pub fn Model.update(edit self, bodies: [Body], impacts: [Event], time: F64) -> L
     }
   }
 
-  for id in @note_departures(bodies) {
+  for id in @note_goodbyes(bodies) {
     events.push(Event { time, body: id, what: :left_system_of, other: @sun })
   }
 
@@ -280,12 +280,12 @@ fn Entry.note_capture(edit self) -> Int? {
 }
 
 // Returns the bodies that have just left.
-fn Model.note_departures(edit self, bodies: [Body]) -> List<Int> {
+fn Model.note_goodbyes(edit self, bodies: [Body]) -> List<Int> {
   center = find(bodies, @root_of(@sun))
   is_new_center = replace(edit @center, center.id) != center.id
   captives =
     bodies.filter(body => @entries[body.id].captor is not none and @root_of(body.id) == center.id)
-  var departed = List<Int>()
+  var leavers = List<Int>()
   for body in bodies {
     root = @root_of(body.id)
     if root == center.id { _ = @gone.swap_remove(body.id) }
@@ -300,15 +300,15 @@ fn Model.note_departures(edit self, bodies: [Body]) -> List<Int> {
         and distance > 2.0 * entry.least_from_center
         and captives.all(captive => distance > distance_between(captive, center))
         and @is_too_fast(body.id, bodies) {
-      departed.push(body.id)
+      leavers.push(body.id)
     }
   }
 
   for body in bodies {
-    if departed.has(@root_of(body.id)) { @gone.add(body.id) }
+    if leavers.has(@root_of(body.id)) { @gone.add(body.id) }
   }
 
-  departed
+  leavers
 }
 
 fn find(bodies: [Body], id: Int) -> Body {

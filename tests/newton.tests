@@ -70,7 +70,7 @@ fn accelerations(bodies: [Body], position_of: fn(Int) -> Vec3<F64>) -> List<Vec3
 }
 
 // Returns the bodies after a short time, by one step of the Runge-Kutta-Nyström method.
-pub fn moved(bodies: [Body], time: F64) -> List<Body> {
+pub fn stepped(bodies: [Body], time: F64) -> List<Body> {
   start = accelerations(bodies, row => bodies[row].position)
   middle = accelerations(bodies, row => coasted(bodies[row], start[row], time / 2.0))
   end = accelerations(bodies, row => coasted(bodies[row], middle[row], time))

@@ -277,7 +277,7 @@ test "only a neighbor with more mass keeps a planet from tearing a moon" {
   expect impacts(edit system).join(",") == expected
 }
 
-test "a breakup moves the ring's owner to the center of mass, even onto another body" {
+test "a breakup shifts the ring's owner to the center of mass, even onto another body" {
   rubble = Launch { ..globe(100_000, 1.1, 0.0, 0.0, 1.0), radius: 0.25, makeup: :loose }
   var system = light_sun_with([globe(3, 0.1, 0.0, 0.0, 3.162), rubble])
   expect story(edit system) == ["2 torn_into_ring_of 0", "1 merged_into 0"]

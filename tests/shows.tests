@@ -73,10 +73,10 @@ fn Watcher.watch(
   // really bound at each step of a stay.
   @model.check_tree(system.tree(), bodies)
 
-  for event in events { @check_farewell(event, bodies) }
+  for event in events { @check_energy_to_leave(event, bodies) }
 
   duration = system.time() - @time
-  var expected = newton.moved(@bodies, duration) + thrown
+  var expected = newton.stepped(@bodies, duration) + thrown
   expected.retain(body => not removed.any(gone => gone.id == body.id))
   if moved is some((_, put_down)) {
     expected = expected.map(body => if body.id == put_down.id { put_down } else { body })
@@ -174,11 +174,11 @@ fn Watcher.check_event(edit self, event: Event) {
 }
 
 // A world that's said to be leaving the system has to have the energy to get all the way out.
-fn Watcher.check_farewell(self, event: Event, bodies: [Body]) {
+fn Watcher.check_energy_to_leave(self, event: Event, bodies: [Body]) {
   rest = @model.suns_tree(bodies)
-  is_farewell =
+  is_said_to_be_leaving =
     event.what is :left_system_of or (event.what is :escaped_from and event.other == rest[0].id)
-  if is_farewell and not @stays.has(event.body) {
+  if is_said_to_be_leaving and not @stays.has(event.body) {
     leaver = @model.household(event.body, bodies)
     expect newton.energy_to_spare(leaver, rest) >= 0.0
   }

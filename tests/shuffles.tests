@@ -1,5 +1,5 @@
-// Compares the family with the model while bodies are moved about by hand, with no gravity. That
-// reaches in a few moves what a show seldom does, such as a moon that comes loose and back twice.
+// Compares the family with the model while bodies are shuffled about by hand, with no gravity. That
+// reaches in a few actions what a show seldom does, such as a moon that comes loose and back twice.
 
 import math { tau }
 import random
@@ -10,7 +10,7 @@ import /src/family { Family }
 import ./model { Model }
 import ./newton { distance_between, pull_of }
 
-type Move =
+type Action =
   | add
   | place
   | swing
@@ -23,8 +23,17 @@ type Move =
   | outgrow
   | put_down
 
-// With just these, a seed that once found a bug still makes the same moves.
-const first_moves: List<Move> = [:add, :place, :swing, :stretch, :loosen, :bind, :merge, :settle]
+// With just these, a seed that once found a bug still takes the same actions.
+const first_actions: List<Action> = [
+  :add,
+  :place,
+  :swing,
+  :stretch,
+  :loosen,
+  :bind,
+  :merge,
+  :settle,
+]
 
 type Shuffle {
   rng: random.Rng,
@@ -32,22 +41,23 @@ type Shuffle {
   next_id: Int = 0,
   family: Family = Family(0),
   model: Model = Model {},
-  // The body that has jumped since the last comparison. Any other is taken to have flown there.
-  jumped: Id? = none,
-  // The events of the latest move.
+  // The body that has been put down since the last comparison. Any other is taken to have flown
+  // there.
+  moved: Id? = none,
+  // The events of the latest action.
   announced: List<Event> = [],
 }
 
-fn Shuffle.make(edit self, move: Move) {
+fn Shuffle.act(edit self, action: Action) {
   row = @rng.below(@bodies.size)
-  if row == 0 and move is not (:add | :settle | :put_down) { return }
+  if row == 0 and action is not (:add | :settle | :put_down) { return }
 
-  // Most moves are about the body's parent or its captor.
+  // Most actions are about the body's parent or its captor.
   entry = @model.entries[@bodies[row].id]
   other = @bodies[@rng.below(max(row, 1))]
   host = @bodies.first_where(body => body.id == (entry.parent else entry.captor)) else other
   offset = @bodies[row].position - host.position
-  match move {
+  match action {
     :add => if @bodies.size < 7 { @add() }
     :place => @place(row, other)
     :swing => for _ in 0..@rng.between(1, 6) {
@@ -94,7 +104,7 @@ fn Shuffle.place(edit self, row: Int, host: Body) {
   @set_speed(row, host, 1.2 * @rng.float())
 }
 
-// Makes a body jump, either a little or to beside another. It may land among mergers.
+// Moves a body, either a little or to beside another. It may land among mergers.
 fn Shuffle.put_down(edit self, row: Int) {
   other = @bodies[(row + @rng.between(1, @bodies.size - 1)) % @bodies.size]
   if @rng.chance(0.5) {
@@ -103,7 +113,7 @@ fn Shuffle.put_down(edit self, row: Int) {
     @bodies[row].position += @direction().scale(2.0 * distance_between(@bodies[row], other))
   }
 
-  @jumped = @bodies[row].id
+  @moved = @bodies[row].id
   @model.put_down(@bodies[row].id)
   if @rng.chance(0.2) { @merge([]) } else { @compare([]) }
 }
@@ -165,7 +175,7 @@ fn Shuffle.compare(edit self, impacts: [Event]) {
   })
 
   swaps = @family.regroup(states, impacts)
-  @announced = @family.observe(states.map(state => state.point(1e-9)), swaps, 0.0, @jumped.take())
+  @announced = @family.observe(states.map(state => state.point(1e-9)), swaps, 0.0, @moved.take())
   expect @announced == @model.update(@bodies, impacts, 0.0)
   @model.check_tree(@family.tree(), @bodies)
   for body in @bodies {
@@ -173,30 +183,30 @@ fn Shuffle.compare(edit self, impacts: [Event]) {
   }
 }
 
-fn shuffle(seed: Int, moves: [Move]) -> ignorable Shuffle {
+fn shuffle(seed: Int, actions: [Action]) -> ignorable Shuffle {
   var state = Shuffle { rng: random.new(seed) }
   state.add()
   state.compare([])
-  for _ in 0..300 { state.make(state.rng.choice(moves) else never) }
+  for _ in 0..300 { state.act(state.rng.choice(actions) else never) }
   state
 }
 
-test "the family agrees with the model, however the bodies are moved" (seed: u32) {
-  shuffle(seed, first_moves)
-  shuffle(seed, Move.all)
+test "the family agrees with the model, however the bodies are shuffled" (seed: u32) {
+  shuffle(seed, first_actions)
+  shuffle(seed, Action.all)
 }
 
 test "the family agrees with the model in a thousand fixed shuffles" {
   set_time_limit(120s)
   for seed in 0..1000 {
-    shuffle(seed, first_moves)
-    shuffle(seed, Move.all)
+    shuffle(seed, first_actions)
+    shuffle(seed, Action.all)
   }
 }
 
 test "a body that comes loose just after a new capture doesn't keep its old least distance" {
   // This pins the ending, since the seed has to go on playing the shuffle that found the bug.
-  expect shuffle(2195321429, first_moves).bodies.map(body => (body.id, body.mass))
+  expect shuffle(2195321429, first_actions).bodies.map(body => (body.id, body.mass))
     == [(0, 1_817_161_546), (28, 512_448_753), (34, 1_545_263)]
 }
 
@@ -205,7 +215,7 @@ test "the family agrees with the model in shuffles that are mostly swaps" {
   for seed in 0..1000 { shuffle(seed, [:add, :add, :place, :settle, :outgrow]) }
 }
 
-test "the family agrees with the model in shuffles that are mostly jumps" {
+test "the family agrees with the model in shuffles that are mostly moves" {
   set_time_limit(120s)
   for seed in 0..300 {
     shuffle(seed, [:add, :swing, :loosen, :outgrow, :put_down, :put_down])

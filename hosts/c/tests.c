@@ -30,7 +30,7 @@ static void run(moons_System *system, double duration) {
 static const moons_Launch planet = {
     .mass = 1000, .radius = 1e-4, .position = {1, 0, 0}, .velocity = {0, 1, 0}};
 
-static void test_a_duplicate_moves_on_its_own(void) {
+static void test_a_duplicate_advances_on_its_own(void) {
   moons_System system = new_system(), ahead;
   assert(add(&system, planet) == 1);
   moons_System_duplicate(&system, &ahead);
@@ -112,7 +112,7 @@ static void test_only_an_id_that_was_given_out_can_be_asked_about(void) {
 }
 
 int main(void) {
-  test_a_duplicate_moves_on_its_own();
+  test_a_duplicate_advances_on_its_own();
   test_a_bad_throw_is_refused();
   test_a_world_is_taken_out_once();
   test_a_world_is_put_down_where_the_dome_says();
