@@ -4,32 +4,21 @@ import random
 import /moons { System }
 import /src/body { Launch }
 import /src/event { Happening }
-import ./scenes { giant, run, sun_mass, sun_with, world }
+import ./scenes { giant, sun_mass, sun_with, world }
 import ./throws { close_throw, random_throw, scatter }
-import ./watcher { Watcher, one_step_later }
+import ./watcher { Watcher }
 
 // Moves a body on each of a few frames, which each have some steps and a part of one.
-fn drag(
-  edit watcher: Watcher,
-  edit system: System,
-  edit rng: random.Rng,
-  id: Int,
-  is_pile_up: Bool,
-) {
+fn drag(edit watcher: Watcher, edit rng: random.Rng, id: Int, is_pile_up: Bool) {
   for _ in 0..rng.between(1, 4) {
-    watcher.try_move(edit system, id, aim(edit rng, system, is_pile_up))
-    watcher.take_steps(edit system, rng.below(20))
-    run_part_of_step(edit system, edit rng)
+    watcher.try_move(id, aim(edit rng, watcher.system, is_pile_up))
+    watcher.take_steps(rng.below(20))
+    watcher.run_part_of_step(rng.float())
   }
 }
 
 fn aim(edit rng: random.Rng, system: System, is_pile_up: Bool) -> Launch {
   if is_pile_up { close_throw(edit rng, system) } else { random_throw(edit rng, system) }
-}
-
-fn run_part_of_step(edit system: System, edit rng: random.Rng) {
-  next_step_at = one_step_later(system)?.time() else system.time()
-  run(edit system, (next_step_at - system.time()) * 0.99 * rng.float())
 }
 
 fn watch_show(
@@ -39,27 +28,21 @@ fn watch_show(
   is_pile_up: Bool = false,
   has_moves: Bool = false,
 ) -> Watcher {
-  var rng = random.new(seed), system = sun_with([Launch { ..giant(), radius: 0.003 }])
-  var watcher = Watcher {}
-  watcher.watch(edit system, system.bodies())
+  var rng = random.new(seed)
+  var watcher = Watcher(sun_with([Launch { ..giant(), radius: 0.003 }]))
   for _ in 0..8 {
-    id = watcher.throw(edit system, aim(edit rng, system, is_pile_up))
+    id = watcher.throw(aim(edit rng, watcher.system, is_pile_up))
 
     // Few throws are both captured and lost again, so this is what makes escapes common.
-    if rng.chance(0.3) {
-      system.settle()
-      watcher.model.settle()
-    }
+    if rng.chance(0.3) { watcher.settle() }
 
-    watcher.take_steps(edit system, steps_per_throw)
+    watcher.take_steps(steps_per_throw)
 
     // The next throw, removal or move comes between two steps.
-    run_part_of_step(edit system, edit rng)
-    if has_moves {
-      drag(edit watcher, edit system, edit rng, rng.between(0, id), is_pile_up)
-    }
+    watcher.run_part_of_step(rng.float())
+    if has_moves { drag(edit watcher, edit rng, rng.between(0, id), is_pile_up) }
 
-    if has_removals and rng.chance(0.6) { watcher.try_removal(edit system, rng.between(0, id)) }
+    if has_removals and rng.chance(0.6) { watcher.try_removal(rng.between(0, id)) }
   }
 
   watcher
@@ -84,47 +67,42 @@ test "the rules hold in a pile-up where worlds are moved" (seed: u32, has_remova
 }
 
 test "the rules hold for worlds that pass a heavy planet at about escape speed" (seed: u32) {
-  var rng = random.new(seed), watcher = Watcher {}
-  var system =
-    sun_with([Launch { ..giant(), mass: rng.between(1, 300) * sun_mass / 1000, radius: 0.003 }])
-  watcher.watch(edit system, system.bodies())
+  var rng = random.new(seed)
+  heavy = Launch { ..giant(), mass: rng.between(1, 300) * sun_mass / 1000, radius: 0.003 }
+  var watcher = Watcher(sun_with([heavy]))
   for _ in 0..3 {
     position = scatter(edit rng, 0.4)
     speed = (0.95 + 0.15 * rng.float()) * (2.0 / position.length()).sqrt()
     velocity = scatter(edit rng, 1.0).normalize_or_zero().scale(speed)
     mass = 10.pow(rng.between(0, 8))
-    _ = watcher.throw(edit system, Launch {
-      mass,
-      radius: 0.003,
-      makeup: :solid,
-      position,
-      velocity,
-    })
+    _ = watcher.throw(Launch { mass, radius: 0.003, makeup: :solid, position, velocity })
   }
 
-  if rng.chance(0.5) {
-    system.settle()
-    watcher.model.settle()
-  }
+  if rng.chance(0.5) { watcher.settle() }
 
-  watcher.take_steps(edit system, 600)
+  watcher.take_steps(600)
 }
 
 test "the rules hold for loose moons that are inside several Roche limits at once" (seed: u32) {
-  var rng = random.new(seed), watcher = Watcher {}
-  var system = sun_with([giant(), world(100_000, 1.04, 0.0, 0.0, 1.16)])
-  watcher.watch(edit system, system.bodies())
+  var rng = random.new(seed)
+  var watcher = Watcher(sun_with([giant(), world(100_000, 1.04, 0.0, 0.0, 1.16)]))
   for _ in 0..8 {
     // Roche's limits for this are 2.4 from the sun, 0.24 from the planet and 0.11 from its moon.
-    launch = Launch { ..random_throw(edit rng, system), mass: 1, radius: 0.001, makeup: :loose }
-    _ = watcher.throw(edit system, launch)
-    watcher.take_steps(edit system, 50)
+    launch = Launch {
+      ..random_throw(edit rng, watcher.system),
+      mass: 1,
+      radius: 0.001,
+      makeup: :loose,
+    }
+
+    _ = watcher.throw(launch)
+    watcher.take_steps(50)
   }
 }
 
 // A seed that once found a bug has to go on playing the same show, so this pins how that ends.
 fn expect_ending(watcher: Watcher, time: F64, mass: Int) {
-  expect watcher.time.is_near(time, 1e-5) and watcher.mass == mass
+  expect watcher.time.is_near(time, 1e-5) and watcher.system.mass() == mass
 }
 
 test "the rules hold in a show where a moon was once counted twice" {
