@@ -8,30 +8,20 @@ import ./scenes { giant, sun_mass, sun_with, world }
 import ./throws { close_throw, random_throw, scatter }
 import ./watcher { Watcher }
 
-// Moves a body on each of a few frames, which each have some steps and a part of one.
-fn drag(edit watcher: Watcher, edit rng: random.Rng, id: Int, is_pile_up: Bool) {
-  for _ in 0..rng.between(1, 4) {
-    watcher.try_move(id, aim(edit rng, watcher.system, is_pile_up))
-    watcher.take_steps(rng.below(20))
-    watcher.run_part_of_step(rng.float())
-  }
-}
+// What the dome may do after each throw's steps, to any world that it has thrown so far.
+type Interlude = drag | removal
 
-fn aim(edit rng: random.Rng, system: System, is_pile_up: Bool) -> Launch {
-  if is_pile_up { close_throw(edit rng, system) } else { random_throw(edit rng, system) }
-}
-
+// Plays eight throws. Each one, and each place that a drag goes through, is drawn by `aim`.
 fn watch_show(
   seed: Int,
+  aim: fn(edit random.Rng, System) -> Launch,
   steps_per_throw: Int,
-  has_removals: Bool = false,
-  is_pile_up: Bool = false,
-  has_moves: Bool = false,
-) -> Watcher {
+  interludes: [Interlude] = [],
+) -> ignorable Watcher {
   var rng = random.new(seed)
   var watcher = Watcher(sun_with([Launch { ..giant(), radius: 0.003 }]))
   for _ in 0..8 {
-    id = watcher.throw(aim(edit rng, watcher.system, is_pile_up))
+    last_id = watcher.throw(aim(edit rng, watcher.system))
 
     // Few throws are both captured and lost again, so this is what makes escapes common.
     if rng.chance(0.3) { watcher.settle() }
@@ -40,30 +30,50 @@ fn watch_show(
 
     // The next throw, removal or move comes between two steps.
     watcher.run_part_of_step(rng.float())
-    if has_moves { drag(edit watcher, edit rng, rng.between(0, id), is_pile_up) }
-
-    if has_removals and rng.chance(0.6) { watcher.try_removal(rng.between(0, id)) }
+    for interlude in interludes {
+      match interlude {
+        :drag => drag(edit watcher, edit rng, rng.between(0, last_id), aim)
+        :removal => if rng.chance(0.6) { watcher.try_removal(rng.between(0, last_id)) }
+      }
+    }
   }
 
   watcher
 }
 
-test "the rules hold in a random show" (seed: u32) { _ = watch_show(seed, 150) }
+// Moves a body on each of a few frames, which each have some steps and a part of one.
+fn drag(
+  edit watcher: Watcher,
+  edit rng: random.Rng,
+  id: Int,
+  aim: fn(edit random.Rng, System) -> Launch,
+) {
+  for _ in 0..rng.between(1, 4) {
+    watcher.try_move(id, aim(edit rng, watcher.system))
+    watcher.take_steps(rng.below(20))
+    watcher.run_part_of_step(rng.float())
+  }
+}
+
+test "the rules hold in a random show" (seed: u32) { watch_show(seed, random_throw, 150) }
 
 test "the rules hold in a random show where worlds are taken out" (seed: u32) {
-  _ = watch_show(seed, 150, has_removals: true)
+  watch_show(seed, random_throw, 150, [:removal])
 }
 
-test "the rules hold in a pile-up of rings and mergers" (seed: u32, has_removals: Bool) {
-  _ = watch_show(seed, 20, has_removals, is_pile_up: true)
+test "the rules hold in a pile-up of rings and mergers" (seed: u32) {
+  watch_show(seed, close_throw, 20)
+  watch_show(seed, close_throw, 20, [:removal])
 }
 
-test "the rules hold in a random show where worlds are moved" (seed: u32, has_removals: Bool) {
-  _ = watch_show(seed, 100, has_removals, has_moves: true)
+test "the rules hold in a random show where worlds are moved" (seed: u32) {
+  watch_show(seed, random_throw, 100, [:drag])
+  watch_show(seed, random_throw, 100, [:drag, :removal])
 }
 
-test "the rules hold in a pile-up where worlds are moved" (seed: u32, has_removals: Bool) {
-  _ = watch_show(seed, 20, has_removals, is_pile_up: true, has_moves: true)
+test "the rules hold in a pile-up where worlds are moved" (seed: u32) {
+  watch_show(seed, close_throw, 20, [:drag])
+  watch_show(seed, close_throw, 20, [:drag, :removal])
 }
 
 test "the rules hold for worlds that pass a heavy planet at about escape speed" (seed: u32) {
@@ -106,17 +116,16 @@ fn expect_ending(watcher: Watcher, time: F64, mass: Int) {
 }
 
 test "the rules hold in a show where a moon was once counted twice" {
-  expect_ending(watch_show(3311021025, 150), 8.36173, 1_006_252_427)
+  expect_ending(watch_show(3311021025, random_throw, 150), 8.36173, 1_006_252_427)
 }
 
 test "the rules hold in a pile-up where the strongest tide is taken out, and the next tears a moon" {
-  watcher = watch_show(2262945483, 20, has_removals: true, is_pile_up: true)
-  expect_ending(watcher, 1.07045, 1_001_023_382)
+  expect_ending(watch_show(2262945483, close_throw, 20, [:removal]), 1.07045, 1_001_023_382)
 }
 
 test "the rules hold in long shows, which have every kind of event" {
   set_time_limit(120s)
   var seen = Set<Happening>()
-  for seed in 0..40 { seen.add_all(watch_show(seed, 1000).seen) }
+  for seed in 0..40 { seen.add_all(watch_show(seed, random_throw, 1000).seen) }
   expect seen == Set.of(Happening.all)
 }
