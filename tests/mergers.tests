@@ -3,7 +3,10 @@ import random
 import vectors { vec3 }
 import /moons { System }
 import /src/body { Body, Launch }
-import ./scenes { drop_on, find, globe, light_sun_with, run, story, sun_mass, sun_with, world }
+import ./scenes {
+  drop_on, find, globe, km, light_sun_with, real_sun_gravity, real_sun_with, run, story, sun_mass,
+  sun_with, world,
+}
 
 fn ball(mass: Int, radius: F64, x: F64, vx: F64) -> Launch {
   Launch { ..world(mass, x, 0.0, vx, 0.0), radius }
@@ -128,16 +131,13 @@ test "a speck that's thrown at exactly escape speed gets away" {
 }
 
 test "a pebble that's thrown away from Pluto at escape speed doesn't crash into it" {
-  // The units are AU, years and 1e18 kg, as in hosts/c/dome.c.
-  (sun, pluto, km) = (1_988_470_000_000, 13_030, 1.0 / 149_597_870.7)
-  gravity = tau * tau / F64(sun)
-  var system = System(gravity, ball(sun, 695_700.0 * km, 0.0, 0.0))
-  _ = system.add(Launch { ..world(pluto, 39.5, 0.0, 0.0, 1.0), radius: 1188.0 * km })
+  pluto = 13_030
+  var system = real_sun_with([Launch { ..world(pluto, 39.5, 0.0, 0.0, 1.0), radius: 1188.0 * km }])
   system.settle()
   run(edit system, each(0.0, 300.0))
 
   Body { position, velocity, .. } = find(system, 1)
-  speed = (gravity * F64(pluto + 1) / (2500.0 * km)).sqrt()
+  speed = (real_sun_gravity * F64(pluto + 1) / (2500.0 * km)).sqrt()
   _ = system.add(Launch {
     ..ball(1, 50.0 * km, 0.0, 0.0),
     position: position + vec3(2500.0 * km, 0.0, 0.0),

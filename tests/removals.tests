@@ -1,36 +1,16 @@
-import math { tau }
-import vectors { vec3 }
 import /moons { System }
-import /src/body { Body, Launch }
+import /src/body { Launch }
 import ./scenes {
-  branch, captor, expect_timed_story, find, globe, light_sun_with, parent, run, story, world,
-}
-
-// These are the units of hosts/c/dome.c, which are AU, years and 1e18 kg.
-const real_sun_mass = 1_988_470_000_000
-const real_gravity = tau * tau / F64(real_sun_mass)
-const km = 1.0 / 149_597_870.7
-const day = 1.0 / 365.25
-
-fn throw_into_circle(edit system: System, around: Int, distance: F64, mass: Int, radius: F64) {
-  center = find(system, around)
-  speed = (real_gravity * F64(center.mass + mass) / distance).sqrt()
-  _ = system.add(Launch {
-    mass,
-    radius,
-    makeup: :solid,
-    position: center.position + vec3(distance, 0.0, 0.0),
-    velocity: center.velocity + vec3(0.0, speed, 0.0),
-  })
+  branch, captor, circling, day, expect_timed_story, find, globe, km, light_sun_with, loose_moon,
+  parent, planet, real_sun_gravity, real_sun_with, run, story, world,
 }
 
 test "taking out a rock in a tight orbit gives the show its speed back" {
-  sun = Launch { ..world(real_sun_mass, 0.0, 0.0, 0.0, 0.0), radius: 695_700.0 * km }
-  var system = System(real_gravity, sun)
-  throw_into_circle(edit system, 0, 1.0, 5_972_000, 6371.0 * km)
-  throw_into_circle(edit system, 1, 384_400.0 * km, 73_460, 1737.0 * km)
+  var system = real_sun_with([])
+  _ = system.add(circling(find(system, 0), real_sun_gravity, 1.0, 5_972_000, 6371.0 * km))
+  _ = system.add(circling(find(system, 1), real_sun_gravity, 384_400.0 * km, 73_460, 1737.0 * km))
   system.settle()
-  throw_into_circle(edit system, 1, 8000.0 * km, 70, 170.0 * km)
+  _ = system.add(circling(find(system, 1), real_sun_gravity, 8000.0 * km, 70, 170.0 * km))
   expect system.advance(day, 2000) == :out_of_steps
 
   expect system.remove(3) == 70 and system.mass() == 1_988_476_045_460
@@ -61,12 +41,7 @@ test "a bystander keeps its place and its circuit" {
 }
 
 // Body 2 has just been torn into a ring of body 1, and the dome hasn't taken that event.
-fn ringed_planet() -> System {
-  light_sun_with([
-    Launch { ..world(1000, 1.0, 0.0, 0.0, 1.0), radius: 0.001 },
-    Launch { ..world(8, 1.003, 0.0, 0.0, 1.58), radius: 0.0004, makeup: :loose },
-  ])
-}
+fn ringed_planet() -> System { light_sun_with([planet(), loose_moon(1.003, 1.58)]) }
 
 test "the sun and any id that isn't listed are refused, which changes nothing" {
   var system = ringed_planet()

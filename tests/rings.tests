@@ -4,8 +4,8 @@ import /moons { System }
 import /src/body { Body, Launch }
 import /src/rings { Ring }
 import ./scenes {
-  drop_on, expect_timed_story, find, globe, in_globe, in_ring, light_sun_with, planet, run, story,
-  world,
+  circling, drop_on, expect_timed_story, find, globe, in_globe, in_ring, light_sun_gravity,
+  light_sun_with, planet, run, story, world,
 }
 
 // The planet's radius and pull are 1, and its moons are as dense as it is, so Roche's limit is
@@ -13,7 +13,7 @@ import ./scenes {
 const planet_mass = 1_000_000
 
 fn lone_planet() -> System {
-  System(1e-6, Launch { ..world(planet_mass, 0.0, 0.0, 0.0, 0.0), radius: 1.0 })
+  System(light_sun_gravity, Launch { ..world(planet_mass, 0.0, 0.0, 0.0, 0.0), radius: 1.0 })
 }
 
 fn planet_with(moon: Launch) -> System {
@@ -26,6 +26,11 @@ fn planet_with(moon: Launch) -> System {
 fn moon(farthest: F64, closest: F64) -> Launch {
   speed = (2.0 * closest / (farthest * (farthest + closest))).sqrt()
   Launch { ..world(1, farthest, 0.0, 0.0, speed), radius: 0.01, makeup: :loose }
+}
+
+// A loose body on a circular orbit of a body of the system.
+fn loose_satellite(system: System, id: Int, distance: F64, mass: Int, radius: F64) -> Launch {
+  Launch { ..circling(find(system, id), light_sun_gravity, distance, mass, radius), makeup: :loose }
 }
 
 // Leaves out the events that are about the tree.
@@ -97,7 +102,13 @@ test "a planet that keeps growing lists just the rings that it hasn't covered, o
     radius = find(system, 0).radius
     if rng.chance(0.7) {
       id = system.add(
-        circling(system, 0, radius * (1.1 + 0.5 * rng.float()), rng.between(1, 9), 0.02 * radius)
+        loose_satellite(
+          system,
+          0,
+          radius * (1.1 + 0.5 * rng.float()),
+          rng.between(1, 9),
+          0.02 * radius,
+        )
       )
       made.push(find(system, 0).rings.last() else panic("it wasn't torn"))
       expect made.last()?.moon == id
@@ -134,35 +145,26 @@ test "a ring reaches no farther than Roche's limit, plus its moon's radius" {
   expect ring.inner_radius.is_near(1.99, 1e-4) and ring.outer_radius.is_near(2.45, 1e-9)
 }
 
-// A loose body with this mass and radius, on a circular orbit around a body of the system.
-fn circling(system: System, id: Int, distance: F64, mass: Int, radius: F64) -> Launch {
-  center = find(system, id)
-  speed = (1e-6 * F64(center.mass + mass) / distance).sqrt()
-  Launch {
-    mass,
-    radius,
-    makeup: :loose,
-    position: center.position + vec3(distance, 0.0, 0.0),
-    velocity: center.velocity + vec3(0.0, speed, 0.0),
-  }
-}
-
 test "a planet's rings don't widen its Roche limit" {
   var system = lone_planet()
-  _ = system.add(circling(system, 0, 1.9, 700_000, 0.8))
+  _ = system.add(loose_satellite(system, 0, 1.9, 700_000, 0.8))
   expect impacts(edit system) == ["1 torn_into_ring_of 0"]
 
   // With the ring's mass, the limit would be 2.91.
   (distance, expected) = each((2.45, ""), (2.43, "2 torn_into_ring_of 0"))
-  _ = system.add(circling(system, 0, distance, 1, 0.01))
+  _ = system.add(loose_satellite(system, 0, distance, 1, 0.01))
   expect impacts(edit system).join(",") == expected
 }
 
 // Body 0 is a loose globe of mass 1000 and radius 0.1, with a ring of mass 700.
 fn ringed_moon() -> System {
-  var system =
-    System(1e-6, Launch { ..world(1000, 0.0, 0.0, 0.0, 0.0), radius: 0.1, makeup: :loose })
-  _ = system.add(circling(system, 0, 0.2, 700, 0.09))
+  var system = System(light_sun_gravity, Launch {
+    ..world(1000, 0.0, 0.0, 0.0, 0.0),
+    radius: 0.1,
+    makeup: :loose,
+  })
+
+  _ = system.add(loose_satellite(system, 0, 0.2, 700, 0.09))
   expect impacts(edit system) == ["1 torn_into_ring_of 0"]
   system
 }
@@ -172,13 +174,13 @@ test "a moon's rings don't help to hold it together" {
 
   // With the ring's mass, the limit would be 2.04.
   (distance, expected) = each((2.45, ""), (2.43, "0 torn_into_ring_of 2"))
-  _ = system.add(circling(system, 0, distance, planet_mass, 1.0))
+  _ = system.add(loose_satellite(system, 0, distance, planet_mass, 1.0))
   expect impacts(edit system).join(",") == expected
 }
 
 test "a torn moon's own rings become part of the ring that it makes" {
   var system = ringed_moon()
-  _ = system.add(circling(system, 0, 1.5, planet_mass, 1.0))
+  _ = system.add(loose_satellite(system, 0, 1.5, planet_mass, 1.0))
   planet = find(system, 2)
   expect planet.rings.map(ring => (ring.moon, ring.mass)) == [(0, 1700)]
   expect planet.mass == planet_mass + 1700 and planet.mass - planet.ring_mass == planet_mass
@@ -186,17 +188,17 @@ test "a torn moon's own rings become part of the ring that it makes" {
 
 test "a body that only outweighs a moon with its rings can still tear it" {
   var system = ringed_moon()
-  _ = system.add(circling(system, 0, 1.0, 1200, 0.5))
+  _ = system.add(loose_satellite(system, 0, 1.0, 1200, 0.5))
   expect impacts(edit system) == ["2 torn_into_ring_of 0"]
 }
 
 test "a moon that weighs as much as its planet, with its rings, stays whole" {
   (mass, expected) = each((1700, ""), (1701, "1 torn_into_ring_of 0"))
-  var system = System(1e-6, Launch { ..world(mass, 0.0, 0.0, 0.0, 0.0), radius: 0.1 })
+  var system = System(light_sun_gravity, Launch { ..world(mass, 0.0, 0.0, 0.0, 0.0), radius: 0.1 })
 
   // Once it has its ring, it's at 5 from the planet, and will fall to 0.25. Roche's limit is 0.29.
   _ = system.add(Launch { ..world(1000, 4.918, 0.0, 0.0, -0.0299), radius: 0.1, makeup: :loose })
-  _ = system.add(circling(system, 1, 0.2, 700, 0.09))
+  _ = system.add(loose_satellite(system, 1, 0.2, 700, 0.09))
   expect impacts(edit system) == ["2 torn_into_ring_of 1"]
   run(edit system, 300.0)
   expect impacts(edit system).join(",") == expected
@@ -240,7 +242,7 @@ test "the sun tears a loose world that's far enough from the planet" {
 // Body 0 is at rest at the origin, and body 1 at (3, 0), with a globe of an eighth of its mass. So
 // their tides are equal at (2, 0).
 fn rivals() -> System {
-  var system = System(1e-6, world(8_000_000, 0.0, 0.0, 0.0, 0.0))
+  var system = System(light_sun_gravity, world(8_000_000, 0.0, 0.0, 0.0, 0.0))
   _ = system.add(world(1_000_000, 3.0, 0.0, 0.0, 0.0))
   system
 }

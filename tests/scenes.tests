@@ -1,6 +1,7 @@
 // Helpers that set up systems for the tests. The sun's pull is 1, so an orbit of radius 1 has speed
 // 1 and takes a time of tau.
 
+import math { tau }
 import vectors { vec3 }
 import /moons { System }
 import /src/body { Body, Launch }
@@ -10,6 +11,13 @@ import /src/ledger { Fate, InGlobe, InRing, Report, TakenOut }
 
 pub const sun_mass = 1_000_000_000
 pub const gravity_constant = 1e-9
+pub const light_sun_gravity = 1e-6
+
+// These are the units of hosts/c/dome.c, which are AU, years and 1e18 kg.
+const real_sun_mass = 1_988_470_000_000
+pub const real_sun_gravity = tau * tau / F64(real_sun_mass)
+pub const km = 1.0 / 149_597_870.7
+pub const day = 1.0 / 365.25
 
 // A small solid body at (x, y), with velocity (vx, vy).
 pub fn world(mass: Int, x: F64, y: F64, vx: F64, vy: F64) -> Launch {
@@ -22,19 +30,42 @@ pub fn world(mass: Int, x: F64, y: F64, vx: F64, vy: F64) -> Launch {
   }
 }
 
-// Returns a system with a sun at rest, and these bodies, whose ids start at 1.
+// Each of these returns a system with its sun at rest, and these bodies, whose ids start at 1.
 pub fn sun_with(launches: [Launch]) -> System {
-  var system =
-    System(gravity_constant, Launch { ..world(sun_mass, 0.0, 0.0, 0.0, 0.0), radius: 0.005 })
+  system_of(gravity_constant, sun_mass, 0.005, launches)
+}
+
+pub fn light_sun_with(launches: [Launch]) -> System {
+  system_of(light_sun_gravity, 1_000_000, 0.005, launches)
+}
+
+pub fn real_sun_with(launches: [Launch]) -> System {
+  system_of(real_sun_gravity, real_sun_mass, 695_700.0 * km, launches)
+}
+
+fn system_of(gravity: F64, mass: Int, radius: F64, launches: [Launch]) -> System {
+  var system = System(gravity, Launch { ..world(mass, 0.0, 0.0, 0.0, 0.0), radius })
   for launch in launches { _ = system.add(launch) }
   system
 }
 
-// Returns a system in coarser units, where the sun's mass is a million and its pull is still 1.
-pub fn light_sun_with(launches: [Launch]) -> System {
-  var system = System(1e-6, Launch { ..world(1_000_000, 0.0, 0.0, 0.0, 0.0), radius: 0.005 })
-  for launch in launches { _ = system.add(launch) }
-  system
+// A solid body on a circular orbit of `center`, which starts at this angle from the x axis.
+pub fn circling(
+  center: Body,
+  gravity: F64,
+  distance: F64,
+  mass: Int,
+  radius: F64,
+  angle: F64 = 0.0,
+) -> Launch {
+  speed = (gravity * F64(center.mass + mass) / distance).sqrt()
+  Launch {
+    mass,
+    radius,
+    makeup: :solid,
+    position: center.position + vec3(angle.cos(), angle.sin(), 0.0).scale(distance),
+    velocity: center.velocity + vec3(-angle.sin(), angle.cos(), 0.0).scale(speed),
+  }
 }
 
 // A `world` with a radius of 1e-4.

@@ -4,10 +4,11 @@ import /moons { System }
 import /src/body { Launch }
 import ./scenes { find, run, sun_mass, sun_with, world }
 
-fn planet() -> Launch { world(1, 1.0, 0.0, 0.0, 1.0) }
+// It's too light to disturb the sun, so it keeps to the unit circle.
+fn pebble() -> Launch { world(1, 1.0, 0.0, 0.0, 1.0) }
 
 test "a planet is where it should be, even between steps" {
-  var system = sun_with([planet()])
+  var system = sun_with([pebble()])
   for _ in 0..1000 {
     run(edit system, tau / 1000.0)
     expected = vec3(system.time().cos(), system.time().sin(), 0.0)
@@ -16,7 +17,7 @@ test "a planet is where it should be, even between steps" {
 }
 
 test "a body that's thrown in between steps starts where it was put" {
-  var system = sun_with([planet()])
+  var system = sun_with([pebble()])
   run(edit system, 0.123)
   before = find(system, 1).position
   expect system.add(world(7, 3.0, 4.0, 0.5, 0.0)) == 2
@@ -38,7 +39,7 @@ test "a look ahead comes true, whatever the frame rate" {
 }
 
 test "running out of steps stops the clock early, and changes nothing else" {
-  var system = sun_with([planet()])
+  var system = sun_with([pebble()])
   var unhurried = system.duplicate()
   expect system.advance(1e9, 10) == :out_of_steps
   expect 0.17 < system.time() < 0.18
@@ -61,35 +62,35 @@ test "a paused show stands still, even if its steps are too short for the clock 
 test "a planet keeps time late in a show" {
   var system = sun_with([])
   run(edit system, each(1e12, 1e14, 1e15))
-  _ = system.add(planet())
+  _ = system.add(pebble())
   expect system.advance(8.0, 1000) == :arrived
   expect (find(system, 1).position - vec3(8.0.cos(), 8.0.sin(), 0.0)).length() < 1e-6
 }
 
 test "bad numbers are refused" {
-  var system = sun_with([planet()])
+  var system = sun_with([pebble()])
   bad = each(F64.nan(), F64.infinity(), -F64.infinity(), 2e30, -2e30)
-  expect System(bad, planet()) fails :bad_gravity
-  expect system.add(Launch { ..planet(), radius: bad }) fails :bad_radius
-  expect system.add(Launch { ..planet(), position: vec3(0.0, 0.0, bad) }) fails :bad_position
-  expect system.add(Launch { ..planet(), velocity: vec3(bad, 0.0, 0.0) }) fails :bad_velocity
+  expect System(bad, pebble()) fails :bad_gravity
+  expect system.add(Launch { ..pebble(), radius: bad }) fails :bad_radius
+  expect system.add(Launch { ..pebble(), position: vec3(0.0, 0.0, bad) }) fails :bad_position
+  expect system.add(Launch { ..pebble(), velocity: vec3(bad, 0.0, 0.0) }) fails :bad_velocity
   expect system.advance(bad, 1) fails :bad_duration
 }
 
 test "numbers just out of range are refused" {
   var system = sun_with([])
-  expect System(0.0, planet()) fails :bad_gravity
-  expect System(1.0, Launch { ..planet(), mass: -1 }) fails :bad_mass
-  expect system.add(Launch { ..planet(), mass: 0 }) fails :bad_mass
-  expect system.add(Launch { ..planet(), radius: 0.0 }) fails :bad_radius
+  expect System(0.0, pebble()) fails :bad_gravity
+  expect System(1.0, Launch { ..pebble(), mass: -1 }) fails :bad_mass
+  expect system.add(Launch { ..pebble(), mass: 0 }) fails :bad_mass
+  expect system.add(Launch { ..pebble(), radius: 0.0 }) fails :bad_radius
   expect system.advance(-1e-9, 1) fails :bad_duration
   expect system.advance(1.0, 0) fails :bad_step_limit
-  expect system.add(Launch { ..planet(), mass: Int.max_value() - sun_mass }) == 1
-  expect system.add(planet()) fails :too_much_mass
+  expect system.add(Launch { ..pebble(), mass: Int.max_value() - sun_mass }) == 1
+  expect system.add(pebble()) fails :too_much_mass
 }
 
 test "an event has the time of the step or the throw that brought it about" {
-  var system = sun_with([planet(), world(1, 0.0, 2.0, 0.0, 0.0)])
+  var system = sun_with([pebble(), world(1, 0.0, 2.0, 0.0, 0.0)])
   var kinds = List<Text>()
   while system.time() < 7.0 {
     expect system.advance(1e9, 1) == :out_of_steps

@@ -1,11 +1,10 @@
 import math { tau }
 import random
-import vectors { vec3 }
 import /moons { System }
 import /src/body { Body, Launch }
 import ./scenes {
-  captor, drop_on, expect_timed_story, find, globe, gravity_constant, light_sun_with, parent, run,
-  story, sun_mass, sun_with,
+  captor, circling, drop_on, expect_timed_story, find, globe, gravity_constant, light_sun_with,
+  parent, run, story, sun_mass, sun_with,
 }
 import ./newton { lumped }
 
@@ -59,17 +58,9 @@ test "twins that nothing has captured have no places to swap" {
   ])
 }
 
-// Returns a world that goes around this body in a circle, starting in any direction.
-fn circling(edit rng: random.Rng, center: Body, distance: F64, mass: Int, radius: F64) -> Launch {
-  angle = tau * rng.float()
-  speed = (gravity_constant * F64(center.mass + mass) / distance).sqrt()
-  Launch {
-    mass,
-    radius,
-    makeup: :solid,
-    position: center.position + vec3(angle.cos(), angle.sin(), 0.0).scale(distance),
-    velocity: center.velocity + vec3(-angle.sin(), angle.cos(), 0.0).scale(speed),
-  }
+// A satellite on a circular orbit, which starts in any direction.
+fn satellite(edit rng: random.Rng, center: Body, distance: F64, mass: Int, radius: F64) -> Launch {
+  circling(center, gravity_constant, distance, mass, radius, angle: tau * rng.float())
 }
 
 test "pebbles on either twin of a steady system bring no story but their own" (seed: u32) {
@@ -78,22 +69,23 @@ test "pebbles on either twin of a steady system bring no story but their own" (s
   first = if mass == sun_mass {
     0
   } else {
-    system.add(circling(edit rng, find(system, 0), 10.0, mass, gap / 500.0))
+    system.add(satellite(edit rng, find(system, 0), 10.0, mass, gap / 500.0))
   }
 
-  second =
-    system.add(circling(edit rng, find(system, first), gap, mass + rng.between(-2, 2), gap / 500.0))
+  second = system.add(
+    satellite(edit rng, find(system, first), gap, mass + rng.between(-2, 2), gap / 500.0)
+  )
 
   // Each twin may have a satellite of its own, and up to three go around both.
   for twin in [first, second] {
     if rng.chance(0.5) {
-      _ = system.add(circling(edit rng, find(system, twin), 0.15 * gap, 1, gap / 500.0))
+      _ = system.add(satellite(edit rng, find(system, twin), 0.15 * gap, 1, gap / 500.0))
     }
   }
 
   pair = lumped([find(system, first), find(system, second)])
   for i in 0..rng.between(0, 3) {
-    _ = system.add(circling(edit rng, pair, F64(6 + 3 * i) * gap, 1, gap / 500.0))
+    _ = system.add(satellite(edit rng, pair, F64(6 + 3 * i) * gap, 1, gap / 500.0))
   }
 
   system.settle()
@@ -102,7 +94,7 @@ test "pebbles on either twin of a steady system bring no story but their own" (s
     twin = find(system, if rng.chance(0.5) { first } else { second })
     (radii, what) = if rng.chance(0.5) { (0.5, "merged_into") } else { (2.5, "torn_into_ring_of") }
 
-    pebble = circling(edit rng, twin, radii * twin.radius, rng.between(1, 4), gap / 1e4)
+    pebble = satellite(edit rng, twin, radii * twin.radius, rng.between(1, 4), gap / 1e4)
     id = system.add(Launch { ..pebble, makeup: :loose })
     run(edit system, 1.5 * period * rng.float())
     expect story(edit system) == ["{id} {what} {twin.id}"]
@@ -165,7 +157,7 @@ fn nest(edit rng: random.Rng, edit launches: List<Launch>, center: Body, suns: I
   Body { position, velocity, radius, .. } = center
   if rng.chance(0.3) {
     launches.push(
-      circling(edit rng, Body { ..center, mass: suns * sun_mass }, 5.0 * gap, 1, radius)
+      satellite(edit rng, Body { ..center, mass: suns * sun_mass }, 5.0 * gap, 1, radius)
     )
   }
 
@@ -176,7 +168,7 @@ fn nest(edit rng: random.Rng, edit launches: List<Launch>, center: Body, suns: I
 
   // This is the orbit of one side around the other, which they share out by their masses.
   first = rng.between(1, suns - 1)
-  apart = circling(
+  apart = satellite(
     edit rng,
     Body { ..center, mass: first * sun_mass },
     gap,
