@@ -3,11 +3,12 @@
 import random
 import /src/body { Launch }
 import /src/event { Event }
-import ./scenes { giant, run, sun_with }
+import ./scenes { heavy_sun_planet, run, heavy_sun_with }
 import ./throws { random_throw }
 
 test "a look ahead comes true in a random show, whatever the frames and step limits" (seed: u32) {
-  var rng = random.new(seed), system = sun_with([Launch { ..giant(), radius: 0.003 }])
+  var rng = random.new(seed)
+  var system = heavy_sun_with([Launch { ..heavy_sun_planet(), radius: 0.003 }])
   for throw in 0..6 {
     id = system.add(random_throw(edit rng, system))
     forecast = system.forecast(id, 0.5, 1_000_000)
@@ -31,7 +32,7 @@ test "a look ahead comes true in a random show, whatever the frames and step lim
 
 test "a random show plays the same however late it begins, and stops when it's paused" (seed: u32) {
   // At the latest, the clock can't show any time between the show's start and its end.
-  var rng = random.new(seed), early = sun_with([]), late = sun_with([])
+  var rng = random.new(seed), early = heavy_sun_with([]), late = heavy_sun_with([])
   start = F64(1 << rng.between(0, 51))
   run(edit late, start)
   for _ in 0..4 {

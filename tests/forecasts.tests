@@ -1,8 +1,8 @@
 import /moons { Forecast, System }
 import /src/body { Body, Launch }
 import ./scenes {
-  drop_on, expect_timed, find, globe, in_globe, in_ring, light_sun_with, loose_moon, parent, planet,
-  run, standing, story, worded, world,
+  drop_on, expect_timed, find, small_world, in_globe, in_ring, light_sun_with, light_sun_loose_moon,
+  parent, light_sun_planet, run, standing, story, worded, tiny_world,
 }
 
 fn forecast(system: System, id: Int, duration: F64) -> Forecast {
@@ -12,7 +12,7 @@ fn forecast(system: System, id: Int, duration: F64) -> Forecast {
 }
 
 test "a lone planet's capture is foretold, and the show stays as it was" {
-  var system = light_sun_with([globe(3, 1.0, 0.0, 0.0, 1.2)])
+  var system = light_sun_with([small_world(3, 1.0, 0.0, 0.0, 1.2)])
   expect forecast(system, 1, 10.0).story.is_empty()
 
   later = forecast(system, 1, 20.0)
@@ -25,7 +25,8 @@ test "a lone planet's capture is foretold, and the show stays as it was" {
 }
 
 test "a moon shares its planet's goodbye" {
-  var system = light_sun_with([globe(1000, 1.0, 0.0, 0.0, 2.0), globe(1, 1.01, 0.0, 0.0, 1.684)])
+  var system =
+    light_sun_with([small_world(1000, 1.0, 0.0, 0.0, 2.0), small_world(1, 1.01, 0.0, 0.0, 1.684)])
   system.settle()
   now = standing(system.report(1))
   expect now.parent is none and now.orbit is none and not now.has_left
@@ -43,10 +44,10 @@ test "a moon shares its planet's goodbye" {
 
 test "a moon's moon shares the goodbye too, and a bystander doesn't" {
   var system = light_sun_with([
-    world(10_000, 1.0, 0.0, 0.0, 2.0),
-    world(1000, 1.03, 0.0, 0.0, 1.4),
-    world(1, 1.032, 0.0, 0.0, 0.7),
-    world(1, -1.0, 0.0, 0.0, -1.0),
+    tiny_world(10_000, 1.0, 0.0, 0.0, 2.0),
+    tiny_world(1000, 1.03, 0.0, 0.0, 1.4),
+    tiny_world(1, 1.032, 0.0, 0.0, 0.7),
+    tiny_world(1, -1.0, 0.0, 0.0, -1.0),
   ])
   system.settle()
   expect parent(system, 3) == 2
@@ -56,22 +57,23 @@ test "a moon's moon shares the goodbye too, and a bystander doesn't" {
 
 test "a goodbye goes by the tree at its own moment, and not at the end" {
   // The moon falls straight onto its planet, but only after they have left.
-  moon = world(1, 100.04, 0.0, 0.0, 1000.0)
-  system = light_sun_with([Launch { ..world(1000, 100.0, 0.0, 0.0, 1000.0), radius: 0.001 }, moon])
+  moon = tiny_world(1, 100.04, 0.0, 0.0, 1000.0)
+  system =
+    light_sun_with([Launch { ..tiny_world(1000, 100.0, 0.0, 0.0, 1000.0), radius: 0.001 }, moon])
   expect worded(forecast(system, 2, 1.0).story) == ["1 left_system_of 0", "2 merged_into 1"]
 }
 
 test "a world that has been swallowed doesn't share its holder's goodbye" {
-  var system = light_sun_with([globe(1000, 1.0, 0.0, 0.0, 2.0)])
+  var system = light_sun_with([small_world(1000, 1.0, 0.0, 0.0, 2.0)])
   drop_on(edit system, 1, 1)
   expect forecast(system, 2, 5.0).story.is_empty()
 }
 
 test "a world that's swallowed twice is followed into the sun" {
   system = light_sun_with([
-    Launch { ..world(1000, 1.0, 0.0, 0.0, 0.0), radius: 0.001 },
-    globe(1, 1.01, 0.0, 0.0, 0.0),
-    globe(3, -1.5, 0.0, 0.0, -0.816),
+    Launch { ..tiny_world(1000, 1.0, 0.0, 0.0, 0.0), radius: 0.001 },
+    small_world(1, 1.01, 0.0, 0.0, 0.0),
+    small_world(3, -1.5, 0.0, 0.0, -0.816),
   ])
   told = forecast(system, 2, 15.0)
   expect_timed(told.story, [("2 merged_into 1", 0.035), ("1 merged_into 0", 1.11)])
@@ -84,7 +86,7 @@ test "a world that's swallowed twice is followed into the sun" {
 }
 
 test "a world that's already gone can be forecast, without the events that are waiting" {
-  var system = light_sun_with([planet(), loose_moon(1.02, 1.115)])
+  var system = light_sun_with([light_sun_planet(), light_sun_loose_moon(1.02, 1.115)])
   drop_on(edit system, 2, 1)
   told = forecast(system, 3, 1.0)
   expect_timed(told.story, [("2 torn_into_ring_of 1", 0.115)])
@@ -101,10 +103,10 @@ test "a world that's already gone can be forecast, without the events that are w
 test "a ring's story has the merger that covers it, and none before or after" {
   // They land either one by one, or all at one moment, as the planet grows out to the next.
   (second, third, moments) = each((0.012, 0.016, 3), (0.0065, 0.007, 1))
-  var system = light_sun_with([planet(), loose_moon(1.003, 1.58)])
+  var system = light_sun_with([light_sun_planet(), light_sun_loose_moon(1.003, 1.58)])
   center = find(system, 1)
   for (x, y) in [(0.006, 0.0), (-second, 0.0), (0.0, third)] {
-    falling = world(1, center.position.x + x, y, 0.0, center.velocity.y)
+    falling = tiny_world(1, center.position.x + x, y, 0.0, center.velocity.y)
     _ = system.add(Launch { ..falling, radius: 0.003 })
   }
 
@@ -117,21 +119,21 @@ test "a ring's story has the merger that covers it, and none before or after" {
 }
 
 test "a forecast refuses an id that was never given out, and then what advancing would" {
-  var system = light_sun_with([globe(3, 1.0, 0.0, 0.0, 1.2)])
-  expect system.add(globe(0, 2.0, 0.0, 0.0, 0.0)) fails :bad_mass
+  var system = light_sun_with([small_world(3, 1.0, 0.0, 0.0, 1.2)])
+  expect system.add(small_world(0, 2.0, 0.0, 0.0, 0.0)) fails :bad_mass
   expect system.forecast(each(2, -1), each(1.0, -1.0), each(1, 0)) fails :never_given_out
   expect system.forecast(1, each(-1.0, F64.nan(), 2e30), each(1, 0)) fails :bad_duration
   expect system.forecast(1, 1.0, 0) fails :bad_step_limit
 }
 
 test "a passenger in a ring has the merger that covers the ring in its story" {
-  var system = light_sun_with([planet(), loose_moon(1.02, 1.115)])
+  var system = light_sun_with([light_sun_planet(), light_sun_loose_moon(1.02, 1.115)])
   drop_on(edit system, 2, 1)
   run(edit system, 1.0)
   expect system.report(3).fate == in_ring(1, 2, since: 0.0)
 
   Body { position, velocity, .. } = find(system, 1)
-  falling = world(1, position.x + 0.02, position.y, velocity.x, velocity.y)
+  falling = tiny_world(1, position.x + 0.02, position.y, velocity.x, velocity.y)
   _ = system.add(Launch { ..falling, radius: 0.008 })
   told = forecast(system, 3, 1.0)
   expect worded(told.story) == ["4 merged_into 1"] and told.story[0].time.is_near(1.084, 5e-4)

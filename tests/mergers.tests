@@ -4,21 +4,21 @@ import vectors { vec3 }
 import /moons { System }
 import /src/body { Body, Launch }
 import ./scenes {
-  drop_on, find, globe, km, light_sun_with, real_sun_gravity, real_sun_with, run, story, sun_mass,
-  sun_with, world,
+  drop_on, find, small_world, km, light_sun_with, real_sun_gravity, real_sun_with, run, story,
+  heavy_sun_mass, heavy_sun_with, tiny_world,
 }
 
 fn ball(mass: Int, radius: F64, x: F64, vx: F64) -> Launch {
-  Launch { ..world(mass, x, 0.0, vx, 0.0), radius }
+  Launch { ..tiny_world(mass, x, 0.0, vx, 0.0), radius }
 }
 
 test "a world that's dropped falls into the sun when it should" {
-  var system = sun_with([world(1, 1.0, 0.0, 0.0, 0.0)])
+  var system = heavy_sun_with([tiny_world(1, 1.0, 0.0, 0.0, 0.0)])
   run(edit system, 2.0)
   [event] = system.take_events() else panic("expected one event")
   expect event.body == 1 and event.what == :merged_into and event.other == 0
   expect event.time.is_near(1.11055, 1e-4)  // This is the time of free fall to the sun's surface.
-  expect system.bodies().map(body => body.mass) == [sun_mass + 1]
+  expect system.bodies().map(body => body.mass) == [heavy_sun_mass + 1]
   expect system.take_events().is_empty()
 }
 
@@ -34,13 +34,13 @@ test "a merger keeps momentum, volume and the center of mass" {
 }
 
 test "of two equal masses, the older survives" {
-  var system = sun_with([ball(5, 0.1, 1.0, 0.0), ball(5, 0.1, 1.1, 0.0)])
+  var system = heavy_sun_with([ball(5, 0.1, 1.0, 0.0), ball(5, 0.1, 1.1, 0.0)])
   expect story(edit system) == ["2 merged_into 1"]
 }
 
 test "the heavier keeps its own age, whether it's the older or the younger" {
   (mass, survivor, age) = each((1, 1, 5.0), (1001, 2, 0.0))
-  var system = light_sun_with([globe(1000, 1.0, 0.0, 0.0, 1.0)])
+  var system = light_sun_with([small_world(1000, 1.0, 0.0, 0.0, 1.0)])
   run(edit system, 5.0)
   drop_on(edit system, 1, mass)
   expect system.bodies().map(body => body.id) == [0, survivor]
@@ -59,7 +59,7 @@ test "no throw is fast enough to pass through a world, and a near miss is a miss
   speed = each(1e2, 1e6, 1e20)
   miss = each(0.0, 0.5, 0.999, 1.001)
   var system = System(1e-30, ball(10, 0.5, 0.0, 0.0))
-  _ = system.add(Launch { ..world(1, -1000.0, miss, speed, 0.0), radius: 0.5 })
+  _ = system.add(Launch { ..tiny_world(1, -1000.0, miss, speed, 0.0), radius: 0.5 })
   run(edit system, 2000.0 / speed)
   expect system.bodies().size == if miss < 1.0 { 1 } else { 2 }
 }
@@ -73,9 +73,9 @@ test "specks too small for a double to place still merge" {
 
 // Two specks that are 1 apart, at that distance from the origin. The heavier's pull is 1.
 fn specks(from_origin: F64, heavy_mass: Int, vx: F64, vy: F64) -> System {
-  heavy = Launch { ..world(heavy_mass, from_origin, from_origin, 0.0, 0.0), radius: 1e-30 }
+  heavy = Launch { ..tiny_world(heavy_mass, from_origin, from_origin, 0.0, 0.0), radius: 1e-30 }
   var system = System(1.0 / F64(heavy_mass), heavy)
-  _ = system.add(Launch { ..world(1, from_origin + 1.0, from_origin, vx, vy), radius: 1e-30 })
+  _ = system.add(Launch { ..tiny_world(1, from_origin + 1.0, from_origin, vx, vy), radius: 1e-30 })
   system
 }
 
@@ -132,7 +132,8 @@ test "a speck that's thrown at exactly escape speed gets away" {
 
 test "a pebble that's thrown away from Pluto at escape speed doesn't crash into it" {
   pluto = 13_030
-  var system = real_sun_with([Launch { ..world(pluto, 39.5, 0.0, 0.0, 1.0), radius: 1188.0 * km }])
+  var system =
+    real_sun_with([Launch { ..tiny_world(pluto, 39.5, 0.0, 0.0, 1.0), radius: 1188.0 * km }])
   system.settle()
   run(edit system, each(0.0, 300.0))
 
@@ -153,7 +154,7 @@ test "two worlds merge just when their paths touch, wherever and whenever they m
   var rng = random.new(seed), system = System(1e-9, ball(1_000_000_000_000_000_000, 1.0, 0.0, 0.0))
   far = 10.0.pow(6.0 + 3.0 * rng.float())
   pace = (1e9 / far).sqrt()
-  _ = system.add(Launch { ..world(1_000_000_000, far, 0.0, 0.0, pace), radius: 0.5 })
+  _ = system.add(Launch { ..tiny_world(1_000_000_000, far, 0.0, 0.0, pace), radius: 0.5 })
   run(edit system, rng.float() * 3.0 * tau * far / pace)
 
   // The speed is within a tenth of that of escape, and is often almost exactly that.
@@ -161,7 +162,7 @@ test "two worlds merge just when their paths touch, wherever and whenever they m
   angle = tau * rng.float()
   Body { position, velocity, .. } = find(system, 1)
   _ = system.add(Launch {
-    ..world(1, 0.0, 0.0, 0.0, 0.0),
+    ..tiny_world(1, 0.0, 0.0, 0.0, 0.0),
     position: position + vec3(1.0, 0.0, 0.0),
     velocity: velocity + vec3(angle.cos(), angle.sin(), 0.0).scale(speed),
   })
@@ -189,7 +190,7 @@ test "a pair that doubles can follow stays apart, however far out it is" {
   (wait, speed) = each((0.0, 1.414212), (1e9, 1.0))
   var system = System(1e-18, ball(1_000_000_000_000_000_000, 1e-30, 1e9, 0.0))
   run(edit system, wait)
-  _ = system.add(Launch { ..world(1, 1e9 + 1.0, 0.0, 0.0, speed), radius: 1e-30 })
+  _ = system.add(Launch { ..tiny_world(1, 1e9 + 1.0, 0.0, 0.0, speed), radius: 1e-30 })
   run(edit system, 10.0)
   expect system.bodies().size == 2
 }

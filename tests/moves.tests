@@ -4,8 +4,9 @@ import vectors { vec3 }
 import /moons { System }
 import /src/body { Body, Launch }
 import ./scenes {
-  branch, captor, expect_orbit, expect_timed, expect_timed_story, find, globe, in_globe, in_ring,
-  light_sun_with, loose_moon, parent, planet, run, standing, story, worded, world,
+  branch, captor, expect_orbit, expect_timed, expect_timed_story, find, small_world, in_globe,
+  in_ring, light_sun_with, light_sun_loose_moon, parent, light_sun_planet, run, standing, story,
+  worded, tiny_world,
 }
 
 fn put(edit system: System, id: Int, x: F64, y: F64, vx: F64, vy: F64) {
@@ -13,7 +14,7 @@ fn put(edit system: System, id: Int, x: F64, y: F64, vx: F64, vy: F64) {
 }
 
 test "a world that was thrown too hard gets a second go" {
-  var system = light_sun_with([globe(3, 1.0, 0.0, 0.0, 2.0)])
+  var system = light_sun_with([small_world(3, 1.0, 0.0, 0.0, 2.0)])
   expect parent(system, 1) is none
   put(edit system, 1, 2.0, 0.0, 0.0, 0.707)
   expect story(edit system).is_empty() and system.mass() == 1_000_003
@@ -24,11 +25,11 @@ test "a world that was thrown too hard gets a second go" {
   run(edit system, 20.0)
   events = system.take_events()
   expect worded(events) == ["1 captured_by 0"] and 17.76 <= events[0].time <= 17.76 + 0.05
-  expect system.add(globe(3, 5.0, 0.0, 0.0, 0.4)) == 2
+  expect system.add(small_world(3, 5.0, 0.0, 0.0, 0.4)) == 2
 }
 
 test "a planet's rings come along, and its waiting events stay" {
-  var system = light_sun_with([planet(), loose_moon(1.003, 1.58)])
+  var system = light_sun_with([light_sun_planet(), light_sun_loose_moon(1.003, 1.58)])
   system.settle()
   run(edit system, 1.0)
   (sun, ringed) = (find(system, 0), find(system, 1))
@@ -45,7 +46,7 @@ test "a planet's rings come along, and its waiting events stay" {
 }
 
 fn planet_and_moon() -> System {
-  light_sun_with([globe(1000, 1.0, 0.0, 0.0, 1.0), globe(1, 1.01, 0.0, 0.0, 0.684)])
+  light_sun_with([small_world(1000, 1.0, 0.0, 0.0, 1.0), small_world(1, 1.01, 0.0, 0.0, 0.684)])
 }
 
 test "a moon stays behind, and keeps its captor until it escapes" {
@@ -60,8 +61,10 @@ test "a moon stays behind, and keeps its captor until it escapes" {
 }
 
 test "a world that's put down on another merges with it at once" {
-  var system =
-    light_sun_with([globe(1000, 1.0, 0.0, 0.0, 1.0), globe(3000, -2.0, 0.0, 0.0, -0.707)])
+  var system = light_sun_with([
+    small_world(1000, 1.0, 0.0, 0.0, 1.0),
+    small_world(3000, -2.0, 0.0, 0.0, -0.707),
+  ])
   put(edit system, 2, 1.0, 0.0, 0.0, 0.8)
   expect story(edit system) == ["1 merged_into 2"] and find(system, 2).mass == 4000
   expect (find(system, 2).velocity - vec3(0.0, 0.85, 0.0)).length() < 1e-15
@@ -69,7 +72,7 @@ test "a world that's put down on another merges with it at once" {
 }
 
 test "a loose world that's put down too near a planet is torn apart at once" {
-  var system = light_sun_with([planet(), loose_moon(-2.0, -0.707)])
+  var system = light_sun_with([light_sun_planet(), light_sun_loose_moon(-2.0, -0.707)])
   put(edit system, 2, 1.003, 0.0, 0.0, 1.58)
   expect story(edit system) == ["2 torn_into_ring_of 1"]
   [ring] = find(system, 1).rings else panic("there should be one ring")
@@ -79,7 +82,7 @@ test "a loose world that's put down too near a planet is torn apart at once" {
 
 // Body 1 has had its goodbye, and the time is 2.
 fn after_a_goodbye() -> System {
-  var system = light_sun_with([globe(3, 1.0, 0.0, 0.0, 2.0)])
+  var system = light_sun_with([small_world(3, 1.0, 0.0, 0.0, 2.0)])
   run(edit system, 2.0)
   expect_timed_story(edit system, [("1 left_system_of 0", 1.03)])
   system
@@ -99,7 +102,7 @@ test "a world that has left is fetched back, and its forecast comes true" {
 }
 
 test "a move is refused for its id, then its position, then its velocity, and changes nothing" {
-  var system = light_sun_with([globe(3, 1.0, 0.0, 0.0, 1.0)])
+  var system = light_sun_with([small_world(3, 1.0, 0.0, 0.0, 1.0)])
   run(edit system, 1.0)
   var before = system.duplicate()
   (bad, endless) = (each(F64.nan(), 2e30, -2e30, F64.infinity()), F64.infinity())
@@ -118,7 +121,7 @@ test "a move is refused for its id, then its position, then its velocity, and ch
 }
 
 test "a world that's put down on the sun and swallows it can't be moved again" {
-  var system = light_sun_with([globe(2_000_000, 1.0, 0.0, 0.0, 1.7)])
+  var system = light_sun_with([small_world(2_000_000, 1.0, 0.0, 0.0, 1.7)])
   put(edit system, 1, 0.0, 0.0, 0.0, 0.0)
   expect story(edit system) == ["0 merged_into 1"]
   expect put(edit system, 1, 1.0, 0.0, 0.0, 0.0) fails :is_the_sun
@@ -126,7 +129,7 @@ test "a world that's put down on the sun and swallows it can't be moved again" {
 }
 
 test "a world that's dragged around the sun still has to make a circuit of its own" {
-  var system = light_sun_with([globe(3, 1.0, 0.0, 0.0, 1.0)])
+  var system = light_sun_with([small_world(3, 1.0, 0.0, 0.0, 1.0)])
   frame = each(0.0, 0.001, 0.1)
   for turn in 1..=100 {
     run(edit system, frame)
@@ -151,7 +154,8 @@ test "a planet that's dragged around a moon doesn't capture it" {
 }
 
 test "a move starts the world's own circuit again, but not a bystander's" {
-  var system = light_sun_with([globe(3, 1.0, 0.0, 0.0, 1.0), globe(3, -1.0, 0.0, 0.0, -1.0)])
+  var system =
+    light_sun_with([small_world(3, 1.0, 0.0, 0.0, 1.0), small_world(3, -1.0, 0.0, 0.0, -1.0)])
   run(edit system, 6.0)
   Body { position, velocity, .. } = find(system, 2)
   system.put_down(2, position, velocity)
@@ -174,8 +178,10 @@ test "a drag leads to just what one move to the same place does" {
 }
 
 test "a world that's on its way in hasn't left just because the star that the sun orbits is moved" {
-  var system =
-    light_sun_with([globe(2_000_000, 10.0, 0.0, 0.0, 0.0), globe(1, 10.0, 5.0, 0.0, -9.0)])
+  var system = light_sun_with([
+    small_world(2_000_000, 10.0, 0.0, 0.0, 0.0),
+    small_world(1, 10.0, 5.0, 0.0, -9.0),
+  ])
   put(edit system, 1, -10.0, 0.0, 0.0, 0.0)
   expect parent(system, 0) == 1 and parent(system, 2) is none and story(edit system).is_empty()
 }
@@ -206,7 +212,8 @@ test "a world that's fetched back has the future of a new throw, wherever it's p
   seed: u32,
 ) {
   var rng = random.new(seed)
-  var system = light_sun_with([globe(3, 1.0, 0.0, 0.0, 2.0), globe(1000, -1.0, 0.0, 0.0, -2.0)])
+  var system =
+    light_sun_with([small_world(3, 1.0, 0.0, 0.0, 2.0), small_world(1000, -1.0, 0.0, 0.0, -2.0)])
   run(edit system, 2.0)
   expect story(edit system).sorted() == ["1 left_system_of 0", "2 left_system_of 0"]
 
@@ -216,7 +223,7 @@ test "a world that's fetched back has the future of a new throw, wherever it's p
   velocity = host.velocity + vec3(rng.normal(), rng.normal(), 0.0).scale(2.0 * size)
   var other = system.duplicate()
   _ = other.remove(1)
-  twin = other.add(Launch { ..globe(3, 0.0, 0.0, 0.0, 0.0), position, velocity })
+  twin = other.add(Launch { ..small_world(3, 0.0, 0.0, 0.0, 0.0), position, velocity })
   system.put_down(1, position, velocity)
   for duration in [0.0, 0.5, 10.0] {
     (moved, thrown) = (system.forecast(1, duration, 5000), other.forecast(twin, duration, 5000))
@@ -227,7 +234,8 @@ test "a world that's fetched back has the future of a new throw, wherever it's p
 }
 
 test "the moon of a planet that's fetched back has still left" {
-  var system = light_sun_with([globe(1000, 1.0, 0.0, 0.0, 2.0), globe(1, 1.01, 0.0, 0.0, 2.316)])
+  var system =
+    light_sun_with([small_world(1000, 1.0, 0.0, 0.0, 2.0), small_world(1, 1.01, 0.0, 0.0, 2.316)])
   system.settle()
   run(edit system, 2.0)
   expect story(edit system) == ["1 left_system_of 0"]
@@ -240,8 +248,11 @@ test "the moon of a planet that's fetched back has still left" {
 }
 
 test "a moon that's put down on a world and outgrows its planet takes its place quietly" {
-  var system =
-    light_sun_with([planet(), globe(600, 1.01, 0.0, 0.0, 1.4), globe(500, -3.0, 0.0, 0.0, -0.577)])
+  var system = light_sun_with([
+    light_sun_planet(),
+    small_world(600, 1.01, 0.0, 0.0, 1.4),
+    small_world(500, -3.0, 0.0, 0.0, -0.577),
+  ])
 
   system.settle()
   put(edit system, 3, 1.01, 0.0, 0.0, 1.4)
@@ -250,7 +261,8 @@ test "a moon that's put down on a world and outgrows its planet takes its place 
 }
 
 test "a moon that left with its planet, and is flung again by itself, has to escape from it first" {
-  var system = light_sun_with([globe(1000, 1.0, 0.0, 0.0, 2.0), globe(1, 1.01, 0.0, 0.0, 2.316)])
+  var system =
+    light_sun_with([small_world(1000, 1.0, 0.0, 0.0, 2.0), small_world(1, 1.01, 0.0, 0.0, 2.316)])
   system.settle()
   run(edit system, 20.0)
   expect story(edit system) == ["1 left_system_of 0"]
@@ -264,7 +276,8 @@ test "a moon that left with its planet, and is flung again by itself, has to esc
 }
 
 test "the younger speck's age decides whether one that's put down beside it merges" {
-  (first, second) = (world(1, -500.0, 0.0, 0.0, -0.0447), world(2, 500.0, 0.0, 0.0, 0.0447))
+  (first, second) =
+    (tiny_world(1, -500.0, 0.0, 0.0, -0.0447), tiny_world(2, 500.0, 0.0, 0.0, 0.0447))
   (are_both_old, expected) = each((true, "1 merged_into 2"), (false, ""))
   var system = light_sun_with(if are_both_old { [first, second] } else { [first] })
   run(edit system, 1000.0)

@@ -1,13 +1,14 @@
 // Newton's laws and the rules for impacts, written plainly and sharing no code with the library.
+// They're in the heavy sun's units.
 
 import math { tau }
 import vectors { Vec3, vec3 }
 import /src/body { Body }
 import /src/event { Event }
 import /src/orbit { Ellipse }
-import ./scenes { gravity_constant }
+import ./scenes { heavy_sun_gravity }
 
-pub fn pull_of(body: Body) -> F64 { gravity_constant * F64(body.mass) }
+pub fn pull_of(body: Body) -> F64 { heavy_sun_gravity * F64(body.mass) }
 
 pub fn distance_between(a: Body, b: Body) -> F64 { (a.position - b.position).length() }
 

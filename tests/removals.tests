@@ -1,8 +1,9 @@
 import /moons { System }
 import /src/body { Launch }
 import ./scenes {
-  branch, captor, circling, day, expect_timed_story, find, globe, km, light_sun_with, loose_moon,
-  parent, planet, real_sun_gravity, real_sun_with, run, story, world,
+  branch, captor, circling, day, expect_timed_story, find, small_world, km, light_sun_with,
+  light_sun_loose_moon, parent, light_sun_planet, real_sun_gravity, real_sun_with, run, story,
+  tiny_world,
 }
 
 test "taking out a rock in a tight orbit gives the show its speed back" {
@@ -18,7 +19,8 @@ test "taking out a rock in a tight orbit gives the show its speed back" {
 }
 
 test "an orphaned moon is freed with no event, and has to go around the sun to be captured" {
-  var system = light_sun_with([globe(1000, 1.0, 0.0, 0.0, 1.0), globe(1, 1.01, 0.0, 0.0, 0.684)])
+  var system =
+    light_sun_with([small_world(1000, 1.0, 0.0, 0.0, 1.0), small_world(1, 1.01, 0.0, 0.0, 0.684)])
   system.settle()
   moon = find(system, 2)
   expect captor(system, 2) == 1
@@ -31,7 +33,8 @@ test "an orphaned moon is freed with no event, and has to go around the sun to b
 }
 
 test "a bystander keeps its place and its circuit" {
-  var system = light_sun_with([globe(3, 1.0, 0.0, 0.0, 1.0), globe(3, -5.0, 0.0, 0.0, -0.447)])
+  var system =
+    light_sun_with([small_world(3, 1.0, 0.0, 0.0, 1.0), small_world(3, -5.0, 0.0, 0.0, -0.447)])
   run(edit system, 3.0)
   bystander = find(system, 1)
   expect system.remove(2) == 3
@@ -41,7 +44,9 @@ test "a bystander keeps its place and its circuit" {
 }
 
 // Body 2 has just been torn into a ring of body 1, and the dome hasn't taken that event.
-fn ringed_planet() -> System { light_sun_with([planet(), loose_moon(1.003, 1.58)]) }
+fn ringed_planet() -> System {
+  light_sun_with([light_sun_planet(), light_sun_loose_moon(1.003, 1.58)])
+}
 
 test "the sun and any id that isn't listed are refused, which changes nothing" {
   var system = ringed_planet()
@@ -58,14 +63,14 @@ test "a body goes with its rings, and leaves its events behind and its id unused
   expect system.remove(1) fails :not_listed
   expect story(edit system) == ["2 torn_into_ring_of 1"]
 
-  expect system.add(globe(2_000_000, 0.0, 0.0, 0.0, 0.0)) == 3
+  expect system.add(small_world(2_000_000, 0.0, 0.0, 0.0, 0.0)) == 3
   expect story(edit system) == ["0 merged_into 3"]
   expect system.remove(3) fails :is_the_sun
   expect system.remove(0) fails :not_listed
 }
 
 test "a star that outweighs the sun can be taken out, and the sun still can't" {
-  var system = light_sun_with([globe(2_000_000, 1.0, 0.0, 0.0, 1.7)])
+  var system = light_sun_with([small_world(2_000_000, 1.0, 0.0, 0.0, 1.7)])
   system.settle()
   expect captor(system, 0) == 1
   expect system.remove(0) fails :is_the_sun
@@ -75,18 +80,18 @@ test "a star that outweighs the sun can be taken out, and the sun still can't" {
 }
 
 test "mass that was taken out doesn't count toward the limit" {
-  var system = System(1e-6, Launch { ..world(1 << 62, 0.0, 0.0, 0.0, 0.0), radius: 0.005 })
-  heavy = globe((1 << 62) - 1, 1.0, 0.0, 0.0, 0.0)
+  var system = System(1e-6, Launch { ..tiny_world(1 << 62, 0.0, 0.0, 0.0, 0.0), radius: 0.005 })
+  heavy = small_world((1 << 62) - 1, 1.0, 0.0, 0.0, 0.0)
   expect system.add(heavy) == 1
-  expect system.add(globe(1, 2.0, 0.0, 0.0, 0.0)) fails :too_much_mass
+  expect system.add(small_world(1, 2.0, 0.0, 0.0, 0.0)) fails :too_much_mass
   expect system.remove(1) == heavy.mass
   expect system.add(heavy) == 2
 }
 
 test "a goodbye that was waiting for the outermost planet comes as soon as that's taken out" {
-  var system = light_sun_with([globe(1, 0.0, -10.0, 0.316, 0.0)])
+  var system = light_sun_with([small_world(1, 0.0, -10.0, 0.316, 0.0)])
   system.settle()
-  _ = system.add(globe(1, 1.0, 0.0, 0.0, 2.0))
+  _ = system.add(small_world(1, 1.0, 0.0, 0.0, 2.0))
   run(edit system, 3.0)
   expect story(edit system).is_empty()
   _ = system.remove(1)
@@ -96,9 +101,9 @@ test "a goodbye that was waiting for the outermost planet comes as soon as that'
 test "bodies that have touched since the last step merge at a removal, unless it's of one of them" {
   (id, expected) = each((3, "2 merged_into 1"), (2, ""))
   var system = light_sun_with([
-    globe(5, 1.0, 0.0, 0.0, 1.0),
-    globe(2, 1.000201, 0.0, -1.0, 1.0),
-    globe(2, -3.0, 0.0, 0.0, -0.577),
+    small_world(5, 1.0, 0.0, 0.0, 1.0),
+    small_world(2, 1.000201, 0.0, -1.0, 1.0),
+    small_world(2, -3.0, 0.0, 0.0, -0.577),
   ])
 
   run(edit system, 2e-6)

@@ -2,12 +2,12 @@ import /moons { System }
 import /src/body { Launch }
 import /src/ledger { Report }
 import ./scenes {
-  drop_on, expect_orbit, find, globe, in_globe, in_ring, light_sun_with, loose_moon, planet, run,
-  standing, taken_out, unlisted_since,
+  drop_on, expect_orbit, find, small_world, in_globe, in_ring, light_sun_with, light_sun_loose_moon,
+  light_sun_planet, run, standing, taken_out, unlisted_since,
 }
 
 test "a lone planet has a year before it has any event, and the sun has none" {
-  system = light_sun_with([globe(3, 1.0, 0.0, 0.0, 1.2)])
+  system = light_sun_with([small_world(3, 1.0, 0.0, 0.0, 1.2)])
   expect system.report(0).thrown_mass == 1_000_000 and system.report(1).thrown_mass == 3
   world = standing(system.report(1))
   expect world.parent == 0 and world.captor is none and not world.has_left
@@ -18,8 +18,8 @@ test "a lone planet has a year before it has any event, and the sun has none" {
 }
 
 test "a planet of two suns has a steady year" {
-  twin = Launch { ..globe(1_000_000, 0.2, 0.0, 0.0, 3.162), radius: 0.005 }
-  var system = light_sun_with([twin, globe(1, 2.1, 0.0, 0.0, 2.581)])
+  twin = Launch { ..small_world(1_000_000, 0.2, 0.0, 0.0, 3.162), radius: 0.005 }
+  var system = light_sun_with([twin, small_world(1, 2.1, 0.0, 0.0, 2.581)])
   system.settle()
   expect_orbit(standing(system.report(1)), 0.2, 0.2, 0.397, tolerance: 0.0005)
   for _ in 0..=140 {
@@ -31,14 +31,14 @@ test "a planet of two suns has a steady year" {
 }
 
 test "a report changes only when the tree does" {
-  var system = light_sun_with([planet(), globe(1, 1.01, 0.0, 0.0, 0.684)])
+  var system = light_sun_with([light_sun_planet(), small_world(1, 1.01, 0.0, 0.0, 0.684)])
   before = system.report(2)
   run(edit system, 1e-4)  // This is less than a step.
   expect system.report(2) == before
 }
 
 test "a world goes into a globe, a ring, another globe, and out" {
-  var system = light_sun_with([planet(), loose_moon(1.02, 1.115)])
+  var system = light_sun_with([light_sun_planet(), light_sun_loose_moon(1.02, 1.115)])
   drop_on(edit system, 2, 1)
   expect system.report(3).fate == in_globe(2, since: 0.0)
 
@@ -59,7 +59,7 @@ test "a world goes into a globe, a ring, another globe, and out" {
 }
 
 test "a ring's worlds fall into the globe only when the planet grows over all of it" {
-  var system = light_sun_with([planet(), loose_moon(1.003, 1.58)])
+  var system = light_sun_with([light_sun_planet(), light_sun_loose_moon(1.003, 1.58)])
   drop_on(edit system, 1, 1, radius: 0.003)
   expect find(system, 1).rings[0].inner_radius == find(system, 1).radius
   expect system.report(2).fate == in_ring(1, 2, since: 0.0)
@@ -70,7 +70,7 @@ test "a ring's worlds fall into the globe only when the planet grows over all of
 }
 
 test "a ring's worlds are taken out with their planet, between two steps too" {
-  var system = light_sun_with([planet(), loose_moon(1.003, 1.58)])
+  var system = light_sun_with([light_sun_planet(), light_sun_loose_moon(1.003, 1.58)])
   run(edit system, 0.123)
   _ = system.remove(1)
   expect system.report(1).fate == taken_out(since: 0.123)
@@ -84,7 +84,7 @@ test "the sun has a report after it's swallowed" {
 }
 
 test "a world is found at the end of the longest trail that the masses allow" {
-  var system = System(1e-6, globe(1, 0.0, 0.0, 0.0, 0.0))
+  var system = System(1e-6, small_world(1, 0.0, 0.0, 0.0, 0.0))
   for id in 0..61 { drop_on(edit system, id, system.mass() + 1) }
   drop_on(edit system, 61, 1 << 62)
   expect system.mass() == Int.max_value()
@@ -92,9 +92,9 @@ test "a world is found at the end of the longest trail that the masses allow" {
 }
 
 test "a report is refused for an id that was never given out" {
-  var system = light_sun_with([globe(3, 1.0, 0.0, 0.0, 1.2)])
+  var system = light_sun_with([small_world(3, 1.0, 0.0, 0.0, 1.2)])
   expect system.report(each(2, -1, Int.min_value(), Int.max_value())) fails :never_given_out
-  expect system.add(globe(0, 2.0, 0.0, 0.0, 0.0)) fails :bad_mass
-  expect system.add(globe(Int.max_value(), 2.0, 0.0, 0.0, 0.0)) fails :too_much_mass
+  expect system.add(small_world(0, 2.0, 0.0, 0.0, 0.0)) fails :bad_mass
+  expect system.add(small_world(Int.max_value(), 2.0, 0.0, 0.0, 0.0)) fails :too_much_mass
   expect system.report(2) fails :never_given_out
 }

@@ -4,8 +4,8 @@ import /moons { System }
 import /src/body { Body, Launch }
 import /src/rings { Ring }
 import ./scenes {
-  circling, drop_on, expect_timed_story, find, globe, in_globe, in_ring, light_sun_gravity,
-  light_sun_with, planet, run, story, world,
+  circling, drop_on, expect_timed_story, find, small_world, in_globe, in_ring, light_sun_gravity,
+  light_sun_with, light_sun_planet, run, story, tiny_world,
 }
 
 // The planet's radius and pull are 1, and its moons are as dense as it is, so Roche's limit is
@@ -13,7 +13,7 @@ import ./scenes {
 const planet_mass = 1_000_000
 
 fn lone_planet() -> System {
-  System(light_sun_gravity, Launch { ..world(planet_mass, 0.0, 0.0, 0.0, 0.0), radius: 1.0 })
+  System(light_sun_gravity, Launch { ..tiny_world(planet_mass, 0.0, 0.0, 0.0, 0.0), radius: 1.0 })
 }
 
 fn planet_with(moon: Launch) -> System {
@@ -25,7 +25,7 @@ fn planet_with(moon: Launch) -> System {
 // A loose moon at the far end of its orbit.
 fn moon(farthest: F64, closest: F64) -> Launch {
   speed = (2.0 * closest / (farthest * (farthest + closest))).sqrt()
-  Launch { ..world(1, farthest, 0.0, 0.0, speed), radius: 0.01, makeup: :loose }
+  Launch { ..tiny_world(1, farthest, 0.0, 0.0, speed), radius: 0.01, makeup: :loose }
 }
 
 // A loose body on a circular orbit of a body of the system.
@@ -64,7 +64,7 @@ test "a loose world that only flies past stays whole" {
 }
 
 test "loose twins don't tear each other" {
-  twin = Launch { ..world(5, 0.0, 0.0, 0.0, 0.0), radius: 1.0, makeup: :loose }
+  twin = Launch { ..tiny_world(5, 0.0, 0.0, 0.0, 0.0), radius: 1.0, makeup: :loose }
   var system = System(1.0, twin)
   _ = system.add(Launch { ..twin, position: vec3(2.2, 0.0, 0.0), velocity: vec3(0.0, 2.13, 0.0) })
   run(edit system, 20.0)
@@ -87,7 +87,7 @@ test "a planet that grows swallows the rings that it reaches" {
   var system = planet_with(moon(1.2, 1.2))
   _ = system.add(moon(1.26, 1.26))
   _ = system.add(moon(2.0, 2.0))
-  _ = system.add(Launch { ..world(10, 0.0, 0.0, 0.0, 0.0), radius: 1.0 })
+  _ = system.add(Launch { ..tiny_world(10, 0.0, 0.0, 0.0, 0.0), radius: 1.0 })
   planet = find(system, 0)
   expect planet.rings.map(ring => ring.moon) == [2, 3]
   expect planet.rings[0].inner_radius == planet.radius
@@ -132,7 +132,7 @@ test "a planet that keeps growing lists just the rings that it hasn't covered, o
 
 test "a ringed planet that's swallowed takes its rings with it" {
   var system = planet_with(moon(2.0, 2.0))
-  _ = system.add(world(2 * planet_mass, 0.5, 0.0, 0.0, 0.0))
+  _ = system.add(tiny_world(2 * planet_mass, 0.5, 0.0, 0.0, 0.0))
   expect impacts(edit system) == ["1 torn_into_ring_of 0", "0 merged_into 2"]
   expect find(system, 2).mass == 3 * planet_mass + 1 and find(system, 2).ring_mass == 0
 }
@@ -159,7 +159,7 @@ test "a planet's rings don't widen its Roche limit" {
 // Body 0 is a loose globe of mass 1000 and radius 0.1, with a ring of mass 700.
 fn ringed_moon() -> System {
   var system = System(light_sun_gravity, Launch {
-    ..world(1000, 0.0, 0.0, 0.0, 0.0),
+    ..tiny_world(1000, 0.0, 0.0, 0.0, 0.0),
     radius: 0.1,
     makeup: :loose,
   })
@@ -194,21 +194,29 @@ test "a body that only outweighs a moon with its rings can still tear it" {
 
 test "a moon that weighs as much as its planet, with its rings, stays whole" {
   (mass, expected) = each((1700, ""), (1701, "1 torn_into_ring_of 0"))
-  var system = System(light_sun_gravity, Launch { ..world(mass, 0.0, 0.0, 0.0, 0.0), radius: 0.1 })
+  var system =
+    System(light_sun_gravity, Launch { ..tiny_world(mass, 0.0, 0.0, 0.0, 0.0), radius: 0.1 })
 
   // Once it has its ring, it's at 5 from the planet, and will fall to 0.25. Roche's limit is 0.29.
-  _ = system.add(Launch { ..world(1000, 4.918, 0.0, 0.0, -0.0299), radius: 0.1, makeup: :loose })
+  _ = system.add(Launch {
+    ..tiny_world(1000, 4.918, 0.0, 0.0, -0.0299),
+    radius: 0.1,
+    makeup: :loose,
+  })
+
   _ = system.add(loose_satellite(system, 1, 0.2, 700, 0.09))
   expect impacts(edit system) == ["2 torn_into_ring_of 1"]
   run(edit system, 300.0)
   expect impacts(edit system).join(",") == expected
 }
 
-fn wide_planet() -> Launch { Launch { ..globe(1000, 1.0, 0.0, 0.0, 1.0), radius: 0.005 } }
+fn wide_planet() -> Launch {
+  Launch { ..small_world(1000, 1.0, 0.0, 0.0, 1.0), radius: 0.005 }
+}
 
 // Roche's limit for this moon is 0.12 from `wide_planet`, and 1.22 from the light sun.
 fn wide_moon(x: F64, vy: F64) -> Launch {
-  Launch { ..globe(1, x, 0.0, 0.0, vy), radius: 0.005, makeup: :loose }
+  Launch { ..small_world(1, x, 0.0, 0.0, vy), radius: 0.005, makeup: :loose }
 }
 
 fn expect_ring(system: System, id: Int, inner_radius: F64, outer_radius: F64) {
@@ -242,14 +250,14 @@ test "the sun tears a loose world that's far enough from the planet" {
 // Body 0 is at rest at the origin, and body 1 at (3, 0), with a globe of an eighth of its mass. So
 // their tides are equal at (2, 0).
 fn rivals() -> System {
-  var system = System(light_sun_gravity, world(8_000_000, 0.0, 0.0, 0.0, 0.0))
-  _ = system.add(world(1_000_000, 3.0, 0.0, 0.0, 0.0))
+  var system = System(light_sun_gravity, tiny_world(8_000_000, 0.0, 0.0, 0.0, 0.0))
+  _ = system.add(tiny_world(1_000_000, 3.0, 0.0, 0.0, 0.0))
   system
 }
 
 // Either of the `rivals` alone would tear this.
 fn between_rivals(x: F64) -> Launch {
-  Launch { ..world(1, x, 0.0, 0.0, 1.0), radius: 0.01, makeup: :loose }
+  Launch { ..tiny_world(1, x, 0.0, 0.0, 1.0), radius: 0.01, makeup: :loose }
 }
 
 test "of two equal tides, the heavier body's tears the moon" {
@@ -262,7 +270,7 @@ test "of two equal tides, the heavier body's tears the moon" {
 test "a planet's rings don't add to its tide" {
   var system = rivals()
   for side in [1.0, -1.0] {
-    ring = world(100_000, 3.0 + 0.001 * side, 0.0, 0.0, 30.0 * side)
+    ring = tiny_world(100_000, 3.0 + 0.001 * side, 0.0, 0.0, 30.0 * side)
     _ = system.add(Launch { ..ring, radius: 3e-4, makeup: :loose })
   }
 
@@ -274,24 +282,24 @@ test "a planet's rings don't add to its tide" {
 test "only a neighbor with more mass keeps a planet from tearing a moon" {
   // The neighbor has the stronger tide, but passes too fast to tear the moon itself.
   (mass, expected) = each((1, "2 torn_into_ring_of 0"), (2, ""))
-  var system = planet_with(world(mass, 2.015, 0.0, 0.0, -0.7))
+  var system = planet_with(tiny_world(mass, 2.015, 0.0, 0.0, -0.7))
   _ = system.add(moon(2.0, 2.0))
   expect impacts(edit system).join(",") == expected
 }
 
 test "a breakup shifts the ring's owner to the center of mass, even onto another body" {
-  rubble = Launch { ..globe(100_000, 1.1, 0.0, 0.0, 1.0), radius: 0.25, makeup: :loose }
-  var system = light_sun_with([globe(3, 0.1, 0.0, 0.0, 3.162), rubble])
+  rubble = Launch { ..small_world(100_000, 1.1, 0.0, 0.0, 1.0), radius: 0.25, makeup: :loose }
+  var system = light_sun_with([small_world(3, 0.1, 0.0, 0.0, 3.162), rubble])
   expect story(edit system) == ["2 torn_into_ring_of 0", "1 merged_into 0"]
   expect find(system, 0).position.x.is_near(0.1, 1e-12)
 }
 
 test "a ring that's covered among many stays in the globe, until the planet itself is torn" {
-  var system = light_sun_with([Launch { ..planet(), makeup: :loose }])
+  var system = light_sun_with([Launch { ..light_sun_planet(), makeup: :loose }])
   for i in 0..16 {
     distance = 0.002 + 0.0002 * F64(i)
     Body { position, velocity, .. } = find(system, 1)
-    rubble = world(1, position.x + distance, 0.0, 0.0, velocity.y + (0.001 / distance).sqrt())
+    rubble = tiny_world(1, position.x + distance, 0.0, 0.0, velocity.y + (0.001 / distance).sqrt())
     _ = system.add(Launch { ..rubble, radius: 0.0003, makeup: :loose })
   }
 
@@ -305,7 +313,7 @@ test "a ring that's covered among many stays in the globe, until the planet itse
   expect find(system, 1).rings == left and system.report(2).fate == in_globe(1, since: 0.0)
 
   _ = system.take_events()
-  _ = system.add(Launch { ..globe(100_000, 2.02, 0.0, 0.0, 2.957), radius: 0.005 })
+  _ = system.add(Launch { ..small_world(100_000, 2.02, 0.0, 0.0, 2.957), radius: 0.005 })
   expect story(edit system) == ["1 torn_into_ring_of 19"]
   [ring] = find(system, 19).rings else panic("expected one ring")
   expect ring.mass == 1017

@@ -1,5 +1,7 @@
-// Helpers that set up systems for the tests. The sun's pull is 1, so an orbit of radius 1 has speed
-// 1 and takes a time of tau.
+// Helpers that set up systems for the tests. A helper that only suits one sun has it in its name.
+//
+// The heavy sun and the light sun differ only in their unit of mass. Each has a pull of 1, so an
+// orbit of radius 1 has speed 1 and takes a time of tau. The real sun is the demo's.
 
 import math { tau }
 import vectors { vec3 }
@@ -9,8 +11,8 @@ import /src/event { Event }
 import /src/family { Branch, Standing }
 import /src/ledger { Fate, InGlobe, InRing, Report, TakenOut }
 
-pub const sun_mass = 1_000_000_000
-pub const gravity_constant = 1e-9
+pub const heavy_sun_mass = 1_000_000_000
+pub const heavy_sun_gravity = 1e-9
 pub const light_sun_gravity = 1e-6
 
 // These are the units of hosts/c/dome.c, which are AU, years and 1e18 kg.
@@ -19,8 +21,8 @@ pub const real_sun_gravity = tau * tau / F64(real_sun_mass)
 pub const km = 1.0 / 149_597_870.7
 pub const day = 1.0 / 365.25
 
-// A small solid body at (x, y), with velocity (vx, vy).
-pub fn world(mass: Int, x: F64, y: F64, vx: F64, vy: F64) -> Launch {
+// A solid body of radius 1e-6 at (x, y), with velocity (vx, vy).
+pub fn tiny_world(mass: Int, x: F64, y: F64, vx: F64, vy: F64) -> Launch {
   Launch {
     mass,
     radius: 1e-6,
@@ -30,9 +32,14 @@ pub fn world(mass: Int, x: F64, y: F64, vx: F64, vy: F64) -> Launch {
   }
 }
 
+// The same, with a radius of 1e-4.
+pub fn small_world(mass: Int, x: F64, y: F64, vx: F64, vy: F64) -> Launch {
+  Launch { ..tiny_world(mass, x, y, vx, vy), radius: 1e-4 }
+}
+
 // Each of these returns a system with its sun at rest, and these bodies, whose ids start at 1.
-pub fn sun_with(launches: [Launch]) -> System {
-  system_of(gravity_constant, sun_mass, 0.005, launches)
+pub fn heavy_sun_with(launches: [Launch]) -> System {
+  system_of(heavy_sun_gravity, heavy_sun_mass, 0.005, launches)
 }
 
 pub fn light_sun_with(launches: [Launch]) -> System {
@@ -44,9 +51,28 @@ pub fn real_sun_with(launches: [Launch]) -> System {
 }
 
 fn system_of(gravity: F64, mass: Int, radius: F64, launches: [Launch]) -> System {
-  var system = System(gravity, Launch { ..world(mass, 0.0, 0.0, 0.0, 0.0), radius })
+  var system = System(gravity, Launch { ..tiny_world(mass, 0.0, 0.0, 0.0, 0.0), radius })
   for launch in launches { _ = system.add(launch) }
   system
+}
+
+// A planet with a thousandth of the sun's mass, whose Hill radius is 0.069.
+pub fn heavy_sun_planet() -> Launch { tiny_world(1_000_000, 1.0, 0.0, 0.0, 1.0) }
+
+// A moon of that planet at this distance, with a multiple of the speed that would keep it on a
+// circle.
+pub fn heavy_sun_moon(mass: Int, distance: F64, haste: F64 = 1.0) -> Launch {
+  tiny_world(mass, 1.0 + distance, 0.0, 0.0, 1.0 + haste * (1e-3 / distance).sqrt())
+}
+
+// A planet with a thousandth of the sun's mass, and a radius of 0.001.
+pub fn light_sun_planet() -> Launch {
+  Launch { ..tiny_world(1000, 1.0, 0.0, 0.0, 1.0), radius: 0.001 }
+}
+
+// A moon that that planet tears apart within 0.0049.
+pub fn light_sun_loose_moon(x: F64, vy: F64) -> Launch {
+  Launch { ..tiny_world(8, x, 0.0, 0.0, vy), radius: 0.0004, makeup: :loose }
 }
 
 // A solid body on a circular orbit of `center`, which starts at this angle from the x axis.
@@ -68,15 +94,10 @@ pub fn circling(
   }
 }
 
-// A `world` with a radius of 1e-4.
-pub fn globe(mass: Int, x: F64, y: F64, vx: F64, vy: F64) -> Launch {
-  Launch { ..world(mass, x, y, vx, vy), radius: 1e-4 }
-}
-
-// Throws a globe of this mass at a body's own position and velocity, so that the two merge at once.
+// Throws a solid body at a body's own position and velocity, so that the two merge at once.
 pub fn drop_on(edit system: System, id: Int, mass: Int, radius: F64 = 1e-4) {
   Body { position, velocity, .. } = find(system, id)
-  _ = system.add(Launch { ..globe(mass, 0.0, 0.0, 0.0, 0.0), radius, position, velocity })
+  _ = system.add(Launch { ..small_world(mass, 0.0, 0.0, 0.0, 0.0), radius, position, velocity })
 }
 
 pub fn run(edit system: System, duration: F64) {
@@ -116,22 +137,6 @@ pub fn parent(system: System, id: Int) -> Int? {
 
 pub fn captor(system: System, id: Int) -> Int? {
   system.tree()[try branch(system, id).captor_row].id
-}
-
-// A planet with a thousandth of the sun's mass, whose Hill radius is 0.069.
-pub fn giant() -> Launch { world(1_000_000, 1.0, 0.0, 0.0, 1.0) }
-
-// A moon of `giant` at that distance, with a multiple of the speed that would keep it on a circle.
-pub fn moon_of_giant(mass: Int, distance: F64, haste: F64 = 1.0) -> Launch {
-  world(mass, 1.0 + distance, 0.0, 0.0, 1.0 + haste * (1e-3 / distance).sqrt())
-}
-
-// A planet of the light sun, with a thousandth of its mass.
-pub fn planet() -> Launch { Launch { ..world(1000, 1.0, 0.0, 0.0, 1.0), radius: 0.001 } }
-
-// A moon that `planet` tears apart within 0.0049.
-pub fn loose_moon(x: F64, vy: F64) -> Launch {
-  Launch { ..world(8, x, 0.0, 0.0, vy), radius: 0.0004, makeup: :loose }
 }
 
 pub fn standing(report: Report) -> Standing {

@@ -4,7 +4,7 @@ import random
 import /moons { System }
 import /src/body { Launch }
 import /src/event { Happening }
-import ./scenes { giant, sun_mass, sun_with, world }
+import ./scenes { heavy_sun_planet, heavy_sun_mass, heavy_sun_with, tiny_world }
 import ./throws { close_throw, random_throw, scatter }
 import ./watcher { Watcher }
 
@@ -19,7 +19,7 @@ fn watch_show(
   interludes: [Interlude] = [],
 ) -> ignorable Watcher {
   var rng = random.new(seed)
-  var watcher = Watcher(sun_with([Launch { ..giant(), radius: 0.003 }]))
+  var watcher = Watcher(heavy_sun_with([Launch { ..heavy_sun_planet(), radius: 0.003 }]))
   for _ in 0..8 {
     last_id = watcher.throw(aim(edit rng, watcher.system))
 
@@ -78,8 +78,13 @@ test "the rules hold in a pile-up where worlds are moved" (seed: u32) {
 
 test "the rules hold for worlds that pass a heavy planet at about escape speed" (seed: u32) {
   var rng = random.new(seed)
-  heavy = Launch { ..giant(), mass: rng.between(1, 300) * sun_mass / 1000, radius: 0.003 }
-  var watcher = Watcher(sun_with([heavy]))
+  heavy = Launch {
+    ..heavy_sun_planet(),
+    mass: rng.between(1, 300) * heavy_sun_mass / 1000,
+    radius: 0.003,
+  }
+
+  var watcher = Watcher(heavy_sun_with([heavy]))
   for _ in 0..3 {
     position = scatter(edit rng, 0.4)
     speed = (0.95 + 0.15 * rng.float()) * (2.0 / position.length()).sqrt()
@@ -95,7 +100,8 @@ test "the rules hold for worlds that pass a heavy planet at about escape speed" 
 
 test "the rules hold for loose moons that are inside several Roche limits at once" (seed: u32) {
   var rng = random.new(seed)
-  var watcher = Watcher(sun_with([giant(), world(100_000, 1.04, 0.0, 0.0, 1.16)]))
+  var watcher =
+    Watcher(heavy_sun_with([heavy_sun_planet(), tiny_world(100_000, 1.04, 0.0, 0.0, 1.16)]))
   for _ in 0..8 {
     // Roche's limits for this are 2.4 from the sun, 0.24 from the planet and 0.11 from its moon.
     launch = Launch {

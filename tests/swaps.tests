@@ -3,8 +3,8 @@ import random
 import /moons { System }
 import /src/body { Body, Launch }
 import ./scenes {
-  captor, circling, drop_on, expect_timed_story, find, globe, gravity_constant, light_sun_with,
-  parent, run, story, sun_mass, sun_with,
+  captor, circling, drop_on, expect_timed_story, find, small_world, heavy_sun_gravity,
+  light_sun_with, parent, run, story, heavy_sun_mass, heavy_sun_with,
 }
 import ./newton { lumped }
 
@@ -16,9 +16,9 @@ fn expect_captors(system: System, captors: [Int?]) {
 
 test "twin suns swap places and back, and only the pebbles' crashes are told" {
   var system = light_sun_with([
-    Launch { ..globe(1_000_000, 0.2, 0.0, 0.0, 3.162), radius: 0.005 },
-    globe(1, 2.1, 0.0, 0.0, 2.581),
-    globe(1, -0.03, 0.0, 0.0, -5.774),
+    Launch { ..small_world(1_000_000, 0.2, 0.0, 0.0, 3.162), radius: 0.005 },
+    small_world(1, 2.1, 0.0, 0.0, 2.581),
+    small_world(1, -0.03, 0.0, 0.0, -5.774),
   ])
 
   system.settle()
@@ -35,7 +35,10 @@ test "twin suns swap places and back, and only the pebbles' crashes are told" {
 }
 
 fn twin_planets() -> System {
-  light_sun_with([globe(1000, 1.0, 0.0, 0.0, 0.776), globe(1000, 1.01, 0.0, 0.0, 1.223)])
+  light_sun_with([
+    small_world(1000, 1.0, 0.0, 0.0, 0.776),
+    small_world(1000, 1.01, 0.0, 0.0, 1.223),
+  ])
 }
 
 test "twin planets swap places, and only the pebble's crash is told" {
@@ -60,13 +63,13 @@ test "twins that nothing has captured have no places to swap" {
 
 // A satellite on a circular orbit, which starts in any direction.
 fn satellite(edit rng: random.Rng, center: Body, distance: F64, mass: Int, radius: F64) -> Launch {
-  circling(center, gravity_constant, distance, mass, radius, angle: tau * rng.float())
+  circling(center, heavy_sun_gravity, distance, mass, radius, angle: tau * rng.float())
 }
 
 test "pebbles on either twin of a steady system bring no story but their own" (seed: u32) {
-  var rng = random.new(seed), system = sun_with([])
-  (mass, gap) = if rng.chance(0.5) { (sun_mass, 10.0) } else { (1_000_000, 0.01) }
-  first = if mass == sun_mass {
+  var rng = random.new(seed), system = heavy_sun_with([])
+  (mass, gap) = if rng.chance(0.5) { (heavy_sun_mass, 10.0) } else { (1_000_000, 0.01) }
+  first = if mass == heavy_sun_mass {
     0
   } else {
     system.add(satellite(edit rng, find(system, 0), 10.0, mass, gap / 500.0))
@@ -89,7 +92,7 @@ test "pebbles on either twin of a steady system bring no story but their own" (s
   }
 
   system.settle()
-  period = tau * (gap.powi(3) / (gravity_constant * F64(pair.mass))).sqrt()
+  period = tau * (gap.powi(3) / (heavy_sun_gravity * F64(pair.mass))).sqrt()
   for _ in 0..4 {
     twin = find(system, if rng.chance(0.5) { first } else { second })
     (radii, what) = if rng.chance(0.5) { (0.5, "merged_into") } else { (2.5, "torn_into_ring_of") }
@@ -109,7 +112,7 @@ test "a twin that outgrows the other and swallows it at the same moment takes it
   system.settle()
 
   // The pebble only touches body 2, but swells it until it touches body 1.
-  _ = system.add(Launch { ..globe(1, 1.0195, 0.0, 0.0, 1.223), radius: 0.0101 })
+  _ = system.add(Launch { ..small_world(1, 1.0195, 0.0, 0.0, 1.223), radius: 0.0101 })
   expect captor(system, 2) == 0
   run(edit system, 10.0)
   expect story(edit system) == ["3 merged_into 2", "1 merged_into 2"]
@@ -120,14 +123,16 @@ test "a twin that outgrows the other while it's loose is just freed" {
   system.settle()
 
   // This knocks body 2 out of the sun's hold too.
-  _ = system.add(globe(100, 1.01, 0.0, 0.0, 9.0))
+  _ = system.add(small_world(100, 1.01, 0.0, 0.0, 9.0))
   expect story(edit system) == ["3 merged_into 2"]
   expect captor(system, 2) is none and captor(system, 1) == 0
 }
 
 test "a moon that outgrows both its planet and the sun captures both, and is freed" {
-  var system =
-    light_sun_with([globe(999_999, 1.0, 0.0, 0.0, 1.0), globe(999_998, 1.6, 0.0, 0.0, 1.5)])
+  var system = light_sun_with([
+    small_world(999_999, 1.0, 0.0, 0.0, 1.0),
+    small_world(999_998, 1.6, 0.0, 0.0, 1.5),
+  ])
   system.settle()
   expect_captors(system, [none, 0, 1])
   drop_on(edit system, 2, 3)
@@ -137,9 +142,9 @@ test "a moon that outgrows both its planet and the sun captures both, and is fre
 
 test "a pebble on any of three equal suns brings no story but its own" {
   var system = light_sun_with([
-    Launch { ..globe(1_000_000, 0.95, 0.0, 0.0, -0.504), radius: 0.005 },
-    Launch { ..globe(1_000_000, 1.05, 0.0, 0.0, 3.968), radius: 0.005 },
-    globe(1, 6.667, 0.0, 0.0, 1.862),
+    Launch { ..small_world(1_000_000, 0.95, 0.0, 0.0, -0.504), radius: 0.005 },
+    Launch { ..small_world(1_000_000, 1.05, 0.0, 0.0, 3.968), radius: 0.005 },
+    small_world(1, 6.667, 0.0, 0.0, 1.862),
   ])
 
   system.settle()
@@ -157,12 +162,12 @@ fn nest(edit rng: random.Rng, edit launches: List<Launch>, center: Body, suns: I
   Body { position, velocity, radius, .. } = center
   if rng.chance(0.3) {
     launches.push(
-      satellite(edit rng, Body { ..center, mass: suns * sun_mass }, 5.0 * gap, 1, radius)
+      satellite(edit rng, Body { ..center, mass: suns * heavy_sun_mass }, 5.0 * gap, 1, radius)
     )
   }
 
   if suns == 1 {
-    launches.push(Launch { mass: sun_mass, radius, makeup: :solid, position, velocity })
+    launches.push(Launch { mass: heavy_sun_mass, radius, makeup: :solid, position, velocity })
     return
   }
 
@@ -170,9 +175,9 @@ fn nest(edit rng: random.Rng, edit launches: List<Launch>, center: Body, suns: I
   first = rng.between(1, suns - 1)
   apart = satellite(
     edit rng,
-    Body { ..center, mass: first * sun_mass },
+    Body { ..center, mass: first * heavy_sun_mass },
     gap,
-    (suns - first) * sun_mass,
+    (suns - first) * heavy_sun_mass,
     radius,
   )
   for (count, lever) in [(first, first - suns), (suns - first, first)] {
@@ -189,18 +194,18 @@ fn nest(edit rng: random.Rng, edit launches: List<Launch>, center: Body, suns: I
 
 test "pebbles on equal suns in nested pairs bring no story but their own" (seed: u32) {
   var rng = random.new(seed), launches = List<Launch>()
-  nest(edit rng, edit launches, find(sun_with([]), 0), rng.between(3, 6), 1e6)
+  nest(edit rng, edit launches, find(heavy_sun_with([]), 0), rng.between(3, 6), 1e6)
 
   // The order of the throws decides which sun counts as the heavier.
   rng.shuffle(edit launches)
   launches.sort_by(launch => -launch.mass)
-  var system = System(gravity_constant, launches[0])
+  var system = System(heavy_sun_gravity, launches[0])
   for launch in launches[1..] { _ = system.add(launch) }
   system.settle()
   expect system.tree().count(branch => branch.captor_row is none) == 1
 
   for pebble in launches.size..launches.size + 6 {
-    sun = rng.below(launches.count(launch => launch.mass == sun_mass))
+    sun = rng.below(launches.count(launch => launch.mass == heavy_sun_mass))
     drop_on(edit system, sun, rng.between(1, 2))
     _ = system.advance(1e20, rng.between(1, 600))
     expect story(edit system) == ["{pebble} merged_into {sun}"]

@@ -5,7 +5,7 @@ import random
 import vectors { Vec3, vec3 }
 import /moons { System }
 import /src/body { Launch }
-import ./scenes { gravity_constant, sun_mass }
+import ./scenes { heavy_sun_gravity, heavy_sun_mass }
 
 pub fn scatter(edit rng: random.Rng, size: F64) -> Vec3<F64> {
   vec3(rng.normal(), rng.normal(), 0.2 * rng.normal()).scale(size)
@@ -15,7 +15,7 @@ pub fn scatter(edit rng: random.Rng, size: F64) -> Vec3<F64> {
 pub fn random_throw(edit rng: random.Rng, system: System) -> Launch {
   bodies = system.bodies()
   target = bodies[rng.below(min(bodies.size, 3))]
-  distance = 0.3 * (F64(target.mass) / F64(sun_mass)).cbrt() * (0.1 + rng.float())
+  distance = 0.3 * (F64(target.mass) / F64(heavy_sun_mass)).cbrt() * (0.1 + rng.float())
   mass = rng.between(1, 10.pow(rng.between(1, 7)))
   Launch {
     mass,
@@ -23,7 +23,7 @@ pub fn random_throw(edit rng: random.Rng, system: System) -> Launch {
     makeup: if rng.chance(0.5) { :loose } else { :solid },
     position: target.position + scatter(edit rng, distance),
     velocity: target.velocity
-      + scatter(edit rng, 0.6 * (gravity_constant * F64(target.mass) / distance).sqrt()),
+      + scatter(edit rng, 0.6 * (heavy_sun_gravity * F64(target.mass) / distance).sqrt()),
   }
 }
 
@@ -37,7 +37,7 @@ pub fn close_throw(edit rng: random.Rng, system: System) -> Launch {
   mass = (F64(target.mass) * heft).ceil().to_int() else panic("a mass is too large")
   radius = target.radius * if is_hit { 3.0 * rng.float() + 0.1 } else { heft.cbrt() }
   distance = (target.radius + radius) * (0.4 * rng.float() + if is_hit { 0.5 } else { 1.05 })
-  speed = (gravity_constant * F64(target.mass + mass) / distance).sqrt()
+  speed = (heavy_sun_gravity * F64(target.mass + mass) / distance).sqrt()
   outward = scatter(edit rng, 1.0).normalize_or_zero()
   Launch {
     mass,

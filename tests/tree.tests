@@ -1,6 +1,8 @@
 import /moons { System }
 import /src/body { Launch }
-import ./scenes { giant, moon_of_giant, parent, run, sun_mass, sun_with, world }
+import ./scenes {
+  heavy_sun_planet, heavy_sun_moon, parent, run, heavy_sun_mass, heavy_sun_with, tiny_world,
+}
 
 // Checks the parents of bodies 0, 1 and so on, at many moments.
 fn expect_lasting(edit system: System, duration: F64, parents: [Int?]) {
@@ -11,9 +13,9 @@ fn expect_lasting(edit system: System, duration: F64, parents: [Int?]) {
 }
 
 test "a moon's moon orbits the moon, which orbits the planet, which orbits the sun" {
-  moon = moon_of_giant(10_000, 0.01)
-  pebble = world(1, 1.0103, 0.0, 0.0, moon.velocity.y + (1e-5 / 3e-4).sqrt())
-  var system = sun_with([pebble, moon, giant()])
+  moon = heavy_sun_moon(10_000, 0.01)
+  pebble = tiny_world(1, 1.0103, 0.0, 0.0, moon.velocity.y + (1e-5 / 3e-4).sqrt())
+  var system = heavy_sun_with([pebble, moon, heavy_sun_planet()])
   expect_lasting(edit system, 0.3, [none, 2, 3, 0])
 
   // By now each moon has gone around, but the planet hasn't.
@@ -23,32 +25,38 @@ test "a moon's moon orbits the moon, which orbits the planet, which orbits the s
 }
 
 test "a planet holds only what's within its Hill radius and slow enough" {
-  expect parent(sun_with([giant(), moon_of_giant(1, 0.068, 0.0)]), 2) == 1
-  expect parent(sun_with([giant(), moon_of_giant(1, 0.071, 0.0)]), 2) == 0
-  expect parent(sun_with([giant(), moon_of_giant(1, 0.01, -1.41)]), 2) == 1
-  expect parent(sun_with([giant(), moon_of_giant(1, 0.01, -1.42)]), 2) == 0
-  expect parent(sun_with([giant(), moon_of_giant(1, 0.01, 1.42)]), 2) is none
+  expect parent(heavy_sun_with([heavy_sun_planet(), heavy_sun_moon(1, 0.068, 0.0)]), 2) == 1
+  expect parent(heavy_sun_with([heavy_sun_planet(), heavy_sun_moon(1, 0.071, 0.0)]), 2) == 0
+  expect parent(heavy_sun_with([heavy_sun_planet(), heavy_sun_moon(1, 0.01, -1.41)]), 2) == 1
+  expect parent(heavy_sun_with([heavy_sun_planet(), heavy_sun_moon(1, 0.01, -1.42)]), 2) == 0
+  expect parent(heavy_sun_with([heavy_sun_planet(), heavy_sun_moon(1, 0.01, 1.42)]), 2) is none
 }
 
 test "a rogue planet keeps its moon" {
-  var system = sun_with([world(1_000_000, 1.0, 0.0, 0.0, 3.0), world(1, 1.01, 0.0, 0.0, 3.3)])
+  var system =
+    heavy_sun_with([tiny_world(1_000_000, 1.0, 0.0, 0.0, 3.0), tiny_world(1, 1.01, 0.0, 0.0, 3.3)])
   expect_lasting(edit system, 2.0, [none, none, 1])
 }
 
 test "twins that swing faster than the sun's escape speed still orbit the sun" {
-  var system =
-    sun_with([world(1_000_000, 0.9995, 0.0, 0.0, 0.293), world(1_000_000, 1.0005, 0.0, 0.0, 1.707)])
+  var system = heavy_sun_with([
+    tiny_world(1_000_000, 0.9995, 0.0, 0.0, 0.293),
+    tiny_world(1_000_000, 1.0005, 0.0, 0.0, 1.707),
+  ])
   expect_lasting(edit system, 0.05, [none, 0, 1])
 }
 
 test "a planet of a double sun stays in the family" {
-  var system = sun_with([world(sun_mass, 1.0, 0.0, 0.0, 1.414), world(1, 6.5, 0.0, 0.0, 1.284)])
+  var system = heavy_sun_with([
+    tiny_world(heavy_sun_mass, 1.0, 0.0, 0.0, 1.414),
+    tiny_world(1, 6.5, 0.0, 0.0, 1.284),
+  ])
   expect_lasting(edit system, 70.0, [none, 0, 0])
 }
 
 test "a moon that outgrows its planet becomes the parent" {
-  moon = moon_of_giant(600_000, 0.01)
-  var system = sun_with([giant(), moon])
+  moon = heavy_sun_moon(600_000, 0.01)
+  var system = heavy_sun_with([heavy_sun_planet(), moon])
   expect parent(system, 2) == 1
   _ = system.add(moon)
   expect parent(system, 1) == 2 and parent(system, 2) == 0
