@@ -2,9 +2,7 @@
 // it times a long drag of a planet that has as many rings.
 // Usage: long_day WORLDS
 // Past about 280,000, the sun has grown so much that the snowballs would hit it, and make no rings.
-#undef NDEBUG
-#include "moons.h"
-#include <assert.h>
+#include "checked.h"
 #include <stdio.h>
 #include <stdlib.h>
 #include <time.h>
@@ -25,25 +23,21 @@ static const moons_Launch snowball = {
 
 // Drops `count` pebbles on the sun. With rings, every other one is a snowball that it tears apart.
 static void spend_day(int count, bool has_rings) {
-  moons_Launch sun = {.mass = SUN_MASS, .radius = 0.005};
-  moons_SystemOrRefusal made = moons_System_new(1e-6, &sun);
-  assert(made.kind == moons_SystemOrRefusal_ok);
-  moons_System *system = &made.ok;
+  moons_System system = new_system(1e-6, SUN_MASS);
   moons_Launch planet = {.mass = 3, .radius = 1e-4, .position = {1, 0, 0}, .velocity = {0, 1, 0}};
 
   // If it's loose, each step has to weigh the sun's globe without its rings.
   if (has_rings) planet.makeup = moons_Makeup_loose;
-  assert(moons_System_add(system, &planet).kind == moons_IntOrRefusal_ok);
+  add(&system, planet);
 
   lap();
   for (int id = 2; id < 2 + count; id++) {
-    const moons_Launch *world = has_rings && id % 2 ? &snowball : &pebble;
-    assert(moons_System_add(system, world).kind == moons_IntOrRefusal_ok);
+    add(&system, has_rings && id % 2 ? snowball : pebble);
   }
   double throws = lap();
 
   for (int id = 2; id < 2 + count; id++) {
-    moons_ReportOrRefusal report = moons_System_report(system, id);
+    moons_ReportOrRefusal report = moons_System_report(&system, id);
     assert(report.kind == moons_ReportOrRefusal_ok && report.ok.thrown_mass == 1);
     moons_Fate fate = report.ok.fate;
     if (has_rings && id % 2) {
@@ -54,11 +48,10 @@ static void spend_day(int count, bool has_rings) {
   }
   double reports = lap();
 
-  moons_ProgressOrRefusal progress = moons_System_advance(system, 1000, 1000000);
-  assert(progress.kind == moons_ProgressOrRefusal_ok && progress.ok == moons_Progress_arrived);
+  run(&system, 1000);
   double steps = lap();
 
-  moons_ForecastOrRefusal forecast = moons_System_forecast(system, 2, 1, 1000000);
+  moons_ForecastOrRefusal forecast = moons_System_forecast(&system, 2, 1, 1000000);
   assert(forecast.kind == moons_ForecastOrRefusal_ok && forecast.ok.story.size == 0);
   moons_drop_Forecast(&forecast.ok);
   printf("%d worlds%s: throws %.3f s, reports %.3f s, steps %.3f s, a forecast %.3f s\n", count,
@@ -67,43 +60,40 @@ static void spend_day(int count, bool has_rings) {
   // This is 3 seconds for 100,000 worlds.
   assert(throws + reports + steps < 3e-5 * count);
 
-  moons_BodyList bodies = moons_System_bodies(system);
+  moons_BodyList bodies = moons_System_bodies(&system);
   assert(bodies.size == 2 && bodies.data[0].mass == SUN_MASS + count);
   moons_drop_BodyList(&bodies);
-  moons_drop_System(system);
+  moons_drop_System(&system);
 }
 
 // Gives a planet `count` rings, and then moves it on as many frames.
 static void drag_ringed_planet(int count) {
-  moons_Launch sun = {.mass = 1000 * SUN_MASS, .radius = 0.005};
-  moons_SystemOrRefusal made = moons_System_new(1e-6, &sun);
-  assert(made.kind == moons_SystemOrRefusal_ok);
-  moons_System *system = &made.ok;
+  moons_System system = new_system(1e-6, 1000 * SUN_MASS);
   moons_Launch planet = {.mass = SUN_MASS, .radius = 0.005, .position.z = 100};
-  assert(moons_System_add(system, &planet).kind == moons_IntOrRefusal_ok);
+  add(&system, planet);
   for (int i = 0; i < count; i++) {
     // They come from both sides, so the planet stays put.
     moons_Launch moon = snowball;
     moon.position.z = planet.position.z;
     if (i % 2) moon.position.x *= -1, moon.velocity.y *= -1;
-    assert(moons_System_add(system, &moon).kind == moons_IntOrRefusal_ok);
+    add(&system, moon);
   }
 
   lap();
   for (int frame = 0; frame < count; frame++) {
     planet.position.x += 0.001;
     moons_NothingOrRefusal moved =
-        moons_System_put_down(system, 1, &planet.position, &planet.velocity);
+        moons_System_put_down(&system, 1, &planet.position, &planet.velocity);
     assert(moved.kind == moons_NothingOrRefusal_ok);
   }
   double moves = lap();
   printf("%d moves of a planet with as many rings: %.3f s\n", count, moves);
   assert(moves < 3e-5 * count);
 
-  moons_BodyList bodies = moons_System_bodies(system);
+  moons_BodyList bodies = moons_System_bodies(&system);
   assert(bodies.size == 2 && bodies.data[1].rings.size == (size_t)count);
   moons_drop_BodyList(&bodies);
-  moons_drop_System(system);
+  moons_drop_System(&system);
 }
 
 int main(int argc, char **argv) {

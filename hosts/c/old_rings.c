@@ -1,16 +1,10 @@
 // Checks that the rings which a body already has don't slow the throws that make it grow.
 // Usage: old_rings RINGS THROWS
-#undef NDEBUG
-#include "moons.h"
-#include <assert.h>
+#include "checked.h"
 #include <math.h>
 #include <stdio.h>
 #include <stdlib.h>
 #include <time.h>
-
-static void add(moons_System *system, moons_Launch launch) {
-  assert(moons_System_add(system, &launch).kind == moons_IntOrRefusal_ok);
-}
 
 // Throws a loose world that's torn apart at once. They come from both sides, so the sun stays put.
 static void add_ring(moons_System *system, double distance, int turn) {
@@ -36,30 +30,27 @@ static const Scene scenes[] = {
 
 // Returns the processor's seconds for the throws, after the sun has been given its rings.
 static double time_throws(Scene scene, int rings, int throws) {
-  moons_Launch sun = {.mass = 1000000000000, .radius = 0.005};
+  moons_System system = new_system(1e-12, 1000000000000);
   moons_Launch pebble = {.mass = 1, .radius = 1.5e-4};
-  moons_SystemOrRefusal made = moons_System_new(1e-12, &sun);
-  assert(made.kind == moons_SystemOrRefusal_ok);
-  moons_System *system = &made.ok;
   for (int i = 0; i < rings; i++) {
     int64_t place = (rings + i * scene.stride) % rings;
-    add_ring(system, 0.0052 + 0.0068 * place / rings, i);
+    add_ring(&system, 0.0052 + 0.0068 * place / rings, i);
   }
 
   clock_t start = clock();
   for (int i = 0; i < throws; i++) {
     if (scene.has_new_rings)
-      add_ring(system, 1.001 * cbrt(pow(sun.radius, 3) + i * pow(pebble.radius, 3)), i);
-    add(system, pebble);
+      add_ring(&system, 1.001 * cbrt(pow(SUN_RADIUS, 3) + i * pow(pebble.radius, 3)), i);
+    add(&system, pebble);
   }
   double seconds = (double)(clock() - start) / CLOCKS_PER_SEC;
 
   // The sun has to have grown over some of the rings, but not all.
-  moons_BodyList bodies = moons_System_bodies(system);
+  moons_BodyList bodies = moons_System_bodies(&system);
   size_t left = bodies.data[0].rings.size;
   assert(bodies.size == 1 && (rings == 0 || (0 < left && left < (size_t)rings)));
   moons_drop_BodyList(&bodies);
-  moons_drop_System(system);
+  moons_drop_System(&system);
   return seconds;
 }
 

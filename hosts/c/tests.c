@@ -1,37 +1,18 @@
 // Tests the library through its C interface.
-#undef NDEBUG
-#include "moons.h"
-#include <assert.h>
+#include "checked.h"
 #include <math.h>
 #include <stdio.h>
 #include <string.h>
 
-#define SUN_MASS 1000000000
-
 // The sun's pull is 1, so an orbit of radius 1 has speed 1.
-static moons_System new_system(void) {
-  moons_Launch sun = {.mass = SUN_MASS, .radius = 0.005};
-  moons_SystemOrRefusal made = moons_System_new(1e-9, &sun);
-  assert(made.kind == moons_SystemOrRefusal_ok);
-  return made.ok;
-}
-
-static int64_t add(moons_System *system, moons_Launch launch) {
-  moons_IntOrRefusal added = moons_System_add(system, &launch);
-  assert(added.kind == moons_IntOrRefusal_ok);
-  return added.ok;
-}
-
-static void run(moons_System *system, double duration) {
-  moons_ProgressOrRefusal progress = moons_System_advance(system, duration, 1000000);
-  assert(progress.kind == moons_ProgressOrRefusal_ok && progress.ok == moons_Progress_arrived);
-}
+#define SUN_MASS 1000000000
+#define GRAVITY 1e-9
 
 static const moons_Launch planet = {
     .mass = 1000, .radius = 1e-4, .position = {1, 0, 0}, .velocity = {0, 1, 0}};
 
 static void test_a_duplicate_advances_on_its_own(void) {
-  moons_System system = new_system(), ahead;
+  moons_System system = new_system(GRAVITY, SUN_MASS), ahead;
   assert(add(&system, planet) == 1);
   moons_System_duplicate(&system, &ahead);
   run(&ahead, M_PI);
@@ -46,7 +27,7 @@ static void test_a_duplicate_advances_on_its_own(void) {
 }
 
 static void test_a_bad_throw_is_refused(void) {
-  moons_System system = new_system();
+  moons_System system = new_system(GRAVITY, SUN_MASS);
   moons_Launch wild = planet;
   wild.velocity.z = NAN;
   moons_IntOrRefusal added = moons_System_add(&system, &wild);
@@ -61,7 +42,7 @@ static void test_a_bad_throw_is_refused(void) {
 }
 
 static void test_a_world_is_taken_out_once(void) {
-  moons_System system = new_system();
+  moons_System system = new_system(GRAVITY, SUN_MASS);
   moons_IntOrRefusal removed = moons_System_remove(&system, add(&system, planet));
   assert(removed.kind == moons_IntOrRefusal_ok && removed.ok == planet.mass);
   assert(moons_System_mass(&system) == SUN_MASS);
@@ -76,7 +57,7 @@ static void test_a_world_is_taken_out_once(void) {
 }
 
 static void test_a_world_is_put_down_where_the_dome_says(void) {
-  moons_System system = new_system();
+  moons_System system = new_system(GRAVITY, SUN_MASS);
   int64_t id = add(&system, planet);
   run(&system, 1);
   moons_Vec3F64 position = {1, 2, 3}, velocity = {0.1, 0.2, 0.3}, wild = {0, 0, NAN};
@@ -95,7 +76,7 @@ static void test_a_world_is_put_down_where_the_dome_says(void) {
 }
 
 static void test_only_an_id_that_was_given_out_can_be_asked_about(void) {
-  moons_System system = new_system();
+  moons_System system = new_system(GRAVITY, SUN_MASS);
   add(&system, planet);
   for (int64_t id = -1; id <= 2; id++) {
     bool is_given_out = id == 0 || id == 1;
