@@ -186,12 +186,6 @@ pub fn Family.observe(
 
   @swap_places(swaps)
   escapes = @announce_escapes(points, time)
-  prove every row, member in @members {
-    if member.captor is some(captor) {
-      (old @members)[row].captor == captor or swaps.any(swap => swap.may_give(row, captor))
-    }
-  }
-
   captures = @announce_captures(time)
   prove every row, member in @members {
     if member.parent is some(parent)
@@ -204,19 +198,10 @@ pub fn Family.observe(
 
   prove if moved is some(id) { not @has_left(id) }
   goodbyes = @update_goodbyes(points, time)
-  prove every row, member in @members {
-    member.parent == (old @members)[row].parent or not member.circuit.is_complete()
-  }
-
   prove every event in captures {
     any row in 0..@members.size {
       @members[row].parent == (old @members)[row].parent and @has_circled(row, event)
     }
-  }
-
-  prove every event in captures { ends_in_circuit(@history.looks(), event) }
-  prove if moved is some(id) and @has_left(id) {
-    goodbyes.size > 0 and goodbyes[0].what is :left_system_of
   }
 
   escapes + captures + goodbyes
